@@ -1,0 +1,57 @@
+// These tests run the real main on a simulated network, disk and clock.
+import tasks
+import server/scenarios { power_loss, start, write_bytes }
+
+with scenarios
+
+fn with_server(scenario: fn()) {
+  scenarios.run(main, settings: ["--listen", "127.0.0.1:8090"], scenario)
+}
+
+// Sends lines on the named connection, which stays open, and returns the replies.
+fn send(connection: Str, lines: Str) -> Text {
+  write_bytes(connection, "{lines}\n", 10s).bytes().utf8_lossy().trim_end()
+}
+
+fn ask(lines: Str) -> Text { send("researcher", lines) }
+
+// 1C is 2 mA for this cell.
+const coin_cell = "mass_mg=10 nominal_mah_g=200 lower_v=3 upper_v=4.3"
+
+test "a cell's setup can be corrected, and survives a power failure" {
+  with_server(() => {
+    expect ask("CELL a {coin_cell}") == "OK"
+    expect ask("SET a mass_mg=10.5 group=nmc") == "OK"
+    expect ask("SET a mass_mg=99 lower_v=5") == "ERR invalid lower_v"
+
+    power_loss()
+    start([])
+    expect send("later", "SETUP a").starts_with("OK 1\ngroup=nmc mass_mg=10.5 nominal_mah_g=200 ")
+  })
+}
+
+test "a mistake gets an error, and the connection stays open" {
+  with_server(() => {
+    expect ask("SETUP") == "ERR usage SETUP cell"
+    expect ask("SETUP a") == "ERR no_such_cell"
+    expect ask("CELL a/b {coin_cell}") == "ERR invalid name"
+    expect ask("CELL a") == "ERR missing mass_mg"
+  })
+}
+
+test "a line that isn't a command closes the connection, and the lines after it aren't run" {
+  with_server(() => {
+    reply = write_bytes("stranger", "HELLO\nCELL a {coin_cell}\n", 1s)
+    expect reply.bytes() == "ERR unknown_command\n"
+    expect reply.is_closed()
+    expect ask("SETUP a") == "ERR no_such_cell"
+    expect send("rambler", "CELL {"a".repeat(2_000)}") == "ERR too_long"
+  })
+}
+
+test "when two researchers take one name at once, only one gets it" {
+  with_server(() => {
+    replies = simulate(only: [], () => tasks.map_index(2, i => send("r{i}", "CELL a {coin_cell}")))
+    expect replies.sorted() == ["ERR exists", "OK"]
+  })
+}
