@@ -55,3 +55,39 @@ test "when two researchers take one name at once, only one gets it" {
     expect replies.sorted() == ["ERR exists", "OK"]
   })
 }
+
+test "a channel holds one cell at a time" {
+  with_server(() => {
+    expect ask("CELL a {coin_cell}\nCELL b {coin_cell}") == "OK\nOK"
+    expect ask("MOUNT a ch1 60") == "OK 1970-01-01T00:01:00.000Z"
+    expect ask("MOUNT b ch1 70") == "ERR occupied a"
+    expect ask("UNMOUNT b") == "ERR not_mounted"
+
+    // Moving a frees its channel, but only from then on.
+    expect ask("MOUNT a ch2 120") == "OK 1970-01-01T00:02:00.000Z"
+    expect ask("MOUNT b ch1 119") == "ERR too_early 1970-01-01T00:02:00.000Z"
+    expect ask("MOUNT b ch1 120") == "OK 1970-01-01T00:02:00.000Z"
+    expect ask("UNMOUNT a 119") == "ERR too_early 1970-01-01T00:02:00.000Z"
+    expect ask("UNMOUNT a 9999-01-01T00:00:00Z") == "ERR future"
+    expect ask("UNMOUNT a").starts_with("OK 20")
+  })
+}
+
+test "a mistaken mount can be taken back" {
+  with_server(() => {
+    _ = ask("CELL a {coin_cell}\nCELL b {coin_cell}\nMOUNT a ch1 60")
+    expect ask("UNMOUNT a 60\nMOUNT b ch1 60")
+      == "OK 1970-01-01T00:01:00.000Z\nOK 1970-01-01T00:01:00.000Z"
+    expect ask("MOUNT a ch1") == "ERR occupied b"
+  })
+}
+
+test "when two cells are mounted on one channel at once, only one gets it" {
+  with_server(() => {
+    _ = ask("CELL a {coin_cell}\nCELL b {coin_cell}")
+    replies =
+      simulate(only: [], () => tasks.map(["a", "b"], cell => send(cell, "MOUNT {cell} ch1 0")))
+    mounted = "OK 1970-01-01T00:00:00.000Z"
+    expect replies == [mounted, "ERR occupied a"] or replies == ["ERR occupied b", mounted]
+  })
+}

@@ -8,6 +8,10 @@ pub type Rejection =
   | exists
   | no_such_cell
   | too_many_cells
+  | occupied(cell: Text)  // the channel holds this cell
+  | not_mounted
+  | too_early(earliest: Moment)  // the move would rewrite what's already recorded
+  | future                       // the time is ahead of the server's clock
 
 pub fn Rejection.reply(self) -> Text {
   match self {
@@ -18,5 +22,9 @@ pub fn Rejection.reply(self) -> Text {
     :exists => "ERR exists"
     :no_such_cell => "ERR no_such_cell"
     :too_many_cells => "ERR too_many_cells"
+    :occupied(cell) => "ERR occupied {cell}"
+    :not_mounted => "ERR not_mounted"
+    :too_early(earliest) => "ERR too_early {earliest}"
+    :future => "ERR future"
   }
 }

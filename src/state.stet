@@ -3,13 +3,27 @@ import server/saved_state
 import server/store
 import ./rejection { Rejection }
 import ./setup { Setup }
-import ./units { Name }
+import ./units { Name, whole_ms }
 
 const max_cells = 10_000
 
-pub data Cell { setup: Setup }
+// How far a client's clock may be ahead of ours. Without a limit, one mistaken time would make
+// every later one look old.
+const max_clock_lead = 5m
 
-pub type State { pub readonly cells: store.Table<Name, Cell> = store.Table(max_rows: max_cells) }
+pub data Cell {
+  setup: Setup,
+  channel: Name? = none,              // where it is now
+  moved_at: Moment = Moment.epoch(),  // when it was last mounted or unmounted
+}
+
+// The time that a cell spent on a channel. Its key has the channel and the time that it began.
+data Stay { cell: Name, until: Moment? = none }
+
+pub type State {
+  pub readonly cells: store.Table<Name, Cell> = store.Table(max_rows: max_cells),
+  stays: store.Table<(Name, Moment), Stay> = store.Table(),
+}
 
 pub State is store.Tables
 
@@ -18,6 +32,8 @@ pub const database = saved_state.Database<State>.new()
 pub State is saved_state.Stored {
   fn rules(_before: State, _after: State, edit _tx: saved_state.Tx) {}
 }
+
+// ## Cells
 
 pub fn State.cell(self, name: Name) -> Cell { @cells.get(name) else fail Rejection.no_such_cell }
 
@@ -31,4 +47,63 @@ pub fn State.change_setup(edit self, name: Name, words: [Text]) {
   var cell = @cell(name)
   cell.setup = cell.setup.changed_by(words)
   @cells.put(name, cell)
+}
+
+// ## Channels
+
+// Puts a cell on an empty channel, taking it off any other. Returns the time of the move.
+pub fn State.mount(
+  edit self,
+  name: Name,
+  channel: Name,
+  requested: Moment?,
+  now: Moment,
+) -> Moment {
+  var cell = @cell(name)
+  at = time_of_move(requested, max(cell.earliest_move(), @vacant_since(channel)), now)
+  @end_stay(cell, at)
+
+  // This can only replace a stay that ended as it began, and so had no readings.
+  @stays.put((channel, at), Stay { cell: name })
+  cell.channel = channel
+  cell.moved_at = at
+  @cells.put(name, cell)
+  at
+}
+
+// Returns the time of the move.
+pub fn State.unmount(edit self, name: Name, requested: Moment?, now: Moment) -> Moment {
+  var cell = @cell(name)
+  if cell.channel is none { fail Rejection.not_mounted }
+  at = time_of_move(requested, cell.earliest_move(), now)
+  @end_stay(cell, at)
+  cell.channel = none
+  cell.moved_at = at
+  @cells.put(name, cell)
+  at
+}
+
+fn Cell.earliest_move(self) -> Moment { @moved_at }
+
+// A move without a time happens now, or as soon after as it can if a client's clock is ahead.
+fn time_of_move(requested: Moment?, earliest: Moment, now: Moment) -> Moment {
+  at = requested else return max(whole_ms(now), earliest)
+  if is_in_future(at, now) { fail Rejection.future }
+  if at < earliest { fail Rejection.too_early(earliest) }
+  at
+}
+
+fn is_in_future(at: Moment, now: Moment) -> Bool { at - now > max_clock_lead }
+
+// Fails if the channel holds a cell.
+fn State.vacant_since(self, channel: Name) -> Moment {
+  var stays = @stays.all().under(channel).reversed()
+  latest = (stays.next() else return Moment.epoch()).value()
+  latest.until else fail Rejection.occupied(latest.cell)
+}
+
+fn State.end_stay(edit self, cell: Cell, at: Moment) {
+  channel = cell.channel else return
+  has_stay = @stays.update((channel, cell.moved_at), stay => { stay.until = at })
+  if not has_stay { panic("a mounted cell has a stay") }
 }

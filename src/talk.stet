@@ -41,19 +41,22 @@ pub fn handle_connection(edit connection: listener.Connection) {
 
 fn respond(line: [u8]) -> Text {
   match protocol.parse(line) {
-    :command(command) => {
-      database.change(rules.no_caller(), (state, _) => run_command(edit state, command))
-      "OK"
-    }
+    :command(command) =>
+      database.change(rules.no_caller(), (state, tx) => run_command(edit state, command, tx.now))
     :query(query) => answer(query)
   }
 }
 
-fn run_command(edit state: State, command: Command) {
+// Returns the reply.
+fn run_command(edit state: State, command: Command, now: Moment) -> Text {
   match command {
     :add_cell(cell, setup) => state.add_cell(cell, setup)
     :change_setup(cell, words) => state.change_setup(cell, words)
+    :mount(cell, channel, at) => return "OK {state.mount(cell, channel, at, now)}"
+    :unmount(cell, at) => return "OK {state.unmount(cell, at, now)}"
   }
+
+  "OK"
 }
 
 // The report is made in a task of its own, so that a long one doesn't hold up the channels.

@@ -1,4 +1,5 @@
 // The names and quantities that clients send, with their ranges.
+import time
 import ./rejection { Rejection }
 
 const name_characters =
@@ -14,3 +15,23 @@ pub type Voltage = Volts where -100 <= it <= 100
 pub fn parse_decimal<D: Decimal>(word: Str) -> D? { D.from_float(try word.to_float(), :half_even) }
 
 pub fn parse_name(word: Str) -> Name { Name.of(word) else fail Rejection.invalid("name") }
+
+type Seconds = Decimal(3)
+
+// Times are printed to the millisecond, so they're kept that way too.
+pub fn whole_ms(moment: Moment) -> Moment { Moment.from_ms(moment.ms()) }
+
+// Reads seconds since 1970, or an RFC 3339 timestamp.
+pub fn parse_time(word: Str) -> Moment? {
+  moment = if parse_decimal<Seconds>(word) is some(seconds) {
+    try Moment.checked_from_ms(seconds.units)
+  } else {
+    whole_ms(try time.parse(word))
+  }
+
+  if moment < Moment.epoch() { none } else { moment }
+}
+
+expect parse_time("86400.25") == parse_time("1970-01-02T01:00:00.25+01:00")
+expect parse_time("86400.25") == Moment.from_ms(86_400_250)
+expect parse_time(each("-1", "1e18", "nan", "noon", "1969-12-31T23:59:59Z")) is none
