@@ -1,6 +1,7 @@
 // These tests run the real main on a simulated network, disk and clock.
 import tasks
 import server/scenarios { power_loss, start, write_bytes }
+import ./samples { coin_cell }
 
 with scenarios
 
@@ -15,8 +16,10 @@ fn send(connection: Str, lines: Str) -> Text {
 
 fn ask(lines: Str) -> Text { send("researcher", lines) }
 
-// 1C is 2 mA for this cell.
-const coin_cell = "mass_mg=10 nominal_mah_g=200 lower_v=3 upper_v=4.3"
+// Returns the value of `key` in each row of a reply.
+fn column(reply: Str, key: Str) -> List<Text> {
+  reply.words().filter_map(word => word.strip_prefix("{key}=").map(value => Text(value)))
+}
 
 test "a cell's setup can be corrected, and survives a power failure" {
   with_server(() => {
@@ -89,5 +92,34 @@ test "when two cells are mounted on one channel at once, only one gets it" {
       simulate(only: [], () => tasks.map(["a", "b"], cell => send(cell, "MOUNT {cell} ch1 0")))
     mounted = "OK 1970-01-01T00:00:00.000Z"
     expect replies == [mounted, "ERR occupied a"] or replies == ["ERR occupied b", mounted]
+  })
+}
+
+test "a reading is counted once, and a bad one not at all" {
+  with_server(() => {
+    _ = ask("CELL a {coin_cell}\nMOUNT a ch1 100")
+    expect send("ch1", "READING ch1 100 2 3.5\nREADING ch1 1000 2.0e0 3.9") == "OK\nOK"
+    expect send("again", "READING ch1 100 2 3.5\nREADING ch1 1000 2 3.9") == "ERR old\nERR old"
+    expect send("ch1", "READING ch1 99 2 3.5") == "ERR vacant"
+    expect send("ch1", "READING ch2 1100 2 3.5") == "ERR vacant"
+    expect send("ch1", "READING ch1 1100 nan 3.5") == "ERR invalid current"
+    expect send("ch1", "READING ch1 1100 2 3500") == "ERR invalid voltage"
+    expect send("ch1", "READING ch1 99999999999 2 3.5") == "ERR future"
+    expect ask("STEPS a")
+      == "OK 1\nstep=charge from=1970-01-01T00:01:40.000Z to=1970-01-01T00:16:40.000Z mah=0.500000 rate_c=1.000 end_v=3.900"
+  })
+}
+
+test "a reading that arrives after a move goes to the cell that it was taken from" {
+  with_server(() => {
+    _ = ask("CELL a {coin_cell}\nCELL b {coin_cell}\nMOUNT a ch1 0\nREADING ch1 0 2 3.5")
+    expect ask("UNMOUNT a 0") == "ERR too_early 1970-01-01T00:00:00.001Z"
+    _ = ask("MOUNT a ch2 200\nMOUNT b ch1 200")
+    expect send("ch1", "READING ch1 199 2 3.6\nREADING ch1 200 0 3.1") == "OK\nOK"
+    expect send("ch2", "READING ch2 199 0 0\nREADING ch2 201 0 3.55") == "ERR vacant\nOK"
+
+    expect column(ask("STEPS a"), "step") == ["charge", "gap", "rest"]
+    expect column(ask("STEPS a"), "end_v") == ["3.600", "3.550", "3.550"]
+    expect column(ask("STEPS b"), "end_v") == ["3.100"]
   })
 }

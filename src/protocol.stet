@@ -1,7 +1,8 @@
 // Turns a line into a request. README.md describes the protocol.
 import ./rejection { Rejection }
 import ./setup { Setup }
-import ./units { Name, parse_name, parse_time }
+import ./steps { Reading }
+import ./units { Current, Milliamps, Name, Voltage, Volts, parse_decimal, parse_name, parse_time }
 
 pub type Request = command(Command) | query(Query)
 
@@ -10,8 +11,9 @@ pub type Command =
   | change_setup(cell: Name, words: List<Text>)
   | mount(cell: Name, channel: Name, at: Moment?)
   | unmount(cell: Name, at: Moment?)
+  | record(channel: Name, reading: Reading)
 
-pub type Query = setup(cell: Name)
+pub type Query = setup(cell: Name) | steps(cell: Name)
 
 pub fn parse(line: [u8]) -> Request {
   text = line.utf8() else fail Rejection.unknown_command
@@ -27,9 +29,22 @@ pub fn parse(line: [u8]) -> Request {
       :command(:mount(parse_name(cell), parse_name(channel), time_field(at)))
     ["UNMOUNT", cell] => :command(:unmount(parse_name(cell), none))
     ["UNMOUNT", cell, at] => :command(:unmount(parse_name(cell), time_field(at)))
+    ["READING", channel, at, current, voltage] =>
+      :command(:record(parse_name(channel), parse_reading(at, current, voltage)))
     ["SETUP", cell] => :query(:setup(parse_name(cell)))
+    ["STEPS", cell] => :query(:steps(parse_name(cell)))
     [verb, ..] => fail Rejection.usage(form_of(verb) else fail Rejection.unknown_command)
     [] => fail Rejection.unknown_command
+  }
+}
+
+fn parse_reading(at: Str, current: Str, voltage: Str) -> Reading {
+  milliamps = parse_decimal<Milliamps>(current) else fail Rejection.invalid("current")
+  volts = parse_decimal<Volts>(voltage) else fail Rejection.invalid("voltage")
+  Reading {
+    at: time_field(at),
+    current: Current.of(milliamps) else fail Rejection.invalid("current"),
+    voltage: Voltage.of(volts) else fail Rejection.invalid("voltage"),
   }
 }
 
@@ -40,6 +55,8 @@ table form_of(verb: Str) -> Str? {
   "SET"     => "SET cell key=value..."
   "MOUNT"   => "MOUNT cell channel [time]"
   "UNMOUNT" => "UNMOUNT cell [time]"
+  "READING" => "READING channel time milliamps volts"
+  "STEPS"   => "STEPS cell"
   "SETUP"   => "SETUP cell"
   else      => none
 }

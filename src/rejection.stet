@@ -12,6 +12,8 @@ pub type Rejection =
   | not_mounted
   | too_early(earliest: Moment)  // the move would rewrite what's already recorded
   | future                       // the time is ahead of the server's clock
+  | vacant                       // no cell was on the channel at that time
+  | old                          // the cell already has a reading from that time or later
 
 pub fn Rejection.reply(self) -> Text {
   match self {
@@ -26,5 +28,7 @@ pub fn Rejection.reply(self) -> Text {
     :not_mounted => "ERR not_mounted"
     :too_early(earliest) => "ERR too_early {earliest}"
     :future => "ERR future"
+    :vacant => "ERR vacant"
+    :old => "ERR old"
   }
 }

@@ -1,18 +1,47 @@
 // What a researcher says about a cell and its test, as words of the form key=value.
 import ./rejection { Rejection }
-import ./units { Name, Voltage, Volts, parse_decimal }
+import ./units { Milliamps, Name, Voltage, Volts, parse_decimal }
 
 pub type Milligrams = Decimal(4)
 pub type Mass = Milligrams where 0.001 <= it <= 1_000_000
 pub type MilliampHoursPerGram = Decimal(2)
 pub type Nominal = MilliampHoursPerGram where 1 <= it <= 10_000
 
+// A current as a multiple of 1C, which would pass the nominal capacity in an hour.
+pub type Multiple = Decimal(6)
+pub type CRate = Multiple where 0 <= it <= 1_000
+
+pub type WholeSeconds = Int where 1 <= it <= 86_400
+
 pub data Setup {
-  group: Name,       // Cells in one group are sisters.
-  mass: Mass,        // of the active material
-  nominal: Nominal,  // the capacity that defines 1C
-  lower: Voltage,    // where a full discharge ends
-  upper: Voltage,    // where a full charge ends
+  group: Name,          // Cells in one group are sisters.
+  mass: Mass,           // of the active material
+  nominal: Nominal,     // the capacity that defines 1C
+  lower: Voltage,       // where a full discharge ends
+  upper: Voltage,       // where a full charge ends
+  rest: CRate = 0.002,  // Any current up to this is a rest.
+  pulse_seconds: WholeSeconds = 60,
+  gap_seconds: WholeSeconds = 900,
+}
+
+// The longest that a pulse can be.
+pub fn Setup.max_pulse(self) -> Duration { 1s * @pulse_seconds }
+
+// The longest time between two readings that is still integrated.
+pub fn Setup.max_interval(self) -> Duration { 1s * @gap_seconds }
+
+// The nominal capacity, which is also the current at 1C.
+fn Setup.nominal_milliamp_hours(self) -> Milliamps {
+  // Milligrams times mAh/g are thousandths of a mAh, and the two have six places between them.
+  Milliamps.units((@mass.units * @nominal.units).ceil_div(1_000))
+}
+
+pub fn Setup.current_at(self, rate: CRate) -> Milliamps {
+  @nominal_milliamp_hours().mul(Multiple(rate), :half_even) else panic("the ranges keep this small")
+}
+
+pub fn Setup.c_rate(self, current: Milliamps) -> F64 {
+  F64(current) / F64(@nominal_milliamp_hours())
 }
 
 const required_keys: List<Text> = ["mass_mg", "nominal_mah_g", "lower_v", "upper_v"]
@@ -52,6 +81,9 @@ fn Setup.with_value(self, key: Str, value: Str) -> Setup? {
       setup.nominal = try Nominal.of(try parse_decimal<MilliampHoursPerGram>(value))
     "lower_v" => setup.lower = try Voltage.of(try parse_decimal<Volts>(value))
     "upper_v" => setup.upper = try Voltage.of(try parse_decimal<Volts>(value))
+    "rest_c" => setup.rest = try CRate.of(try parse_decimal<Multiple>(value))
+    "pulse_s" => setup.pulse_seconds = try WholeSeconds.of(try value.to_int())
+    "gap_s" => setup.gap_seconds = try WholeSeconds.of(try value.to_int())
     else => return none
   }
 
@@ -66,6 +98,9 @@ pub fn Setup.words(self) -> List<Text> {
     "nominal_mah_g={short(@nominal)}",
     "lower_v={short(@lower)}",
     "upper_v={short(@upper)}",
+    "rest_c={short(@rest)}",
+    "pulse_s={@pulse_seconds}",
+    "gap_s={@gap_seconds}",
   ]
 }
 

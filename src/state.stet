@@ -1,21 +1,20 @@
 // The saved data, and the changes that can be made to it.
 import server/saved_state
 import server/store
+import ./cell { Cell }
+import ./steps { Reading, Step }
 import ./rejection { Rejection }
 import ./setup { Setup }
 import ./units { Name, whole_ms }
 
 const max_cells = 10_000
 
+// A noisy channel can make a step of every reading, so only each cell's latest are kept.
+const steps_kept = 200
+
 // How far a client's clock may be ahead of ours. Without a limit, one mistaken time would make
 // every later one look old.
 const max_clock_lead = 5m
-
-pub data Cell {
-  setup: Setup,
-  channel: Name? = none,              // where it is now
-  moved_at: Moment = Moment.epoch(),  // when it was last mounted or unmounted
-}
 
 // The time that a cell spent on a channel. Its key has the channel and the time that it began.
 data Stay { cell: Name, until: Moment? = none }
@@ -23,6 +22,7 @@ data Stay { cell: Name, until: Moment? = none }
 pub type State {
   pub readonly cells: store.Table<Name, Cell> = store.Table(max_rows: max_cells),
   stays: store.Table<(Name, Moment), Stay> = store.Table(),
+  pub readonly steps: store.Table<(Name, Int), Step> = store.Table(),
 }
 
 pub State is store.Tables
@@ -83,8 +83,6 @@ pub fn State.unmount(edit self, name: Name, requested: Moment?, now: Moment) -> 
   at
 }
 
-fn Cell.earliest_move(self) -> Moment { @moved_at }
-
 // A move without a time happens now, or as soon after as it can if a client's clock is ahead.
 fn time_of_move(requested: Moment?, earliest: Moment, now: Moment) -> Moment {
   at = requested else return max(whole_ms(now), earliest)
@@ -106,4 +104,31 @@ fn State.end_stay(edit self, cell: Cell, at: Moment) {
   channel = cell.channel else return
   has_stay = @stays.update((channel, cell.moved_at), stay => { stay.until = at })
   if not has_stay { panic("a mounted cell has a stay") }
+}
+
+// ## Readings
+
+// Gives a reading to the cell that was on the channel when it was taken, which may have left since.
+pub fn State.record(edit self, channel: Name, reading: Reading, now: Moment) {
+  if is_in_future(reading.at, now) { fail Rejection.future }
+  (name, mounted_at) = @occupant(channel, reading.at) else fail Rejection.vacant
+  var cell = @cell(name)
+  if not cell.is_new(reading) { fail Rejection.old }
+
+  first_index = cell.steps_ended
+  for offset, step in cell.record(reading, mounted_at) {
+    @steps.insert((name, first_index + offset), step)
+    @steps.remove((name, first_index + offset - steps_kept))
+  }
+
+  @cells.put(name, cell)
+}
+
+// Returns the cell that was on a channel at some time, and when it was put there.
+fn State.occupant(self, channel: Name, at: Moment) -> (Name, Moment)? {
+  var stays = @stays.all().under(channel).through((channel, at)).reversed()
+  latest = try stays.next()
+  stay = latest.value()
+  if stay.until is some(until) and until <= at { return none }
+  (stay.cell, latest.key().1)
 }

@@ -52,6 +52,7 @@ fn run_command(edit state: State, command: Command, now: Moment) -> Text {
   match command {
     :add_cell(cell, setup) => state.add_cell(cell, setup)
     :change_setup(cell, words) => state.change_setup(cell, words)
+    :record(channel, reading) => state.record(channel, reading, now)
     :mount(cell, channel, at) => return "OK {state.mount(cell, channel, at, now)}"
     :unmount(cell, at) => return "OK {state.unmount(cell, at, now)}"
   }

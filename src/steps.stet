@@ -1,0 +1,89 @@
+// Divides a cell's readings into steps, and integrates the current over each.
+import ./setup { Setup }
+import ./units { Charge, Current, Milliamps, Voltage }
+
+// A positive current charges the cell.
+pub data Reading { at: Moment, current: Current, voltage: Voltage }
+
+// A gap is a time in which we don't know what the cell did.
+pub type Kind = rest | charge | discharge | pulse | gap
+
+pub data Step {
+  kind: Kind,
+  start: Moment,  // the time of its first reading
+  last: Reading,
+  flow: Charge = 0,     // negative if it left the cell
+  half_ms: Int = 0,     // the time over which `flow` was integrated
+  rate: Milliamps = 0,  // the highest current that it held for longer than a pulse
+}
+
+pub type Direction = resting | charging | discharging
+
+// The step that's under way. Any current begins as a pulse, and only becomes a charge or a
+// discharge once its readings span more time than a pulse may take.
+//
+// To find its rate, a run is cut into windows that are each longer than a pulse. No pulse can
+// raise the lowest current of a whole window, and nor can the tail of a constant-voltage hold.
+pub data Run { step: Step, direction: Direction, window_start: Moment, window_low: Milliamps }
+
+pub fn Run.new(first: Reading, setup: Setup) -> Run {
+  direction = direction_of(first, setup)
+  kind: Kind = if direction is :resting { :rest } else { :pulse }
+  Run {
+    step: Step { kind, start: first.at, last: first },
+    direction,
+    window_start: first.at,
+    window_low: first.current.abs(),
+  }
+}
+
+fn direction_of(reading: Reading, setup: Setup) -> Direction {
+  if reading.current.abs() <= setup.current_at(setup.rest) { return :resting }
+  if reading.current > 0 { :charging } else { :discharging }
+}
+
+// Adds the next reading, and returns the steps that it ends. `has_moved` says that the cell was
+// taken off its channel since the previous one.
+//
+// This is the trapezoid rule: each of two readings stands for half of the time between them. So
+// that time is shared fairly if they belong to different steps.
+pub fn Run.add(edit self, reading: Reading, setup: Setup, has_moved: Bool) -> List<Step> {
+  require reading.at > @step.last.at
+
+  previous = @step.last
+  interval = reading.at - previous.at
+  if has_moved or interval > setup.max_interval() {
+    ended = replace(edit self, Run(reading, setup)).step
+    return [ended, Step { kind: :gap, start: previous.at, last: reading }]
+  }
+
+  @step.integrate(previous.current, interval)
+  var ended = List<Step>()
+  if direction_of(reading, setup) == @direction {
+    @extend(reading, setup.max_pulse())
+  } else {
+    ended.push(replace(edit self, Run(reading, setup)).step)
+  }
+
+  @step.integrate(reading.current, interval)
+  ended
+}
+
+// Counts `current` for half of `interval`.
+fn Step.integrate(edit self, current: Current, interval: Duration) {
+  @flow += i128(current.units) * interval.ms()
+  @half_ms += interval.ms()
+}
+
+fn Run.extend(edit self, reading: Reading, max_pulse: Duration) {
+  @step.last = reading
+  if @direction is :resting { return }
+
+  @window_low = min(@window_low, reading.current.abs())
+  if reading.at - @window_start > max_pulse {
+    @step.kind = if @direction is :charging { :charge } else { :discharge }
+    @step.rate = max(@step.rate, @window_low)
+    @window_start = reading.at
+    @window_low = reading.current.abs()
+  }
+}
