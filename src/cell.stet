@@ -1,4 +1,5 @@
 // One cell: what it is, where it is, and how far its test has got.
+import ./cycles { Counter, Cycle }
 import ./setup { Setup }
 import ./steps { Reading, Run, Step }
 import ./units { Name }
@@ -9,7 +10,11 @@ pub data Cell {
   moved_at: Moment = Moment.epoch(),  // when it was last mounted or unmounted
   run: Run? = none,                   // none until its first reading
   steps_ended: Int = 0,
+  counter: Counter = Counter {},
 }
+
+// What a reading brought to an end. It's for the caller to keep.
+pub data Ended { steps: List<Step> = [], cycle: Cycle? = none }
 
 pub fn Cell.last_read_at(self) -> Moment? { @run?.step.last.at }
 
@@ -22,18 +27,25 @@ pub fn Cell.earliest_move(self) -> Moment {
   max(@moved_at, (@last_read_at() else return @moved_at) + 1ms)
 }
 
-// Counts a reading from the channel that the cell was put on at `mounted_at`, and returns the steps
-// that it ends.
-pub fn Cell.record(edit self, reading: Reading, mounted_at: Moment) -> List<Step> {
+// Counts a reading from the channel that the cell was put on at `mounted_at`.
+pub fn Cell.record(edit self, reading: Reading, mounted_at: Moment) -> Ended {
   require @is_new(reading)
 
   var run = @run else {
     @run = Run(reading, @setup)
-    return []
+    return Ended {}
   }
 
-  ended = run.add(reading, @setup, has_moved: run.step.last.at < mounted_at)
+  steps = run.add(reading, @setup, has_moved: run.step.last.at < mounted_at)
   @run = run
-  @steps_ended += ended.size
-  ended
+  @steps_ended += steps.size
+  var cycle: Cycle? = none
+  for step in steps { cycle = @counter.add(step) else cycle }
+  Ended { steps, cycle }
+}
+
+// Returns the cell's cycles in order, given those that `record` has returned.
+pub fn Cell.all_cycles(self, past: List<Cycle>) -> List<Cycle> {
+  run = @run else return []
+  (past + @counter.latest_cycles(run.step)).filter(cycle => not cycle.is_empty())
 }

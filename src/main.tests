@@ -123,3 +123,47 @@ test "a reading that arrives after a move goes to the cell that it was taken fro
     expect column(ask("STEPS b"), "end_v") == ["3.100"]
   })
 }
+
+// Returns the readings of a cycle that begins at the hour `start`, and whose charge and discharge
+// each take `minutes`, up to 100.
+fn cycle_lines(channel: Str, start: Int, minutes: Int, milliamps: Str = "2") -> Text {
+  var lines = List<Text>(), at = start * 3_600
+  for (current, end_voltage) in [("{milliamps}", "4.3"), ("-{milliamps}", "3.0")] {
+    lines.push("READING {channel} {at} 0 3.7")
+    for tenth in 0..=10 {
+      voltage = if tenth == 10 { end_voltage } else { "3.7" }
+      lines.push("READING {channel} {at + tenth * minutes * 6}.001 {current} {voltage}")
+    }
+
+    at += minutes * 60 + 1
+    lines.push("READING {channel} {at - 1}.002 0 3.7")
+  }
+
+  for rest in at..(start + 4) * 3_600 by 900 { lines.push("READING {channel} {rest} 0 3.7") }
+  lines.join("\n")
+}
+
+// Streams one cycle every four hours.
+fn stream(channel: Str, start: Int, minutes: [Int], milliamps: Str = "2") {
+  for index, length in minutes {
+    replies = send(channel, cycle_lines(channel, start + 4 * index, length, milliamps))
+    expect replies.lines().all(reply => reply == "OK")
+  }
+}
+
+test "two cells that swap channels keep their own cycles" {
+  with_server(() => {
+    _ = ask("CELL a {coin_cell}\nCELL b {coin_cell}\nMOUNT a ch1 0\nMOUNT b ch2 0")
+    stream("ch1", start: 0, [60, 57])
+    stream("ch2", start: 0, [30])
+    _ = ask("UNMOUNT a 28800\nMOUNT b ch1 28800\nMOUNT a ch2 28800")
+    stream("ch2", start: 8, [54])
+    stream("ch1", start: 8, [27])
+
+    expect column(ask("CYCLES a"), "cycle") == ["1", "2", "3"]
+    expect column(ask("CYCLES a"), "discharge_mah_g") == ["200.000", "190.000", "180.000"]
+    expect column(ask("CYCLES b"), "cycle") == ["1", "2"]
+    expect column(ask("CYCLES b"), "discharge_mah_g") == ["100.000", "90.000"]
+    expect column(ask("CYCLES a 3"), "cycle") == ["3"]
+  })
+}

@@ -13,7 +13,7 @@ pub type Command =
   | unmount(cell: Name, at: Moment?)
   | record(channel: Name, reading: Reading)
 
-pub type Query = setup(cell: Name) | steps(cell: Name)
+pub type Query = setup(cell: Name) | steps(cell: Name) | cycles(cell: Name, first: Size)
 
 pub fn parse(line: [u8]) -> Request {
   text = line.utf8() else fail Rejection.unknown_command
@@ -33,6 +33,8 @@ pub fn parse(line: [u8]) -> Request {
       :command(:record(parse_name(channel), parse_reading(at, current, voltage)))
     ["SETUP", cell] => :query(:setup(parse_name(cell)))
     ["STEPS", cell] => :query(:steps(parse_name(cell)))
+    ["CYCLES", cell] => :query(:cycles(parse_name(cell), 0))
+    ["CYCLES", cell, first] => :query(:cycles(parse_name(cell), cycle_field(first)))
     [verb, ..] => fail Rejection.usage(form_of(verb) else fail Rejection.unknown_command)
     [] => fail Rejection.unknown_command
   }
@@ -50,6 +52,10 @@ fn parse_reading(at: Str, current: Str, voltage: Str) -> Reading {
 
 fn time_field(word: Str) -> Moment { parse_time(word) else fail Rejection.invalid("time") }
 
+fn cycle_field(word: Str) -> Size {
+  Size.of(word.to_int() else fail Rejection.invalid("cycle")) else fail Rejection.invalid("cycle")
+}
+
 table form_of(verb: Str) -> Str? {
   "CELL"    => "CELL cell key=value..."
   "SET"     => "SET cell key=value..."
@@ -58,5 +64,6 @@ table form_of(verb: Str) -> Str? {
   "READING" => "READING channel time milliamps volts"
   "STEPS"   => "STEPS cell"
   "SETUP"   => "SETUP cell"
+  "CYCLES"  => "CYCLES cell [first]"
   else      => none
 }

@@ -1,4 +1,5 @@
 // Answers queries. Each row of an answer is a line of key=value words.
+import ./cycles { Cycle }
 import ./protocol { Query }
 import ./setup { Setup }
 import ./state { State }
@@ -9,6 +10,7 @@ pub fn rows(state: State, query: Query) -> List<Text> {
   match query {
     :setup(cell) => [state.cell(cell).setup.words().join(" ")]
     :steps(cell) => step_rows(state, cell)
+    :cycles(cell, first) => cycle_rows(state, cell, first)
   }
 }
 
@@ -29,3 +31,30 @@ fn step_row(step: Step, setup: Setup) -> Text {
     "end_v={F64(step.last.voltage).to_fixed(3)}",
   ].join(" ")
 }
+
+fn cycle_rows(state: State, name: Name, first: Int) -> List<Text> {
+  setup = state.cell(name).setup
+  cycles = state.cycles(name).filter(cycle => cycle.number >= first)
+  cycles.map(cycle => cycle_row(cycle, setup))
+}
+
+fn cycle_row(cycle: Cycle, setup: Setup) -> Text {
+  Cycle { charge, discharge, .. } = cycle
+  [
+    "cycle={cycle.number}",
+    "from={shown(charge?.start else discharge?.start)}",
+    "charge_c={fixed(charge.map(leg => setup.c_rate(leg.rate)), 3)}",
+    "discharge_c={fixed(discharge.map(leg => setup.c_rate(leg.rate)), 3)}",
+    "charge_mah_g={fixed(charge.map(leg => setup.per_gram(leg.amount)), 3)}",
+    "discharge_mah_g={fixed(discharge.map(leg => setup.per_gram(leg.amount)), 3)}",
+    "discharge_mah={fixed(discharge.map(leg => milliamp_hours(leg.amount)), 6)}",
+    "pulses={cycle.pulses}",
+  ].join(" ")
+}
+
+// A dash stands for a value that isn't known.
+fn shown<T: Shown>(value: T?) -> Text {
+  if value is some(known) { "{known}" } else { "-" }
+}
+
+fn fixed(value: F64?, places: Size) -> Text { shown(value.map(known => known.to_fixed(places))) }

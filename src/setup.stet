@@ -1,6 +1,6 @@
 // What a researcher says about a cell and its test, as words of the form key=value.
 import ./rejection { Rejection }
-import ./units { Milliamps, Name, Voltage, Volts, parse_decimal }
+import ./units { Charge, Milliamps, Name, milliamp_hours, Voltage, Volts, parse_decimal }
 
 pub type Milligrams = Decimal(4)
 pub type Mass = Milligrams where 0.001 <= it <= 1_000_000
@@ -39,6 +39,9 @@ fn Setup.nominal_milliamp_hours(self) -> Milliamps {
 pub fn Setup.current_at(self, rate: CRate) -> Milliamps {
   @nominal_milliamp_hours().mul(Multiple(rate), :half_even) else panic("the ranges keep this small")
 }
+
+// In mAh for each gram of active material.
+pub fn Setup.per_gram(self, amount: Charge) -> F64 { milliamp_hours(amount) * 1_000.0 / F64(@mass) }
 
 pub fn Setup.c_rate(self, current: Milliamps) -> F64 {
   F64(current) / F64(@nominal_milliamp_hours())

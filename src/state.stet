@@ -2,6 +2,7 @@
 import server/saved_state
 import server/store
 import ./cell { Cell }
+import ./cycles { Cycle }
 import ./steps { Reading, Step }
 import ./rejection { Rejection }
 import ./setup { Setup }
@@ -23,6 +24,7 @@ pub type State {
   pub readonly cells: store.Table<Name, Cell> = store.Table(max_rows: max_cells),
   stays: store.Table<(Name, Moment), Stay> = store.Table(),
   pub readonly steps: store.Table<(Name, Int), Step> = store.Table(),
+  past_cycles: store.Table<(Name, Int), Cycle> = store.Table(),
 }
 
 pub State is store.Tables
@@ -30,12 +32,27 @@ pub State is store.Tables
 pub const database = saved_state.Database<State>.new()
 
 pub State is saved_state.Stored {
-  fn rules(_before: State, _after: State, edit _tx: saved_state.Tx) {}
+  // This runs after every change, and nothing is saved if a rule is broken.
+  fn rules(before: State, after: State, edit tx: saved_state.Tx) {
+    history_is_fixed = after.past_cycles.all_old_rows(before.past_cycles, _ => false)
+    tx.guard_rule("a past cycle is never changed or removed", history_is_fixed)
+
+    numbers_are_kept = after.cells.all_changes(before.cells, (_, old_cell, new_cell) => {
+      old_number = old_cell?.counter.cycle.number else return true
+      new_cell is some(cell) and cell.counter.cycle.number >= old_number
+    })
+
+    tx.guard_rule("a cell's cycle number never goes back", numbers_are_kept)
+  }
 }
 
 // ## Cells
 
 pub fn State.cell(self, name: Name) -> Cell { @cells.get(name) else fail Rejection.no_such_cell }
+
+pub fn State.cycles(self, name: Name) -> List<Cycle> {
+  @cell(name).all_cycles(@past_cycles.all().under(name).values())
+}
 
 pub fn State.add_cell(edit self, name: Name, setup: Setup) {
   if @cells.has(name) { fail Rejection.exists }
@@ -116,7 +133,9 @@ pub fn State.record(edit self, channel: Name, reading: Reading, now: Moment) {
   if not cell.is_new(reading) { fail Rejection.old }
 
   first_index = cell.steps_ended
-  for offset, step in cell.record(reading, mounted_at) {
+  ended = cell.record(reading, mounted_at)
+  if ended.cycle is some(cycle) { @past_cycles.insert((name, cycle.number), cycle) }
+  for offset, step in ended.steps {
     @steps.insert((name, first_index + offset), step)
     @steps.remove((name, first_index + offset - steps_kept))
   }

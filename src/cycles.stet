@@ -1,0 +1,108 @@
+// Gathers steps into cycles. A cycle only holds what was measured, so that it can be judged again
+// if the cell's setup is corrected.
+import ./steps { Reading, Step }
+import ./units { Charge, Milliamps, Voltage }
+
+// What happened outside of charges and discharges, other than rest.
+pub data Disturbance { pulse_flow: Charge = 0, has_gap: Bool = false }
+
+// All of a cycle's charge, or all of its discharge, however many steps that took.
+pub data Leg {
+  start: Moment,
+  last: Reading,
+  amount: Charge,
+  half_ms: Int,
+  rate: Milliamps,
+  longest_pause: Duration = 0s,
+  disturbance: Disturbance,  // from the end of the previous leg to the end of this one
+}
+
+// A charge and the discharge after it. Whatever comes before the first charge is cycle 0.
+pub data Cycle {
+  number: Int = 0,
+  previous_end: Voltage? = none,  // where the discharge before this cycle stopped
+  charge: Leg? = none,
+  discharge: Leg? = none,
+  pulses: Int = 0,
+  is_discharging: Bool = false,
+}
+
+pub data Counter {
+  cycle: Cycle = Cycle {},                    // the latest
+  disturbance: Disturbance = Disturbance {},  // since the last charge or discharge
+}
+
+// Adds a step that has ended. If that begins a cycle, it returns the one before.
+pub fn Counter.add(edit self, step: Step) -> Cycle? {
+  match step.kind {
+    :rest => {}
+    :pulse => {
+      @cycle.pulses += 1
+      @disturbance.pulse_flow += step.flow
+    }
+    :gap => {
+      @disturbance.has_gap = true
+
+      // The discharge may have gone on unseen, even if the next thing that we see is a charge.
+      if edit @cycle.discharge is some(leg) and leg.last.at == step.start {
+        leg.disturbance.has_gap = true
+      }
+    }
+    :discharge => @cycle.discharge = joined(@cycle.discharge, @take_leg(step))
+    :charge => {
+      past = if @cycle.is_charging() { none } else { some(@begin_cycle()) }
+      @cycle.charge = joined(@cycle.charge, @take_leg(step))
+      return past
+    }
+  }
+
+  none
+}
+
+// Returns the cycles that `add` hasn't returned yet, as far as they've got with the step that's
+// under way.
+pub fn Counter.latest_cycles(self, under_way: Step) -> List<Cycle> {
+  var counter = copy self
+  past = counter.add(under_way)
+  latest = Cycle { ..counter.cycle, is_discharging: under_way.kind is :discharge }
+  if past is some(cycle) { [cycle, latest] } else { [latest] }
+}
+
+// Only cycle 0 can be empty.
+pub fn Cycle.is_empty(self) -> Bool { @charge is none and @discharge is none }
+
+fn Cycle.is_charging(self) -> Bool { @charge is not none and @discharge is none }
+
+// Returns the cycle that this ends.
+fn Counter.begin_cycle(edit self) -> Cycle {
+  next = Cycle { number: @cycle.number + 1, previous_end: @cycle.discharge?.last.voltage }
+  replace(edit @cycle, next)
+}
+
+// Makes a leg of one step, and of whatever has disturbed the cell since the step before.
+fn Counter.take_leg(edit self, step: Step) -> Leg {
+  Leg {
+    start: step.start,
+    last: step.last,
+    amount: step.flow.abs(),
+    half_ms: step.half_ms,
+    rate: step.rate,
+    disturbance: replace(edit @disturbance, Disturbance {}),
+  }
+}
+
+fn joined(so_far: Leg?, next: Leg) -> Leg {
+  earlier = so_far else return next
+  Leg {
+    start: earlier.start,
+    last: next.last,
+    amount: earlier.amount + next.amount,
+    half_ms: earlier.half_ms + next.half_ms,
+    rate: max(earlier.rate, next.rate),
+    longest_pause: max(earlier.longest_pause, next.start - earlier.last.at),
+    disturbance: Disturbance {
+      pulse_flow: earlier.disturbance.pulse_flow + next.disturbance.pulse_flow,
+      has_gap: earlier.disturbance.has_gap or next.disturbance.has_gap,
+    },
+  }
+}

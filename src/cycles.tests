@@ -1,0 +1,39 @@
+import ./samples { Bench }
+import ./units { Current, milliamp_hours }
+
+fn capacity(leg: Leg?) -> Text { milliamp_hours(leg?.amount else 0).to_fixed(3) }
+
+test "a cycle is a charge and the discharge after it" {
+  var bench = Bench()
+  bench.cycle(minutes: 60)
+  bench.cycle(minutes: 54)
+  bench.hold(2, minutes: 30, to: 3.9)
+
+  cycles = bench.cycles()
+  expect cycles.map(cycle => cycle.number) == [1, 2, 3]
+  expect cycles.map(cycle => capacity(cycle.charge)) == ["2.000", "1.800", "1.000"]
+  expect cycles.map(cycle => capacity(cycle.discharge)) == ["2.000", "1.800", "0.000"]
+}
+
+test "a discharge before the first charge is cycle 0" {
+  var bench = Bench()
+  bench.hold(-2, minutes: 10, to: 3)
+  bench.cycle(minutes: 60)
+  expect bench.cycles().map(cycle => cycle.number) == [0, 1]
+}
+
+test "pulses, pauses and gaps add no cycle and no capacity" {
+  var bench = Bench()
+  for current in [2, -2] {
+    for _ in 0..2 {
+      bench.hold(Current(current), minutes: 30, to: 3.7)
+      bench.hold(0, minutes: each(1, 600), to: 3.7)
+      bench.pulse(10, seconds: 60)
+      bench.pulse(-10, seconds: 60)
+      bench.stay_silent(minutes: each(0, 600))
+    }
+  }
+
+  [cycle] = bench.cycles() else panic("there should be one cycle")
+  expect (capacity(cycle.charge), capacity(cycle.discharge), cycle.pulses) == ("2.000", "2.000", 8)
+}
