@@ -167,3 +167,16 @@ test "two cells that swap channels keep their own cycles" {
     expect column(ask("CYCLES a 3"), "cycle") == ["3"]
   })
 }
+
+test "correcting a cell's setup judges its cycles again" {
+  with_server(() => {
+    _ = ask("CELL a {coin_cell}\nSET a lower_v=2.5\nMOUNT a ch1 0")
+    stream("ch1", start: 0, [60, 57])
+    expect column(ask("CYCLES a"), "flaw") == ["cut_short", "cut_short"]
+
+    _ = ask("SET a lower_v=3 mass_mg=20")
+    expect column(ask("CYCLES a"), "flaw") == ["-", "-"]
+    expect column(ask("CYCLES a"), "efficiency_pct") == ["100.000", "100.000"]
+    expect column(ask("CYCLES a"), "discharge_mah_g") == ["100.000", "95.000"]
+  })
+}

@@ -1,6 +1,7 @@
 // Answers queries. Each row of an answer is a line of key=value words.
 import ./cycles { Cycle }
 import ./protocol { Query }
+import ./quality
 import ./setup { Setup }
 import ./state { State }
 import ./steps { Step }
@@ -48,7 +49,9 @@ fn cycle_row(cycle: Cycle, setup: Setup) -> Text {
     "charge_mah_g={fixed(charge.map(leg => setup.per_gram(leg.amount)), 3)}",
     "discharge_mah_g={fixed(discharge.map(leg => setup.per_gram(leg.amount)), 3)}",
     "discharge_mah={fixed(discharge.map(leg => milliamp_hours(leg.amount)), 6)}",
+    "efficiency_pct={fixed(quality.efficiency(cycle, setup), 3)}",
     "pulses={cycle.pulses}",
+    "flaw={shown(quality.flaw_of(cycle, setup)?.name)}",
   ].join(" ")
 }
 

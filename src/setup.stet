@@ -1,6 +1,8 @@
 // What a researcher says about a cell and its test, as words of the form key=value.
 import ./rejection { Rejection }
-import ./units { Charge, Milliamps, Name, milliamp_hours, Voltage, Volts, parse_decimal }
+import ./units {
+  Charge, Milliamps, Name, Voltage, Volts, half_ms_per_hour, milliamp_hours, parse_decimal,
+}
 
 pub type Milligrams = Decimal(4)
 pub type Mass = Milligrams where 0.001 <= it <= 1_000_000
@@ -11,15 +13,18 @@ pub type Nominal = MilliampHoursPerGram where 1 <= it <= 10_000
 pub type Multiple = Decimal(6)
 pub type CRate = Multiple where 0 <= it <= 1_000
 
+pub type Margin = Volts where 0 <= it <= 1
 pub type WholeSeconds = Int where 1 <= it <= 86_400
 
 pub data Setup {
-  group: Name,          // Cells in one group are sisters.
-  mass: Mass,           // of the active material
-  nominal: Nominal,     // the capacity that defines 1C
-  lower: Voltage,       // where a full discharge ends
-  upper: Voltage,       // where a full charge ends
-  rest: CRate = 0.002,  // Any current up to this is a rest.
+  group: Name,            // Cells in one group are sisters.
+  mass: Mass,             // of the active material
+  nominal: Nominal,       // the capacity that defines 1C
+  lower: Voltage,         // where a full discharge ends
+  upper: Voltage,         // where a full charge ends
+  margin: Margin = 0.02,  // how near to a limit counts as reaching it
+  hold: CRate? = none,    // A full charge ends with no more current than this.
+  rest: CRate = 0.002,    // Any current up to this is a rest.
   pulse_seconds: WholeSeconds = 60,
   gap_seconds: WholeSeconds = 900,
 }
@@ -34,6 +39,10 @@ pub fn Setup.max_interval(self) -> Duration { 1s * @gap_seconds }
 fn Setup.nominal_milliamp_hours(self) -> Milliamps {
   // Milligrams times mAh/g are thousandths of a mAh, and the two have six places between them.
   Milliamps.units((@mass.units * @nominal.units).ceil_div(1_000))
+}
+
+pub fn Setup.nominal_charge(self) -> Charge {
+  i128(@nominal_milliamp_hours().units) * half_ms_per_hour
 }
 
 pub fn Setup.current_at(self, rate: CRate) -> Milliamps {
@@ -84,6 +93,9 @@ fn Setup.with_value(self, key: Str, value: Str) -> Setup? {
       setup.nominal = try Nominal.of(try parse_decimal<MilliampHoursPerGram>(value))
     "lower_v" => setup.lower = try Voltage.of(try parse_decimal<Volts>(value))
     "upper_v" => setup.upper = try Voltage.of(try parse_decimal<Volts>(value))
+    "margin_v" => setup.margin = try Margin.of(try parse_decimal<Volts>(value))
+    "hold_c" if value == "-" => setup.hold = none
+    "hold_c" => setup.hold = try CRate.of(try parse_decimal<Multiple>(value))
     "rest_c" => setup.rest = try CRate.of(try parse_decimal<Multiple>(value))
     "pulse_s" => setup.pulse_seconds = try WholeSeconds.of(try value.to_int())
     "gap_s" => setup.gap_seconds = try WholeSeconds.of(try value.to_int())
@@ -101,6 +113,8 @@ pub fn Setup.words(self) -> List<Text> {
     "nominal_mah_g={short(@nominal)}",
     "lower_v={short(@lower)}",
     "upper_v={short(@upper)}",
+    "margin_v={short(@margin)}",
+    "hold_c={@hold.map(rate => short(rate)) else "-"}",
     "rest_c={short(@rest)}",
     "pulse_s={@pulse_seconds}",
     "gap_s={@gap_seconds}",

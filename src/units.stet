@@ -16,9 +16,9 @@ pub type Current = Milliamps where -1_000_000 <= it <= 1_000_000
 // An exact amount of charge, as nanoamps times half milliseconds.
 pub type Charge = i128
 
-pub const charge_per_milliamp_hour = 1_000_000 * 2 * 3_600_000
+pub const half_ms_per_hour = 2 * 3_600_000
 
-pub fn milliamp_hours(charge: Charge) -> F64 { F64(charge) / F64(charge_per_milliamp_hour) }
+pub fn milliamp_hours(charge: Charge) -> F64 { F64(charge) / F64(1_000_000 * half_ms_per_hour) }
 
 // Reads a number as an instrument prints it, such as 1.2345678e-01, rounded to D's places.
 pub fn parse_decimal<D: Decimal>(word: Str) -> D? { D.from_float(try word.to_float(), :half_even) }

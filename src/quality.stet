@@ -1,0 +1,88 @@
+// Decides whether a cycle measured what its cell can hold.
+import ./cycles { Cycle, Disturbance, Leg }
+import ./setup { Setup }
+import ./units { Charge, Voltage, Volts }
+
+// How far past a voltage limit, beyond the cell's margin, a step may end.
+const max_overshoot: Volts = 0.1
+
+// How long a charged cell may wait for its discharge, before self-discharge could look like wear.
+const max_storage = 24h
+
+// How far a current may be from its leg's rate.
+const rate_slack_percent = 10
+
+// Why a cycle's capacity can't be compared with another's.
+pub type Flaw =
+  | unfinished    // the discharge hasn't begun, or is still going
+  | gap           // readings are missing between the end of the charge and the end of the discharge
+  | cut_short     // the discharge stopped above the lower limit, or only a pulse took it there
+  | paused        // the discharge stopped for longer than a pulse, and went on later
+  | undercharged  // the charge didn't fill the cell
+  | overshot      // the charge or the discharge ended well outside the limits
+  | pulsed        // pulses took or gave a share of the charge
+  | varied        // the discharge didn't keep to one current
+  | stored        // the cell was left charged for too long
+
+// Returns the first flaw that a cycle has, or none if it's sound.
+pub fn flaw_of(cycle: Cycle, setup: Setup) -> Flaw? {
+  discharge = cycle.discharge else return :unfinished
+  if cycle.is_discharging { return :unfinished }
+  if discharge.disturbance.has_gap { return :gap }
+  if not has_emptied(discharge, setup) { return :cut_short }
+  if discharge.longest_pause > setup.max_pulse() { return :paused }
+
+  charge = cycle.charge else return :undercharged
+  if not has_filled(charge, setup) { return :undercharged }
+  if has_overshot(charge, discharge, setup) { return :overshot }
+  if has_large_pulses(discharge.disturbance, setup) { return :pulsed }
+  if not is_steady(discharge) { return :varied }
+  if discharge.start - charge.last.at > max_storage { return :stored }
+  none
+}
+
+// Returns the discharge as a percentage of the charge. That only means something if the cycle began
+// and ended empty, and all that went in and out was counted.
+pub fn efficiency(cycle: Cycle, setup: Setup) -> F64? {
+  charge = try cycle.charge
+  discharge = try cycle.discharge
+  if cycle.previous_end is some(voltage) and not is_at_bottom(voltage, setup) { return none }
+  if cycle.is_discharging or not has_emptied(discharge, setup) { return none }
+  for leg in [charge, discharge] {
+    if leg.disturbance.has_gap or has_large_pulses(leg.disturbance, setup) { return none }
+  }
+
+  100.0 * F64(discharge.amount) / F64(charge.amount)
+}
+
+fn is_at_bottom(voltage: Voltage, setup: Setup) -> Bool { voltage <= setup.lower + setup.margin }
+
+fn has_emptied(discharge: Leg, setup: Setup) -> Bool {
+  is_at_bottom(discharge.last.voltage, setup) and not has_ended_in_pulse(discharge)
+}
+
+fn has_filled(charge: Leg, setup: Setup) -> Bool {
+  if setup.hold is some(rate) and charge.last.current > setup.current_at(rate) { return false }
+  charge.last.voltage >= setup.upper - setup.margin and not has_ended_in_pulse(charge)
+}
+
+// A strong pulse can push the voltage to a limit long before the cell is full or empty.
+fn has_ended_in_pulse(leg: Leg) -> Bool {
+  i128(leg.last.current.abs().units) * 100 > i128(leg.rate.units) * (100 + rate_slack_percent)
+}
+
+fn has_overshot(charge: Leg, discharge: Leg, setup: Setup) -> Bool {
+  slack = setup.margin + max_overshoot
+  charge.last.voltage > setup.upper + slack or discharge.last.voltage < setup.lower - slack
+}
+
+// Whether pulses moved over a hundredth of the nominal capacity, on balance.
+fn has_large_pulses(disturbance: Disturbance, setup: Setup) -> Bool {
+  disturbance.pulse_flow.abs() * 100 > setup.nominal_charge()
+}
+
+// Whether the mean current was close to the rate.
+fn is_steady(leg: Leg) -> Bool {
+  at_rate: Charge = i128(leg.rate.units) * leg.half_ms
+  (leg.amount - at_rate).abs() * 100 <= at_rate * rate_slack_percent
+}

@@ -1,0 +1,136 @@
+import ./samples { Bench }
+
+fn Bench.last_cycle(self) -> Cycle { @cycles().last() else panic("there's no cycle") }
+fn Bench.flaw(self) -> Flaw? { flaw_of(@last_cycle(), @cell.setup) }
+
+fn Bench.efficiency(self) -> Text? {
+  efficiency(@last_cycle(), @cell.setup).map(e => e.to_fixed(1))
+}
+
+// A cell that has been charged at 1C for an hour.
+fn charged(changes: Str = "") -> Bench {
+  var bench = Bench(changes)
+  bench.hold(2, minutes: 60, to: 4.3)
+  bench.rest()
+  bench
+}
+
+fn Bench.drain(edit self, minutes: Int, to: Voltage = 3) {
+  @hold(-2, minutes, to)
+  @rest()
+}
+
+test "a cycle is sound once its discharge has stopped at the lower limit" {
+  var bench = charged()
+  expect bench.flaw() == :unfinished
+  bench.hold(-2, minutes: 57, to: 3.02)
+  expect bench.flaw() == :unfinished and bench.efficiency() is none
+  bench.rest()
+  expect bench.flaw() is none and bench.efficiency() == "95.0"
+}
+
+test "a discharge that stops early is cut short, and the next cycle has no efficiency" {
+  var bench = charged()
+  bench.drain(minutes: 30, to: 3.021)
+  expect bench.flaw() == :cut_short and bench.efficiency() is none
+  bench.cycle(minutes: 60)
+  expect bench.flaw() is none and bench.efficiency() is none
+  bench.cycle(minutes: 60)
+  expect bench.efficiency() == "100.0"
+}
+
+test "a pulse that reaches a limit doesn't finish a discharge or a charge" {
+  var bench = charged()
+  bench.hold(-2, minutes: 30, to: 3.7)
+  bench.read(10s, -20, 3)
+  bench.rest()
+  expect bench.flaw() == :cut_short
+
+  bench.hold(2, minutes: 10, to: 3.9)
+  bench.read(10s, 20, 4.3)
+  bench.drain(minutes: 30)
+  expect bench.flaw() == :undercharged
+}
+
+test "a discharge that goes on after a pause is flawed, even if it had touched the limit" {
+  var bench = charged()
+  bench.drain(minutes: 30, to: each(3.7, 3))
+  bench.drain(minutes: 30)
+  expect bench.flaw() == :paused and bench.efficiency() == "100.0"
+}
+
+test "a brief pulse inside a discharge leaves it sound" {
+  var bench = charged()
+  bench.hold(-2, minutes: 30, to: 3.7)
+  bench.pulse(each(-4, 0, 4), seconds: 10)
+  bench.drain(minutes: 30)
+  expect bench.flaw() is none
+}
+
+test "a gap before, in or at the end of a discharge is a flaw" {
+  var bench = charged()
+  place = each(0..3)
+  for half in 0..2 {
+    if place == half { bench.stay_silent(minutes: 16) }
+    bench.hold(-2, minutes: 30, to: 3)
+  }
+
+  if place == 2 { bench.stay_silent(minutes: 16) }
+  bench.rest()
+  expect bench.flaw() == :gap and bench.efficiency() is none
+}
+
+test "a gap while an empty cell rests only costs the next cycle its efficiency" {
+  var bench = Bench()
+  bench.cycle(minutes: 60)
+  bench.stay_silent(minutes: 600)
+  bench.rest()
+  expect bench.flaw() is none and bench.efficiency() == "100.0"
+  bench.cycle(minutes: 60)
+  expect bench.flaw() is none and bench.efficiency() is none
+}
+
+test "a charge has to reach the upper limit" {
+  var bench = Bench()
+  if each(false, true) { bench.hold(2, minutes: 30, to: 4.279) }
+  bench.drain(minutes: 30)
+  expect bench.flaw() == :undercharged
+}
+
+test "a charge has to finish its hold" {
+  var bench = Bench("hold_c=0.05")
+  has_finished = each(false, true)
+  bench.hold(2, minutes: 50, to: 4.3)
+  bench.read(5m, if has_finished { 0.1 } else { 0.11 }, 4.3)
+  bench.drain(minutes: 50)
+  expect bench.flaw() == if has_finished { none } else { some(Flaw.undercharged) }
+}
+
+test "a cycle over a wider range of voltage isn't comparable" {
+  var bench = Bench()
+  (top, bottom): (Voltage, Voltage) = each((4.5, 3), (4.3, 2.5))
+  bench.hold(2, minutes: 70, to: top)
+  bench.drain(minutes: 70, to: bottom)
+  expect bench.flaw() == :overshot
+}
+
+test "pulses that drain a charged cell are a flaw" {
+  var bench = charged()
+  for _ in 0..2 { bench.pulse(-2, seconds: 30) }
+  bench.drain(minutes: 59)
+  expect bench.flaw() == :pulsed and bench.efficiency() is none
+}
+
+test "a discharge at two rates is a flaw" {
+  var bench = charged()
+  bench.hold(-0.2, minutes: 300, to: 3.7)
+  bench.drain(minutes: 30)
+  expect bench.flaw() == :varied
+}
+
+test "a discharge after storage is a flaw" {
+  var bench = charged()
+  bench.hold(0, minutes: 24 * 60, to: 4.1)
+  bench.drain(minutes: 40)
+  expect bench.flaw() == :stored
+}
