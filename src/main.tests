@@ -180,3 +180,24 @@ test "correcting a cell's setup judges its cycles again" {
     expect column(ask("CYCLES a"), "discharge_mah_g") == ["100.000", "95.000"]
   })
 }
+
+test "a researcher sees how each rate has faded, and when the cell wore out" {
+  with_server(() => {
+    _ = ask("CELL a {coin_cell} group=nmc\nCELL b {coin_cell}\nMOUNT a ch1 0")
+    stream("ch1", start: 0, [60, 54])
+    stream("ch1", start: 8, [15], milliamps: "4")
+    expect column(ask("CELLS"), "eol_cycle") == ["-", "-"]
+
+    stream("ch1", start: 12, [45])
+    expect column(ask("CYCLES a"), "retention_pct") == ["100.00", "90.00", "100.00", "75.00"]
+    expect ask("FADE a") == """
+      OK 2
+      baseline=1 charge_c=1.000 discharge_c=1.000 cycles=3 baseline_mah_g=200.000 latest=4 latest_mah_g=150.000 retention_pct=75.00 loss_pct_per_cycle=8.3333 eol_cycle=4 eol_at=1970-01-01T13:30:01.001Z
+      baseline=3 charge_c=2.000 discharge_c=2.000 cycles=1 baseline_mah_g=100.000 latest=3 latest_mah_g=100.000 retention_pct=100.00 loss_pct_per_cycle=- eol_cycle=- eol_at=-
+      """
+    expect ask("CELLS nmc") == """
+      OK 1
+      cell=a group=nmc channel=ch1 last_reading=1970-01-01T15:45:02.000Z step=rest cycle=4 flawed=0 retention_pct=75.00 eol_cycle=4 eol_at=1970-01-01T13:30:01.001Z
+      """
+  })
+}

@@ -13,7 +13,12 @@ pub type Command =
   | unmount(cell: Name, at: Moment?)
   | record(channel: Name, reading: Reading)
 
-pub type Query = setup(cell: Name) | steps(cell: Name) | cycles(cell: Name, first: Size)
+pub type Query =
+  | setup(cell: Name)
+  | steps(cell: Name)
+  | cycles(cell: Name, first: Size)
+  | fade(cell: Name)
+  | cells(group: Name?)
 
 pub fn parse(line: [u8]) -> Request {
   text = line.utf8() else fail Rejection.unknown_command
@@ -35,6 +40,9 @@ pub fn parse(line: [u8]) -> Request {
     ["STEPS", cell] => :query(:steps(parse_name(cell)))
     ["CYCLES", cell] => :query(:cycles(parse_name(cell), 0))
     ["CYCLES", cell, first] => :query(:cycles(parse_name(cell), cycle_field(first)))
+    ["FADE", cell] => :query(:fade(parse_name(cell)))
+    ["CELLS"] => :query(:cells(none))
+    ["CELLS", group] => :query(:cells(parse_name(group)))
     [verb, ..] => fail Rejection.usage(form_of(verb) else fail Rejection.unknown_command)
     [] => fail Rejection.unknown_command
   }
@@ -65,5 +73,7 @@ table form_of(verb: Str) -> Str? {
   "STEPS"   => "STEPS cell"
   "SETUP"   => "SETUP cell"
   "CYCLES"  => "CYCLES cell [first]"
+  "FADE"    => "FADE cell"
+  "CELLS"   => "CELLS [group]"
   else      => none
 }

@@ -1,5 +1,6 @@
 // Answers queries. Each row of an answer is a line of key=value words.
 import ./cycles { Cycle }
+import ./fade { Comparison }
 import ./protocol { Query }
 import ./quality
 import ./setup { Setup }
@@ -7,11 +8,15 @@ import ./state { State }
 import ./steps { Step }
 import ./units { Name, milliamp_hours }
 
+const cycles_per_page = 10_000
+
 pub fn rows(state: State, query: Query) -> List<Text> {
   match query {
     :setup(cell) => [state.cell(cell).setup.words().join(" ")]
     :steps(cell) => step_rows(state, cell)
     :cycles(cell, first) => cycle_rows(state, cell, first)
+    :fade(cell) => fade_rows(state, cell)
+    :cells(group) => state.names_in(group).map(cell => cell_row(state, cell))
   }
 }
 
@@ -35,11 +40,14 @@ fn step_row(step: Step, setup: Setup) -> Text {
 
 fn cycle_rows(state: State, name: Name, first: Int) -> List<Text> {
   setup = state.cell(name).setup
-  cycles = state.cycles(name).filter(cycle => cycle.number >= first)
-  cycles.map(cycle => cycle_row(cycle, setup))
+  cycles = state.cycles(name)
+  comparisons = Map.of(fade.compare(cycles, setup), each => (each.cycle.number, each))
+  wanted = cycles.filter(cycle => cycle.number >= first)
+  wanted.first_items(cycles_per_page)
+    .map(cycle => cycle_row(cycle, comparisons.get(cycle.number), setup))
 }
 
-fn cycle_row(cycle: Cycle, setup: Setup) -> Text {
+fn cycle_row(cycle: Cycle, comparison: Comparison?, setup: Setup) -> Text {
   Cycle { charge, discharge, .. } = cycle
   [
     "cycle={cycle.number}",
@@ -50,9 +58,57 @@ fn cycle_row(cycle: Cycle, setup: Setup) -> Text {
     "discharge_mah_g={fixed(discharge.map(leg => setup.per_gram(leg.amount)), 3)}",
     "discharge_mah={fixed(discharge.map(leg => milliamp_hours(leg.amount)), 6)}",
     "efficiency_pct={fixed(quality.efficiency(cycle, setup), 3)}",
+    "retention_pct={fixed(comparison?.retention(), 2)}",
+    "baseline={shown(comparison?.baseline.number)}",
     "pulses={cycle.pulses}",
     "flaw={shown(quality.flaw_of(cycle, setup)?.name)}",
   ].join(" ")
+}
+
+// Has a row for each baseline.
+fn fade_rows(state: State, name: Name) -> List<Text> {
+  setup = state.cell(name).setup
+  by_baseline = fade.compare(state.cycles(name), setup).group_by(each => each.baseline.number)
+  by_baseline.map((_, series) => fade_row(series, setup))
+}
+
+fn fade_row(series: [Comparison], setup: Setup) -> Text {
+  latest = series.last() else panic("a baseline is in its own series")
+  [
+    "baseline={latest.baseline.number}",
+    "charge_c={fixed(setup.c_rate(latest.baseline.charge_rate), 3)}",
+    "discharge_c={fixed(setup.c_rate(latest.baseline.discharge_rate), 3)}",
+    "cycles={series.size}",
+    "baseline_mah_g={fixed(setup.per_gram(latest.baseline.capacity), 3)}",
+    "latest={latest.cycle.number}",
+    "latest_mah_g={fixed(setup.per_gram(latest.cycle.capacity), 3)}",
+    "retention_pct={fixed(latest.retention(), 2)}",
+    "loss_pct_per_cycle={fixed(latest.loss_per_cycle(), 4)}",
+    end_of_life_words(series, setup),
+  ].join(" ")
+}
+
+fn cell_row(state: State, name: Name) -> Text {
+  cell = state.cell(name)
+  cycles = state.cycles(name)
+  comparisons = fade.compare(cycles, cell.setup)
+  flaws = cycles.filter_map(cycle => quality.flaw_of(cycle, cell.setup))
+  [
+    "cell={name}",
+    "group={cell.setup.group}",
+    "channel={shown(cell.channel)}",
+    "last_reading={shown(cell.last_read_at())}",
+    "step={shown(cell.run?.step.kind.name)}",
+    "cycle={shown(cycles.last()?.number)}",
+    "flawed={flaws.count(flaw => flaw is not :unfinished)}",
+    "retention_pct={fixed(comparisons.last()?.retention(), 2)}",
+    end_of_life_words(comparisons, cell.setup),
+  ].join(" ")
+}
+
+fn end_of_life_words(comparisons: [Comparison], setup: Setup) -> Text {
+  worn = fade.end_of_life(comparisons, setup)
+  "eol_cycle={shown(worn?.cycle.number)} eol_at={shown(worn?.cycle.at)}"
 }
 
 // A dash stands for a value that isn't known.

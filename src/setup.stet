@@ -14,6 +14,7 @@ pub type Multiple = Decimal(6)
 pub type CRate = Multiple where 0 <= it <= 1_000
 
 pub type Margin = Volts where 0 <= it <= 1
+pub type Percent = Int where 1 <= it <= 100
 pub type WholeSeconds = Int where 1 <= it <= 86_400
 
 pub data Setup {
@@ -27,6 +28,8 @@ pub data Setup {
   rest: CRate = 0.002,    // Any current up to this is a rest.
   pulse_seconds: WholeSeconds = 60,
   gap_seconds: WholeSeconds = 900,
+  end_of_life_percent: Percent = 80,  // of the baseline's capacity
+  formation: Size = 0,                // This many cycles are left out before a baseline is taken.
 }
 
 // The longest that a pulse can be.
@@ -99,6 +102,8 @@ fn Setup.with_value(self, key: Str, value: Str) -> Setup? {
     "rest_c" => setup.rest = try CRate.of(try parse_decimal<Multiple>(value))
     "pulse_s" => setup.pulse_seconds = try WholeSeconds.of(try value.to_int())
     "gap_s" => setup.gap_seconds = try WholeSeconds.of(try value.to_int())
+    "eol_pct" => setup.end_of_life_percent = try Percent.of(try value.to_int())
+    "formation" => setup.formation = try Size.of(try value.to_int())
     else => return none
   }
 
@@ -118,6 +123,8 @@ pub fn Setup.words(self) -> List<Text> {
     "rest_c={short(@rest)}",
     "pulse_s={@pulse_seconds}",
     "gap_s={@gap_seconds}",
+    "eol_pct={@end_of_life_percent}",
+    "formation={@formation}",
   ]
 }
 

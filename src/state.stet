@@ -50,6 +50,16 @@ pub State is saved_state.Stored {
 
 pub fn State.cell(self, name: Name) -> Cell { @cells.get(name) else fail Rejection.no_such_cell }
 
+// Returns the names of a group's cells in order, or of every cell if there's no group.
+pub fn State.names_in(self, group: Name?) -> List<Name> {
+  var names = List<Name>()
+  for row in @cells.all() {
+    if group is none or group == row.value().setup.group { names.push(row.key()) }
+  }
+
+  names
+}
+
 pub fn State.cycles(self, name: Name) -> List<Cycle> {
   @cell(name).all_cycles(@past_cycles.all().under(name).values())
 }
