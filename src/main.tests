@@ -201,3 +201,26 @@ test "a researcher sees how each rate has faded, and when the cell wore out" {
       """
   })
 }
+
+test "sisters are compared at the latest cycle that most have finished" {
+  with_server(() => {
+    for name in ["a", "b", "c", "d"] {
+      _ = ask("CELL {name} {coin_cell} group=nmc\nMOUNT {name} ch-{name} 0")
+    }
+
+    expect ask("SISTERS lfp") == "ERR no_such_group"
+    expect ask("SISTERS nmc") == "OK 0"
+
+    _ = ask("SET c lower_v=2.5")
+    stream("ch-a", start: 0, [60, 60, 60])
+    stream("ch-b", start: 0, [60, 54])
+    stream("ch-c", start: 0, [30, 30])
+    report = ask("SISTERS nmc")
+    expect column(report, "cycle") == ["2", "2", "2", "2"]
+    expect column(report, "flaw") == ["-", "-", "cut_short", "no_such_cycle"]
+    expect column(report, "mean_mah_g") == ["190.000", "190.000"]
+    expect column(report, "from_mean_pct") == ["5.26", "-5.26"]
+    expect column(report, "retention_pct") == ["100.00", "90.00", "-"]
+    expect column(ask("SISTERS nmc 1"), "sd_mah_g") == ["0.000", "0.000"]
+  })
+}

@@ -19,6 +19,7 @@ pub type Query =
   | cycles(cell: Name, first: Size)
   | fade(cell: Name)
   | cells(group: Name?)
+  | sisters(group: Name, cycle: Size?)
 
 pub fn parse(line: [u8]) -> Request {
   text = line.utf8() else fail Rejection.unknown_command
@@ -43,6 +44,8 @@ pub fn parse(line: [u8]) -> Request {
     ["FADE", cell] => :query(:fade(parse_name(cell)))
     ["CELLS"] => :query(:cells(none))
     ["CELLS", group] => :query(:cells(parse_name(group)))
+    ["SISTERS", group] => :query(:sisters(parse_name(group), none))
+    ["SISTERS", group, cycle] => :query(:sisters(parse_name(group), cycle_field(cycle)))
     [verb, ..] => fail Rejection.usage(form_of(verb) else fail Rejection.unknown_command)
     [] => fail Rejection.unknown_command
   }
@@ -75,5 +78,6 @@ table form_of(verb: Str) -> Str? {
   "CYCLES"  => "CYCLES cell [first]"
   "FADE"    => "FADE cell"
   "CELLS"   => "CELLS [group]"
+  "SISTERS" => "SISTERS group [cycle]"
   else      => none
 }

@@ -7,6 +7,7 @@ pub type Rejection =
   | missing(Text)  // this setting has no default
   | exists
   | no_such_cell
+  | no_such_group
   | too_many_cells
   | occupied(cell: Text)  // the channel holds this cell
   | not_mounted
@@ -23,6 +24,7 @@ pub fn Rejection.reply(self) -> Text {
     :missing(setting) => "ERR missing {setting}"
     :exists => "ERR exists"
     :no_such_cell => "ERR no_such_cell"
+    :no_such_group => "ERR no_such_group"
     :too_many_cells => "ERR too_many_cells"
     :occupied(cell) => "ERR occupied {cell}"
     :not_mounted => "ERR not_mounted"

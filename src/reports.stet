@@ -3,7 +3,9 @@ import ./cycles { Cycle }
 import ./fade { Comparison }
 import ./protocol { Query }
 import ./quality
+import ./rejection { Rejection }
 import ./setup { Setup }
+import ./sisters { Sister }
 import ./state { State }
 import ./steps { Step }
 import ./units { Name, milliamp_hours }
@@ -17,6 +19,7 @@ pub fn rows(state: State, query: Query) -> List<Text> {
     :cycles(cell, first) => cycle_rows(state, cell, first)
     :fade(cell) => fade_rows(state, cell)
     :cells(group) => state.names_in(group).map(cell => cell_row(state, cell))
+    :sisters(group, cycle) => sister_rows(state, group, cycle)
   }
 }
 
@@ -109,6 +112,65 @@ fn cell_row(state: State, name: Name) -> Text {
 fn end_of_life_words(comparisons: [Comparison], setup: Setup) -> Text {
   worn = fade.end_of_life(comparisons, setup)
   "eol_cycle={shown(worn?.cycle.number)} eol_at={shown(worn?.cycle.at)}"
+}
+
+// Has a row for each cell of the group: first each set of peers, and then the cells that have no
+// sound cycle at that number. It's empty if no number was given and no cell has a sound cycle.
+fn sister_rows(state: State, group: Name, requested: Int?) -> List<Text> {
+  names = state.names_in(group)
+  if names.is_empty() { fail Rejection.no_such_group }
+  number = requested
+    else sisters.best_cycle_to_compare(names.map(name => sound_numbers(state, name)))
+    else return []
+
+  var sound = List<Sister>(), details = Map<Name, Text>(), left_out = List<Text>()
+  for name in names {
+    setup = state.cell(name).setup
+    cycles = state.cycles(name)
+    cycle = cycles.first_where(each => each.number == number) else {
+      left_out.push("cell={name} set=- cycle={number} flaw=no_such_cycle")
+      continue
+    }
+
+    comparison = fade.compare(cycles, setup).first_where(each => each.cycle.number == number)
+    row = cycle_row(cycle, comparison, setup)
+    if fade.measure(cycle, setup) is some(measured) {
+      sound.push(Sister { name, setup, cycle: measured })
+      details[name] = row
+    } else {
+      left_out.push("cell={name} set=- {row}")
+    }
+  }
+
+  peer_rows(sound, details) + left_out
+}
+
+fn sound_numbers(state: State, name: Name) -> List<Int> {
+  setup = state.cell(name).setup
+  state.cycles(name).filter_map(cycle => fade.measure(cycle, setup)?.number)
+}
+
+// `details` has the words about each sister's own cycle.
+fn peer_rows(sound: [Sister], details: Map<Name, Text>) -> List<Text> {
+  var lines = List<Text>()
+  for index, peers in sisters.sort_into_peers(sound) {
+    mean = peers.mean()
+    deviation = peers.standard_deviation()
+    for sister in peers.members {
+      words = [
+        "cell={sister.name}",
+        "set={index + 1}",
+        "peers={peers.members.size}",
+        "mean_mah_g={fixed(mean, 3)}",
+        "sd_mah_g={fixed(deviation, 3)}",
+        "from_mean_pct={fixed(sister.percent_above(mean), 2)}",
+        details.get(sister.name) else panic("each sister has its details"),
+      ]
+      lines.push(words.join(" "))
+    }
+  }
+
+  lines
 }
 
 // A dash stands for a value that isn't known.
