@@ -1,6 +1,6 @@
 // These tests run the real main on a simulated network, disk and clock.
 import tasks
-import server/scenarios { power_loss, start, write_bytes }
+import server/scenarios { power_loss, set_disk_fault, start, write_bytes }
 import ./samples { coin_cell }
 
 with scenarios
@@ -222,5 +222,87 @@ test "sisters are compared at the latest cycle that most have finished" {
     expect column(report, "from_mean_pct") == ["5.26", "-5.26"]
     expect column(report, "retention_pct") == ["100.00", "90.00", "-"]
     expect column(ask("SISTERS nmc 1"), "sd_mah_g") == ["0.000", "0.000"]
+  })
+}
+
+test "lines that arrive together are answered in order, and a bad reading doesn't spoil the rest" {
+  with_server(() => {
+    _ = ask("CELL a {coin_cell}\nMOUNT a ch1 0")
+    replies = send(
+      "ch1",
+      """
+        READING ch1 0 2 3.5
+        READING ch1 1
+        READING ch1 0 9 3.5
+        READING ch1 900 2 3.6
+        UNMOUNT a 901
+        READING ch1 902 2 3.6
+        """,
+    )
+    expect replies == """
+      OK
+      ERR usage READING channel time milliamps volts
+      ERR old
+      OK
+      OK 1970-01-01T00:15:01.000Z
+      ERR vacant
+      """
+    expect column(ask("CYCLES a"), "charge_mah_g") == ["50.000"]
+  })
+}
+
+test "two connections that send the same readings at once count them once" {
+  with_server(() => {
+    _ = ask("CELL a {coin_cell}\nMOUNT a ch1 0")
+    lines = cycle_lines("ch1", start: 0, minutes: 60)
+    replies = simulate(only: [], () => tasks.map(["old", "new"], link => send(link, lines)))
+    expect replies.join("\n").lines().count(reply => reply == "OK") == lines.lines().size
+    expect column(ask("CYCLES a"), "discharge_mah_g") == ["200.000"]
+  })
+}
+
+test "a reading that races with a move is counted only if the move is refused" {
+  with_server(() => {
+    _ = ask("CELL a {coin_cell}\nMOUNT a ch1 0")
+    replies = simulate(
+      only: [],
+      () => tasks.map(["READING ch1 100 2 3.5", "MOUNT a ch2 50"], line => send(line, line)),
+    )
+    expect replies == ["OK", "ERR too_early 1970-01-01T00:01:40.001Z"]
+      or replies == ["ERR vacant", "OK 1970-01-01T00:00:50.000Z"]
+  })
+}
+
+test "a channel is cut off when its readings can't be saved, and can send them again" {
+  with_server(() => {
+    _ = ask("CELL a {coin_cell}\nMOUNT a ch1 0")
+    set_disk_fault(:full)
+    reply = write_bytes("first", "{cycle_lines("ch1", start: 0, minutes: 60)}\n", 10s)
+    expect reply.bytes() == "ERR down\n" and reply.is_closed()
+    expect ask("CYCLES a") == "OK 0"
+
+    set_disk_fault(:ok)
+    stream("ch1", start: 0, [60])
+    expect column(ask("CYCLES a"), "discharge_mah_g") == ["200.000"]
+  })
+}
+
+// This runs many times, each with a crash, a power loss or a disk fault at a different moment.
+test "whatever fails, confirmed readings are kept, and sending them all again counts each once" {
+  with_server(() => {
+    _ = ask("CELL a {coin_cell}\nMOUNT a ch1 0")
+    stream("ch1", start: 0, [60])
+    lines = cycle_lines("ch1", start: 4, minutes: 45)
+    first_replies = simulate(() => send("first", lines)).lines().map(reply => Text(reply))
+
+    second_replies = send("second", lines)
+    for index, reply in second_replies.lines() {
+      if first_replies.get(index) == "OK" { expect reply == "ERR old" }
+    }
+
+    power_loss()
+    start([])
+    expect column(send("later", "CYCLES a"), "discharge_mah_g") == ["200.000", "150.000"]
+    expect column(send("later", "CELLS"), "eol_cycle") == ["2"]
   })
 }

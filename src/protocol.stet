@@ -11,7 +11,6 @@ pub type Command =
   | change_setup(cell: Name, words: List<Text>)
   | mount(cell: Name, channel: Name, at: Moment?)
   | unmount(cell: Name, at: Moment?)
-  | record(channel: Name, reading: Reading)
 
 pub type Query =
   | setup(cell: Name)
@@ -21,6 +20,7 @@ pub type Query =
   | cells(group: Name?)
   | sisters(group: Name, cycle: Size?)
 
+// Reads any line but a reading.
 pub fn parse(line: [u8]) -> Request {
   text = line.utf8() else fail Rejection.unknown_command
   words = text.words().map(word => Text(word))
@@ -35,8 +35,6 @@ pub fn parse(line: [u8]) -> Request {
       :command(:mount(parse_name(cell), parse_name(channel), time_field(at)))
     ["UNMOUNT", cell] => :command(:unmount(parse_name(cell), none))
     ["UNMOUNT", cell, at] => :command(:unmount(parse_name(cell), time_field(at)))
-    ["READING", channel, at, current, voltage] =>
-      :command(:record(parse_name(channel), parse_reading(at, current, voltage)))
     ["SETUP", cell] => :query(:setup(parse_name(cell)))
     ["STEPS", cell] => :query(:steps(parse_name(cell)))
     ["CYCLES", cell] => :query(:cycles(parse_name(cell), 0))
@@ -51,14 +49,22 @@ pub fn parse(line: [u8]) -> Request {
   }
 }
 
-fn parse_reading(at: Str, current: Str, voltage: Str) -> Reading {
+pub fn is_reading(line: [u8]) -> Bool { line.words().first() is some(verb) and verb == "READING" }
+
+// Returns the channel and its reading.
+pub fn parse_reading(line: [u8]) -> (Name, Reading) {
+  text = line.utf8_lossy()
+  [_, channel, at, current, voltage] =
+    text.words().list() else fail Rejection.usage("READING channel time milliamps volts")
   milliamps = parse_decimal<Milliamps>(current) else fail Rejection.invalid("current")
   volts = parse_decimal<Volts>(voltage) else fail Rejection.invalid("voltage")
-  Reading {
+  reading = Reading {
     at: time_field(at),
     current: Current.of(milliamps) else fail Rejection.invalid("current"),
     voltage: Voltage.of(volts) else fail Rejection.invalid("voltage"),
   }
+
+  (parse_name(channel), reading)
 }
 
 fn time_field(word: Str) -> Moment { parse_time(word) else fail Rejection.invalid("time") }
@@ -72,7 +78,6 @@ table form_of(verb: Str) -> Str? {
   "SET"     => "SET cell key=value..."
   "MOUNT"   => "MOUNT cell channel [time]"
   "UNMOUNT" => "UNMOUNT cell [time]"
-  "READING" => "READING channel time milliamps volts"
   "STEPS"   => "STEPS cell"
   "SETUP"   => "SETUP cell"
   "CYCLES"  => "CYCLES cell [first]"

@@ -10,6 +10,7 @@ import ./reports
 import ./state { State, database }
 
 const max_line_size = 1_024
+const max_readings_per_change = 1_000
 
 // A channel may say nothing for a long time while its cell rests.
 pub const options: listener.Options = listener.Options {
@@ -23,11 +24,13 @@ pub fn handle_connection(edit connection: listener.Connection) {
   loop {
     connection.mark_idle()  // A shutdown doesn't wait for a connection that is between requests.
     line = connection.read_line(max_line_size)
-    reply = respond(line) catch e {
+    lines = with_waiting_readings(edit connection, line)
+    reply = respond(lines) catch e {
       match e {
         // The client may be speaking another protocol, so its later lines mustn't run as commands.
         Rejection(:unknown_command) => return connection.send("ERR unknown_command\n")
         Rejection(rejection) => rejection.reply()
+        // Going on could save a later reading, and the lost ones couldn't be sent again after that.
         error.Error(failure) => {
           Log.line("the store failed: {failure}")
           return connection.send("ERR down\n")
@@ -39,12 +42,55 @@ pub fn handle_connection(edit connection: listener.Connection) {
   }
 }
 
-fn respond(line: [u8]) -> Text {
-  match protocol.parse(line) {
+// If `first` is a reading, adds those that have already arrived behind it. They're saved together,
+// so a channel with a backlog doesn't wait for the disk at every line.
+fn with_waiting_readings(
+  edit connection: listener.Connection,
+  take first: List<u8>,
+) -> List<List<u8>> {
+  var lines: List<List<u8>> = [first]
+  if not protocol.is_reading(lines[0]) { return lines }
+  while lines.size < max_readings_per_change and begins_with_reading(connection.buffered()) {
+    lines.push(connection.read_line(max_line_size))
+  }
+
+  lines
+}
+
+fn begins_with_reading(input: [u8]) -> Bool {
+  (line, rest) = input.cut('\n')
+  rest is not none and line.size <= max_line_size and protocol.is_reading(line)
+}
+
+// Answers a run of readings, or one line of any other kind.
+fn respond(lines: [List<u8>]) -> Text {
+  if protocol.is_reading(lines[0]) {
+    return database.change(rules.no_caller(), (state, tx) => record_all(edit state, lines, tx.now))
+  }
+
+  match protocol.parse(lines[0]) {
     :command(command) =>
       database.change(rules.no_caller(), (state, tx) => run_command(edit state, command, tx.now))
     :query(query) => answer(query)
   }
+}
+
+// Returns a line of reply for each reading. One that's refused doesn't affect the others.
+fn record_all(edit state: State, lines: [List<u8>], now: Moment) -> Text {
+  var replies = List<Text>()
+  for line in lines {
+    reply = {
+      (channel, reading) = protocol.parse_reading(line)
+      state.record(channel, reading, now)
+      Text("OK")
+    } catch rejection {
+      rejection.reply()
+    }
+
+    replies.push(reply)
+  }
+
+  replies.join("\n")
 }
 
 // Returns the reply.
@@ -52,7 +98,6 @@ fn run_command(edit state: State, command: Command, now: Moment) -> Text {
   match command {
     :add_cell(cell, setup) => state.add_cell(cell, setup)
     :change_setup(cell, words) => state.change_setup(cell, words)
-    :record(channel, reading) => state.record(channel, reading, now)
     :mount(cell, channel, at) => return "OK {state.mount(cell, channel, at, now)}"
     :unmount(cell, at) => return "OK {state.unmount(cell, at, now)}"
   }
