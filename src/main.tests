@@ -306,3 +306,13 @@ test "whatever fails, confirmed readings are kept, and sending them all again co
     expect column(send("later", "CELLS"), "eol_cycle") == ["2"]
   })
 }
+
+test "with TOKENS set, nothing can be read or changed without one" {
+  token = "0123456789abcdef0123456789abcdef"
+  scenarios.run(main, settings: ["--listen", "127.0.0.1:8090", "TOKENS=lab:{token}"], () => {
+    first_line = each("CELLS", "AUTH", "AUTH ", "AUTH lab", "READING ch1 0 2 3.5")
+    reply = write_bytes("stranger", "{first_line}\nCELL a {coin_cell}\n", 1s)
+    expect reply.bytes() == "ERR denied\n" and reply.is_closed()
+    expect ask("AUTH {token}\nCELLS") == "OK\nOK 0"
+  })
+}

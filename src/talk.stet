@@ -1,6 +1,8 @@
 // Handles one connection. A write gets its reply only once it's on disk.
 import error
 import net
+import server/auth_throttle
+import server/config
 import server/listener
 import server/rules
 import server/store
@@ -20,7 +22,9 @@ pub const options: listener.Options = listener.Options {
   files_per_connection: 0,
 }
 
-pub fn handle_connection(edit connection: listener.Connection) {
+pub fn handle_connection(edit connection: listener.Connection, tokens: config.Tokens?) {
+  if tokens is some(known) and not sign_in(edit connection, known) { return }
+
   loop {
     connection.mark_idle()  // A shutdown doesn't wait for a connection that is between requests.
     line = connection.read_line(max_line_size)
@@ -40,6 +44,16 @@ pub fn handle_connection(edit connection: listener.Connection) {
 
     connection.send("{reply}\n")
   }
+}
+
+// Answers the first line, and returns whether it was AUTH with a known token.
+fn sign_in(edit connection: listener.Connection, tokens: config.Tokens) -> Bool {
+  connection.mark_idle()
+  line = connection.read_line(max_line_size).utf8_lossy()
+  is_known = line.strip_prefix("AUTH ") is some(token)
+    and auth_throttle.verify_token_text(connection.socket, token, tokens) is :valid(_)
+  connection.send(if is_known { "OK\n" } else { "ERR denied\n" })
+  is_known
 }
 
 // If `first` is a reading, adds those that have already arrived behind it. They're saved together,
