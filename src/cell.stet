@@ -16,6 +16,9 @@ pub data Cell {
 // What a reading brought to an end. It's for the caller to keep.
 pub data Ended { steps: List<Step> = [], cycle: Cycle? = none }
 
+// The number of the latest cycle that `all_cycles` gives.
+pub spec fn Cell.cycle_number(self) -> Int { @counter.number_with(@run?.step.kind else :rest) }
+
 pub fn Cell.last_read_at(self) -> Moment? { @run?.step.last.at }
 
 pub fn Cell.is_new(self, reading: Reading) -> Bool {
@@ -30,6 +33,17 @@ pub fn Cell.earliest_move(self) -> Moment {
 // Counts a reading from the channel that the cell was put on at `mounted_at`.
 pub fn Cell.record(edit self, reading: Reading, mounted_at: Moment) -> Ended {
   require @is_new(reading)
+
+  claim not @is_new(reading)
+  claim @channel == old @channel and @moved_at == old @moved_at
+
+  // The number only changes when a charging current has outlasted a pulse, and then by one.
+  claim if @cycle_number() != old @cycle_number() {
+    @cycle_number() == old @cycle_number() + 1
+      and reading.current > 0
+      and @run is some(charging)
+      and reading.at - charging.step.start > @setup.max_pulse()
+  }
 
   var run = @run else {
     @run = Run(reading, @setup)

@@ -1,6 +1,6 @@
 // Gathers steps into cycles. A cycle only holds what was measured, so that it can be judged again
 // if the cell's setup is corrected.
-import ./steps { Reading, Step }
+import ./steps { Kind, Reading, Step }
 import ./units { Charge, Milliamps, Voltage }
 
 // What happened outside of charges and discharges, other than rest.
@@ -32,8 +32,29 @@ pub data Counter {
   disturbance: Disturbance = Disturbance {},  // since the last charge or discharge
 }
 
+// The latest cycle's number, once a step of this kind is counted. Only a charge raises it, and only
+// if it's the first, or there's been a discharge since the one before.
+pub spec fn Counter.number_with(self, kind: Kind) -> Int {
+  is_due = @cycle.charge is none or @cycle.discharge is not none
+  if kind is :charge and is_due { @cycle.number + 1 } else { @cycle.number }
+}
+
+spec fn amount_of(leg: Leg?) -> Int {
+  if leg is some(known) { known.amount } else { 0 }
+}
+
 // Adds a step that has ended. If that begins a cycle, it returns the one before.
 pub fn Counter.add(edit self, step: Step) -> Cycle? {
+  claim @cycle.number == (old self).number_with(step.kind)
+  claim result == if @cycle.number == old @cycle.number { none } else { some(old @cycle) }
+
+  // Rests, pulses and gaps add nothing to a capacity, and a charge or a discharge adds all it has.
+  spec earlier = if result is none { old @cycle } else { Cycle {} }
+  claim amount_of(@cycle.charge)
+    == amount_of(earlier.charge) + if step.kind is :charge { step.flow.abs() } else { 0 }
+  claim amount_of(@cycle.discharge)
+    == amount_of(earlier.discharge) + if step.kind is :discharge { step.flow.abs() } else { 0 }
+
   match step.kind {
     :rest => {}
     :pulse => {
@@ -62,6 +83,8 @@ pub fn Counter.add(edit self, step: Step) -> Cycle? {
 // Returns the cycles that `add` hasn't returned yet, as far as they've got with the step that's
 // under way.
 pub fn Counter.latest_cycles(self, under_way: Step) -> List<Cycle> {
+  claim result.last()?.number == @number_with(under_way.kind)
+
   var counter = copy self
   past = counter.add(under_way)
   latest = Cycle { ..counter.cycle, is_discharging: under_way.kind is :discharge }

@@ -17,6 +17,8 @@ pub data Step {
   rate: Milliamps = 0,  // the highest current that it held for longer than a pulse
 }
 
+pub spec fn Step.is_sustained(self) -> Bool { @kind is :charge | :discharge }
+
 pub type Direction = resting | charging | discharging
 
 // The step that's under way. Any current begins as a pulse, and only becomes a charge or a
@@ -25,6 +27,14 @@ pub type Direction = resting | charging | discharging
 // To find its rate, a run is cut into windows that are each longer than a pulse. No pulse can
 // raise the lowest current of a whole window, and nor can the tail of a constant-voltage hold.
 pub data Run { step: Step, direction: Direction, window_start: Moment, window_low: Milliamps }
+  where step.start <= window_start <= step.last.at and direction.allows(step.kind)
+
+table Direction.allows(self, kind: Kind) -> Bool {
+  :resting     | :rest                => true
+  :charging    | :pulse or :charge    => true
+  :discharging | :pulse or :discharge => true
+  _            | _                    => false
+}
 
 pub fn Run.new(first: Reading, setup: Setup) -> Run {
   direction = direction_of(first, setup)
@@ -49,6 +59,28 @@ fn direction_of(reading: Reading, setup: Setup) -> Direction {
 // that time is shared fairly if they belong to different steps.
 pub fn Run.add(edit self, reading: Reading, setup: Setup, has_moved: Bool) -> List<Step> {
   require reading.at > @step.last.at
+
+  // The steps hold all the charge that the trapezoid rule gives, and a gap holds none.
+  spec before = old @step
+  spec is_gap = has_moved or reading.at - before.last.at > setup.max_interval()
+  spec trapezoid =
+    (before.last.current.units + reading.current.units) * (reading.at - before.last.at).ms()
+  claim result.sum(step => step.flow) + @step.flow
+    == before.flow + if is_gap { 0 } else { trapezoid }
+  claim result.any(step => step.kind is :gap) or not is_gap
+
+  // A step ends as what it was, and only a gap can come between it and the next.
+  claim result.size <= 2 and @step.last == reading
+  claim if result.size >= 1 { result[0].kind == before.kind and not @step.is_sustained() }
+  claim if result.size == 2 { result[1].kind is :gap }
+
+  // A current has to outlast a pulse to become a charge or a discharge.
+  claim if result.is_empty() and @step.kind != before.kind {
+    reading.at - before.start > setup.max_pulse()
+      and if reading.current > 0 { @step.kind is :charge } else { @step.kind is :discharge }
+  }
+
+  claim if result.is_empty() { @step.start == before.start }
 
   previous = @step.last
   interval = reading.at - previous.at
