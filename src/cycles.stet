@@ -55,6 +55,20 @@ pub fn Counter.add(edit self, step: Step) -> Cycle? {
   claim amount_of(@cycle.discharge)
     == amount_of(earlier.discharge) + if step.kind is :discharge { step.flow.abs() } else { 0 }
 
+  // A discharge never forgets a gap or a pause.
+  claim if step.kind is :gap { @disturbance.has_gap }
+  claim if not step.is_sustained() and old @disturbance.has_gap { @disturbance.has_gap }
+  claim if step.kind is :discharge and old @disturbance.has_gap {
+    @cycle.discharge?.disturbance.has_gap == true
+  }
+
+  claim if earlier.discharge is some(before) {
+    @cycle.discharge is some(after)
+      and (after.disturbance.has_gap or not before.disturbance.has_gap)
+      and after.longest_pause >= before.longest_pause
+      and if step.kind is :discharge { after.longest_pause >= step.start - before.last.at }
+  }
+
   match step.kind {
     :rest => {}
     :pulse => {

@@ -86,6 +86,9 @@ pub fn State.mount(
   requested: Moment?,
   now: Moment,
 ) -> Moment {
+  claim @has_cycles_of(old self)
+  claim if succeeds { (old self).has_no_reading_from(name, result) }
+
   var cell = @cell(name)
   at = time_of_move(requested, max(cell.earliest_move(), @vacant_since(channel)), now)
   @end_stay(cell, at)
@@ -100,6 +103,9 @@ pub fn State.mount(
 
 // Returns the time of the move.
 pub fn State.unmount(edit self, name: Name, requested: Moment?, now: Moment) -> Moment {
+  claim @has_cycles_of(old self)
+  claim if succeeds { (old self).has_no_reading_from(name, result) }
+
   var cell = @cell(name)
   if cell.channel is none { fail Rejection.not_mounted }
   at = time_of_move(requested, cell.earliest_move(), now)
@@ -108,6 +114,18 @@ pub fn State.unmount(edit self, name: Name, requested: Moment?, now: Moment) -> 
   cell.moved_at = at
   @cells.put(name, cell)
   at
+}
+
+// Whether every cell has the same cycles as it does in `other`, including the one under way.
+spec fn State.has_cycles_of(self, other: State) -> Bool {
+  identical(@past_cycles, other.past_cycles) and every name: Name {
+    @cells.row(name)?.counter == other.cells.row(name)?.counter
+      and @cells.row(name)?.run == other.cells.row(name)?.run
+  }
+}
+
+spec fn State.has_no_reading_from(self, name: Name, at: Moment) -> Bool {
+  if @cells.row(name)?.run is some(run) { run.step.last.at < at }
 }
 
 // A move without a time happens now, or as soon after as it can if a client's clock is ahead.
@@ -137,6 +155,23 @@ fn State.end_stay(edit self, cell: Cell, at: Moment) {
 
 // Gives a reading to the cell that was on the channel when it was taken, which may have left since.
 pub fn State.record(edit self, channel: Name, reading: Reading, now: Moment) {
+  // The caller goes on with the same change after a refusal.
+  claim if fails { identical(self, old self) }
+
+  // Only a cell that was on this channel at the reading's time is changed.
+  claim every name: Name {
+    if not identical(@cells.row(name), (old @cells).row(name)) {
+      any mounted_at: Moment { (old self).was_on(name, channel, mounted_at, reading.at) }
+    }
+  }
+
+  // The cell hadn't counted it yet, and won't count it again.
+  claim every name: Name {
+    if (old @cells).row(name) is some(before) and @cells.row(name) is some(after) {
+      identical(before, after) or (before.is_new(reading) and not after.is_new(reading))
+    }
+  }
+
   if is_in_future(reading.at, now) { fail Rejection.future }
   (name, mounted_at) = @occupant(channel, reading.at) else fail Rejection.vacant
   var cell = @cell(name)
@@ -153,8 +188,18 @@ pub fn State.record(edit self, channel: Name, reading: Reading, now: Moment) {
   @cells.put(name, cell)
 }
 
+// Whether a cell was put on a channel at `mounted_at`, and was still there at `at`.
+spec fn State.was_on(self, name: Name, channel: Name, mounted_at: Moment, at: Moment) -> Bool {
+  @stays.row((channel, mounted_at)) is some(stay)
+    and stay.cell == name
+    and mounted_at <= at
+    and if stay.until is some(until) { at < until }
+}
+
 // Returns the cell that was on a channel at some time, and when it was put there.
 fn State.occupant(self, channel: Name, at: Moment) -> (Name, Moment)? {
+  claim if result is some((name, mounted_at)) { @was_on(name, channel, mounted_at, at) }
+
   var stays = @stays.all().under(channel).through((channel, at)).reversed()
   latest = try stays.next()
   stay = latest.value()

@@ -1,9 +1,9 @@
 // Divides a cell's readings into steps, and integrates the current over each.
 import ./setup { Setup }
-import ./units { Charge, Current, Milliamps, Voltage }
+import ./units { Charge, Current, Milliamps, Voltage, end_of_time }
 
 // A positive current charges the cell.
-pub data Reading { at: Moment, current: Current, voltage: Voltage }
+pub data Reading { at: Moment, current: Current, voltage: Voltage } where at < end_of_time
 
 // A gap is a time in which we don't know what the cell did.
 pub type Kind = rest | charge | discharge | pulse | gap

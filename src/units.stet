@@ -25,6 +25,9 @@ pub fn parse_decimal<D: Decimal>(word: Str) -> D? { D.from_float(try word.to_flo
 
 pub fn parse_name(word: Str) -> Name { Name.of(word) else fail Rejection.invalid("name") }
 
+// The start of the year 10000, which RFC 3339 can't write.
+pub const end_of_time = Moment.from_seconds(253_402_300_800)
+
 type Seconds = Decimal(3)
 
 // Times are printed to the millisecond, so they're kept that way too.
@@ -38,9 +41,9 @@ pub fn parse_time(word: Str) -> Moment? {
     whole_ms(try time.parse(word))
   }
 
-  if moment < Moment.epoch() { none } else { moment }
+  if Moment.epoch() <= moment < end_of_time { moment } else { none }
 }
 
 expect parse_time("86400.25") == parse_time("1970-01-02T01:00:00.25+01:00")
 expect parse_time("86400.25") == Moment.from_ms(86_400_250)
-expect parse_time(each("-1", "1e18", "nan", "noon", "1969-12-31T23:59:59Z")) is none
+expect parse_time(each("-1", "1e18", "253402300800", "nan", "noon", "1969-12-31T23:59:59Z")) is none
