@@ -1,4 +1,5 @@
 import ./samples { Bench }
+import ./units { Current, Volts }
 
 // Returns the numbers of the cycle at which the cell wore out, and of its baseline.
 fn Bench.worn_out_at(self) -> (Int, Int)? {
@@ -56,4 +57,78 @@ test "a rate that drifts is measured against the baseline, and not the cycle bef
   bench.cycle(minutes: 50, current: 2.1)
   bench.cycle(minutes: 30, current: 2.2)
   expect compare(bench.cycles(), bench.cell.setup).map(each => each.baseline.number) == [1, 1, 3]
+}
+
+// A schedule for a cell that never fades. It holds 7,200 mA s, and its voltage follows its charge.
+type Speed = Int where 1 <= it <= 2
+type Minutes = Int where 2 <= it <= 90
+
+type Act =
+  | fill(Speed)
+  | empty(Speed)
+  | charge(Speed, Minutes)
+  | discharge(Speed, Minutes)
+  | pulse(is_charging: Bool, count: u8)
+  | pause(Minutes)
+  | unseen(is_charging: Bool, minutes: Minutes)  // The cell runs, and its readings are lost.
+
+const full = 7_200
+
+type IdealCell { bench: Bench = Bench(), level: Int = 0 }
+
+fn IdealCell.read(edit self, after: Duration, milliamps: Int) {
+  @bench.read(after, Current(milliamps), Volts.units(3_000_000 + 1_300_000 * @level / full))
+}
+
+// Runs a current until the time is up or the cell reaches a limit, and returns the seconds taken.
+fn IdealCell.run(edit self, milliamps: Int, seconds: Int) -> Int {
+  var elapsed = 0
+  @read(1ms, milliamps)
+  while elapsed < seconds and 0 <= @level + 30 * milliamps <= full {
+    @level += 30 * milliamps
+    elapsed += 30
+    @read(30s, milliamps)
+  }
+
+  @read(1ms, 0)
+  elapsed
+}
+
+// Returns the current, if it ran for longer than a pulse, and otherwise 0.
+fn IdealCell.perform(edit self, act: Act) -> Int {
+  (milliamps, minutes): (Int, Int) = match act {
+    :fill(speed) => (2 * speed, 60)
+    :empty(speed) => (-2 * speed, 60)
+    :charge(speed, length) => (2 * speed, length)
+    :discharge(speed, length) => (-2 * speed, length)
+    :pause(length) => (0, length)
+    :pulse(is_charging, count) => {
+      for _ in 0..count {
+        _ = @run(if is_charging { 2 } else { -2 }, seconds: 60)
+      }
+
+      return 0
+    }
+    :unseen(is_charging, length) => {
+      @bench.stay_silent(15 + length)
+      @level = (@level + length * if is_charging { 120 } else { -120 }).clamp(0, full)
+      return 0
+    }
+  }
+
+  if @run(milliamps, 60 * minutes) > 60 { milliamps } else { 0 }
+}
+
+test "whatever interrupts it, a cell that doesn't fade never wears out" (acts: List<Act>) {
+  // With a threshold this near, anything that passes for a whole discharge has to be close to one.
+  var cell = IdealCell { bench: Bench("eol_pct=94") }, charges = 0, is_charging = false
+  start: List<Act> = [:fill(1), :empty(1), :fill(1)]
+  for act in start + acts + [:empty(1)] {
+    milliamps = cell.perform(act)
+    if milliamps > 0 and not is_charging { charges += 1 }
+    if milliamps != 0 { is_charging = milliamps > 0 }
+
+    expect cell.bench.cycles().map(cycle => cycle.number) == List.filled_by(charges, i => i + 1)
+    expect cell.bench.worn_out_at() is none
+  }
 }
