@@ -13,3 +13,18 @@
 4. Cycles are only compared with cycles that ran at the same rates.
 5. Each reading is counted once, however often it's sent, and no charge is made up for a time without readings.
 6. Whatever the server has confirmed survives a crash, and a past cycle's measurements never change.
+
+## Other rules
+- A discharge before the first charge is cycle 0, and is never sound.
+- Cycles that run wholly inside a gap aren't numbered. If a gap hides a charge, the discharges on each side of it are one flawed cycle.
+- A cell whose whole discharge is as brief as a pulse gets no more cycles, and so no end of life from them.
+- The latest cycle counts as soon as its discharge stops. If that discharge goes on later, the cycle is judged again, which can withdraw an end of life.
+- A step's rate is the highest current that it held for longer than a pulse. A pulse on top of a step, in the same direction and with no rest, is part of that step's capacity.
+- Efficiency is only given for a cycle that began and ended at the lower limit, with no gap and no large pulses. A cell's first cycle is taken to begin empty.
+- `SET` applies to all of a cell's past cycles, so it corrects a mistake, and doesn't record a change of schedule. `pulse_s`, `gap_s` and `rest_c` don't divide past readings again.
+- Of two readings in the same millisecond, the first is counted.
+- After a move, the old channel's backlog is only counted until the new channel's first reading arrives.
+- A reading for an empty channel isn't kept, so mount a cell before its channel starts.
+- Currents are kept to the nanoamp, up to 1,000 A, and voltages to the microvolt, up to 100 V.
+- Every token has the same rights, and a cell can't be removed.
+- A connection that's silent for two hours is closed.

@@ -1,3 +1,98 @@
 # Battery Cycle Bookkeeper
 
-A TCP server that divides battery tests into cycles. So far it keeps each cell's setup.
+A TCP server for long battery tests. Test channels stream time, current and voltage to it. It recognizes charges, rests, discharges and diagnostic pulses, numbers each cell's cycles, and reports capacity per gram, charge efficiency, fade, differences among sister cells and each cell's end of life.
+
+    stet build
+    tmp/main --listen 127.0.0.1:7070 --data data
+
+Anyone who can reach that address can use it. On a network, set `TOKENS=name:token,name:token`, with long random tokens. Each connection then has to begin with `AUTH token`. Nothing is encrypted.
+
+## Try it
+In bash, this registers a cell, and sends one cycle with a pulse in its rest:
+
+    exec 3<> /dev/tcp/127.0.0.1/7070
+    cat >&3 <<END
+    CELL a1 group=nmc mass_mg=10 nominal_mah_g=200 lower_v=3 upper_v=4.3 gap_s=3600
+    MOUNT a1 ch7 0
+    READING ch7 0 2 3.4
+    READING ch7 3600 2 4.3
+    READING ch7 3601 0 4.28
+    READING ch7 3602 -4 4.1
+    READING ch7 3612 -4 4.1
+    READING ch7 3613 0 4.27
+    READING ch7 3614 -2 4.2
+    READING ch7 7034 -2 3.0
+    READING ch7 7035 0 3.2
+    CYCLES a1
+    END
+    head -n 13 <&3 | tail -n 2
+
+It prints:
+
+    OK 1
+    cycle=1 from=1970-01-01T00:00:00.000Z charge_c=1.000 discharge_c=1.000 charge_mah_g=200.028 discharge_mah_g=190.056 discharge_mah=1.900556 efficiency_pct=95.015 retention_pct=100.00 baseline=1 pulses=1 flaw=-
+
+## The protocol
+A request is one line of words. Each gets a reply, in order, and a client may send ahead so long as it goes on reading them. `OK` means that a change is on disk. A query's reply is `OK n` and then n rows of `key=value` words, with `-` for what isn't known.
+
+A name has up to 64 letters, digits, `_`, `-` or `.`. A time is in seconds since 1970 or in RFC 3339, and is kept to the millisecond.
+
+| Request | What it does |
+|-|-|
+| `CELL cell key=value...` | Registers a cell, with the settings below. |
+| `SET cell key=value...` | Corrects its settings. |
+| `MOUNT cell channel [time]` | Puts it on an empty channel, and takes it off any other. The time is now, unless it's given. |
+| `UNMOUNT cell [time]` | Takes it off its channel. To swap two cells, unmount one first. |
+| `READING channel time milliamps volts` | Counts a reading for the cell that was on the channel at that time. A positive current charges. One connection may carry many channels. |
+| `CELLS [group]` | Where each cell is, what it's doing, its latest retention, and the cycle and time at which it wore out. |
+| `CYCLES cell [first]` | Each cycle's rates, capacities, efficiency, retention and flaw, for up to 10,000 cycles from `first`. |
+| `FADE cell` | For each pair of rates: the baseline, the latest cycle, the loss per cycle and the end of life. |
+| `SISTERS group [cycle]` | Each cell's distance from the mean of the sisters that ran that cycle at the same C-rates and limits. By default it's the latest cycle that's sound in the most cells. |
+| `STEPS cell` | The last 200 charges, rests, discharges, pulses and gaps, and the step that's under way. |
+| `SETUP cell` | Its settings. |
+
+**A channel that loses its connection** should send again, in order, everything that had no reply. `ERR old` means that the cell already has a reading from that time or later, so nothing is counted twice.
+
+The other errors are `vacant` (no cell was on the channel), `future` (over 5 minutes ahead of the server's clock), `occupied CELL`, `too_early TIME` (the earliest that the move can be), `not_mounted`, `exists`, `no_such_cell`, `no_such_group`, `too_many_cells` (over 10,000), `invalid FIELD`, `missing KEY` and `usage FORM`. None of those changes anything. The server closes the connection after `unknown_command`, `too_long` (over 1,024 bytes), `denied`, `busy` and `down`. After `down`, the change may or may not have been saved.
+
+### A cell's settings
+| Key | Default | Meaning |
+|-|-|-|
+| `mass_mg` | required | The mass of active material. |
+| `nominal_mah_g` | required | The capacity that defines 1C. |
+| `lower_v`, `upper_v` | required | Where a full discharge and a full charge end. |
+| `group` | the cell's name | Cells in one group are sisters. |
+| `eol_pct` | 80 | The end-of-life threshold, as a percentage of the baseline's capacity. |
+| `formation` | 0 | How many cycles to leave out before taking a baseline. |
+| `hold_c` | `-` | If charges end with a constant-voltage hold, set this a little above the C-rate that ends it. Otherwise an interrupted hold passes for a full charge. |
+| `margin_v` | 0.02 | How near to a limit counts as reaching it. Raise it if a channel doesn't log the last point of a step. |
+| `pulse_s` | 60 | A current whose readings span no more than this is a pulse. Set it somewhat above your longest. |
+| `gap_s` | 900 | A longer silence is a gap, and isn't integrated. |
+| `rest_c` | 0.002 | A current up to this C-rate is a rest. |
+
+## Cycles and fade
+A cycle is a charge and the discharge after it. Pulses between steps are counted, but are part of neither capacity. A cycle is *sound* unless it has one of these flaws:
+
+| Flaw | Meaning |
+|-|-|
+| `unfinished` | The discharge hasn't begun, or no reading has shown that it stopped. |
+| `gap` | There was a gap or a move between the end of the charge and the end of the discharge. |
+| `cut_short` | The discharge stopped above the lower limit, or only a pulse took it there. |
+| `paused` | The discharge stopped for longer than a pulse, and went on later. |
+| `undercharged` | The charge didn't reach the upper limit, or didn't finish its hold. |
+| `overshot` | The charge or the discharge ended over 0.1 V outside its limit and margin. |
+| `pulsed` | After the charge, pulses moved over 1% of the nominal capacity, on balance. |
+| `varied` | The discharge's mean current was over 10% from its rate. |
+| `stored` | The discharge began over 24 hours after the charge. |
+
+Only sound cycles are compared. Each is compared with its *baseline*, which is the first sound cycle after formation whose charge and discharge rates are both within 5% of its own. A cell wears out at the first one that's below `eol_pct` of its baseline. The best time to move a cell is in the rest after a discharge, which spoils no cycle.
+
+## What's proved
+- A reading only raises a cell's cycle number, and then by one, if it's part of a charging current that has outlasted a pulse. A charge that resumes with no discharge in between doesn't raise it.
+- Steps hold exactly the charge that the trapezoid rule gives, with none for a gap. A cycle's capacities grow by just its charge and discharge steps.
+- Both cycles of every fade comparison have a discharge that stopped at the lower limit, with no recorded gap or long pause, and their rates are within 5%. The end of life is the first comparison that's below the threshold. That gaps and pauses get recorded is proved step by step, and tested from readings to verdict.
+- A reading only changes a cell that was on that channel at that time, and that has no reading as late. A move changes no cell's cycles, and is never dated at or before the moved cell's last reading.
+
+Two rules are checked at every change, and nothing is saved if one is broken: a past cycle's measurements never change, and a cycle number never goes back.
+
+The rest is only tested. That includes that good readings are accepted and sound cycles are compared at all, the choice of baseline, finding a step's rate, the other flaws, efficiency, the sisters' statistics, that two cells never share a channel, the protocol and its reports, and that confirmed readings survive a crash. test/lab.py runs 48 noisy channels against the built server. With 60 channels and 1,500 cycles each, it took 23 million readings in about a minute.
