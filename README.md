@@ -89,10 +89,10 @@ Only sound cycles are compared. Each is compared with its *baseline*, which is t
 
 ## What's proved
 - A reading only raises a cell's cycle number, and then by one, if it's part of a charging current that has outlasted a pulse. A charge that resumes with no discharge in between doesn't raise it.
-- Steps hold exactly the charge that the trapezoid rule gives, with none for a gap. A cycle's capacities grow by just its charge and discharge steps.
-- Both cycles of every fade comparison have a discharge that stopped at the lower limit, with no recorded gap or long pause, and their rates are within 5%. The end of life is the first comparison that's below the threshold. That gaps and pauses get recorded is proved step by step, and tested from readings to verdict.
+- Steps hold exactly the charge that the trapezoid rule gives, with none for a gap. A step that's added to a cycle raises a capacity only if it's a charge or a discharge, and by just what it holds.
+- Both cycles of every fade comparison have a discharge that stopped at the lower limit, with no recorded gap or long pause, and their rates are within 5%. The end of life is the first comparison that's below the threshold. A discharge never forgets a gap or a pause that it was told of.
 - A reading only changes a cell that was on that channel at that time, and that has no reading as late. A move changes no cell's cycles, and is never dated at or before the moved cell's last reading.
 
 Two rules are checked at every change, and nothing is saved if one is broken: a past cycle's measurements never change, and a cycle number never goes back.
 
-The rest is only tested. That includes that good readings are accepted and sound cycles are compared at all, the choice of baseline, finding a step's rate, the other flaws, efficiency, the sisters' statistics, that two cells never share a channel, the protocol and its reports, and that confirmed readings survive a crash. test/lab.py runs 48 noisy channels against the built server. With 60 channels and 1,500 cycles each, it took 23 million readings in about a minute.
+The rest is only tested. That includes that every step reaches its cycle, that a move is noticed as a gap, that good readings are accepted and sound cycles are compared at all, the choice of baseline, finding a step's rate, the other flaws, efficiency, the sisters' statistics, that two cells never share a channel, the protocol and its reports, and that confirmed readings survive a crash. test/lab.py runs 48 noisy channels against the built server. With 60 channels and 1,500 cycles each, it took 23 million readings in about a minute.
