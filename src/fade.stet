@@ -19,16 +19,18 @@ pub data Measurement {
 pub data Comparison { cycle: Measurement, baseline: Measurement }
 
 // Whether these are the figures of a cycle whose discharge ran down to the lower limit and stopped,
-// with no gap in its readings and no pause. It's worded apart from the rules in quality.stet, so
-// that a slip there can't change it.
+// with no gap in its readings, no pause, and no pulse to take it there. It's worded apart from the
+// rules in quality.stet, so that a slip there can't change it.
 spec fn Measurement.is_of_whole(self, cycle: Cycle, setup: Setup) -> Bool {
   cycle.charge is some(charge)
     and cycle.discharge is some(discharge)
     and not cycle.is_discharging
     and discharge.last.voltage.units <= setup.lower.units + setup.margin.units
+    and discharge.last.current.units.abs() * 10 <= discharge.rate.units * 11
     and not discharge.disturbance.has_gap
     and discharge.longest_pause <= 1s * setup.pulse_seconds
     and @number == cycle.number
+    and @at == discharge.last.at
     and @capacity == discharge.amount
     and @charge_rate == charge.rate
     and @discharge_rate == discharge.rate
@@ -51,7 +53,7 @@ spec fn Comparison.is_fair(self, cycles: [Cycle], setup: Setup) -> Bool {
 
 // Returns none if the cycle has a flaw.
 pub fn measure(cycle: Cycle, setup: Setup) -> Measurement? {
-  claim (result is none) == (quality.flaw_of(cycle, setup) is not none)
+  claim (result is not none) == quality.is_sound(cycle, setup)
   claim if result is some(measured) { measured.is_of_whole(cycle, setup) }
 
   if quality.flaw_of(cycle, setup) is not none { return none }

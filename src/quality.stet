@@ -24,8 +24,41 @@ pub type Flaw =
   | varied        // the discharge didn't keep to one current
   | stored        // the cell was left charged for too long
 
+// Whether a cycle has none of the flaws in README.md's table. It's worded apart from the code, with
+// limits of its own, so that a slip there can't change it.
+pub spec fn is_sound(cycle: Cycle, setup: Setup) -> Bool {
+  cycle.charge is some(charge)
+    and cycle.discharge is some(discharge)
+    and not cycle.is_discharging
+    and is_full_charge(charge, setup)
+    and is_full_discharge(discharge, setup)
+    and discharge.start - charge.last.at <= 24h
+}
+
+spec fn is_full_charge(leg: Leg, setup: Setup) -> Bool {
+  is_at_limit(leg, leg.last.voltage.units - setup.upper.units, setup)
+    and if setup.hold is some(hold) { leg.last.current <= setup.current_at(hold) }
+}
+
+spec fn is_full_discharge(leg: Leg, setup: Setup) -> Bool {
+  at_rate = leg.rate.units * leg.half_ms
+  is_at_limit(leg, setup.lower.units - leg.last.voltage.units, setup)
+    and not leg.disturbance.has_gap
+    and leg.longest_pause <= 1s * setup.pulse_seconds
+    and 100 * leg.disturbance.pulse_flow.abs() <= setup.nominal_charge()
+    and 9 * at_rate <= 10 * leg.amount <= 11 * at_rate
+}
+
+// Whether a leg that ended this far past its limit was taken there by its own current.
+spec fn is_at_limit(leg: Leg, microvolts_past: Int, setup: Setup) -> Bool {
+  -setup.margin.units <= microvolts_past <= setup.margin.units + 100_000
+    and 10 * leg.last.current.units.abs() <= 11 * leg.rate.units
+}
+
 // Returns the first flaw that a cycle has, or none if it's sound.
 pub fn flaw_of(cycle: Cycle, setup: Setup) -> Flaw? {
+  claim (result is none) == is_sound(cycle, setup)
+
   discharge = cycle.discharge else return :unfinished
   if cycle.is_discharging { return :unfinished }
   if discharge.disturbance.has_gap { return :gap }
