@@ -7,12 +7,14 @@ import ./units { Charge, Milliamps }
 // Two rates are the same if the lower is at least this share of the higher.
 pub const same_rate_percent = 95
 
+pub type Rate = Milliamps where it >= 0
+
 // What a sound cycle says about its cell.
 pub data Measurement {
   number: Int,
   at: Moment,  // when the discharge ended
-  charge_rate: Milliamps,
-  discharge_rate: Milliamps,
+  charge_rate: Rate,
+  discharge_rate: Rate,
   capacity: Charge,
 }
 
@@ -47,8 +49,7 @@ spec fn is_within_a_twentieth(a: Milliamps, b: Milliamps) -> Bool {
 spec fn Comparison.is_fair(self, cycles: [Cycle], setup: Setup) -> Bool {
   @cycle.is_of_any_whole(cycles, setup)
     and @baseline.is_of_any_whole(cycles, setup)
-    and is_within_a_twentieth(@cycle.charge_rate, @baseline.charge_rate)
-    and is_within_a_twentieth(@cycle.discharge_rate, @baseline.discharge_rate)
+    and @cycle.ran_like(@baseline)
 }
 
 // Returns none if the cycle has a flaw.
@@ -68,13 +69,50 @@ pub fn measure(cycle: Cycle, setup: Setup) -> Measurement? {
   }
 }
 
+spec fn Measurement.ran_like(self, other: Measurement) -> Bool {
+  is_within_a_twentieth(@charge_rate, other.charge_rate)
+    and is_within_a_twentieth(@discharge_rate, other.discharge_rate)
+}
+
+// The cycles that have to be compared.
+pub spec fn comparable(cycles: [Cycle], setup: Setup) -> [Cycle] {
+  cycles.filter(cycle => cycle.number > setup.formation and quality.is_sound(cycle, setup))
+}
+
+// The earliest baseline of these comparisons that ran at a cycle's rates.
+spec fn baseline_among(comparisons: [Comparison], cycle: Measurement) -> Measurement? {
+  comparisons.first_where(each => each.baseline.ran_like(cycle))?.baseline
+}
+
 // Returns a comparison for each sound cycle after formation, in order. A cycle whose rates match no
 // earlier baseline becomes one, and is compared with itself.
 pub fn compare(cycles: [Cycle], setup: Setup) -> List<Comparison> {
   claim every comparison in result { comparison.is_fair(cycles, setup) }
 
+  // No cycle that's fit to compare is left out.
+  spec wanted = comparable(cycles, setup)
+  claim result.size == wanted.size
+  claim every index, cycle in wanted { result[index].cycle.is_of_whole(cycle, setup) }
+
+  // A cycle is only its own baseline if no earlier baseline would do.
+  claim every index, each in result {
+    each.baseline == (baseline_among(result[..index], each.cycle) else each.cycle)
+  }
+
   var baselines = List<Measurement>(), comparisons = List<Comparison>()
-  for cycle in cycles {
+  for done, cycle in cycles {
+    spec so_far = comparable(cycles[..done], setup)
+
+    invariant comparisons.size == so_far.size
+    invariant every index, each in so_far { comparisons[index].cycle.is_of_whole(each, setup) }
+    invariant every index, each in comparisons {
+      each.baseline == (baseline_among(comparisons[..index], each.cycle) else each.cycle)
+    }
+
+    invariant every next: Measurement {
+      baseline_among(comparisons, next) == baselines.first_where(each => each.ran_like(next))
+    }
+
     if cycle.number <= setup.formation { continue }
     measured = measure(cycle, setup) else continue
     if baselines.first_where(baseline => baseline.has_rates_of(measured)) is some(baseline) {
@@ -110,6 +148,33 @@ pub fn end_of_life(comparisons: [Comparison], setup: Setup) -> Comparison? {
   comparisons.first_where(comparison => comparison.is_below(setup.end_of_life_percent))
 }
 
+// A cell that has faded is found out. If a cycle ran at the rates of the first comparable one, and
+// is below the threshold, the cell has an end of life, at that cycle or before.
+pub proof fn wear_is_noticed(
+  cycles: [Cycle],
+  setup: Setup,
+  index: Size,
+  first: Measurement,
+  faded: Measurement,
+) {
+  spec wanted = comparable(cycles, setup)
+
+  require index < wanted.size
+  require first.is_of_whole(wanted[0], setup), faded.is_of_whole(wanted[index], setup)
+  require faded.ran_like(first), 100 * faded.capacity < setup.end_of_life_percent * first.capacity
+
+  claim if compare(cycles, setup) returns comparisons {
+    end_of_life(comparisons, setup) is some(worn)
+      and any earlier in 0..=index { worn.cycle.number == wanted[earlier].number }
+  }
+
+  if compare(cycles, setup) returns comparisons {
+    prove comparisons[0].baseline == first and comparisons[index].cycle == faded
+    prove comparisons[index].baseline == first
+    prove comparisons[index].has_worn_out(setup)
+  }
+}
+
 fn Comparison.is_below(self, percent: Int) -> Bool {
   @cycle.capacity * 100 < @baseline.capacity * percent
 }
@@ -124,6 +189,8 @@ pub fn Comparison.loss_per_cycle(self) -> F64? {
 }
 
 fn Measurement.has_rates_of(self, other: Measurement) -> Bool {
+  claim result == @ran_like(other)
+
   is_same_rate(@charge_rate, other.charge_rate)
     and is_same_rate(@discharge_rate, other.discharge_rate)
 }

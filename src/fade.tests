@@ -59,6 +59,13 @@ test "a rate that drifts is measured against the baseline, and not the cycle bef
   expect compare(bench.cycles(), bench.cell.setup).map(each => each.baseline.number) == [1, 1, 3]
 }
 
+test "a cycle between two baselines gets the earlier, and exactly 5% is the same rate" {
+  var bench = Bench()
+  currents: List<Current> = [2, 1.899999, 1.9, 1.85]
+  for current in currents { bench.cycle(minutes: 60, current) }
+  expect compare(bench.cycles(), bench.cell.setup).map(each => each.baseline.number) == [1, 2, 1, 2]
+}
+
 // A schedule for a cell that never fades. It holds 7,200 mA s, and its voltage follows its charge.
 type Speed = Int where 1 <= it <= 2
 type Minutes = Int where 2 <= it <= 90

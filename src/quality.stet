@@ -45,7 +45,7 @@ spec fn is_full_discharge(leg: Leg, setup: Setup) -> Bool {
   is_at_limit(leg, setup.lower.units - leg.last.voltage.units, setup)
     and not leg.disturbance.has_gap
     and leg.longest_pause <= 1s * setup.pulse_seconds
-    and 100 * leg.disturbance.pulse_flow.abs() <= setup.nominal_charge()
+    and -setup.nominal_charge() <= 100 * leg.disturbance.pulse_flow <= setup.nominal_charge()
     and 9 * at_rate <= 10 * leg.amount <= 11 * at_rate
 }
 
