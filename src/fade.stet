@@ -9,13 +9,14 @@ pub const same_rate_percent = 95
 
 pub type Rate = Milliamps where it >= 0
 
-// What a sound cycle says about its cell.
-pub data Measurement {
-  number: Int,
-  at: Moment,  // when the discharge ended
-  charge_rate: Rate,
-  discharge_rate: Rate,
-  capacity: Charge,
+// What a sound cycle says about its cell. Only `measure` makes one, so no report can compare a
+// cycle that has a flaw.
+pub type Measurement {
+  pub readonly number: Int,
+  pub readonly at: Moment,  // when the discharge ended
+  pub readonly charge_rate: Rate,
+  pub readonly discharge_rate: Rate,
+  pub readonly capacity: Charge,
 }
 
 pub data Comparison { cycle: Measurement, baseline: Measurement }
@@ -42,9 +43,7 @@ spec fn Measurement.is_of_any_whole(self, cycles: [Cycle], setup: Setup) -> Bool
   any cycle in cycles { @is_of_whole(cycle, setup) }
 }
 
-spec fn is_within_a_twentieth(a: Milliamps, b: Milliamps) -> Bool {
-  (a.units - b.units).abs() * 20 <= max(a.units.abs(), b.units.abs())
-}
+pub spec fn is_within_a_twentieth(a: Int, b: Int) -> Bool { (a - b).abs() * 20 <= max(a, b) }
 
 spec fn Comparison.is_fair(self, cycles: [Cycle], setup: Setup) -> Bool {
   @cycle.is_of_any_whole(cycles, setup)
@@ -70,8 +69,8 @@ pub fn measure(cycle: Cycle, setup: Setup) -> Measurement? {
 }
 
 spec fn Measurement.ran_like(self, other: Measurement) -> Bool {
-  is_within_a_twentieth(@charge_rate, other.charge_rate)
-    and is_within_a_twentieth(@discharge_rate, other.discharge_rate)
+  is_within_a_twentieth(@charge_rate.units, other.charge_rate.units)
+    and is_within_a_twentieth(@discharge_rate.units, other.discharge_rate.units)
 }
 
 // The cycles that have to be compared.

@@ -1,5 +1,5 @@
 // Compares sister cells at one cycle number, for each gram of active material.
-import ./fade { Measurement, same_rate_percent }
+import ./fade { Measurement, Rate, is_within_a_twentieth, same_rate_percent }
 import ./setup { Setup }
 import ./units { Name }
 
@@ -8,6 +8,24 @@ pub data Sister { name: Name, setup: Setup, cycle: Measurement }
 
 // Sisters whose cycles all ran between the same limits, and at the same rates.
 pub type Peers { pub readonly members: List<Sister> } where not members.is_empty()
+  claim every one in @members {
+    every other in @members { one.ran_like(other) }
+  }
+
+// This is worded apart from `is_run_like`, so that a slip there can't change it.
+spec fn Sister.ran_like(self, other: Sister) -> Bool {
+  size = @setup.mass.units * @setup.nominal.units
+  other_size = other.setup.mass.units * other.setup.nominal.units
+  (@setup.lower, @setup.upper) == (other.setup.lower, other.setup.upper)
+    and is_within_a_twentieth(
+      @cycle.charge_rate.units * other_size,
+      other.cycle.charge_rate.units * size,
+    )
+    and is_within_a_twentieth(
+      @cycle.discharge_rate.units * other_size,
+      other.cycle.discharge_rate.units * size,
+    )
+}
 
 // Returns the latest of the cycle numbers that the most cells have a sound cycle at. It's given
 // each cell's sound numbers.
@@ -21,6 +39,20 @@ pub fn best_cycle_to_compare(sound_numbers: [List<Int>]) -> Int? {
 }
 
 pub fn sort_into_peers(sisters: [Sister]) -> List<Peers> {
+  // Each sister is in exactly one set.
+  claim every sister: Sister {
+    result.sum(set => set.members.count_of(sister)) == sisters.count_of(sister)
+  }
+
+  // She's only kept out of an earlier set by a member that ran differently.
+  claim every index, set in result {
+    every sister in set.members {
+      every earlier in 0..index {
+        any member in result[earlier].members { not member.ran_like(sister) }
+      }
+    }
+  }
+
   var sets = List<Peers>()
   for sister in sisters {
     if sets.find_where(set => set.members.all(member => member.is_run_like(sister)))
@@ -36,18 +68,21 @@ pub fn sort_into_peers(sisters: [Sister]) -> List<Peers> {
 
 // Sisters differ in mass, so it's their C-rates that have to match, and not their currents.
 fn Sister.is_run_like(self, other: Sister) -> Bool {
+  claim result == @ran_like(other)
+
   @setup.lower == other.setup.lower
     and @setup.upper == other.setup.upper
-    and is_same_c_rate(@charge_c(), other.charge_c())
-    and is_same_c_rate(@discharge_c(), other.discharge_c())
+    and is_same_c_rate(@cycle.charge_rate, @setup, other.cycle.charge_rate, other.setup)
+    and is_same_c_rate(@cycle.discharge_rate, @setup, other.cycle.discharge_rate, other.setup)
 }
 
-fn is_same_c_rate(a: F64, b: F64) -> Bool {
-  min(a, b) * 100.0 >= max(a, b) * F64(same_rate_percent)
+// Each current is multiplied by the other cell's capacity, since dividing by its own would round.
+fn is_same_c_rate(rate: Rate, setup: Setup, other_rate: Rate, other_setup: Setup) -> Bool {
+  a = i128(rate.units) * (other_setup.mass.units * other_setup.nominal.units)
+  b = i128(other_rate.units) * (setup.mass.units * setup.nominal.units)
+  min(a, b) * 100 >= max(a, b) * same_rate_percent
 }
 
-fn Sister.charge_c(self) -> F64 { @setup.c_rate(@cycle.charge_rate) }
-fn Sister.discharge_c(self) -> F64 { @setup.c_rate(@cycle.discharge_rate) }
 fn Sister.per_gram(self) -> F64 { @setup.per_gram(@cycle.capacity) }
 
 // In mAh/g.

@@ -1,5 +1,5 @@
 import ./samples { Bench }
-import ./units { Current }
+import ./units { Current, Milliamps }
 
 fn sister(name: Name, changes: Str, minutes: Int, current: Current = 2) -> Sister {
   var bench = Bench(changes)
@@ -26,4 +26,25 @@ test "sisters are peers if their C-rates and limits match, whatever their masses
   expect sets[0].standard_deviation()?.to_fixed(2) == "14.14"
   expect sets[0].members[1].percent_above(190.0).to_fixed(2) == "-5.26"
   expect sets[1].standard_deviation() is none
+}
+
+test "C-rates that are exactly 5% apart are the same, and a nanoamp further they aren't" {
+  mass = each(1..=20)
+  nanoamps_less = each(0, 1)
+  fast = Milliamps.units(200_000 * mass)
+  slow = Milliamps.units(190_000 * mass - nanoamps_less)
+  sets = sort_into_peers([
+    sister("fast", "mass_mg={mass}", minutes: 60, current: fast),
+    sister("slow", "mass_mg={mass}", minutes: 60, current: slow),
+  ])
+  expect sets.size == 1 + nanoamps_less
+}
+
+test "a sister has to match all of her peers, and not just one" {
+  sets = sort_into_peers([
+    sister("middle", "", minutes: 60),
+    sister("slow", "", minutes: 60, current: 1.92),
+    sister("fast", "", minutes: 60, current: 2.08),
+  ])
+  expect sets.map(set => set.members.size) == [2, 1]
 }
