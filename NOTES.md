@@ -23,6 +23,7 @@
 - Efficiency is only given for a cycle that began and ended at the lower limit, with no gap and no large pulses. A cell's first cycle is taken to begin empty.
 - `SET` applies to all of a cell's past cycles, so it corrects a mistake, and doesn't record a change of schedule. `pulse_s`, `gap_s` and `rest_c` don't divide past readings again.
 - Of two readings in the same millisecond, the first is counted.
+- A move can't be dated before the latest move of its cell or of the channel that it goes to, even if that was a mount that was taken back.
 - After a move, the old channel's backlog is only counted until the new channel's first reading arrives.
 - A reading for an empty channel isn't kept, so mount a cell before its channel starts.
 - Currents are kept to the nanoamp, up to 1,000 A, and voltages to the microvolt, up to 100 V.

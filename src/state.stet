@@ -8,6 +8,8 @@ import ./rejection { Rejection }
 import ./setup { Setup }
 import ./units { Name, whole_ms }
 
+part occupancy
+
 const max_cells = 10_000
 
 // A noisy channel can make a step of every reading, so only each cell's latest are kept.
@@ -43,6 +45,10 @@ pub State is saved_state.Stored {
     })
 
     tx.guard_rule("a cell's cycle number never goes back", numbers_are_kept)
+
+    if not tx.skips_proof {
+      proved require if before.is_valid() { after.is_valid() }
+    }
   }
 }
 
@@ -65,12 +71,18 @@ pub fn State.cycles(self, name: Name) -> List<Cycle> {
 }
 
 pub fn State.add_cell(edit self, name: Name, setup: Setup) {
+  claim if (old self).is_valid() { @is_valid() }
+  claim identical(@stays, old @stays)
+
   if @cells.has(name) { fail Rejection.exists }
   if @cells.size() >= max_cells { fail Rejection.too_many_cells }
   @cells.insert(name, Cell { setup })
 }
 
 pub fn State.change_setup(edit self, name: Name, words: [Text]) {
+  claim if (old self).is_valid() { @is_valid() }
+  claim identical(@stays, old @stays)
+
   var cell = @cell(name)
   cell.setup = cell.setup.changed_by(words)
   @cells.put(name, cell)
@@ -88,6 +100,15 @@ pub fn State.mount(
 ) -> Moment {
   claim @has_cycles_of(old self)
   claim if succeeds { (old self).has_no_reading_from(name, result) }
+  claim if fails { identical(self, old self) }
+  claim if (old self).is_valid() and succeeds { @has_moved(old self, name, channel, result) }
+  claim if succeeds and requested is some(at) { result == at }
+  claim if (old self).is_valid() { @is_valid() }
+
+  // A move without a time is only refused for an unknown cell, or a channel that holds one.
+  claim if (old self).is_valid() and requested is none {
+    succeeds == ((old @cells).row(name) is not none and (old self).is_vacant(channel))
+  }
 
   var cell = @cell(name)
   at = time_of_move(requested, max(cell.earliest_move(), @vacant_since(channel)), now)
@@ -105,6 +126,11 @@ pub fn State.mount(
 pub fn State.unmount(edit self, name: Name, requested: Moment?, now: Moment) -> Moment {
   claim @has_cycles_of(old self)
   claim if succeeds { (old self).has_no_reading_from(name, result) }
+  claim if fails { identical(self, old self) }
+  claim if (old self).is_valid() and succeeds { @has_moved(old self, name, none, result) }
+  claim if succeeds and requested is some(at) { result == at }
+  claim if (old self).is_valid() { @is_valid() }
+  claim if requested is none { succeeds == ((old @cells).row(name)?.channel is not none) }
 
   var cell = @cell(name)
   if cell.channel is none { fail Rejection.not_mounted }
@@ -140,9 +166,37 @@ fn is_in_future(at: Moment, now: Moment) -> Bool { at - now > max_clock_lead }
 
 // Fails if the channel holds a cell.
 fn State.vacant_since(self, channel: Name) -> Moment {
-  var stays = @stays.all().under(channel).reversed()
-  latest = (stays.next() else return Moment.epoch()).value()
+  claim if @is_valid() { succeeds == @is_vacant(channel) }
+  claim if @is_valid() and succeeds {
+    every mounted_at: Moment {
+      if @stays.row((channel, mounted_at)) is some(stay) {
+        stay.until is some(until) and until <= result
+      }
+    }
+  }
+
+  (_, latest) = @last_stay(channel) else return Moment.epoch()
   latest.until else fail Rejection.occupied(latest.cell)
+}
+
+// Returns a channel's last stay, and when it began. With `by`, it's the last that had begun by
+// then.
+fn State.last_stay(self, channel: Name, by: Moment? = none) -> (Moment, Stay)? {
+  claim if result is some((mounted_at, stay)) {
+    @stays.row((channel, mounted_at)) == stay and mounted_at <= (by else mounted_at)
+  }
+
+  claim every mounted_at: Moment {
+    if @stays.row((channel, mounted_at)) is not none and mounted_at <= (by else mounted_at) {
+      result is some((latest, _)) and mounted_at <= latest
+    }
+  }
+
+  var stays = @stays.all().under(channel)
+  if by is some(at) { stays = stays.through((channel, at)) }
+  stays = stays.reversed()
+  latest = try stays.next()
+  (latest.key().1, latest.value())
 }
 
 fn State.end_stay(edit self, cell: Cell, at: Moment) {
@@ -155,6 +209,9 @@ fn State.end_stay(edit self, cell: Cell, at: Moment) {
 
 // Gives a reading to the cell that was on the channel when it was taken, which may have left since.
 pub fn State.record(edit self, channel: Name, reading: Reading, now: Moment) {
+  claim if (old self).is_valid() { @is_valid() }
+  claim identical(@stays, old @stays)
+
   // The caller goes on with the same change after a refusal.
   claim if fails { identical(self, old self) }
 
@@ -169,6 +226,16 @@ pub fn State.record(edit self, channel: Name, reading: Reading, now: Moment) {
   claim every name: Name {
     if (old @cells).row(name) is some(before) and @cells.row(name) is some(after) {
       identical(before, after) or (before.is_new(reading) and not after.is_new(reading))
+    }
+  }
+
+  // A new reading is never refused or dropped, unless it's dated too far ahead.
+  claim if (old self).is_valid() and reading.at - now <= 5m {
+    every name: Name, mounted_at: Moment {
+      if (old self).was_on(name, channel, mounted_at, reading.at)
+          and (old self).has_no_reading_from(name, reading.at) {
+        succeeds and @cells.row(name)?.run?.step.last == reading
+      }
     }
   }
 
@@ -188,21 +255,16 @@ pub fn State.record(edit self, channel: Name, reading: Reading, now: Moment) {
   @cells.put(name, cell)
 }
 
-// Whether a cell was put on a channel at `mounted_at`, and was still there at `at`.
-spec fn State.was_on(self, name: Name, channel: Name, mounted_at: Moment, at: Moment) -> Bool {
-  @stays.row((channel, mounted_at)) is some(stay)
-    and stay.cell == name
-    and mounted_at <= at
-    and if stay.until is some(until) { at < until }
-}
-
 // Returns the cell that was on a channel at some time, and when it was put there.
 fn State.occupant(self, channel: Name, at: Moment) -> (Name, Moment)? {
   claim if result is some((name, mounted_at)) { @was_on(name, channel, mounted_at, at) }
+  claim if @is_valid() {
+    every name: Name, mounted_at: Moment {
+      if @was_on(name, channel, mounted_at, at) { result == (name, mounted_at) }
+    }
+  }
 
-  var stays = @stays.all().under(channel).through((channel, at)).reversed()
-  latest = try stays.next()
-  stay = latest.value()
+  (mounted_at, stay) = try @last_stay(channel, by: at)
   if stay.until is some(until) and until <= at { return none }
-  (stay.cell, latest.key().1)
+  (stay.cell, mounted_at)
 }

@@ -1,6 +1,7 @@
 import ./protocol
 import ./reports
 import ./samples { coin_setup, reading }
+import ./units { Current }
 
 type Which = a | b
 type Channel = ch1 | ch2
@@ -19,6 +20,32 @@ fn cells_on(moves: [Move], channel: Channel, at: Tick) -> List<Which> {
   )
 }
 
+// A move mustn't rewrite its cell's past or its channel's, which has to be empty from then on.
+fn is_allowed(moves: [Move], counted: [Counted], move: Move) -> Bool {
+  if counted.any(one => one.cell == move.cell and one.at >= move.at) { return false }
+  if moves.any(other => other.cell == move.cell and other.at > move.at) { return false }
+  channel = move.to else return Channel.all.any(from => cells_on(moves, from, 6).has(move.cell))
+  if moves.any(other => other.to == channel and other.at > move.at) { return false }
+  every at in move.at..=6 { cells_on(moves, channel, at).is_empty() }
+}
+
+fn try_move(edit state: State, edit moves: List<Move>, counted: [Counted], move: Move) {
+  at = Moment.from_seconds(move.at)
+  moved_at = {
+    if move.to is some(channel) {
+      state.mount(move.cell.name, channel.name, at, now)
+    } else {
+      state.unmount(move.cell.name, at, now)
+    }
+  } catch _ {
+    expect not is_allowed(moves, counted, move)
+    return
+  }
+
+  expect moved_at == at and is_allowed(moves, counted, move)
+  moves.push(move)
+}
+
 test "whatever the order of moves and readings, each reading is the right cell's" (
   actions: List<Action>,
 ) {
@@ -27,14 +54,9 @@ test "whatever the order of moves and readings, each reading is the right cell's
 
   for action in actions {
     match action {
-      :mount(cell, channel, at) => {
-        _ = state.mount(cell.name, channel.name, Moment.from_seconds(at), now) catch _ { continue }
-        moves.push(Move { cell, to: channel, at })
-      }
-      :unmount(cell, at) => {
-        _ = state.unmount(cell.name, Moment.from_seconds(at), now) catch _ { continue }
-        moves.push(Move { cell, to: none, at })
-      }
+      :mount(cell, channel, at) =>
+        try_move(edit state, edit moves, counted, Move { cell, to: channel, at })
+      :unmount(cell, at) => try_move(edit state, edit moves, counted, Move { cell, to: none, at })
       :read(channel, at) => if cells_on(moves, channel, at).first() is some(cell) {
         if counted.any(earlier => earlier.cell == cell and earlier.at >= at) {
           expect state.record(channel.name, reading(at, 2), now) fails :old
@@ -61,6 +83,31 @@ fn with_mounted_cell(setup: Setup) -> State {
   state.add_cell("a", setup)
   _ = state.mount("a", "ch1", Moment.epoch(), now)
   state
+}
+
+// Returns the rule that an edit breaks, if it's made to a cell that's in its first charge.
+fn rule_broken_by(make_edit: fn(edit State)) -> Text? {
+  var before = with_mounted_cell(coin_setup())
+  for (at, current) in [(0, 2), (100, 2), (101, 0)] {
+    before.record("ch1", reading(at, Current(current)), now)
+  }
+
+  var after = copy before, tx = saved_state.fake_tx("", now)
+  make_edit(edit after)
+  saved_state.run_rules(before, after, edit tx)
+  tx.broken_rule.map(rule => "{rule.text()}")
+}
+
+test "the store refuses a change that rewrites a cell's past" {
+  expect rule_broken_by(_ => {}) is none
+
+  fixed = "a past cycle is never changed or removed"
+  expect rule_broken_by(state => state.past_cycles.remove(("a", 0))) == fixed
+  expect rule_broken_by(state => state.past_cycles.put(("a", 0), Cycle { pulses: 1 })) == fixed
+
+  kept = "a cell's cycle number never goes back"
+  expect rule_broken_by(state => state.cells.remove("a")) == kept
+  expect rule_broken_by(state => state.cells.put("a", Cell { setup: coin_setup() })) == kept
 }
 
 test "only a cell's latest steps are kept" {

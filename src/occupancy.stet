@@ -1,0 +1,91 @@
+// What claims say about the record of who was on each channel, and when.
+part of state
+
+// Whether a cell was put on a channel at `mounted_at`, and was still there at `at`.
+pub spec fn State.was_on(self, name: Name, channel: Name, mounted_at: Moment, at: Moment) -> Bool {
+  @stays.row((channel, mounted_at)) is some(stay)
+    and stay.cell == name
+    and mounted_at <= at
+    and if stay.until is some(until) { at < until }
+}
+
+spec fn State.is_vacant(self, channel: Name) -> Bool {
+  every name: Name { @cells.row(name)?.channel != channel }
+}
+
+// Whether the record is as it was `before`, except that from `moved_at` on, one cell is on the
+// channel `to`, or on none.
+pub spec fn State.has_moved(self, before: State, name: Name, to: Name?, moved_at: Moment) -> Bool {
+  every cell: Name, channel: Name, mounted_at: Moment, at: Moment {
+    @was_on(cell, channel, mounted_at, at)
+      == if cell == name and at >= moved_at {
+        to == channel and mounted_at == moved_at
+      } else {
+        before.was_on(cell, channel, mounted_at, at)
+      }
+  }
+}
+
+// A new state is valid, and `rules` has every change prove that it keeps it so.
+pub spec fn State.is_valid(self) -> Bool {
+  @stays_are_in_turn()
+    and @stays_match_cells()
+    and @cells_have_stays()
+    and @cells_are_in_one_place()
+}
+
+pub proof fn new_state_is_valid() { claim State {}.is_valid() }
+
+// Each of a channel's stays ends before the next begins.
+spec fn State.stays_are_in_turn(self) -> Bool {
+  every channel: Name, first: Moment, next: Moment {
+    if first < next
+        and @stays.row((channel, first)) is some(stay)
+        and @stays.row((channel, next)) is not none {
+      stay.until is some(until) and until <= next
+    }
+  }
+}
+
+// A stay that hasn't ended is where its cell is now. Any other had ended by the cell's latest move.
+spec fn State.stays_match_cells(self) -> Bool {
+  every channel: Name, mounted_at: Moment {
+    if @stays.row((channel, mounted_at)) is some(stay) {
+      @cells.row(stay.cell) is some(cell)
+        and if stay.until is some(until) {
+          mounted_at <= until <= cell.moved_at
+        } else {
+          cell.channel == channel and cell.moved_at == mounted_at
+        }
+    }
+  }
+}
+
+spec fn State.cells_have_stays(self) -> Bool {
+  every name: Name {
+    if @cells.row(name) is some(cell) and cell.channel is some(channel) {
+      @stays.row((channel, cell.moved_at)) is some(stay)
+        and stay.cell == name
+        and stay.until is none
+    }
+  }
+}
+
+// A cell is on one channel at a time.
+spec fn State.cells_are_in_one_place(self) -> Bool {
+  every name: Name, at: Moment, here: Name, there: Name, here_since: Moment, there_since: Moment {
+    if @was_on(name, here, here_since, at) and @was_on(name, there, there_since, at) {
+      here == there
+    }
+  }
+}
+
+pub proof fn channel_holds_one_cell(state: State, channel: Name, at: Moment) {
+  require state.is_valid()
+
+  claim every one: Name, other: Name, one_since: Moment, other_since: Moment {
+    if state.was_on(one, channel, one_since, at) and state.was_on(other, channel, other_since, at) {
+      one == other and one_since == other_since
+    }
+  }
+}
