@@ -1,4 +1,5 @@
 // Divides a cell's readings into steps, and integrates the current over each.
+import ./history { History }
 import ./setup { Setup }
 import ./units { Charge, Current, Milliamps, Voltage, end_of_time }
 
@@ -81,6 +82,37 @@ pub fn Run.add(edit self, reading: Reading, setup: Setup, has_moved: Bool) -> Li
   }
 
   claim if result.is_empty() { @step.start == before.start }
+
+  // The step that's under way stays true to the readings, and so are those that end.
+  claim every past: History {
+    if past.matches_run(old self) {
+      present = past.with_reading(reading, setup, has_moved)
+      present.matches_run(self) and every step in result { present.matches_step(step) }
+    }
+  } by {
+    if past.matches_run(old self) {
+      present = past.with_reading(reading, setup, has_moved)
+      prove present.extends(past)
+      history.rate_stays_held(
+        past,
+        present,
+        old @direction,
+        before.rate,
+        before.start,
+        before.last.at,
+        before.last.at,
+      )
+      history.rate_stays_held(
+        past,
+        present,
+        old @direction,
+        before.rate,
+        before.start,
+        before.last.at,
+        reading.at,
+      )
+    }
+  }
 
   previous = @step.last
   interval = reading.at - previous.at

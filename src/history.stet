@@ -1,0 +1,98 @@
+// All that a cell's readings have shown. The server doesn't keep readings, so this is only for
+// claims, which hold what it does keep against it. It's worded from README.md, apart from the code.
+import ./setup { Setup }
+import ./steps { Direction, Reading, Run, Step }
+import ./units { Milliamps }
+
+part matching
+
+pub spec data Entry {
+  reading: Reading,
+  direction: Direction,
+  max_pulse: Duration,  // as the cell's setup had it then
+  is_sustained: Bool,   // whether the current had by then outlasted a pulse
+  cycle: Int,
+}
+
+pub spec data History {
+  entries: SpecMap<Moment, Entry> = SpecMap<Moment, Entry>(),
+  gaps: SpecSet<Moment> = SpecSet<Moment>(),   // the readings that a silence or a move came after
+  stops: SpecSet<Moment> = SpecSet<Moment>(),  // those whose next reading went another way
+  last_at: Moment? = none,
+  since: Moment = Moment.epoch(),  // when the latest current or rest began
+  cycle: Int = 0,
+  is_charged: Bool = false,  // whether the last current to outlast a pulse was a charge
+}
+
+// `has_moved` says that the cell was moved between the previous reading and this one.
+pub spec fn History.with_reading(self, reading: Reading, setup: Setup, has_moved: Bool) -> History {
+  rest = setup.current_at(setup.rest).units
+  direction: Direction = if reading.current.units.abs() <= rest {
+    :resting
+  } else if reading.current > 0 {
+    :charging
+  } else {
+    :discharging
+  }
+
+  var next = History { ..self, last_at: reading.at, since: reading.at }
+  if @last_at is some(previous) {
+    if has_moved or reading.at - previous > 1s * setup.gap_seconds {
+      next.gaps = @gaps.with_key(previous)
+    } else if @direction_at(previous) != direction {
+      next.stops = @stops.with_key(previous)
+    } else {
+      next.since = @since
+    }
+  }
+
+  max_pulse = 1s * setup.pulse_seconds
+  is_sustained = direction is not :resting and reading.at - next.since > max_pulse
+  if is_sustained { next.is_charged = direction is :charging }
+  if next.is_charged and not @is_charged { next.cycle += 1 }
+  entry = Entry { reading, direction, max_pulse, is_sustained, cycle: next.cycle }
+  History { ..next, entries: @entries.with_entry(reading.at, entry) }
+}
+
+spec fn History.direction_at(self, at: Moment) -> Direction? { @entries.get(at)?.direction }
+
+// Whether at least this current flowed for longer than a pulse, somewhere between two times.
+spec fn History.has_held(
+  self,
+  direction: Direction,
+  rate: Milliamps,
+  start: Moment,
+  end: Moment,
+) -> Bool {
+  any first: Moment, last: Moment {
+    start <= first < last <= end and @is_window(direction, rate, first, last)
+  }
+}
+
+spec fn History.is_window(
+  self,
+  direction: Direction,
+  rate: Milliamps,
+  first: Moment,
+  last: Moment,
+) -> Bool {
+  @entries.get(first) is not none
+    and @entries.get(last) is some(entry)
+    and last - first > entry.max_pulse
+    and @flows(direction, rate, first, last)
+}
+
+// Whether every reading between two times had at least this current.
+spec fn History.flows(
+  self,
+  direction: Direction,
+  rate: Milliamps,
+  start: Moment,
+  end: Moment,
+) -> Bool {
+  every at: Moment {
+    if start <= at <= end and @entries.get(at) is some(entry) {
+      entry.direction == direction and entry.reading.current.units.abs() >= rate.units
+    }
+  }
+}
