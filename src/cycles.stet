@@ -1,5 +1,6 @@
 // Gathers steps into cycles. A cycle only holds what was measured, so that it can be judged again
 // if the cell's setup is corrected.
+import ./history { History }
 import ./steps { Kind, Reading, Step }
 import ./units { Charge, Milliamps, Voltage }
 
@@ -39,6 +40,10 @@ pub spec fn Counter.number_with(self, kind: Kind) -> Int {
   if kind is :charge and is_due { @cycle.number + 1 } else { @cycle.number }
 }
 
+pub spec fn Cycle.has_no_discharge_from(self, at: Moment) -> Bool {
+  if @discharge is some(leg) { leg.last.at < at }
+}
+
 spec fn amount_of(leg: Leg?) -> Int {
   if leg is some(known) { known.amount } else { 0 }
 }
@@ -67,6 +72,33 @@ pub fn Counter.add(edit self, step: Step) -> Cycle? {
       and (after.disturbance.has_gap or not before.disturbance.has_gap)
       and after.longest_pause >= before.longest_pause
       and if step.kind is :discharge { after.longest_pause >= step.start - before.last.at }
+  }
+
+  // If the step is true to the readings, the cycle stays so.
+  claim every seen: History {
+    if seen.leads_to(old self, step) { seen.matches_counter(self, step.last.at) }
+  } by {
+    if seen.leads_to(old self, step) {
+      number = @cycle.number
+      unfold seen.matches_leg(earlier.charge, :charging, number, step.start)
+      unfold seen.matches_leg(earlier.discharge, :discharging, number, step.start)
+      prove seen.matches_leg(earlier.charge, :charging, number, step.start)
+      prove seen.matches_leg(earlier.discharge, :discharging, number, step.start)
+      history.idle_leg_matches(seen, earlier.charge, :charging, number, step.start, step.last.at)
+      history.idle_leg_matches(
+        seen, earlier.discharge, :discharging, number, step.start, step.last.at,
+      )
+      if step.kind is :charge and @cycle.charge is some(leg) {
+        history.longer_leg_matches(seen, earlier.charge, step, leg, :charging)
+      }
+
+      if step.kind is :discharge and @cycle.discharge is some(leg) {
+        history.longer_leg_matches(seen, earlier.discharge, step, leg, :discharging)
+      }
+
+      prove seen.matches_leg(@cycle.charge, :charging, number, step.last.at)
+      prove seen.matches_leg(@cycle.discharge, :discharging, number, step.last.at)
+    }
   }
 
   match step.kind {

@@ -1,5 +1,6 @@
 // All that a cell's readings have shown. The server doesn't keep readings, so this is only for
 // claims, which hold what it does keep against it. It's worded from README.md, apart from the code.
+import ./cycles { Counter, Cycle, Leg }
 import ./setup { Setup }
 import ./steps { Direction, Reading, Run, Step }
 import ./units { Milliamps }
@@ -94,5 +95,29 @@ spec fn History.flows(
     if start <= at <= end and @entries.get(at) is some(entry) {
       entry.direction == direction and entry.reading.current.units.abs() >= rate.units
     }
+  }
+}
+
+// Whether the current always came back within `limit`, if it stopped between two times.
+spec fn History.pauses_within(
+  self,
+  direction: Direction,
+  limit: Duration,
+  start: Moment,
+  end: Moment,
+) -> Bool {
+  every at: Moment {
+    if start <= at <= end and @direction_at(at) is some(other) and other != direction {
+      @is_brief_pause(direction, limit, at)
+    }
+  }
+}
+
+spec fn History.is_brief_pause(self, direction: Direction, limit: Duration, at: Moment) -> Bool {
+  any stopped: Moment, resumed: Moment {
+    @direction_at(stopped) == direction
+      and @direction_at(resumed) == direction
+      and stopped < at < resumed
+      and resumed - stopped <= limit
   }
 }

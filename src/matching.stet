@@ -69,6 +69,79 @@ spec fn History.is_in_latest_cycle(self, start: Moment) -> Bool {
   }
 }
 
+// Whether `counter` has counted all that happened up to `end`.
+pub spec fn History.matches_counter(self, counter: Counter, end: Moment) -> Bool {
+  Counter { cycle, disturbance } = counter
+  @matches_cycle(cycle, end)
+    and @has_no_cycle_after(cycle.number, end)
+    and if not disturbance.has_gap and (cycle.discharge else cycle.charge) is some(leg) {
+      @has_no_gap(leg.last.at, end)
+    }
+}
+
+// Whether `step` is the next thing that `counter` has to count.
+pub spec fn History.leads_to(self, counter: Counter, step: Step) -> Bool {
+  @matches_counter(counter, step.start)
+    and @matches_step(step)
+    and (step.kind is :gap or counter.cycle.has_no_discharge_from(step.start))
+    and if step.is_sustained() { @cycle == counter.number_with(step.kind) }
+}
+
+spec fn History.has_no_cycle_after(self, number: Int, end: Moment) -> Bool {
+  every at: Moment {
+    if at <= end and @entries.get(at) is some(entry) and entry.is_sustained {
+      entry.cycle <= number
+    }
+  }
+}
+
+// Whether `cycle` is true to the readings up to `end`.
+pub spec fn History.matches_cycle(self, cycle: Cycle, end: Moment) -> Bool {
+  @matches_leg(cycle.charge, :charging, cycle.number, end)
+    and @matches_leg(cycle.discharge, :discharging, cycle.number, end)
+    and if cycle.charge is some(charge) and cycle.discharge is some(discharge) {
+      stopped_at = discharge.last.at
+      charge.last.at <= discharge.start
+        and if not discharge.disturbance.has_gap {
+          @has_no_gap(charge.last.at, stopped_at) and if stopped_at < end { @stops.has(stopped_at) }
+        }
+    }
+}
+
+pub spec fn History.matches_leg(
+  self,
+  leg: Leg?,
+  direction: Direction,
+  number: Int,
+  end: Moment,
+) -> Bool {
+  opaque
+  @is_all_in(leg, direction, number, end)
+    and if leg is some(known) {
+      Leg { start, last, rate, longest_pause, .. } = known
+      start <= last.at <= end
+        and @entries.get(last.at) is some(entry)
+        and entry.reading == last
+        and entry.direction == direction
+        and entry.cycle == number
+        and @has_held(direction, rate, start, last.at)
+        and @pauses_within(direction, longest_pause, start, last.at)
+    }
+}
+
+// Whether `leg` spans all of a cycle's charge or discharge, up to `end`.
+spec fn History.is_all_in(self, leg: Leg?, direction: Direction, number: Int, end: Moment) -> Bool {
+  every at: Moment {
+    if at <= end
+        and @entries.get(at) is some(entry)
+        and entry.is_sustained
+        and entry.direction == direction
+        and entry.cycle == number {
+      leg is some(known) and known.start <= at <= known.last.at
+    }
+  }
+}
+
 // Whether this history is `earlier` with only later readings added.
 pub spec fn History.extends(self, earlier: History) -> Bool {
   earlier.last_at is some(end)
@@ -99,4 +172,61 @@ pub proof fn rate_stays_held(
       and before.has_held(direction, rate, start, end) {
     after.has_held(direction, rate, start, later)
   }
+}
+
+// Whether a cycle had no charge, or no discharge, after `start` and up to `end`.
+spec fn History.has_none_of(
+  self,
+  direction: Direction,
+  number: Int,
+  start: Moment,
+  end: Moment,
+) -> Bool {
+  every at: Moment {
+    if start < at <= end and @entries.get(at) is some(entry) and entry.is_sustained {
+      entry.direction != direction or entry.cycle != number
+    }
+  }
+}
+
+pub proof fn idle_leg_matches(
+  history: History,
+  leg: Leg?,
+  direction: Direction,
+  number: Int,
+  start: Moment,
+  end: Moment,
+) {
+  claim if history.matches_leg(leg, direction, number, start)
+      and start <= end
+      and history.has_none_of(direction, number, start, end) {
+    history.matches_leg(leg, direction, number, end)
+  }
+}
+
+// `after` is `before` with `step` joined to it.
+pub proof fn longer_leg_matches(
+  history: History,
+  before: Leg?,
+  step: Step,
+  after: Leg,
+  direction: Direction,
+) {
+  require step.is_sustained(),
+    direction == if step.kind is :charge { Direction.charging } else { :discharging }
+  require history.matches_leg(before, direction, history.cycle, step.start),
+    history.matches_step(step)
+  require after.last == step.last, after.start == (before?.start else step.start)
+  require after.rate == step.rate or before?.rate == after.rate
+  require if before is some(leg) {
+    after.longest_pause >= max(leg.longest_pause, step.start - leg.last.at)
+  }
+
+  claim history.matches_leg(after, direction, history.cycle, step.last.at)
+
+  unfold history.matches_leg(before, direction, history.cycle, step.start)
+  prove history.has_held(direction, after.rate, after.start, after.last.at)
+  prove history.direction_at(step.start) == direction
+  if before is some(leg) { prove history.direction_at(leg.last.at) == direction }
+  prove history.pauses_within(direction, after.longest_pause, after.start, after.last.at)
 }
