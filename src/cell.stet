@@ -1,5 +1,6 @@
 // One cell: what it is, where it is, and how far its test has got.
 import ./cycles { Counter, Cycle }
+import ./history { History }
 import ./setup { Setup }
 import ./steps { Reading, Run, Step }
 import ./units { Name }
@@ -45,6 +46,35 @@ pub fn Cell.record(edit self, reading: Reading, mounted_at: Moment) -> Ended {
       and reading.at - charging.step.start > @setup.max_pulse()
   }
 
+  // What the cell keeps, and any cycle that it gives up, stay true to its readings.
+  spec has_moved = (old @run) is some(earlier) and earlier.step.last.at < mounted_at
+  claim every past: History {
+    if past.matches_cell(old self) {
+      present = past.with_reading(reading, @setup, has_moved)
+      present.matches_cell(self) and if result.cycle is some(cycle) { present.has_finished(cycle) }
+    }
+  } by {
+    if past.matches_cell(old self) and (old @run) is some(before) and @run is some(after) {
+      present = past.with_reading(reading, @setup, has_moved)
+      prove present.extends(past)
+      prove present.matches_run(after)
+      history.cycle_still_matches(past, present, old @counter.cycle, before.step.start)
+      prove present.matches_counter(old @counter, before.step.start)
+      if result.steps.size > 0 {
+        prove present.leads_to(old @counter, result.steps[0])
+        if result.steps.size == 1 {
+          prove present.matches_counter(@counter, before.step.last.at)
+          history.counter_matches_at_next(present, @counter, before.step.last.at, reading.at)
+        }
+
+        prove present.matches_counter(@counter, reading.at)
+        if result.cycle is some(cycle) {
+          history.cycle_is_finished(present, cycle, before.step.start, reading.at)
+        }
+      }
+    }
+  }
+
   var run = @run else {
     @run = Run(reading, @setup)
     return Ended {}
@@ -60,6 +90,12 @@ pub fn Cell.record(edit self, reading: Reading, mounted_at: Moment) -> Ended {
 
 // Returns the cell's cycles in order, given those that `record` has returned.
 pub fn Cell.all_cycles(self, past: List<Cycle>) -> List<Cycle> {
+  claim every seen: History {
+    if seen.matches_cell(self) and past.all(cycle => seen.has_finished(cycle)) {
+      every cycle in result { seen.bears_out(cycle) }
+    }
+  }
+
   run = @run else return []
   (past + @counter.latest_cycles(run.step)).filter(cycle => not cycle.is_empty())
 }

@@ -130,6 +130,17 @@ pub fn Counter.add(edit self, step: Step) -> Cycle? {
 // under way.
 pub fn Counter.latest_cycles(self, under_way: Step) -> List<Cycle> {
   claim result.last()?.number == @number_with(under_way.kind)
+  claim every seen: History {
+    if seen.leads_to(self, under_way)
+        and seen.last_at == under_way.last.at
+        and under_way.kind is not :gap {
+      every cycle in result { seen.bears_out(cycle) }
+    }
+  } by {
+    if seen.leads_to(self, under_way) and seen.last_at == under_way.last.at and result.size == 2 {
+      history.cycle_is_finished(seen, @cycle, under_way.start, under_way.last.at)
+    }
+  }
 
   var counter = copy self
   past = counter.add(under_way)

@@ -1,5 +1,6 @@
 // All that a cell's readings have shown. The server doesn't keep readings, so this is only for
 // claims, which hold what it does keep against it. It's worded from README.md, apart from the code.
+import ./cell { Cell }
 import ./cycles { Counter, Cycle, Leg }
 import ./setup { Setup }
 import ./steps { Direction, Reading, Run, Step }

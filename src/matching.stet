@@ -142,6 +142,33 @@ spec fn History.is_all_in(self, leg: Leg?, direction: Direction, number: Int, en
   }
 }
 
+// Whether a cell's step and latest cycle are true to these readings.
+pub spec fn History.matches_cell(self, cell: Cell) -> Bool {
+  run = cell.run else return identical(self, History {}) and cell.counter == Counter {}
+  Cycle { charge, discharge, .. } = cell.counter.cycle
+  @matches_run(run)
+    and @leads_to(cell.counter, run.step)
+    and @cycle == cell.cycle_number()
+    and if not run.step.is_sustained() { @is_charged == (charge is not none and discharge is none) }
+}
+
+// Whether a cycle that's reported is true to all of the readings, and says so if its discharge is
+// still under way.
+pub spec fn History.bears_out(self, cycle: Cycle) -> Bool {
+  @last_at is some(end)
+    and @matches_cycle(cycle, end)
+    and (cycle.is_discharging or cycle.has_no_discharge_from(end))
+}
+
+pub spec fn History.has_finished(self, cycle: Cycle) -> Bool {
+  @last_at is some(end)
+    and @matches_cycle(cycle, end)
+    and cycle.has_no_discharge_from(end)
+    and cycle.number < @cycle
+}
+
+// ## Lemmas
+
 // Whether this history is `earlier` with only later readings added.
 pub spec fn History.extends(self, earlier: History) -> Bool {
   earlier.last_at is some(end)
@@ -229,4 +256,65 @@ pub proof fn longer_leg_matches(
   prove history.direction_at(step.start) == direction
   if before is some(leg) { prove history.direction_at(leg.last.at) == direction }
   prove history.pauses_within(direction, after.longest_pause, after.start, after.last.at)
+}
+
+proof fn leg_still_matches(
+  before: History,
+  after: History,
+  leg: Leg?,
+  direction: Direction,
+  number: Int,
+  end: Moment,
+) {
+  require after.extends(before), before.last_at is some(last_at) and end <= last_at
+  require before.matches_leg(leg, direction, number, end)
+
+  claim after.matches_leg(leg, direction, number, end)
+
+  unfold before.matches_leg(leg, direction, number, end)
+  if leg is some(known) {
+    rate_stays_held(before, after, direction, known.rate, known.start, known.last.at, known.last.at)
+    prove after.pauses_within(direction, known.longest_pause, known.start, known.last.at)
+  }
+}
+
+pub proof fn cycle_still_matches(before: History, after: History, cycle: Cycle, end: Moment) {
+  require after.extends(before), before.last_at is some(last_at) and end <= last_at
+  require before.matches_cycle(cycle, end)
+
+  claim after.matches_cycle(cycle, end)
+
+  leg_still_matches(before, after, cycle.charge, :charging, cycle.number, end)
+  leg_still_matches(before, after, cycle.discharge, :discharging, cycle.number, end)
+  unfold before.matches_leg(cycle.discharge, :discharging, cycle.number, end)
+}
+
+// A cycle that was true up to `start` is finished if all that has happened since is in a later one.
+pub proof fn cycle_is_finished(history: History, cycle: Cycle, start: Moment, end: Moment) {
+  require history.last_at == end, start <= end
+  require history.matches_cycle(cycle, start), cycle.has_no_discharge_from(start)
+  require history.is_in_latest_cycle(start), cycle.number < history.cycle
+
+  claim history.has_finished(cycle)
+
+  idle_leg_matches(history, cycle.charge, :charging, cycle.number, start, end)
+  idle_leg_matches(history, cycle.discharge, :discharging, cycle.number, start, end)
+}
+
+// Nothing happens between a step's last reading and the next step's first, unless there's a gap.
+pub proof fn counter_matches_at_next(
+  history: History,
+  counter: Counter,
+  last: Moment,
+  next: Moment,
+) {
+  require history.matches_counter(counter, last), last < next
+  require history.stops.has(last), history.is_quiet(last, next), history.has_no_gap(last, next)
+
+  claim history.matches_counter(counter, next)
+
+  cycle = counter.cycle
+  unfold history.matches_leg(cycle.discharge, :discharging, cycle.number, last)
+  idle_leg_matches(history, cycle.charge, :charging, cycle.number, last, next)
+  idle_leg_matches(history, cycle.discharge, :discharging, cycle.number, last, next)
 }
