@@ -47,15 +47,17 @@ pub fn Cell.record(edit self, reading: Reading, mounted_at: Moment) -> Ended {
   }
 
   // What the cell keeps, and any cycle that it gives up, stay true to its readings.
-  spec has_moved = (old @run) is some(earlier) and earlier.step.last.at < mounted_at
   claim every past: History {
-    if past.matches_cell(old self) {
-      present = past.with_reading(reading, @setup, has_moved)
-      present.matches_cell(self) and if result.cycle is some(cycle) { present.has_finished(cycle) }
+    if past.matches_cell(old @run, old @counter) {
+      present = past.with_reading(reading, @setup, past.ends_before(mounted_at))
+      present.matches_cell(@run, @counter)
+        and if result.cycle is some(cycle) { present.has_finished(cycle) }
     }
   } by {
-    if past.matches_cell(old self) and (old @run) is some(before) and @run is some(after) {
-      present = past.with_reading(reading, @setup, has_moved)
+    if past.matches_cell(old @run, old @counter)
+        and (old @run) is some(before)
+        and @run is some(after) {
+      present = past.with_reading(reading, @setup, past.ends_before(mounted_at))
       prove present.extends(past)
       prove present.matches_run(after)
       history.cycle_still_matches(past, present, old @counter.cycle, before.step.start)
@@ -91,7 +93,7 @@ pub fn Cell.record(edit self, reading: Reading, mounted_at: Moment) -> Ended {
 // Returns the cell's cycles in order, given those that `record` has returned.
 pub fn Cell.all_cycles(self, past: List<Cycle>) -> List<Cycle> {
   claim every seen: History {
-    if seen.matches_cell(self) and past.all(cycle => seen.has_finished(cycle)) {
+    if seen.matches_cell(@run, @counter) and past.all(cycle => seen.has_finished(cycle)) {
       every cycle in result { seen.bears_out(cycle) }
     }
   }

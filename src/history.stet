@@ -1,6 +1,5 @@
 // All that a cell's readings have shown. The server doesn't keep readings, so this is only for
 // claims, which hold what it does keep against it. It's worded from README.md, apart from the code.
-import ./cell { Cell }
 import ./cycles { Counter, Cycle, Leg }
 import ./setup { Setup }
 import ./steps { Direction, Reading, Run, Step }
@@ -55,6 +54,8 @@ pub spec fn History.with_reading(self, reading: Reading, setup: Setup, has_moved
   entry = Entry { reading, direction, max_pulse, is_sustained, cycle: next.cycle }
   History { ..next, entries: @entries.with_entry(reading.at, entry) }
 }
+
+pub spec fn History.ends_before(self, at: Moment) -> Bool { @last_at is some(end) and end < at }
 
 spec fn History.direction_at(self, at: Moment) -> Direction? { @entries.get(at)?.direction }
 

@@ -143,12 +143,17 @@ spec fn History.is_all_in(self, leg: Leg?, direction: Direction, number: Int, en
 }
 
 // Whether a cell's step and latest cycle are true to these readings.
-pub spec fn History.matches_cell(self, cell: Cell) -> Bool {
-  run = cell.run else return identical(self, History {}) and cell.counter == Counter {}
-  Cycle { charge, discharge, .. } = cell.counter.cycle
+pub spec fn History.matches_cell(self, under_way: Run?, counter: Counter) -> Bool {
+  opaque
+
+  claim if result { @last_at == under_way?.step.last.at }
+  claim if result and @last_at is some(end) { @ends_by(end) }
+
+  run = under_way else return identical(self, History {}) and counter == Counter {}
+  Cycle { charge, discharge, .. } = counter.cycle
   @matches_run(run)
-    and @leads_to(cell.counter, run.step)
-    and @cycle == cell.cycle_number()
+    and @leads_to(counter, run.step)
+    and @cycle == counter.number_with(run.step.kind)
     and if not run.step.is_sustained() { @is_charged == (charge is not none and discharge is none) }
 }
 
@@ -161,6 +166,7 @@ pub spec fn History.bears_out(self, cycle: Cycle) -> Bool {
 }
 
 pub spec fn History.has_finished(self, cycle: Cycle) -> Bool {
+  opaque
   @last_at is some(end)
     and @matches_cycle(cycle, end)
     and cycle.has_no_discharge_from(end)
@@ -317,4 +323,26 @@ pub proof fn counter_matches_at_next(
   unfold history.matches_leg(cycle.discharge, :discharging, cycle.number, last)
   idle_leg_matches(history, cycle.charge, :charging, cycle.number, last, next)
   idle_leg_matches(history, cycle.discharge, :discharging, cycle.number, last, next)
+}
+
+pub proof fn cycle_stays_finished(
+  past: History,
+  cycle: Cycle,
+  reading: Reading,
+  setup: Setup,
+  has_moved: Bool,
+) {
+  about past.with_reading(reading, setup, has_moved).has_finished(cycle)
+
+  require past.has_finished(cycle),
+    if past.last_at is some(end) { past.ends_by(end) and end < reading.at }
+
+  claim past.with_reading(reading, setup, has_moved).has_finished(cycle)
+
+  present = past.with_reading(reading, setup, has_moved)
+  unfold past.has_finished(cycle)
+  if past.last_at is some(end) {
+    cycle_still_matches(past, present, cycle, end)
+    cycle_is_finished(present, cycle, end, reading.at)
+  }
 }

@@ -2,7 +2,8 @@
 import server/saved_state
 import server/store
 import ./cell { Cell }
-import ./cycles { Cycle }
+import ./cycles { Counter, Cycle }
+import ./history { History }
 import ./steps { Reading, Step }
 import ./rejection { Rejection }
 import ./setup { Setup }
@@ -66,8 +67,27 @@ pub fn State.names_in(self, group: Name?) -> List<Name> {
   names
 }
 
+// Whether all that's saved of a cell's cycles is true to these readings.
+pub spec fn State.is_true_to(self, name: Name, seen: History) -> Bool {
+  seen.matches_cell(@cells.row(name)?.run, @cells.row(name)?.counter else Counter {})
+    and every number: Int {
+      if @past_cycles.row((name, number)) is some(cycle) { seen.has_finished(cycle) }
+    }
+}
+
 pub fn State.cycles(self, name: Name) -> List<Cycle> {
-  @cell(name).all_cycles(@past_cycles.all().under(name).values())
+  claim every seen: History {
+    if succeeds and @is_true_to(name, seen) {
+      every cycle in result { seen.bears_out(cycle) }
+    }
+  }
+
+  past = @past_cycles.all().under(name).values()
+  prove every cycle in past {
+    any key: (Name, Int) { key.0 == name and @past_cycles.row(key) == cycle }
+  }
+
+  @cell(name).all_cycles(past)
 }
 
 pub fn State.add_cell(edit self, name: Name, setup: Setup) {
@@ -236,6 +256,24 @@ pub fn State.record(edit self, channel: Name, reading: Reading, now: Moment) {
           and (old self).has_no_reading_from(name, reading.at) {
         succeeds and @cells.row(name)?.run?.step.last == reading
       }
+    }
+  }
+
+  // The cell on the channel takes the reading into its history, and no other does.
+  claim every name: Name, past: History, mounted_at: Moment {
+    if succeeds
+        and (old self).is_valid()
+        and (old self).is_true_to(name, past)
+        and (old self).was_on(name, channel, mounted_at, reading.at)
+        and (old @cells).row(name) is some(before) {
+      @is_true_to(name, past.with_reading(reading, before.setup, past.ends_before(mounted_at)))
+    }
+  }
+
+  claim every name: Name, past: History {
+    if (old self).is_true_to(name, past) {
+      @is_true_to(name, past)
+        or any mounted_at: Moment { (old self).was_on(name, channel, mounted_at, reading.at) }
     }
   }
 
