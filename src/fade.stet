@@ -24,7 +24,7 @@ pub data Comparison { cycle: Measurement, baseline: Measurement }
 // Whether these are the figures of a cycle whose discharge ran down to the lower limit and stopped,
 // with no gap in its readings, no pause, and no pulse to take it there. It's worded apart from the
 // rules in quality.stet, so that a slip there can't change it.
-spec fn Measurement.is_of_whole(self, cycle: Cycle, setup: Setup) -> Bool {
+pub spec fn Measurement.is_of_whole(self, cycle: Cycle, setup: Setup) -> Bool {
   cycle.charge is some(charge)
     and cycle.discharge is some(discharge)
     and not cycle.is_discharging

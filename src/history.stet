@@ -1,6 +1,7 @@
 // All that a cell's readings have shown. The server doesn't keep readings, so this is only for
 // claims, which hold what it does keep against it. It's worded from README.md, apart from the code.
 import ./cycles { Counter, Cycle, Leg }
+import ./fade { Measurement }
 import ./setup { Setup }
 import ./steps { Direction, Reading, Run, Step }
 import ./units { Milliamps }
@@ -53,6 +54,56 @@ pub spec fn History.with_reading(self, reading: Reading, setup: Setup, has_moved
   if next.is_charged and not @is_charged { next.cycle += 1 }
   entry = Entry { reading, direction, max_pulse, is_sustained, cycle: next.cycle }
   History { ..next, entries: @entries.with_entry(reading.at, entry) }
+}
+
+// Whether the readings themselves show that a measured discharge wasn't interrupted.
+pub spec fn History.shows_whole_discharge(self, measured: Measurement, setup: Setup) -> Bool {
+  opaque
+  any charged_at: Moment, start: Moment { @is_whole_discharge(measured, setup, charged_at, start) }
+}
+
+// `charged_at` is when the cycle's charge ended, and `start` is when its discharge began.
+spec fn History.is_whole_discharge(
+  self,
+  measured: Measurement,
+  setup: Setup,
+  charged_at: Moment,
+  start: Moment,
+) -> Bool {
+  end = measured.at
+  last = @entries.get(end) else return false
+
+  // Those times are this cycle's, and none of its discharge is outside them.
+  is_the_cycle = charged_at <= start
+    and @direction_at(charged_at) == :charging
+    and @entries.get(charged_at)?.cycle == measured.number
+    and last.direction is :discharging
+    and last.cycle == measured.number
+    and @discharges_only_in(measured.number, start, end)
+
+  // There was no silence or move from the end of the charge until the current was seen to stop.
+  was_watched = @has_no_gap(charged_at, end) and @stops.has(end)
+
+  // It reached the limit at a current that it had held, or within 10% of one, and not in a pulse.
+  has_emptied = last.reading.voltage.units <= setup.lower.units + setup.margin.units
+    and @has_held(:discharging, measured.discharge_rate, start, end)
+    and 10 * last.reading.current.units.abs() <= 11 * measured.discharge_rate.units
+
+  is_the_cycle
+    and was_watched
+    and has_emptied
+    and @pauses_within(:discharging, 1s * setup.pulse_seconds, start, end)
+}
+
+spec fn History.discharges_only_in(self, number: Int, start: Moment, end: Moment) -> Bool {
+  every at: Moment {
+    if @entries.get(at) is some(entry)
+        and entry.is_sustained
+        and entry.direction is :discharging
+        and entry.cycle == number {
+      start <= at <= end
+    }
+  }
 }
 
 pub spec fn History.ends_before(self, at: Moment) -> Bool { @last_at is some(end) and end < at }

@@ -346,3 +346,24 @@ pub proof fn cycle_stays_finished(
     cycle_is_finished(present, cycle, end, reading.at)
   }
 }
+
+pub proof fn whole_discharge_is_shown(
+  history: History,
+  cycle: Cycle,
+  measured: Measurement,
+  setup: Setup,
+) {
+  require if history.last_at is some(end) { history.ends_by(end) }
+
+  claim if history.bears_out(cycle) and measured.is_of_whole(cycle, setup) {
+    history.shows_whole_discharge(measured, setup)
+  } by {
+    if history.last_at is some(end)
+        and cycle.charge is some(charge)
+        and cycle.discharge is some(discharge) {
+      unfold history.matches_leg(cycle.charge, :charging, cycle.number, end)
+      unfold history.matches_leg(cycle.discharge, :discharging, cycle.number, end)
+      prove history.is_whole_discharge(measured, setup, charge.last.at, discharge.start)
+    }
+  }
+}

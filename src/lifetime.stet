@@ -1,0 +1,155 @@
+// Joins the other modules' claims into one about a cell's whole life, whatever the clients send.
+// The server doesn't run any of this.
+import ./fade { Comparison, Measurement }
+import ./history { History }
+import ./protocol { Command }
+import ./setup { Setup }
+import ./state { State }
+import ./steps { Reading }
+import ./units { Name }
+
+pub type Request = command(Command) | reading(channel: Name, reading: Reading)
+
+// A cell's end of life, beside the readings that the server confirmed for it.
+pub data Verdict { worn: Comparison, setup: Setup, history: ProofOnly<History> }
+
+// Finds a cell's end of life as CELLS does, once a new server has had these requests.
+pub fn end_of_life_after(requests: [(Request, Moment)], name: Name) -> Verdict? {
+  // An interrupted discharge never shows wear, either as the low cycle or as the baseline.
+  claim if result is some(Verdict { worn, setup, history: seen }) {
+    seen.shows_whole_discharge(worn.cycle, setup)
+      and seen.shows_whole_discharge(worn.baseline, setup)
+  }
+
+  (state, seen) = follow(name, requests)
+  setup = try state.cells.get(name)?.setup
+  cycles = state.cycles(name) catch _ { return none }
+  worn = try fade.end_of_life(fade.compare(cycles, setup), setup)
+  prove every cycle in cycles {
+    every measured: Measurement {
+      if measured.is_of_whole(cycle, setup) { seen.shows_whole_discharge(measured, setup) }
+    }
+  } by {
+    history.whole_discharge_is_shown(seen, cycle, measured, setup)
+  }
+
+  Verdict { worn, setup, history: seen }
+}
+
+spec data Move { to: Name?, at: Moment }
+
+// What the server has confirmed about one cell. It's made from the requests and their replies.
+spec data Life { moves: List<Move> = [], history: History = History {} }
+
+// A cell is wherever its latest move up to that time put it.
+spec fn last_move(moves: [Move], by: Moment) -> Move? { moves.last_where(move => move.at <= by) }
+
+spec fn Life.with_move(self, to: Name?, at: Moment) -> Life {
+  Life { ..self, moves: @moves + [Move { to, at }] }
+}
+
+// A reading is only the cell's if it was on that channel at the time.
+spec fn Life.with_reading(self, channel: Name, reading: Reading, setup: Setup?) -> Life {
+  known = setup else return self
+  if last_move(@moves, reading.at)?.to != channel { return self }
+  has_moved =
+    @history.last_at is some(previous) and @moves.any(move => previous < move.at <= reading.at)
+  Life { ..self, history: @history.with_reading(reading, known, has_moved) }
+}
+
+spec fn Life.is_kept_in(self, state: State, name: Name) -> Bool {
+  state.is_valid()
+    and state.is_true_to(name, @history)
+    and are_kept_in(@moves, state, name)
+    and are_in_order(@moves, state, name)
+}
+
+spec fn are_kept_in(moves: [Move], state: State, name: Name) -> Bool {
+  every channel: Name, mounted_at: Moment, at: Moment {
+    state.was_on(name, channel, mounted_at, at)
+      == (last_move(moves, at) == Move { to: channel, at: mounted_at })
+  }
+}
+
+spec fn are_in_order(moves: [Move], state: State, name: Name) -> Bool {
+  every index, move in moves {
+    state.cells.row(name) is some(cell)
+      and move.at <= cell.moved_at
+      and every earlier in 0..index { moves[earlier].at <= move.at }
+  }
+}
+
+// Runs any requests at any times on a new server, and follows the life of one cell.
+pub fn follow(name: Name, requests: [(Request, Moment)]) -> (State, ProofOnly<History>) {
+  claim result.0.is_true_to(name, result.1)
+
+  var state = State(), life: ProofOnly<Life> = proof_only(Life {})
+  for (request, now) in requests {
+    invariant life.is_kept_in(state, name)
+
+    match request {
+      :command(:add_cell(cell, setup)) => state.add_cell(cell, setup) catch _ {}
+      :command(:change_setup(cell, words)) => state.change_setup(cell, words) catch _ {}
+      :command(:mount(cell, channel, at)) =>
+        life = mount(edit state, cell, channel, at, now, name, life)
+      :command(:unmount(cell, at)) => life = unmount(edit state, cell, at, now, name, life)
+      :reading(channel, reading) => life = record(edit state, channel, reading, now, name, life)
+    }
+  }
+
+  (state, proof_only(life.history))
+}
+
+fn mount(
+  edit state: State,
+  cell: Name,
+  channel: Name,
+  requested: Moment?,
+  now: Moment,
+  name: Name,
+  life: ProofOnly<Life>,
+) -> ProofOnly<Life> {
+  proved require life.is_kept_in(state, name)
+  claim result.is_kept_in(state, name)
+
+  at = state.mount(cell, channel, requested, now) catch _ { return life }
+  proof_only(if cell == name { life.with_move(channel, at) } else { life })
+}
+
+fn unmount(
+  edit state: State,
+  cell: Name,
+  requested: Moment?,
+  now: Moment,
+  name: Name,
+  life: ProofOnly<Life>,
+) -> ProofOnly<Life> {
+  proved require life.is_kept_in(state, name)
+  claim result.is_kept_in(state, name)
+
+  at = state.unmount(cell, requested, now) catch _ { return life }
+  proof_only(if cell == name { life.with_move(none, at) } else { life })
+}
+
+fn record(
+  edit state: State,
+  channel: Name,
+  reading: Reading,
+  now: Moment,
+  name: Name,
+  life: ProofOnly<Life>,
+) -> ProofOnly<Life> {
+  proved require life.is_kept_in(state, name)
+  claim result.is_kept_in(state, name)
+
+  spec before = state
+  state.record(channel, reading, now) catch _ { return life }
+  proof if last_move(life.moves, reading.at) is some(latest) and latest.to == channel {
+    prove before.was_on(name, channel, latest.at, reading.at)
+    prove if life.history.last_at is some(previous) {
+      life.moves.any(move => previous < move.at <= reading.at) == (previous < latest.at)
+    }
+  }
+
+  proof_only(life.with_reading(channel, reading, before.cells.row(name)?.setup))
+}

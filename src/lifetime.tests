@@ -1,0 +1,40 @@
+import ./samples { coin_setup, reading }
+import ./units { Current, Voltage }
+
+// Two cycles, of which the second has half the capacity. Each point has the seconds before it.
+const points: List<(Int, Current, Voltage)> = [
+  (1, 2, 3.5),
+  (600, 2, 4.3),
+  (1, 0, 4.2),
+  (1, -2, 4.1),
+  (600, -2, 3),
+  (1, 0, 3.2),
+  (1, 2, 3.5),
+  (300, 2, 4.3),
+  (1, 0, 4.2),
+  (1, -2, 4.1),
+  (100, -2, 3.8),
+  (100, -2, 3.5),
+  (100, -2, 3),
+  (1, 0, 3.2),
+  (1, 0, 3.2),
+]
+
+test "a worn cell that moves has an end of life only if the move was between cycles" {
+  moved_before = each(0..points.size)
+  var requests: List<Request> = [:command(:add_cell("a", coin_setup()))], at = 0
+  requests.push(:command(:mount("a", "ch1", Moment.epoch())))
+  for index, (seconds, current, voltage) in points {
+    at += seconds
+    if index == moved_before {
+      requests.push(:command(:mount("a", "ch2", Moment.from_seconds(at))))
+    }
+
+    channel: Name = if index < moved_before { "ch1" } else { "ch2" }
+    requests.push(:reading(channel, reading(at, current, voltage)))
+  }
+
+  // These charges have just two readings, so a move between those leaves no charge at all.
+  verdict = end_of_life_after(requests.map(request => (request, Moment.from_seconds(at))), "a")
+  expect verdict?.worn.cycle.number == if moved_before is 0 | 6 | 14 { some(2) } else { none }
+}
