@@ -44,7 +44,7 @@ pub spec fn Cycle.has_no_discharge_from(self, at: Moment) -> Bool {
   if @discharge is some(leg) { leg.last.at < at }
 }
 
-spec fn amount_of(leg: Leg?) -> Int {
+pub spec fn amount_of(leg: Leg?) -> Int {
   if leg is some(known) { known.amount } else { 0 }
 }
 
@@ -131,13 +131,11 @@ pub fn Counter.add(edit self, step: Step) -> Cycle? {
 pub fn Counter.latest_cycles(self, under_way: Step) -> List<Cycle> {
   claim result.last()?.number == @number_with(under_way.kind)
   claim every seen: History {
-    if seen.leads_to(self, under_way)
-        and seen.last_at == under_way.last.at
-        and under_way.kind is not :gap {
+    if seen.ends_in(self, under_way) {
       every cycle in result { seen.bears_out(cycle) }
     }
   } by {
-    if seen.leads_to(self, under_way) and seen.last_at == under_way.last.at and result.size == 2 {
+    if seen.ends_in(self, under_way) and result.size == 2 {
       history.cycle_is_finished(seen, @cycle, under_way.start, under_way.last.at)
     }
   }

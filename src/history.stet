@@ -1,6 +1,6 @@
 // All that a cell's readings have shown. The server doesn't keep readings, so this is only for
 // claims, which hold what it does keep against it. It's worded from README.md, apart from the code.
-import ./cycles { Counter, Cycle, Leg }
+import ./cycles { Counter, Cycle, Leg, amount_of }
 import ./fade { Measurement }
 import ./setup { Setup }
 import ./steps { Direction, Reading, Run, Step }
@@ -16,44 +16,86 @@ pub spec data Entry {
   cycle: Int,
 }
 
+// An amount of charge, with no limit on its size.
+pub spec data Total { charge: Int }
+
+// Each reading is known by its time.
 pub spec data History {
   entries: SpecMap<Moment, Entry> = SpecMap<Moment, Entry>(),
-  gaps: SpecSet<Moment> = SpecSet<Moment>(),   // the readings that a silence or a move came after
-  stops: SpecSet<Moment> = SpecSet<Moment>(),  // those whose next reading went another way
+  gaps: SpecSet<Moment> = SpecSet<Moment>(),  // the readings that a silence or a move came after
+  // those whose next came with no gap, and went another way
+  stops: SpecSet<Moment> = SpecSet<Moment>(),
+
+  // For each reading that ended a discharge, all that its cycle had discharged.
+  capacities: SpecMap<Moment, Total> = SpecMap<Moment, Total>(),
+
   last_at: Moment? = none,
   since: Moment = Moment.epoch(),  // when the latest current or rest began
+  flow: Int = 0,                   // the charge that it has passed
+  is_sustained: Bool = false,      // whether it has outlasted a pulse
+  is_charged: Bool = false,        // whether the last current to outlast one was a charge
   cycle: Int = 0,
-  is_charged: Bool = false,  // whether the last current to outlast a pulse was a charge
+  discharged: Int = 0,  // by this cycle's discharges that have ended
 }
 
 // `has_moved` says that the cell was moved between the previous reading and this one.
 pub spec fn History.with_reading(self, reading: Reading, setup: Setup, has_moved: Bool) -> History {
-  rest = setup.current_at(setup.rest).units
-  direction: Direction = if reading.current.units.abs() <= rest {
-    :resting
-  } else if reading.current > 0 {
-    :charging
-  } else {
-    :discharging
-  }
-
-  var next = History { ..self, last_at: reading.at, since: reading.at }
-  if @last_at is some(previous) {
-    if has_moved or reading.at - previous > 1s * setup.gap_seconds {
-      next.gaps = @gaps.with_key(previous)
-    } else if @direction_at(previous) != direction {
-      next.stops = @stops.with_key(previous)
-    } else {
-      next.since = @since
-    }
-  }
-
+  direction = direction_of(reading, setup)
   max_pulse = 1s * setup.pulse_seconds
-  is_sustained = direction is not :resting and reading.at - next.since > max_pulse
-  if is_sustained { next.is_charged = direction is :charging }
-  if next.is_charged and not @is_charged { next.cycle += 1 }
-  entry = Entry { reading, direction, max_pulse, is_sustained, cycle: next.cycle }
-  History { ..next, entries: @entries.with_entry(reading.at, entry) }
+  var next = @up_to(reading, setup, has_moved)
+  if direction is not :resting and reading.at - next.since > max_pulse {
+    next.is_sustained = true
+    next.is_charged = direction is :charging
+  }
+
+  if next.is_charged and not @is_charged {
+    next.cycle += 1
+    next.discharged = 0
+  }
+
+  entry = Entry {
+    reading,
+    direction,
+    max_pulse,
+    is_sustained: next.is_sustained,
+    cycle: next.cycle,
+  }
+
+  History { ..next, entries: @entries.with_entry(reading.at, entry), last_at: reading.at }
+}
+
+// Accounts for the time between the latest reading and a new one.
+spec fn History.up_to(self, reading: Reading, setup: Setup, has_moved: Bool) -> History {
+  last_at = @last_at else return History { ..self, since: reading.at }
+  if has_moved or reading.at - last_at > 1s * setup.gap_seconds {
+    return History { ..self, gaps: @gaps.with_key(last_at) }.with_new_step(last_at, reading.at)
+  }
+
+  // Each of the two readings stands for half of the time.
+  half_ms = (reading.at - last_at).ms()
+  var next = self
+  if @entries.get(last_at) is some(last) { next.flow += last.reading.current.units * half_ms }
+  if @direction_at(last_at) != direction_of(reading, setup) {
+    next = History { ..next, stops: @stops.with_key(last_at) }.with_new_step(last_at, reading.at)
+  }
+
+  History { ..next, flow: next.flow + reading.current.units * half_ms }
+}
+
+spec fn History.with_new_step(self, ended_at: Moment, since: Moment) -> History {
+  var next = History { ..self, since, flow: 0, is_sustained: false }
+  if @is_sustained and not @is_charged {
+    next.discharged += @flow.abs()
+    next.capacities = @capacities.with_entry(ended_at, Total { charge: next.discharged })
+  }
+
+  next
+}
+
+spec fn direction_of(reading: Reading, setup: Setup) -> Direction {
+  rest = setup.current_at(setup.rest).units
+  if -rest <= reading.current.units <= rest { return :resting }
+  if reading.current > 0 { :charging } else { :discharging }
 }
 
 // Whether the readings themselves show that a measured discharge wasn't interrupted.
@@ -73,13 +115,15 @@ spec fn History.is_whole_discharge(
   end = measured.at
   last = @entries.get(end) else return false
 
-  // Those times are this cycle's, and none of its discharge is outside them.
+  // Those times are this cycle's. All of its discharge is between them, and is in the capacity.
   is_the_cycle = charged_at <= start
     and @direction_at(charged_at) == :charging
     and @entries.get(charged_at)?.cycle == measured.number
     and last.direction is :discharging
     and last.cycle == measured.number
     and @discharges_only_in(measured.number, start, end)
+    and @capacities.get(end) is some(total)
+    and total.charge == measured.capacity
 
   // There was no silence or move from the end of the charge until the current was seen to stop.
   was_watched = @has_no_gap(charged_at, end) and @stops.has(end)

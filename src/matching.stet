@@ -6,6 +6,8 @@ pub spec fn History.matches_run(self, run: Run) -> Bool {
   Step { kind, start, last, rate, .. } = run.step
   @last_at == last.at
     and @since == start
+    and @flow == run.step.flow
+    and @is_sustained == run.step.is_sustained()
     and @ends_by(last.at)
     and @entries.get(start)?.is_sustained == false
     and @entries.get(last.at)?.reading == last
@@ -87,6 +89,14 @@ pub spec fn History.leads_to(self, counter: Counter, step: Step) -> Bool {
     and if step.is_sustained() { @cycle == counter.number_with(step.kind) }
 }
 
+// Whether `counter` has counted everything but the step that's under way.
+pub spec fn History.ends_in(self, counter: Counter, under_way: Step) -> Bool {
+  @leads_to(counter, under_way)
+    and @matches_capacity(counter.cycle)
+    and @last_at == under_way.last.at
+    and under_way.kind is not :gap
+}
+
 spec fn History.has_no_cycle_after(self, number: Int, end: Moment) -> Bool {
   every at: Moment {
     if at <= end and @entries.get(at) is some(entry) and entry.is_sustained {
@@ -152,8 +162,9 @@ pub spec fn History.matches_cell(self, under_way: Run?, counter: Counter) -> Boo
   run = under_way else return identical(self, History {}) and counter == Counter {}
   Cycle { charge, discharge, .. } = counter.cycle
   @matches_run(run)
-    and @leads_to(counter, run.step)
+    and @ends_in(counter, run.step)
     and @cycle == counter.number_with(run.step.kind)
+    and @discharged == (if @cycle == counter.cycle.number { amount_of(discharge) } else { 0 })
     and if not run.step.is_sustained() { @is_charged == (charge is not none and discharge is none) }
 }
 
@@ -162,7 +173,13 @@ pub spec fn History.matches_cell(self, under_way: Run?, counter: Counter) -> Boo
 pub spec fn History.bears_out(self, cycle: Cycle) -> Bool {
   @last_at is some(end)
     and @matches_cycle(cycle, end)
-    and (cycle.is_discharging or cycle.has_no_discharge_from(end))
+    and (cycle.is_discharging or (cycle.has_no_discharge_from(end) and @matches_capacity(cycle)))
+}
+
+pub spec fn History.matches_capacity(self, cycle: Cycle) -> Bool {
+  if cycle.discharge is some(leg) {
+    @capacities.get(leg.last.at) is some(total) and total.charge == leg.amount
+  }
 }
 
 pub spec fn History.has_finished(self, cycle: Cycle) -> Bool {
@@ -170,6 +187,7 @@ pub spec fn History.has_finished(self, cycle: Cycle) -> Bool {
   @last_at is some(end)
     and @matches_cycle(cycle, end)
     and cycle.has_no_discharge_from(end)
+    and @matches_capacity(cycle)
     and cycle.number < @cycle
 }
 
@@ -186,6 +204,9 @@ pub spec fn History.extends(self, earlier: History) -> Bool {
     })
     and (every at: Moment {
       if at < end { @stops.has(at) == earlier.stops.has(at) }
+    })
+    and (every at: Moment {
+      if at < end { @capacities.get(at) == earlier.capacities.get(at) }
     })
 }
 
@@ -300,6 +321,7 @@ pub proof fn cycle_is_finished(history: History, cycle: Cycle, start: Moment, en
   require history.last_at == end, start <= end
   require history.matches_cycle(cycle, start), cycle.has_no_discharge_from(start)
   require history.is_in_latest_cycle(start), cycle.number < history.cycle
+  require history.matches_capacity(cycle)
 
   claim history.has_finished(cycle)
 
