@@ -46,6 +46,17 @@ pub fn Cell.record(edit self, reading: Reading, mounted_at: Moment) -> Ended {
       and reading.at - charging.step.start > @setup.max_pulse()
   }
 
+  // A cycle is given up just when a charge takes its place.
+  spec latest = old @counter.cycle
+  claim if result.cycle is some(cycle) {
+    cycle == latest
+      and @counter.cycle.number == latest.number + 1
+      and @counter.cycle.charge is not none
+  } else {
+    @counter.cycle.number == latest.number
+      and (@counter.cycle.charge is none) == (latest.charge is none)
+  }
+
   // What the cell keeps, and any cycle that it gives up, stay true to its readings.
   claim every past: History {
     if past.matches_cell(old @run, old @counter) {
@@ -97,6 +108,21 @@ pub fn Cell.all_cycles(self, past: List<Cycle>) -> List<Cycle> {
       every cycle in result { seen.bears_out(cycle) }
     }
   }
+
+  // None is left out, unless it's empty.
+  claim if @run is not none {
+    every cycle in past { cycle.is_empty() or result.has(cycle) }
+  }
+
+  claim if @run is not none and @counter.cycle.charge is not none {
+    result.any(cycle => cycle.number == @counter.cycle.number)
+  }
+
+  claim if @cycle_number() != @counter.cycle.number {
+    result.any(cycle => cycle.number == @cycle_number())
+  }
+
+  claim every cycle in result { past.has(cycle) or cycle.number <= @cycle_number() }
 
   run = @run else return []
   (past + @counter.latest_cycles(run.step)).filter(cycle => not cycle.is_empty())

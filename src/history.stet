@@ -98,6 +98,15 @@ spec fn direction_of(reading: Reading, setup: Setup) -> Direction {
   if reading.current > 0 { :charging } else { :discharging }
 }
 
+// Whether there's a cycle for each number that the readings have reached, and none beyond.
+pub spec fn History.has_numbers_of(self, cycles: [Cycle]) -> Bool {
+  cycles.all(cycle => cycle.number <= @cycle) and every number: Int {
+    if 1 <= number <= @cycle {
+      any cycle in cycles { cycle.number == number }
+    }
+  }
+}
+
 // Whether the readings themselves show that a measured discharge wasn't interrupted.
 pub spec fn History.shows_whole_discharge(self, measured: Measurement, setup: Setup) -> Bool {
   opaque

@@ -7,11 +7,25 @@ import ./setup { Setup }
 import ./state { State }
 import ./steps { Reading }
 import ./units { Name }
+import ./cycles
 
 pub type Request = command(Command) | reading(channel: Name, reading: Reading)
 
-// A cell's end of life, beside the readings that the server confirmed for it.
+// What the server has for a cell, beside the readings that it confirmed for it.
+pub data Listing { cycles: List<cycles.Cycle>, history: ProofOnly<History> }
 pub data Verdict { worn: Comparison, setup: Setup, history: ProofOnly<History> }
+
+// Finds a cell's cycles as each report does, once a new server has had these requests.
+pub fn cycles_after(requests: [(Request, Moment)], name: Name) -> Listing {
+  // Wherever it has been, its cycles are those of its own readings, and are numbered by them.
+  claim if succeeds {
+    result.history.has_numbers_of(result.cycles)
+      and every cycle in result.cycles { result.history.bears_out(cycle) }
+  }
+
+  (state, seen) = follow(name, requests)
+  Listing { cycles: state.cycles(name), history: seen }
+}
 
 // Finds a cell's end of life as CELLS does, once a new server has had these requests.
 pub fn end_of_life_after(requests: [(Request, Moment)], name: Name) -> Verdict? {

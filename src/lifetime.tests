@@ -20,8 +20,8 @@ const points: List<(Int, Current, Voltage)> = [
   (1, 0, 3.2),
 ]
 
-test "a worn cell that moves has an end of life only if the move was between cycles" {
-  moved_before = each(0..points.size)
+// The requests for a cell that changes channel just before one of the points.
+fn with_move(moved_before: Int) -> List<(Request, Moment)> {
   var requests: List<Request> = [:command(:add_cell("a", coin_setup()))], at = 0
   requests.push(:command(:mount("a", "ch1", Moment.epoch())))
   for index, (seconds, current, voltage) in points {
@@ -34,7 +34,25 @@ test "a worn cell that moves has an end of life only if the move was between cyc
     requests.push(:reading(channel, reading(at, current, voltage)))
   }
 
-  // These charges have just two readings, so a move between those leaves no charge at all.
-  verdict = end_of_life_after(requests.map(request => (request, Moment.from_seconds(at))), "a")
+  requests.map(request => (request, Moment.from_seconds(at)))
+}
+
+test "a worn cell that moves has an end of life only if the move was between cycles" {
+  moved_before = each(0..points.size)
+  verdict = end_of_life_after(with_move(moved_before), "a")
   expect verdict?.worn.cycle.number == if moved_before is 0 | 6 | 14 { some(2) } else { none }
+}
+
+test "a cell keeps its cycle numbers, whenever it moves" {
+  moved_before = each(0..points.size)
+  numbers = cycles_after(with_move(moved_before), "a").cycles.map(cycle => cycle.number)
+
+  // A step that has just two readings is wholly inside the gap, if the move comes between them.
+  expected: List<Int> = match moved_before {
+    1 => [0, 1]
+    4 | 7 => [1]
+    else => [1, 2]
+  }
+
+  expect numbers == expected
 }

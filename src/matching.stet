@@ -158,6 +158,9 @@ pub spec fn History.matches_cell(self, under_way: Run?, counter: Counter) -> Boo
 
   claim if result { @last_at == under_way?.step.last.at }
   claim if result and @last_at is some(end) { @ends_by(end) }
+  claim if result {
+    @cycle == counter.number_with(under_way?.step.kind else :rest)
+  }
 
   run = under_way else return identical(self, History {}) and counter == Counter {}
   Cycle { charge, discharge, .. } = counter.cycle
@@ -184,6 +187,9 @@ pub spec fn History.matches_capacity(self, cycle: Cycle) -> Bool {
 
 pub spec fn History.has_finished(self, cycle: Cycle) -> Bool {
   opaque
+
+  claim if result { cycle.number < @cycle }
+
   @last_at is some(end)
     and @matches_cycle(cycle, end)
     and cycle.has_no_discharge_from(end)

@@ -72,9 +72,22 @@ pub fn State.names_in(self, group: Name?) -> List<Name> {
 // Whether all that's saved of a cell's cycles is true to these readings.
 pub spec fn State.is_true_to(self, name: Name, seen: History) -> Bool {
   seen.matches_cell(@cells.row(name)?.run, @cells.row(name)?.counter else Counter {})
+    and @has_every_cycle(name)
     and every number: Int {
       if @past_cycles.row((name, number)) is some(cycle) { seen.has_finished(cycle) }
     }
+}
+
+// Whether each of a cell's cycles from 1 to its latest is saved, and has a charge.
+spec fn State.has_every_cycle(self, name: Name) -> Bool {
+  latest = @cells.row(name)?.counter.cycle else return true
+  (latest.number == 0 or latest.charge is not none) and every number: Int {
+    if 1 <= number < latest.number {
+      @past_cycles.row((name, number)) is some(cycle)
+        and cycle.number == number
+        and cycle.charge is not none
+    }
+  }
 }
 
 pub fn State.cycles(self, name: Name) -> List<Cycle> {
@@ -84,9 +97,17 @@ pub fn State.cycles(self, name: Name) -> List<Cycle> {
     }
   }
 
+  claim every seen: History {
+    if succeeds and @is_true_to(name, seen) { seen.has_numbers_of(result) }
+  }
+
   past = @past_cycles.all().under(name).values()
   prove every cycle in past {
     any key: (Name, Int) { key.0 == name and @past_cycles.row(key) == cycle }
+  }
+
+  prove every number: Int {
+    if @past_cycles.row((name, number)) is some(cycle) { past.has(cycle) }
   }
 
   @cell(name).all_cycles(past)
