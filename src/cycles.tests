@@ -37,3 +37,14 @@ test "pulses, pauses and gaps add no cycle and no capacity" {
   [cycle] = bench.cycles() else panic("there should be one cycle")
   expect (capacity(cycle.charge), capacity(cycle.discharge), cycle.pulses) == ("2.000", "2.000", 8)
 }
+
+test "a leg's rate is the highest of its steps', in either order" {
+  var bench = Bench()
+  currents: List<Current> = each([2, 1], [1, 2])
+  for current in currents {
+    bench.hold(current, minutes: 10, to: 3.9)
+    bench.rest()
+  }
+
+  expect bench.cycles()[0].charge?.rate == 2
+}

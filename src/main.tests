@@ -190,6 +190,7 @@ test "a researcher sees how each rate has faded, and when the cell wore out" {
 
     stream("ch1", start: 12, [45])
     expect column(ask("CYCLES a"), "retention_pct") == ["100.00", "90.00", "100.00", "75.00"]
+    expect column(ask("CYCLES a 2"), "baseline") == ["1", "3", "1"]
     expect ask("FADE a") == """
       OK 2
       baseline=1 charge_c=1.000 discharge_c=1.000 cycles=3 baseline_mah_g=200.000 latest=4 latest_mah_g=150.000 retention_pct=75.00 loss_pct_per_cycle=8.3333 eol_cycle=4 eol_at=1970-01-01T13:30:01.001Z
@@ -222,6 +223,49 @@ test "sisters are compared at the latest cycle that most have finished" {
     expect column(report, "from_mean_pct") == ["5.26", "-5.26"]
     expect column(report, "retention_pct") == ["100.00", "90.00", "-"]
     expect column(ask("SISTERS nmc 1"), "sd_mah_g") == ["0.000", "0.000"]
+  })
+}
+
+test "sisters that ran at different rates each get a mean of their own" {
+  with_server(() => {
+    for (name, minutes, milliamps) in [
+      ("a", 60, "2"),
+      ("b", 15, "4"),
+      ("c", 54, "2"),
+      ("d", 12, "4"),
+    ] {
+      _ = ask("CELL {name} {coin_cell} group=nmc\nMOUNT {name} ch-{name} 0")
+      stream("ch-{name}", start: 0, [minutes], milliamps)
+    }
+
+    // This one ran like a and c, but isn't their sister.
+    _ = ask("CELL other {coin_cell} group=nmc2\nMOUNT other ch1 0")
+    stream("ch1", start: 0, [30])
+
+    report = ask("SISTERS nmc")
+    expect column(report, "cell") == ["a", "c", "b", "d"]
+    expect column(report, "set") == ["1", "1", "2", "2"]
+    expect column(report, "peers") == ["2", "2", "2", "2"]
+    expect column(report, "discharge_mah_g") == ["200.000", "180.000", "100.000", "80.000"]
+    expect column(report, "mean_mah_g") == ["190.000", "190.000", "90.000", "90.000"]
+  })
+}
+
+test "an interrupted discharge shows no wear in any report" {
+  with_server(() => {
+    _ = ask("CELL a {coin_cell}\nMOUNT a ch1 0")
+    stream("ch1", start: 0, [60])
+
+    // The cell is taken off and put back, halfway through a discharge of half the capacity.
+    _ = ask("UNMOUNT a 17100\nMOUNT a ch1 17100")
+    stream("ch1", start: 4, [30])
+
+    expect column(ask("CYCLES a"), "flaw") == ["-", "gap"]
+    expect column(ask("CYCLES a"), "retention_pct") == ["100.00", "-"]
+    expect ask("CELLS").ends_with("cycle=2 flawed=1 retention_pct=100.00 eol_cycle=- eol_at=-")
+    expect column(ask("FADE a"), "eol_cycle") == ["-"]
+    expect column(ask("SISTERS a"), "cycle") == ["1"]
+    expect column(ask("SISTERS a 2"), "set") == ["-"]
   })
 }
 
@@ -304,6 +348,20 @@ test "whatever fails, confirmed readings are kept, and sending them all again co
     start([])
     expect column(send("later", "CYCLES a"), "discharge_mah_g") == ["200.000", "150.000"]
     expect column(send("later", "CELLS"), "eol_cycle") == ["2"]
+  })
+}
+
+test "whatever fails, a move is saved whole or not at all, and a confirmed one is kept" {
+  with_server(() => {
+    _ = ask("CELL a {coin_cell}\nMOUNT a ch1 0")
+    reply = simulate(() => send("mover", "MOUNT a ch2 100"))
+
+    power_loss()
+    start([])
+    has_moved = column(send("later", "CELLS"), "channel") == ["ch2"]
+    expect has_moved or not reply.starts_with("OK")
+    expect send("later", "READING ch1 200 0 3.5\nREADING ch2 201 0 3.5")
+      == if has_moved { "ERR vacant\nOK" } else { "OK\nERR vacant" }
   })
 }
 

@@ -110,6 +110,21 @@ test "the store refuses a change that rewrites a cell's past" {
   expect rule_broken_by(state => state.cells.put("a", Cell { setup: coin_setup() })) == kept
 }
 
+test "a clock may be five minutes ahead, and a move without a time then comes after its reading" {
+  var state = with_mounted_cell(coin_setup())
+  expect state.record("ch1", reading(now.seconds() + 301, 2), now) fails :future
+  expect state.mount("a", "ch2", now + 301s, now) fails :future
+  state.record("ch1", reading(now.seconds() + 300, 2), now)
+  expect state.mount("a", "ch2", none, now) == now + 300s + 1ms
+}
+
+test "there's room for 10,000 cells" {
+  var state = State {}
+  setup = coin_setup()
+  for index in 0..10_000 { state.add_cell("c{index}", setup) }
+  expect state.add_cell("extra", setup) fails :too_many_cells
+}
+
 test "only a cell's latest steps are kept" {
   var state = with_mounted_cell(coin_setup())
   for at in 0..1_000 {
