@@ -69,14 +69,12 @@ pub fn Cell.record(edit self, reading: Reading, mounted_at: Moment) -> Ended {
         and (old @run) is some(before)
         and @run is some(after) {
       present = past.with_reading(reading, @setup, past.ends_before(mounted_at))
-      prove present.extends(past)
       prove present.matches_run(after)
       history.cycle_still_matches(past, present, old @counter.cycle, before.step.start)
       prove present.matches_counter(old @counter, before.step.start)
       if result.steps.size > 0 {
         prove present.leads_to(old @counter, result.steps[0])
         if result.steps.size == 1 {
-          prove present.matches_counter(@counter, before.step.last.at)
           history.counter_matches_at_next(present, @counter, before.step.last.at, reading.at)
         }
 

@@ -79,25 +79,12 @@ pub fn Counter.add(edit self, step: Step) -> Cycle? {
     if seen.leads_to(old self, step) { seen.matches_counter(self, step.last.at) }
   } by {
     if seen.leads_to(old self, step) {
-      number = @cycle.number
-      unfold seen.matches_leg(earlier.charge, :charging, number, step.start)
-      unfold seen.matches_leg(earlier.discharge, :discharging, number, step.start)
-      prove seen.matches_leg(earlier.charge, :charging, number, step.start)
-      prove seen.matches_leg(earlier.discharge, :discharging, number, step.start)
-      history.idle_leg_matches(seen, earlier.charge, :charging, number, step.start, step.last.at)
-      history.idle_leg_matches(
-        seen, earlier.discharge, :discharging, number, step.start, step.last.at,
-      )
+      // The step lengthens one leg, and leaves the other as it was.
       if step.kind is :charge and @cycle.charge is some(leg) {
         history.longer_leg_matches(seen, earlier.charge, step, leg, :charging)
-      }
-
-      if step.kind is :discharge and @cycle.discharge is some(leg) {
+      } else if step.kind is :discharge and @cycle.discharge is some(leg) {
         history.longer_leg_matches(seen, earlier.discharge, step, leg, :discharging)
       }
-
-      prove seen.matches_leg(@cycle.charge, :charging, number, step.last.at)
-      prove seen.matches_leg(@cycle.discharge, :discharging, number, step.last.at)
     }
   }
 
@@ -133,10 +120,6 @@ pub fn Counter.latest_cycles(self, under_way: Step) -> List<Cycle> {
   claim every seen: History {
     if seen.ends_in(self, under_way) {
       every cycle in result { seen.bears_out(cycle) }
-    }
-  } by {
-    if seen.ends_in(self, under_way) and result.size == 2 {
-      history.cycle_is_finished(seen, @cycle, under_way.start, under_way.last.at)
     }
   }
 

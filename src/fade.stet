@@ -170,7 +170,6 @@ pub proof fn wear_is_noticed(
   if compare(cycles, setup) returns comparisons {
     prove comparisons[0].baseline == first and comparisons[index].cycle == faded
     prove comparisons[index].baseline == first
-    prove comparisons[index].has_worn_out(setup)
   }
 }
 

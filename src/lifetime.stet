@@ -1,5 +1,6 @@
 // Joins the other modules' claims into one about a cell's whole life, whatever the clients send.
 // The server doesn't run any of this.
+import ./cycles { Cycle }
 import ./fade { Comparison, Measurement }
 import ./history { History }
 import ./protocol { Command }
@@ -7,12 +8,11 @@ import ./setup { Setup }
 import ./state { State }
 import ./steps { Reading }
 import ./units { Name }
-import ./cycles
 
 pub type Request = command(Command) | reading(channel: Name, reading: Reading)
 
 // What the server has for a cell, beside the readings that it confirmed for it.
-pub data Listing { cycles: List<cycles.Cycle>, history: ProofOnly<History> }
+pub data Listing { cycles: List<Cycle>, history: ProofOnly<History> }
 pub data Verdict { worn: Comparison, setup: Setup, history: ProofOnly<History> }
 
 // Finds a cell's cycles as each report does, once a new server has had these requests.
@@ -94,7 +94,7 @@ spec fn are_in_order(moves: [Move], state: State, name: Name) -> Bool {
 }
 
 // Runs any requests at any times on a new server, and follows the life of one cell.
-pub fn follow(name: Name, requests: [(Request, Moment)]) -> (State, ProofOnly<History>) {
+fn follow(name: Name, requests: [(Request, Moment)]) -> (State, ProofOnly<History>) {
   claim result.0.is_true_to(name, result.1)
 
   var state = State(), life: ProofOnly<Life> = proof_only(Life {})
@@ -114,6 +114,7 @@ pub fn follow(name: Name, requests: [(Request, Moment)]) -> (State, ProofOnly<Hi
   (state, proof_only(life.history))
 }
 
+// This and the next two make a request about any cell, and return the life of the cell `name`.
 fn mount(
   edit state: State,
   cell: Name,
@@ -160,9 +161,6 @@ fn record(
   state.record(channel, reading, now) catch _ { return life }
   proof if last_move(life.moves, reading.at) is some(latest) and latest.to == channel {
     prove before.was_on(name, channel, latest.at, reading.at)
-    prove if life.history.last_at is some(previous) {
-      life.moves.any(move => previous < move.at <= reading.at) == (previous < latest.at)
-    }
   }
 
   proof_only(life.with_reading(channel, reading, before.cells.row(name)?.setup))

@@ -21,12 +21,9 @@ pub spec fn History.matches_run(self, run: Run) -> Bool {
 }
 
 spec fn History.ends_by(self, end: Moment) -> Bool {
-  (every at: Moment {
-    if at > end { @entries.get(at) is none }
-  })
-    and every at: Moment {
-      if @gaps.has(at) { at < end }
-    }
+  every at: Moment {
+    (at <= end or @entries.get(at) is none) and (at < end or not @gaps.has(at))
+  }
 }
 
 // Whether `step` is true to the readings that it spans. It has to be in the latest cycle.
@@ -234,36 +231,6 @@ pub proof fn rate_stays_held(
   }
 }
 
-// Whether a cycle had no charge, or no discharge, after `start` and up to `end`.
-spec fn History.has_none_of(
-  self,
-  direction: Direction,
-  number: Int,
-  start: Moment,
-  end: Moment,
-) -> Bool {
-  every at: Moment {
-    if start < at <= end and @entries.get(at) is some(entry) and entry.is_sustained {
-      entry.direction != direction or entry.cycle != number
-    }
-  }
-}
-
-pub proof fn idle_leg_matches(
-  history: History,
-  leg: Leg?,
-  direction: Direction,
-  number: Int,
-  start: Moment,
-  end: Moment,
-) {
-  claim if history.matches_leg(leg, direction, number, start)
-      and start <= end
-      and history.has_none_of(direction, number, start, end) {
-    history.matches_leg(leg, direction, number, end)
-  }
-}
-
 // `after` is `before` with `step` joined to it.
 pub proof fn longer_leg_matches(
   history: History,
@@ -283,12 +250,6 @@ pub proof fn longer_leg_matches(
   }
 
   claim history.matches_leg(after, direction, history.cycle, step.last.at)
-
-  unfold history.matches_leg(before, direction, history.cycle, step.start)
-  prove history.has_held(direction, after.rate, after.start, after.last.at)
-  prove history.direction_at(step.start) == direction
-  if before is some(leg) { prove history.direction_at(leg.last.at) == direction }
-  prove history.pauses_within(direction, after.longest_pause, after.start, after.last.at)
 }
 
 proof fn leg_still_matches(
@@ -304,9 +265,7 @@ proof fn leg_still_matches(
 
   claim after.matches_leg(leg, direction, number, end)
 
-  unfold before.matches_leg(leg, direction, number, end)
   if leg is some(known) {
-    rate_stays_held(before, after, direction, known.rate, known.start, known.last.at, known.last.at)
     prove after.pauses_within(direction, known.longest_pause, known.start, known.last.at)
   }
 }
@@ -319,7 +278,6 @@ pub proof fn cycle_still_matches(before: History, after: History, cycle: Cycle, 
 
   leg_still_matches(before, after, cycle.charge, :charging, cycle.number, end)
   leg_still_matches(before, after, cycle.discharge, :discharging, cycle.number, end)
-  unfold before.matches_leg(cycle.discharge, :discharging, cycle.number, end)
 }
 
 // A cycle that was true up to `start` is finished if all that has happened since is in a later one.
@@ -330,9 +288,6 @@ pub proof fn cycle_is_finished(history: History, cycle: Cycle, start: Moment, en
   require history.matches_capacity(cycle)
 
   claim history.has_finished(cycle)
-
-  idle_leg_matches(history, cycle.charge, :charging, cycle.number, start, end)
-  idle_leg_matches(history, cycle.discharge, :discharging, cycle.number, start, end)
 }
 
 // Nothing happens between a step's last reading and the next step's first, unless there's a gap.
@@ -346,11 +301,6 @@ pub proof fn counter_matches_at_next(
   require history.stops.has(last), history.is_quiet(last, next), history.has_no_gap(last, next)
 
   claim history.matches_counter(counter, next)
-
-  cycle = counter.cycle
-  unfold history.matches_leg(cycle.discharge, :discharging, cycle.number, last)
-  idle_leg_matches(history, cycle.charge, :charging, cycle.number, last, next)
-  idle_leg_matches(history, cycle.discharge, :discharging, cycle.number, last, next)
 }
 
 pub proof fn cycle_stays_finished(
@@ -368,11 +318,7 @@ pub proof fn cycle_stays_finished(
   claim past.with_reading(reading, setup, has_moved).has_finished(cycle)
 
   present = past.with_reading(reading, setup, has_moved)
-  unfold past.has_finished(cycle)
-  if past.last_at is some(end) {
-    cycle_still_matches(past, present, cycle, end)
-    cycle_is_finished(present, cycle, end, reading.at)
-  }
+  if past.last_at is some(end) { cycle_still_matches(past, present, cycle, end) }
 }
 
 pub proof fn whole_discharge_is_shown(
@@ -389,8 +335,6 @@ pub proof fn whole_discharge_is_shown(
     if history.last_at is some(end)
         and cycle.charge is some(charge)
         and cycle.discharge is some(discharge) {
-      unfold history.matches_leg(cycle.charge, :charging, cycle.number, end)
-      unfold history.matches_leg(cycle.discharge, :discharging, cycle.number, end)
       prove history.is_whole_discharge(measured, setup, charge.last.at, discharge.start)
     }
   }
