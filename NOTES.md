@@ -4,6 +4,7 @@
 - **Is a discharge that was paused, and then ran to its end, "interrupted"?** We take it to be, if the pause was longer than a pulse. It stays one cycle with one capacity, but it can't show wear. So a schedule that pauses every discharge, or ends each with a long hold at the lower limit, gets capacities and no fade.
 - **What if cells are swapped before anyone tells the server?** Readings don't name their cell, and they aren't kept once they're integrated, so they can't be handed to another cell afterward. A move that's dated before a counted reading is refused. Record a move before the channel starts again.
 - **Which rate decides the end of life?** Each pair of charge and discharge rates has its own baseline, and the cell is worn out at the first cycle that falls below the threshold at any of them. One such cycle is enough.
+- **What if a rate drifts?** A cycle is only compared with a baseline, and never with another cycle of that baseline's series. So after cycles at 2.0, 2.1 and 2.2 mA, the third is a new baseline, though it's within 5% of the second, and fade is counted afresh from it.
 - **How brief is a pulse?** 60 seconds, unless the cell's `pulse_s` says otherwise.
 
 ## Rules that must always hold
@@ -19,7 +20,7 @@
 - Cycles that run wholly inside a gap aren't numbered. If a gap hides a charge, the discharges on each side of it are one flawed cycle.
 - A cell whose whole discharge is as brief as a pulse gets no more cycles, and so no end of life from them.
 - The latest cycle counts as soon as its discharge stops. If that discharge goes on later, the cycle is judged again, which can withdraw an end of life.
-- A step's rate is the highest current that it held for longer than a pulse. A pulse on top of a step, in the same direction and with no rest, is part of that step's capacity.
+- A step is cut into windows that each just outlast a pulse, and its rate is the highest current that it held through a whole window. So one that's held for under two windows may be missed. A pulse on top of a step, in the same direction and with no rest, is part of that step's capacity.
 - Efficiency is only given for a cycle that began and ended at the lower limit, with no gap and no large pulses. A cell's first cycle is taken to begin empty.
 - `SET` applies to all of a cell's past cycles, so it corrects a mistake, and doesn't record a change of schedule. `pulse_s`, `gap_s` and `rest_c` don't divide past readings again.
 - Of two readings in the same millisecond, the first is counted.

@@ -85,14 +85,36 @@ A cycle is a charge and the discharge after it. Pulses between steps are counted
 | `varied` | The discharge's mean current was over 10% from its rate. |
 | `stored` | The discharge began over 24 hours after the charge. |
 
-Only sound cycles are compared. Each is compared with its *baseline*, which is the first sound cycle after formation whose charge and discharge rates are both within 5% of its own. A cell wears out at the first one that's below `eol_pct` of its baseline. The best time to move a cell is in the rest after a discharge, which spoils no cycle.
+Only sound cycles are compared. After formation, each is compared with the earliest *baseline* whose charge and discharge rates are both within 5% of its own. If there's none, it becomes a baseline itself. A cell wears out at the first one that's below `eol_pct` of its baseline. The best time to move a cell is in the rest after a discharge, which spoils no cycle.
 
 ## What's proved
-- A reading only raises a cell's cycle number, and then by one, if it's part of a charging current that has outlasted a pulse. A charge that resumes with no discharge in between doesn't raise it.
-- Steps hold exactly the charge that the trapezoid rule gives, with none for a gap. A step that's added to a cycle raises a capacity only if it's a charge or a discharge, and by just what it holds.
-- Both cycles of every fade comparison have a discharge that stopped at the lower limit, with no recorded gap or long pause, and their rates are within 5%. The end of life is the first comparison that's below the threshold. A discharge never forgets a gap or a pause that it was told of.
-- A reading only changes a cell that was on that channel at that time, and that has no reading as late. A move changes no cell's cycles, and is never dated at or before the moved cell's last reading.
+The server doesn't keep readings, so src/history.stet says what a cell's readings have shown, for proofs alone. src/lifetime.stet then proves these for a new server and any sequence of `CELL`, `SET`, `MOUNT`, `UNMOUNT` and `READING`:
+- **An interrupted discharge never shows wear.** Of both the cycle at which a cell wears out and its baseline, the cell's readings show that:
+  - there was no gap and no move from the end of the charge until a reading showed that the discharge had stopped
+  - no pause in the discharge was longer than a pulse
+  - its last reading had reached the lower limit, at no more than 10% above a current that it had held for longer than a pulse
+  - its capacity is just what the trapezoid rule gives for all of that cycle's discharging, apart from pulses between steps.
+- **A cell's cycles come from its own readings,** which are the confirmed ones from wherever its confirmed moves had put it at the time. It has a cycle for each number that those readings have reached, and none beyond, however it has moved.
+
+These are proved of each call:
+- **Pulses and pauses.** A reading only raises a cell's cycle number, and then by one, if it's part of a charging current that has outlasted a pulse. A charge that resumes with no discharge in between doesn't raise it.
+- **Charge.** Steps hold exactly the charge that the trapezoid rule gives, with none for a gap. A step that's added to a cycle raises a capacity only if it's a charge or a discharge, and by just what it holds.
+- **Channels.** Every change that the server can save leaves at most one cell on a channel, and a cell on at most one channel, at every time. A move changes just where that cell is from then on. It changes no cell's cycles, and is never dated at or before the moved cell's last reading. Without a time, it's only refused for an unknown cell, an occupied channel, or an `UNMOUNT` of a cell that isn't mounted.
+- **Readings.** A reading only changes the cell that was on that channel at that time, and only if it has no reading as late. Such a reading is always counted, unless it's over 5 minutes ahead. A refused reading or move changes nothing.
+- **Fade.** A cycle is sound just when its record has none of the flaws above. Every sound cycle after formation is compared, and no other is. Each gets the earliest baseline whose rates are within 5% of its own, and is its own baseline only if there's none. The end of life is the first comparison that's below the threshold. So a sound cycle that's below the threshold at the first baseline's rates always gives an end of life.
+- **Sisters.** Any two cells in a set have the same limits, and sound cycles whose charge and discharge C-rates are both within 5%. Each cell that's sorted is in just one set, and is only kept out of an earlier one by a member that ran differently.
+
+### Where the proofs stop
+They begin after a request is parsed, and end before a report is put together. They take the store's word for its tables, and say nothing of a call that panics. Nothing checks the rules about channels or readings against data that's already on disk. The claims share the code's conversions from a cell's mass and nominal capacity to its rest current, its hold current and its 1% limit on pulses.
 
 Two rules are checked at every change, and nothing is saved if one is broken: a past cycle's measurements never change, and a cycle number never goes back.
 
-The rest is only tested. That includes that every step reaches its cycle, that a move is noticed as a gap, that good readings are accepted and sound cycles are compared at all, the choice of baseline, finding a step's rate, the other flaws, efficiency, the sisters' statistics, that two cells never share a channel, the protocol and its reports, and that confirmed readings survive a crash. test/lab.py runs 48 noisy channels against the built server. With 60 channels and 1,500 cycles each, it took 23 million readings in about a minute.
+The rest is only tested:
+- the protocol, and that each report passes the right cell, group and cycle to the proved code and prints its answer
+- that a cell's cycles are listed once each and in order, which "earliest" and "first" rely on
+- that a record shows no gap or pause that didn't happen, and so that a good cycle's readings make a sound record
+- that a rate is the *highest* current held, the totals behind `pulsed` and `varied`, and which flaw is named
+- efficiency, retention, the figures per gram and the sisters' statistics
+- that confirmed readings and moves survive a crash.
+
+test/lab.py runs 48 noisy channels against the built server. With 60 channels and 1,500 cycles each, it took 23 million readings in about a minute.
