@@ -1,4 +1,5 @@
 import ./samples { Bench }
+import ./units { Current }
 
 fn Bench.last_cycle(self) -> Cycle { @cycles().last() else panic("there's no cycle") }
 fn Bench.flaw(self) -> Flaw? { flaw_of(@last_cycle(), @cell.setup) }
@@ -50,6 +51,42 @@ test "a pulse that reaches a limit doesn't finish a discharge or a charge" {
   bench.read(10s, 20, 4.3)
   bench.drain(minutes: 30)
   expect bench.flaw() == :undercharged
+}
+
+test "a pulse that reaches a limit finishes nothing, even if weaker readings trail it" {
+  tail: Current = each(2, 1)
+  var bench = charged()
+  bench.hold(-2, minutes: 40, to: 3.5)
+  bench.read(5s, -20, 2.95)
+  for _ in 0..2 { bench.read(100ms, -tail, 3.01) }
+  bench.rest()
+  expect bench.flaw() == :cut_short
+
+  bench.hold(2, minutes: 10, to: 3.9)
+  bench.read(5s, 20, 4.35)
+  for _ in 0..2 { bench.read(100ms, tail, 4.29) }
+  bench.drain(minutes: 30)
+  expect bench.flaw() == :undercharged
+}
+
+test "a late pulse only spoils a discharge if it reached the limit in the last minute" {
+  voltage: Voltage = each(3.02, 3.021)
+  before_end = each(60s, 61s)
+  var bench = charged()
+  bench.hold(-2, minutes: 58, to: 3.2)
+  bench.read(5s, -4, voltage)
+  bench.read(before_end, -2, 3)
+  bench.rest()
+  is_spoiled = voltage == 3.02 and before_end == 60s
+  expect bench.flaw() == if is_spoiled { some(Flaw.cut_short) } else { none }
+}
+
+test "a discharge that only just outlasts a pulse isn't spoiled by its own first readings" {
+  var bench = charged()
+  bench.hold(-100, minutes: 1, to: 3.01)
+  bench.read(1s, -100, 3)
+  bench.rest()
+  expect bench.flaw() is none
 }
 
 test "a discharge that goes on after a pause is flawed, even if it had touched the limit" {
