@@ -12,6 +12,7 @@ pub spec data Entry {
   reading: Reading,
   direction: Direction,
   max_pulse: Duration,  // as the cell's setup had it then
+  since: Moment,        // when its current or rest began
   is_sustained: Bool,   // whether the current had by then outlasted a pulse
   cycle: Int,
 }
@@ -57,6 +58,7 @@ pub spec fn History.with_reading(self, reading: Reading, setup: Setup, has_moved
     reading,
     direction,
     max_pulse,
+    since: next.since,
     is_sustained: next.is_sustained,
     cycle: next.cycle,
   }
@@ -138,14 +140,46 @@ spec fn History.is_whole_discharge(
   was_watched = @has_no_gap(charged_at, end) and @stops.has(end)
 
   // It reached the limit at a current that it had held, or within 10% of one, and not in a pulse.
-  has_emptied = last.reading.voltage.units <= setup.lower.units + setup.margin.units
+  has_emptied = is_at_limit(last, setup)
     and @has_held(:discharging, measured.discharge_rate, start, end)
-    and 10 * last.reading.current.units.abs() <= 11 * measured.discharge_rate.units
+    and @has_no_late_pulse_at_limit(measured.discharge_rate, setup, end)
+
+  // So had the charge, or the discharge began partway down.
+  has_filled = @entries.get(charged_at) is some(top)
+    and is_at_limit(top, setup)
+    and @has_no_late_pulse_at_limit(measured.charge_rate, setup, charged_at)
 
   is_the_cycle
     and was_watched
+    and has_filled
     and has_emptied
     and @pauses_within(:discharging, 1s * setup.pulse_seconds, start, end)
+}
+
+// Whether a reading had reached the limit that its current was heading for.
+spec fn is_at_limit(entry: Entry, setup: Setup) -> Bool {
+  microvolts = entry.reading.voltage.units
+  if entry.direction is :charging { return microvolts >= setup.upper.units - setup.margin.units }
+  microvolts <= setup.lower.units + setup.margin.units
+}
+
+// Of the step that ended at `end`, whether each reading at the limit had no more than 10% over
+// `rate`, from a pulse's length before that.
+spec fn History.has_no_late_pulse_at_limit(
+  self,
+  rate: Milliamps,
+  setup: Setup,
+  end: Moment,
+) -> Bool {
+  last = @entries.get(end) else return false
+  last.since <= end and every at: Moment {
+    if last.since <= at <= end
+        and end - at <= 1s * setup.pulse_seconds
+        and @entries.get(at) is some(entry)
+        and is_at_limit(entry, setup) {
+      10 * entry.reading.current.units.abs() <= 11 * rate.units
+    }
+  }
 }
 
 spec fn History.discharges_only_in(self, number: Int, start: Moment, end: Moment) -> Bool {
