@@ -77,9 +77,9 @@ A cycle is a charge and the discharge after it. Pulses between steps are counted
 |-|-|
 | `unfinished` | The discharge hasn't begun, or no reading has shown that it stopped. |
 | `gap` | There was a gap or a move between the end of the charge and the end of the discharge. |
-| `cut_short` | The discharge stopped above the lower limit, or only a pulse took it there. |
+| `cut_short` | The discharge stopped above the lower limit, or a pulse had it there in its last `pulse_s`. |
 | `paused` | The discharge stopped for longer than a pulse, and went on later. |
-| `undercharged` | The charge didn't reach the upper limit, or didn't finish its hold. |
+| `undercharged` | The charge didn't reach the upper limit, a pulse had it there in its last `pulse_s`, or it didn't finish its hold. |
 | `overshot` | The charge or the discharge ended over 0.1 V outside its limit and margin. |
 | `pulsed` | After the charge, pulses moved over 1% of the nominal capacity, on balance. |
 | `varied` | The discharge's mean current was over 10% from its rate. |
@@ -92,7 +92,9 @@ The server doesn't keep readings, so src/history.stet says what a cell's reading
 - **An interrupted discharge never shows wear.** Of both the cycle at which a cell wears out and its baseline, the cell's readings show that:
   - there was no gap and no move from the end of the charge until a reading showed that the discharge had stopped
   - no pause in the discharge was longer than a pulse
-  - its last reading had reached the lower limit, at no more than 10% above a current that it had held for longer than a pulse
+  - the charge's last reading had reached the upper limit, and the discharge's the lower
+  - in the last `pulse_s` of the step that ended each, no reading at that limit was over 10% above its rate
+  - the discharge had held its rate for longer than a pulse
   - its capacity is just what the trapezoid rule gives for all of that cycle's discharging, apart from pulses between steps.
 - **A cell's cycles come from its own readings,** which are the confirmed ones from wherever its confirmed moves had put it at the time. It has a cycle for each number that those readings have reached, and none beyond, however it has moved.
 

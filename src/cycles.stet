@@ -1,7 +1,7 @@
 // Gathers steps into cycles. A cycle only holds what was measured, so that it can be judged again
 // if the cell's setup is corrected.
 import ./history { History }
-import ./steps { Kind, Reading, Step }
+import ./steps { Kind, Reading, Step, Surge }
 import ./units { Charge, Milliamps, Voltage }
 
 // What happened outside of charges and discharges, other than rest.
@@ -16,6 +16,7 @@ pub data Leg {
   rate: Milliamps,
   longest_pause: Duration = 0s,
   disturbance: Disturbance,  // from the end of the previous leg to the end of this one
+  surge: Surge? = none,      // in its last step
 }
 
 // A charge and the discharge after it. Whatever comes before the first charge is cycle 0.
@@ -148,6 +149,7 @@ fn Counter.take_leg(edit self, step: Step) -> Leg {
     amount: step.flow.abs(),
     half_ms: step.half_ms,
     rate: step.rate,
+    surge: step.surge,
     disturbance: replace(edit @disturbance, Disturbance {}),
   }
 }
@@ -160,6 +162,7 @@ fn joined(so_far: Leg?, next: Leg) -> Leg {
     amount: earlier.amount + next.amount,
     half_ms: earlier.half_ms + next.half_ms,
     rate: max(earlier.rate, next.rate),
+    surge: next.surge,
     longest_pause: max(earlier.longest_pause, next.start - earlier.last.at),
     disturbance: Disturbance {
       pulse_flow: earlier.disturbance.pulse_flow + next.disturbance.pulse_flow,

@@ -21,15 +21,18 @@ pub type Measurement {
 
 pub data Comparison { cycle: Measurement, baseline: Measurement }
 
-// Whether these are the figures of a cycle whose discharge ran down to the lower limit and stopped,
-// with no gap in its readings, no pause, and no pulse to take it there. It's worded apart from the
-// rules in quality.stet, so that a slip there can't change it.
+// Whether these are the figures of a cycle whose discharge ran from limit to limit and stopped,
+// with no gap in its readings, no pause, and no pulse to take it to either. It's worded apart from
+// the code in quality.stet, so that a slip there can't change it.
 pub spec fn Measurement.is_of_whole(self, cycle: Cycle, setup: Setup) -> Bool {
   cycle.charge is some(charge)
     and cycle.discharge is some(discharge)
     and not cycle.is_discharging
     and discharge.last.voltage.units <= setup.lower.units + setup.margin.units
     and discharge.last.current.units.abs() * 10 <= discharge.rate.units * 11
+    and not quality.is_pulsed_to_bottom(discharge, setup)
+    and charge.last.voltage.units >= setup.upper.units - setup.margin.units
+    and not quality.is_pulsed_to_top(charge, setup)
     and not discharge.disturbance.has_gap
     and discharge.longest_pause <= 1s * setup.pulse_seconds
     and @number == cycle.number

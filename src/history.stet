@@ -3,7 +3,7 @@
 import ./cycles { Counter, Cycle, Leg, amount_of }
 import ./fade { Measurement }
 import ./setup { Setup }
-import ./steps { Direction, Reading, Run, Step }
+import ./steps { Direction, Reading, Run, Step, Surge }
 import ./units { Milliamps }
 
 part matching

@@ -17,6 +17,7 @@ pub spec fn History.matches_run(self, run: Run) -> Bool {
     and if run.direction is not :resting {
       @entries.get(run.window_start) is not none
         and @flows(run.direction, run.window_low, run.window_start, last.at)
+        and @is_within(rate, run.step.surge, start, last.at)
     }
 }
 
@@ -40,11 +41,33 @@ pub spec fn History.matches_step(self, step: Step) -> Bool {
         and entry.cycle == @cycle
         and @flows(direction, 0, start, last.at)
         and @has_held(direction, rate, start, last.at)
+        and entry.since == start
+        and @is_within(rate, step.surge, start, last.at)
         and @is_in_latest_cycle(start)
         and @is_charged == (kind is :charge)
     } else {
       @is_quiet(start, last.at)
     }
+}
+
+// Whether `surge` takes in each reading between two times that was over 10% above `rate`.
+spec fn History.is_within(
+  self,
+  rate: Milliamps,
+  surge: Surge?,
+  start: Moment,
+  end: Moment,
+) -> Bool {
+  every at: Moment {
+    if start <= at <= end
+        and @entries.get(at)?.reading is some(reading)
+        and 10 * reading.current.units.abs() > 11 * rate.units {
+      surge is some(known)
+        and at <= known.latest
+        and reading.current.units.abs() <= known.strongest.units
+        and known.lowest <= reading.voltage <= known.highest
+    }
+  }
 }
 
 spec fn History.has_no_gap(self, start: Moment, end: Moment) -> Bool {
@@ -132,6 +155,9 @@ pub spec fn History.matches_leg(
         and entry.direction == direction
         and entry.cycle == number
         and @has_held(direction, rate, start, last.at)
+        and entry.since <= last.at
+        and @flows(direction, 0, entry.since, last.at)
+        and @is_within(rate, known.surge, entry.since, last.at)
         and @pauses_within(direction, longest_pause, start, last.at)
     }
 }
@@ -244,6 +270,7 @@ pub proof fn longer_leg_matches(
   require history.matches_leg(before, direction, history.cycle, step.start),
     history.matches_step(step)
   require after.last == step.last, after.start == (before?.start else step.start)
+  require after.surge == step.surge, after.rate >= step.rate
   require after.rate == step.rate or before?.rate == after.rate
   require if before is some(leg) {
     after.longest_pause >= max(leg.longest_pause, step.start - leg.last.at)

@@ -1,6 +1,7 @@
 // Decides whether a cycle measured what its cell can hold.
 import ./cycles { Cycle, Disturbance, Leg }
 import ./setup { Setup }
+import ./steps { Surge, is_above_rate, rate_slack_percent }
 import ./units { Charge, Voltage, Volts }
 
 // How far past a voltage limit, beyond the cell's margin, a step may end.
@@ -8,9 +9,6 @@ const max_overshoot: Volts = 0.1
 
 // How long a charged cell may wait for its discharge, before self-discharge could look like wear.
 const max_storage = 24h
-
-// How far a current may be from its leg's rate.
-const rate_slack_percent = 10
 
 // Why a cycle's capacity can't be compared with another's.
 pub type Flaw =
@@ -37,22 +35,41 @@ pub spec fn is_sound(cycle: Cycle, setup: Setup) -> Bool {
 
 spec fn is_full_charge(leg: Leg, setup: Setup) -> Bool {
   is_at_limit(leg, leg.last.voltage.units - setup.upper.units, setup)
+    and not is_pulsed_to_top(leg, setup)
     and if setup.hold is some(hold) { leg.last.current <= setup.current_at(hold) }
 }
 
 spec fn is_full_discharge(leg: Leg, setup: Setup) -> Bool {
   at_rate = leg.rate.units * leg.half_ms
   is_at_limit(leg, setup.lower.units - leg.last.voltage.units, setup)
+    and not is_pulsed_to_bottom(leg, setup)
     and not leg.disturbance.has_gap
     and leg.longest_pause <= 1s * setup.pulse_seconds
     and -setup.nominal_charge() <= 100 * leg.disturbance.pulse_flow <= setup.nominal_charge()
     and 9 * at_rate <= 10 * leg.amount <= 11 * at_rate
 }
 
-// Whether a leg that ended this far past its limit was taken there by its own current.
+// Whether a leg that ended this far past its limit was at it, and at no more than its own current.
 spec fn is_at_limit(leg: Leg, microvolts_past: Int, setup: Setup) -> Bool {
   -setup.margin.units <= microvolts_past <= setup.margin.units + 100_000
     and 10 * leg.last.current.units.abs() <= 11 * leg.rate.units
+}
+
+pub spec fn is_pulsed_to_top(leg: Leg, setup: Setup) -> Bool {
+  leg.surge is some(surge)
+    and is_late_pulse(surge, leg, setup)
+    and surge.highest.units >= setup.upper.units - setup.margin.units
+}
+
+pub spec fn is_pulsed_to_bottom(leg: Leg, setup: Setup) -> Bool {
+  leg.surge is some(surge)
+    and is_late_pulse(surge, leg, setup)
+    and surge.lowest.units <= setup.lower.units + setup.margin.units
+}
+
+spec fn is_late_pulse(surge: Surge, leg: Leg, setup: Setup) -> Bool {
+  10 * surge.strongest.units.abs() > 11 * leg.rate.units
+    and leg.last.at - surge.latest <= 1s * setup.pulse_seconds
 }
 
 // Returns the first flaw that a cycle has, or none if it's sound.
@@ -90,18 +107,30 @@ pub fn efficiency(cycle: Cycle, setup: Setup) -> F64? {
 
 fn is_at_bottom(voltage: Voltage, setup: Setup) -> Bool { voltage <= setup.lower + setup.margin }
 
+fn is_at_top(voltage: Voltage, setup: Setup) -> Bool { voltage >= setup.upper - setup.margin }
+
 fn has_emptied(discharge: Leg, setup: Setup) -> Bool {
+  if late_surge(discharge, setup) is some(surge) and is_at_bottom(surge.lowest, setup) {
+    return false
+  }
+
   is_at_bottom(discharge.last.voltage, setup) and not has_ended_in_pulse(discharge)
 }
 
 fn has_filled(charge: Leg, setup: Setup) -> Bool {
   if setup.hold is some(rate) and charge.last.current > setup.current_at(rate) { return false }
-  charge.last.voltage >= setup.upper - setup.margin and not has_ended_in_pulse(charge)
+  if late_surge(charge, setup) is some(surge) and is_at_top(surge.highest, setup) { return false }
+  is_at_top(charge.last.voltage, setup) and not has_ended_in_pulse(charge)
 }
 
 // A strong pulse can push the voltage to a limit long before the cell is full or empty.
-fn has_ended_in_pulse(leg: Leg) -> Bool {
-  i128(leg.last.current.abs().units) * 100 > i128(leg.rate.units) * (100 + rate_slack_percent)
+fn has_ended_in_pulse(leg: Leg) -> Bool { is_above_rate(leg.last.current, leg.rate) }
+
+// The voltage can stay at a limit for a while after such a pulse, as the current falls.
+fn late_surge(leg: Leg, setup: Setup) -> Surge? {
+  surge = try leg.surge
+  is_late = leg.last.at - surge.latest <= setup.max_pulse()
+  if is_late and is_above_rate(surge.strongest, leg.rate) { surge } else { none }
 }
 
 fn has_overshot(charge: Leg, discharge: Leg, setup: Setup) -> Bool {

@@ -3,6 +3,9 @@ import ./history { History }
 import ./setup { Setup }
 import ./units { Charge, Current, Milliamps, Voltage, end_of_time }
 
+// How far a current may be from its step's rate.
+pub const rate_slack_percent = 10
+
 // A positive current charges the cell.
 pub data Reading { at: Moment, current: Current, voltage: Voltage } where at < end_of_time
 
@@ -16,6 +19,25 @@ pub data Step {
   flow: Charge = 0,     // negative if it left the cell
   half_ms: Int = 0,     // the time over which `flow` was integrated
   rate: Milliamps = 0,  // the highest current that it held for longer than a pulse
+  surge: Surge? = none,
+}
+
+// The extremes of a step's readings that were above its rate as it then stood. They take in any
+// pulse on top of the step, and also its first readings, which came before it had a rate.
+pub data Surge { latest: Moment, strongest: Milliamps, lowest: Voltage, highest: Voltage }
+
+fn widened(so_far: Surge?, reading: Reading) -> Surge {
+  Reading { at, current, voltage } = reading
+  Surge {
+    latest: at,
+    strongest: max(so_far?.strongest else 0, current.abs()),
+    lowest: min(so_far?.lowest else voltage, voltage),
+    highest: max(so_far?.highest else voltage, voltage),
+  }
+}
+
+pub fn is_above_rate(current: Milliamps, rate: Milliamps) -> Bool {
+  i128(current.units).abs() * 100 > i128(rate.units) * (100 + rate_slack_percent)
 }
 
 pub spec fn Step.is_sustained(self) -> Bool { @kind is :charge | :discharge }
@@ -40,8 +62,9 @@ table Direction.allows(self, kind: Kind) -> Bool {
 pub fn Run.new(first: Reading, setup: Setup) -> Run {
   direction = direction_of(first, setup)
   kind: Kind = if direction is :resting { :rest } else { :pulse }
+  surge = if direction is :resting { none } else { some(widened(none, first)) }
   Run {
-    step: Step { kind, start: first.at, last: first },
+    step: Step { kind, start: first.at, last: first, surge },
     direction,
     window_start: first.at,
     window_low: first.current.abs(),
@@ -150,4 +173,6 @@ fn Run.extend(edit self, reading: Reading, max_pulse: Duration) {
     @window_start = reading.at
     @window_low = reading.current.abs()
   }
+
+  if is_above_rate(reading.current, @step.rate) { @step.surge = widened(@step.surge, reading) }
 }
