@@ -269,6 +269,21 @@ test "an interrupted discharge shows no wear in any report" {
   })
 }
 
+test "a cycle has no efficiency if it only seemed to end empty, or to begin so" {
+  with_server(() => {
+    // The channel stops because a pulse reaches the limit, or a voltage lead falls off.
+    ending = each("-20 3.0", "-2 0")
+    _ = ask("CELL a {coin_cell}\nMOUNT a ch1 0")
+    _ = send("ch1", cycle_lines("ch1", start: 0, minutes: 30).replace("-2 3.0", ending))
+    stream("ch1", start: 4, [60, 60])
+
+    expect column(ask("CYCLES a"), "efficiency_pct") == ["-", "-", "100.000"]
+    expect column(ask("CYCLES a 2"), "efficiency_pct") == ["-", "100.000"]
+    expect column(ask("SISTERS a 2"), "efficiency_pct") == ["-"]
+    expect column(ask("SISTERS a 3"), "efficiency_pct") == ["100.000"]
+  })
+}
+
 test "lines that arrive together are answered in order, and a bad reading doesn't spoil the rest" {
   with_server(() => {
     _ = ask("CELL a {coin_cell}\nMOUNT a ch1 0")
