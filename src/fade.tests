@@ -1,5 +1,5 @@
 import ./samples { Bench }
-import ./units { Current, Volts }
+import ./units { Current, Voltage, Volts, milliamp_hours }
 
 // Returns the numbers of the cycle at which the cell wore out, and of its baseline.
 fn Bench.worn_out_at(self) -> (Int, Int)? {
@@ -70,6 +70,9 @@ test "a cycle between two baselines gets the earlier, and exactly 5% is the same
 type Speed = Int where 1 <= it <= 2
 type Minutes = Int where 2 <= it <= 90
 
+// Why a channel sees a limit, and stops, before its cell is full or empty.
+type Cause = pulse | trailing_pulse | loose_lead
+
 type Act =
   | fill(Speed)
   | empty(Speed)
@@ -77,6 +80,7 @@ type Act =
   | discharge(Speed, Minutes)
   | pulse(is_charging: Bool, count: u8)
   | pause(Minutes)
+  | trip(is_charging: Bool, minutes: Minutes, cause: Cause)
   | unseen(is_charging: Bool, minutes: Minutes)  // The cell runs, and its readings are lost.
 
 const full = 7_200
@@ -87,8 +91,8 @@ fn IdealCell.read(edit self, after: Duration, milliamps: Int) {
   @bench.read(after, Current(milliamps), Volts.units(3_000_000 + 1_300_000 * @level / full))
 }
 
-// Runs a current until the time is up or the cell reaches a limit, and returns the seconds taken.
-fn IdealCell.run(edit self, milliamps: Int, seconds: Int) -> Int {
+// Runs a current until the time is up or the cell reaches a limit, and returns the time taken.
+fn IdealCell.run(edit self, milliamps: Int, seconds: Int, trip: Cause? = none) -> Duration {
   var elapsed = 0
   @read(1ms, milliamps)
   while elapsed < seconds and 0 <= @level + 30 * milliamps <= full {
@@ -97,8 +101,28 @@ fn IdealCell.run(edit self, milliamps: Int, seconds: Int) -> Int {
     @read(30s, milliamps)
   }
 
+  if trip is some(cause) { @show_limit(milliamps, cause) }
   @read(1ms, 0)
-  elapsed
+  1s * elapsed + if trip is none { 0s } else { 2ms }
+}
+
+fn IdealCell.show_limit(edit self, milliamps: Int, cause: Cause) {
+  (limit, far_past): (Voltage, Voltage) = if milliamps > 0 { (4.3, 10) } else { (3, 0) }
+
+  // There are two readings, each at some multiple of the current.
+  multiples = match cause {
+    :pulse => [10, 10]
+    :trailing_pulse => [10, 1]
+    :loose_lead => [1, 1]
+  }
+
+  for multiple in multiples {
+    @bench.read(
+      1ms,
+      Current(multiple * milliamps),
+      if cause is :loose_lead { far_past } else { limit },
+    )
+  }
 }
 
 // Returns the current, if it ran for longer than a pulse, and otherwise 0.
@@ -109,6 +133,7 @@ fn IdealCell.perform(edit self, act: Act) -> Int {
     :charge(speed, length) => (2 * speed, length)
     :discharge(speed, length) => (-2 * speed, length)
     :pause(length) => (0, length)
+    :trip(is_charging, length, _) => (if is_charging { 2 } else { -2 }, length)
     :pulse(is_charging, count) => {
       for _ in 0..count {
         _ = @run(if is_charging { 2 } else { -2 }, seconds: 60)
@@ -123,7 +148,8 @@ fn IdealCell.perform(edit self, act: Act) -> Int {
     }
   }
 
-  if @run(milliamps, 60 * minutes) > 60 { milliamps } else { 0 }
+  trip = if act is :trip(_, _, cause) { some(cause) } else { none }
+  if @run(milliamps, 60 * minutes, trip) > 60s { milliamps } else { 0 }
 }
 
 test "whatever interrupts it, a cell that doesn't fade never wears out" (acts: List<Act>) {
@@ -137,5 +163,22 @@ test "whatever interrupts it, a cell that doesn't fade never wears out" (acts: L
 
     expect cell.bench.cycles().map(cycle => cycle.number) == List.filled_by(charges, i => i + 1)
     expect cell.bench.worn_out_at() is none
+  }
+}
+
+test "whatever interrupts it, a cell that loses no charge never seems to" (acts: List<Act>) {
+  var cell = IdealCell {}
+  for act in acts + [:fill(1), :empty(1), :fill(1), :empty(1)] { _ = cell.perform(act) }
+
+  cycles = cell.bench.cycles()
+  for index, cycle in cycles {
+    percent = quality.efficiency(cycle, cell.bench.cell.setup) else {
+      expect index < cycles.size - 1
+      continue
+    }
+
+    // The margin is worth 110 mA s, and each leg's pulses may move 72.
+    lost = milliamp_hours(cycle.charge?.amount else 0) * 3_600.0 * (1.0 - percent / 100.0)
+    expect lost.abs() <= 254.0
   }
 }
