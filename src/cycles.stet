@@ -1,8 +1,9 @@
 // Gathers steps into cycles. A cycle only holds what was measured, so that it can be judged again
 // if the cell's setup is corrected.
+import server/store
 import ./history { History }
 import ./steps { Kind, Reading, Step, Surge }
-import ./units { Charge, Milliamps, Voltage }
+import ./units { Charge, Milliamps }
 
 // What happened outside of charges and discharges, other than rest.
 pub data Disturbance { pulse_flow: Charge = 0, has_gap: Bool = false }
@@ -22,12 +23,13 @@ pub data Leg {
 // A charge and the discharge after it. Whatever comes before the first charge is cycle 0.
 pub data Cycle {
   number: Int = 0,
-  previous_end: Voltage? = none,  // where the discharge before this cycle stopped
   charge: Leg? = none,
   discharge: Leg? = none,
   pulses: Int = 0,
   is_discharging: Bool = false,
 }
+
+pub Cycle is store.Row { removed = ["previous_end"] }
 
 pub data Counter {
   cycle: Cycle = Cycle {},                    // the latest
@@ -137,7 +139,7 @@ fn Cycle.is_charging(self) -> Bool { @charge is not none and @discharge is none 
 
 // Returns the cycle that this ends.
 fn Counter.begin_cycle(edit self) -> Cycle {
-  next = Cycle { number: @cycle.number + 1, previous_end: @cycle.discharge?.last.voltage }
+  next = Cycle { number: @cycle.number + 1 }
   replace(edit @cycle, next)
 }
 

@@ -172,7 +172,7 @@ test "whatever interrupts it, a cell that loses no charge never seems to" (acts:
 
   cycles = cell.bench.cycles()
   for index, cycle in cycles {
-    percent = quality.efficiency(cycle, cell.bench.cell.setup) else {
+    percent = quality.efficiency(cycles, index, cell.bench.cell.setup) else {
       expect index < cycles.size - 1
       continue
     }

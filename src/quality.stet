@@ -84,25 +84,33 @@ pub fn flaw_of(cycle: Cycle, setup: Setup) -> Flaw? {
 
   charge = cycle.charge else return :undercharged
   if not has_filled(charge, setup) { return :undercharged }
-  if has_overshot(charge, discharge, setup) { return :overshot }
+  if has_overfilled(charge, setup) or has_overdrained(discharge, setup) { return :overshot }
   if has_large_pulses(discharge.disturbance, setup) { return :pulsed }
   if not is_steady(discharge) { return :varied }
   if discharge.start - charge.last.at > max_storage { return :stored }
   none
 }
 
-// Returns the discharge as a percentage of the charge. That only means something if the cycle began
-// and ended empty, and all that went in and out was counted.
-pub fn efficiency(cycle: Cycle, setup: Setup) -> F64? {
+// Returns the discharge of one of a cell's cycles as a percentage of its charge. That only means
+// something if the cycle began and ended empty, and all that went in and out was counted.
+pub fn efficiency(cycles: [Cycle], index: Size, setup: Setup) -> F64? {
+  cycle = cycles[index]
   charge = try cycle.charge
   discharge = try cycle.discharge
-  if cycle.previous_end is some(voltage) and not is_at_bottom(voltage, setup) { return none }
-  if cycle.is_discharging or not has_emptied(discharge, setup) { return none }
+  if index > 0 and not has_ended_empty(cycles[index - 1], setup) { return none }
+  if not has_ended_empty(cycle, setup) { return none }
   for leg in [charge, discharge] {
     if leg.disturbance.has_gap or has_large_pulses(leg.disturbance, setup) { return none }
   }
 
   100.0 * F64(discharge.amount) / F64(charge.amount)
+}
+
+fn has_ended_empty(cycle: Cycle, setup: Setup) -> Bool {
+  cycle.discharge is some(discharge)
+    and not cycle.is_discharging
+    and has_emptied(discharge, setup)
+    and not has_overdrained(discharge, setup)
 }
 
 fn is_at_bottom(voltage: Voltage, setup: Setup) -> Bool { voltage <= setup.lower + setup.margin }
@@ -133,9 +141,12 @@ fn late_surge(leg: Leg, setup: Setup) -> Surge? {
   if is_late and is_above_rate(surge.strongest, leg.rate) { surge } else { none }
 }
 
-fn has_overshot(charge: Leg, discharge: Leg, setup: Setup) -> Bool {
-  slack = setup.margin + max_overshoot
-  charge.last.voltage > setup.upper + slack or discharge.last.voltage < setup.lower - slack
+fn has_overfilled(charge: Leg, setup: Setup) -> Bool {
+  charge.last.voltage > setup.upper + setup.margin + max_overshoot
+}
+
+fn has_overdrained(discharge: Leg, setup: Setup) -> Bool {
+  discharge.last.voltage < setup.lower - setup.margin - max_overshoot
 }
 
 // Whether pulses moved over a hundredth of the nominal capacity, on balance.

@@ -5,7 +5,8 @@ fn Bench.last_cycle(self) -> Cycle { @cycles().last() else panic("there's no cyc
 fn Bench.flaw(self) -> Flaw? { flaw_of(@last_cycle(), @cell.setup) }
 
 fn Bench.efficiency(self) -> Text? {
-  efficiency(@last_cycle(), @cell.setup).map(e => e.to_fixed(1))
+  cycles = @cycles()
+  efficiency(cycles, cycles.size - 1, @cell.setup).map(e => e.to_fixed(1))
 }
 
 // A cell that has been charged at 1C for an hour.

@@ -45,12 +45,18 @@ fn cycle_rows(state: State, name: Name, first: Int) -> List<Text> {
   setup = state.cell(name).setup
   cycles = state.cycles(name)
   comparisons = Map.of(fade.compare(cycles, setup), each => (each.cycle.number, each))
-  wanted = cycles.filter(cycle => cycle.number >= first)
-  wanted.first_items(cycles_per_page)
-    .map(cycle => cycle_row(cycle, comparisons.get(cycle.number), setup))
+  var page = List<Text>()
+  for index, cycle in cycles {
+    if cycle.number >= first and page.size < cycles_per_page {
+      page.push(cycle_row(cycles, index, comparisons.get(cycle.number), setup))
+    }
+  }
+
+  page
 }
 
-fn cycle_row(cycle: Cycle, comparison: Comparison?, setup: Setup) -> Text {
+fn cycle_row(cycles: [Cycle], index: Size, comparison: Comparison?, setup: Setup) -> Text {
+  cycle = cycles[index]
   Cycle { charge, discharge, .. } = cycle
   [
     "cycle={cycle.number}",
@@ -60,7 +66,7 @@ fn cycle_row(cycle: Cycle, comparison: Comparison?, setup: Setup) -> Text {
     "charge_mah_g={fixed(charge.map(leg => setup.per_gram(leg.amount)), 3)}",
     "discharge_mah_g={fixed(discharge.map(leg => setup.per_gram(leg.amount)), 3)}",
     "discharge_mah={fixed(discharge.map(leg => milliamp_hours(leg.amount)), 6)}",
-    "efficiency_pct={fixed(quality.efficiency(cycle, setup), 3)}",
+    "efficiency_pct={fixed(quality.efficiency(cycles, index, setup), 3)}",
     "retention_pct={fixed(comparison?.retention(), 2)}",
     "baseline={shown(comparison?.baseline.number)}",
     "pulses={cycle.pulses}",
@@ -127,14 +133,14 @@ fn sister_rows(state: State, group: Name, requested: Int?) -> List<Text> {
   for name in names {
     setup = state.cell(name).setup
     cycles = state.cycles(name)
-    cycle = cycles.first_where(each => each.number == number) else {
+    index = cycles.find_where(each => each.number == number) else {
       left_out.push("cell={name} set=- cycle={number} flaw=no_such_cycle")
       continue
     }
 
     comparison = fade.compare(cycles, setup).first_where(each => each.cycle.number == number)
-    row = cycle_row(cycle, comparison, setup)
-    if fade.measure(cycle, setup) is some(measured) {
+    row = cycle_row(cycles, index, comparison, setup)
+    if fade.measure(cycles[index], setup) is some(measured) {
       sound.push(Sister { name, setup, cycle: measured })
       details[name] = row
     } else {
