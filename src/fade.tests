@@ -52,6 +52,29 @@ test "an interrupted discharge is neither the end of life nor a baseline" {
   expect bench.worn_out_at() == (5, 2)
 }
 
+test "a discharge whose first half was missed isn't the end of life" {
+  var bench = Bench()
+  bench.cycle(minutes: 30, current: 4)
+  bench.hold(4, minutes: 30, to: 4.3)
+  bench.rest()
+  bench.stay_silent(minutes: 14)
+  bench.hold(-4, minutes: 16, to: 3)
+  bench.rest()
+  expect bench.worn_out_at() is none
+}
+
+test "a discharge between two silent rests isn't a baseline" {
+  var bench = Bench()
+  bench.hold(4, minutes: 30, to: 4.3)
+  bench.rest()
+  bench.stay_silent(minutes: 10)
+  bench.hold(-4, minutes: 30, to: 3)
+  bench.stay_silent(minutes: 10)
+  bench.rest()
+  bench.cycle(minutes: 30, current: 4)
+  expect bench.worn_out_at() is none
+}
+
 test "a rate that drifts is measured against the baseline, and not the cycle before" {
   var bench = cycled([60])
   bench.cycle(minutes: 50, current: 2.1)
