@@ -205,3 +205,30 @@ test "whatever interrupts it, a cell that loses no charge never seems to" (acts:
     expect lost.abs() <= 254.0
   }
 }
+
+// Runs three equal cycles with a reading each minute, apart from those that are lost.
+fn cycled_with_losses(c_rate: Int, is_lost: fn(Int) -> Bool) -> Bench {
+  var bench = Bench(), now = 0, silence = 0s
+  steps: List<(Int, Voltage)> = [(2 * c_rate, 4.3), (0, 4.2), (-2 * c_rate, 3), (0, 3.2)]
+  for (milliamps, end) in steps + steps + steps {
+    minutes = if milliamps == 0 { 10 } else { 60 / c_rate }
+    for minute in 0..=minutes {
+      if minute > 0 { now += 1 }
+      silence += if minute > 0 { 1m } else { 1ms }
+      if is_lost(now) { continue }
+      bench.read(silence, Current(milliamps), if minute == minutes { end } else { 3.7 })
+      silence = 0s
+    }
+  }
+
+  bench
+}
+
+test "whenever its channel drops out, a cell that doesn't fade never wears out" {
+  c_rate = each(1..=6)
+  minutes = each(1..=20)
+  for start in 0..3 * (20 + 120 / c_rate) {
+    bench = cycled_with_losses(c_rate, now => start <= now < start + minutes)
+    expect bench.worn_out_at() is none
+  }
+}
