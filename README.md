@@ -84,6 +84,7 @@ A cycle is a charge and the discharge after it. Pulses between steps are counted
 | `pulsed` | After the charge, pulses moved over 1% of the nominal capacity, on balance. |
 | `varied` | The discharge's mean current was over 10% from its rate. |
 | `stored` | The discharge began over 24 hours after the charge. |
+| `sparse` | Readings were so far apart as the discharge began or stopped that it could be out by over 10% of the nominal capacity. At 1C, that's 12 minutes in all. |
 
 Only sound cycles are compared. After formation, each is compared with the earliest *baseline* whose charge and discharge rates are both within 5% of its own. If there's none, it becomes a baseline itself. A cell wears out at the first one that's below `eol_pct` of its baseline. The best time to move a cell is in the rest after a discharge, which spoils no cycle.
 

@@ -18,6 +18,10 @@ pub data Leg {
   longest_pause: Duration = 0s,
   disturbance: Disturbance,  // from the end of the previous leg to the end of this one
   surge: Surge? = none,      // in its last step
+
+  // The part of `half_ms` that was before a step's first reading or after its last. The current may
+  // have flowed for that much less time, or that much more.
+  guessed_half_ms: Int = 0,
 }
 
 // A charge and the discharge after it. Whatever comes before the first charge is cycle 0.
@@ -152,6 +156,7 @@ fn Counter.take_leg(edit self, step: Step) -> Leg {
     half_ms: step.half_ms,
     rate: step.rate,
     surge: step.surge,
+    guessed_half_ms: step.half_ms - 2 * (step.last.at - step.start).ms(),
     disturbance: replace(edit @disturbance, Disturbance {}),
   }
 }
@@ -165,6 +170,7 @@ fn joined(so_far: Leg?, next: Leg) -> Leg {
     half_ms: earlier.half_ms + next.half_ms,
     rate: max(earlier.rate, next.rate),
     surge: next.surge,
+    guessed_half_ms: earlier.guessed_half_ms + next.guessed_half_ms,
     longest_pause: max(earlier.longest_pause, next.start - earlier.last.at),
     disturbance: Disturbance {
       pulse_flow: earlier.disturbance.pulse_flow + next.disturbance.pulse_flow,

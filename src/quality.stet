@@ -21,6 +21,7 @@ pub type Flaw =
   | pulsed        // pulses took or gave a share of the charge
   | varied        // the discharge didn't keep to one current
   | stored        // the cell was left charged for too long
+  | sparse        // readings were too far apart to tell when the discharge began or stopped
 
 // Whether a cycle has none of the flaws in README.md's table. It's worded apart from the code, with
 // limits of its own, so that a slip there can't change it.
@@ -47,6 +48,7 @@ spec fn is_full_discharge(leg: Leg, setup: Setup) -> Bool {
     and leg.longest_pause <= 1s * setup.pulse_seconds
     and -setup.nominal_charge() <= 100 * leg.disturbance.pulse_flow <= setup.nominal_charge()
     and 9 * at_rate <= 10 * leg.amount <= 11 * at_rate
+    and 10 * leg.rate.units * leg.guessed_half_ms <= setup.nominal_charge()
 }
 
 // Whether a leg that ended this far past its limit was at it, and at no more than its own current.
@@ -88,6 +90,7 @@ pub fn flaw_of(cycle: Cycle, setup: Setup) -> Flaw? {
   if has_large_pulses(discharge.disturbance, setup) { return :pulsed }
   if not is_steady(discharge) { return :varied }
   if discharge.start - charge.last.at > max_storage { return :stored }
+  if is_largely_guessed(discharge, setup) { return :sparse }
   none
 }
 
@@ -101,6 +104,7 @@ pub fn efficiency(cycles: [Cycle], index: Size, setup: Setup) -> F64? {
   if not has_ended_empty(cycle, setup) { return none }
   for leg in [charge, discharge] {
     if leg.disturbance.has_gap or has_large_pulses(leg.disturbance, setup) { return none }
+    if is_largely_guessed(leg, setup) { return none }
   }
 
   100.0 * F64(discharge.amount) / F64(charge.amount)
@@ -152,6 +156,12 @@ fn has_overdrained(discharge: Leg, setup: Setup) -> Bool {
 // Whether pulses moved over a hundredth of the nominal capacity, on balance.
 fn has_large_pulses(disturbance: Disturbance, setup: Setup) -> Bool {
   disturbance.pulse_flow.abs() * 100 > setup.nominal_charge()
+}
+
+// Whether a leg's amount could be out by over a tenth of the nominal capacity. A share of its own
+// amount would begin to refuse a cell's cycles just as they faded.
+fn is_largely_guessed(leg: Leg, setup: Setup) -> Bool {
+  i128(leg.rate.units) * leg.guessed_half_ms * 10 > setup.nominal_charge()
 }
 
 // Whether the mean current was close to the rate.

@@ -172,3 +172,21 @@ test "a discharge after storage is a flaw" {
   bench.drain(minutes: 40)
   expect bench.flaw() == :stored
 }
+
+test "at 1C, the silences at the edges of a discharge may come to 12 minutes" {
+  extra = each(0ms, 1ms)
+  var bench = charged()
+  bench.read(5m, -2, 4.2)
+  bench.hold(-2, minutes: each(54, 10), to: 3)
+  bench.read(7m + extra, 0, 3.2)
+  expect bench.flaw() == if extra == 0ms { none } else { some(Flaw.sparse) }
+  expect (bench.efficiency() is none) == (extra > 0ms)
+}
+
+test "a charge whose start was missed only costs its cycle the efficiency" {
+  var bench = Bench()
+  bench.rest()
+  bench.stay_silent(minutes: 14)
+  bench.cycle(minutes: 60)
+  expect bench.flaw() is none and bench.efficiency() is none
+}
