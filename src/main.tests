@@ -124,6 +124,14 @@ test "a reading that arrives after a move goes to the cell that it was taken fro
   })
 }
 
+test "a reading from just before a move isn't rounded into the next cell's stay" {
+  with_server(() => {
+    _ = ask("CELL a {coin_cell}\nCELL b {coin_cell}\nMOUNT a ch1 0\nUNMOUNT a 200\nMOUNT b ch1 200")
+    expect send("ch1", "READING ch1 {each("199.9996", "1970-01-01T00:03:19.9996Z")} 2 3.5") == "OK"
+    expect column(ask("CELLS"), "last_reading") == ["1970-01-01T00:03:19.999Z", "-"]
+  })
+}
+
 // Returns the readings of a cycle that begins at the hour `start`, and whose charge and discharge
 // each take `minutes`, up to 100.
 fn cycle_lines(channel: Str, start: Int, minutes: Int, milliamps: Str = "2") -> Text {
