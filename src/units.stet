@@ -47,3 +47,15 @@ pub fn parse_time(word: Str) -> Moment? {
 expect parse_time("86400.25") == parse_time("1970-01-02T01:00:00.25+01:00")
 expect parse_time("86400.25") == Moment.from_ms(86_400_250)
 expect parse_time(each("-1", "1e18", "253402300800", "nan", "noon", "1969-12-31T23:59:59Z")) is none
+
+type Micros = Int where 0 <= it < 1_000_000
+
+test "however a time is written, it's read as the millisecond that it's in" (
+  seconds: u32,
+  micros: Micros,
+) {
+  fraction = micros.zero_pad(6)
+  whole = Moment.from_seconds(seconds)
+  word = each("{seconds}.{fraction}", time.format(whole).replace(".000Z", ".{fraction}Z"))
+  expect parse_time(word) == whole + 1ms * (micros / 1_000)
+}
