@@ -35,7 +35,7 @@ It prints:
 ## The protocol
 A request is one line of words. Each gets a reply, in order, and a client may send ahead so long as it goes on reading them. `OK` means that a change is on disk. A query's reply is `OK n` and then n rows of `key=value` words, with `-` for what isn't known.
 
-A name has up to 64 letters, digits, `_`, `-` or `.`. A time is in seconds since 1970 or in RFC 3339, and is kept to the millisecond.
+A name has up to 64 letters, digits, `_`, `-` or `.`. A time is in seconds since 1970 or in RFC 3339, and is rounded down to the millisecond.
 
 | Request | What it does |
 |-|-|

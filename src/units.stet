@@ -33,9 +33,10 @@ type Seconds = Decimal(3)
 // Times are printed to the millisecond, so they're kept that way too.
 pub fn whole_ms(moment: Moment) -> Moment { Moment.from_ms(moment.ms()) }
 
-// Reads seconds since 1970, or an RFC 3339 timestamp.
+// Reads seconds since 1970, or an RFC 3339 timestamp, and drops any part of a millisecond.
 pub fn parse_time(word: Str) -> Moment? {
-  moment = if parse_decimal<Seconds>(word) is some(seconds) {
+  moment = if word.to_float() is some(number) {
+    seconds = try Seconds.from_float(number, :floor)
     try Moment.checked_from_ms(seconds.units)
   } else {
     whole_ms(try time.parse(word))
