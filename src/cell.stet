@@ -36,7 +36,7 @@ pub fn Cell.record(edit self, reading: Reading, mounted_at: Moment) -> Ended {
   require @is_new(reading)
 
   claim not @is_new(reading)
-  claim @channel == old @channel and @moved_at == old @moved_at
+  claim @setup == old @setup and @channel == old @channel and @moved_at == old @moved_at
 
   // The number only changes when a charging current has outlasted a pulse, and then by one.
   claim if @cycle_number() != old @cycle_number() {

@@ -116,6 +116,8 @@ pub fn State.cycles(self, name: Name) -> List<Cycle> {
 pub fn State.add_cell(edit self, name: Name, setup: Setup) {
   claim if (old self).is_valid() { @is_valid() }
   claim identical(@stays, old @stays)
+  claim if succeeds { @setup_of(name) == setup }
+  claim @has_setups_of(old self, except: name)
 
   if @cells.has(name) { fail Rejection.exists }
   if @cells.size() >= max_cells { fail Rejection.too_many_cells }
@@ -125,10 +127,21 @@ pub fn State.add_cell(edit self, name: Name, setup: Setup) {
 pub fn State.change_setup(edit self, name: Name, words: [Text]) {
   claim if (old self).is_valid() { @is_valid() }
   claim identical(@stays, old @stays)
+  claim @has_setups_of(old self, except: name)
+  claim if (old self).setup_of(name) is some(before) and before.changed_by(words) returns after {
+    succeeds and @setup_of(name) == after
+  }
 
   var cell = @cell(name)
   cell.setup = cell.setup.changed_by(words)
   @cells.put(name, cell)
+}
+
+spec fn State.setup_of(self, name: Name) -> Setup? { @cells.row(name)?.setup }
+
+// Whether each cell is judged by the same settings as in `other`.
+spec fn State.has_setups_of(self, other: State, except: Name?) -> Bool {
+  every name: Name { name == except or @setup_of(name) == other.setup_of(name) }
 }
 
 // ## Channels
@@ -141,7 +154,7 @@ pub fn State.mount(
   requested: Moment?,
   now: Moment,
 ) -> Moment {
-  claim @has_cycles_of(old self)
+  claim @has_cycles_of(old self) and @has_setups_of(old self, except: none)
   claim if succeeds { (old self).has_no_reading_from(name, result) }
   claim if fails { identical(self, old self) }
   claim if (old self).is_valid() and succeeds { @has_moved(old self, name, channel, result) }
@@ -167,7 +180,7 @@ pub fn State.mount(
 
 // Returns the time of the move.
 pub fn State.unmount(edit self, name: Name, requested: Moment?, now: Moment) -> Moment {
-  claim @has_cycles_of(old self)
+  claim @has_cycles_of(old self) and @has_setups_of(old self, except: none)
   claim if succeeds { (old self).has_no_reading_from(name, result) }
   claim if fails { identical(self, old self) }
   claim if (old self).is_valid() and succeeds { @has_moved(old self, name, none, result) }
@@ -254,6 +267,7 @@ fn State.end_stay(edit self, cell: Cell, at: Moment) {
 pub fn State.record(edit self, channel: Name, reading: Reading, now: Moment) {
   claim if (old self).is_valid() { @is_valid() }
   claim identical(@stays, old @stays)
+  claim @has_setups_of(old self, except: none)
 
   // The caller goes on with the same change after a refusal.
   claim if fails { identical(self, old self) }
