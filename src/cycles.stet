@@ -81,6 +81,13 @@ pub fn Counter.add(edit self, step: Step) -> Cycle? {
       and if step.kind is :discharge { after.longest_pause >= step.start - before.last.at }
   }
 
+  // Nor does it forget any time that was only guessed.
+  claim if step.kind is :discharge {
+    @cycle.discharge is some(after)
+      and after.guessed_half_ms - (earlier.discharge?.guessed_half_ms else 0)
+        == step.half_ms - 2 * (step.last.at - step.start).ms()
+  }
+
   // If the step is true to the readings, the cycle stays so.
   claim every seen: History {
     if seen.leads_to(old self, step) { seen.matches_counter(self, step.last.at) }

@@ -212,6 +212,8 @@ spec fn State.has_no_reading_from(self, name: Name, at: Moment) -> Bool {
 
 // A move without a time happens now, or as soon after as it can if a client's clock is ahead.
 fn time_of_move(requested: Moment?, earliest: Moment, now: Moment) -> Moment {
+  claim if requested is some(time) { succeeds == (earliest <= time and time - now <= 5m) }
+
   at = requested else return max(whole_ms(now), earliest)
   if is_in_future(at, now) { fail Rejection.future }
   if at < earliest { fail Rejection.too_early(earliest) }

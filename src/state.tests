@@ -135,6 +135,17 @@ test "only a cell's latest steps are kept" {
   expect state.steps.all().values().last()?.start == Moment.from_seconds(998)
 }
 
+test "CYCLES gives 10,000 cycles at a time" {
+  var state = with_mounted_cell(coin_setup())
+  for index in 0..4 * 10_001 {
+    state.record("ch1", reading(100 * index, if index % 4 < 2 { 2 } else { -2 }), now)
+  }
+
+  expect reports.rows(state, :cycles("a", 0)).size == 10_000
+  expect reports.rows(state, :cycles("a", 10_001)).map(row => Text(row.cut(' ').0))
+    == ["cycle=10001"]
+}
+
 test "every report is made of real numbers, whatever the setup and the readings" (
   setup: Setup,
   points: List<(u8, Reading)>,
