@@ -1,10 +1,18 @@
 # Notes
 
 ## Open questions
+- **Do channels go silent when they're paused or resting?** A silence of up to `gap_s`, with current the same way on both sides, is taken as unbroken current. So a silent pause in a baseline's discharge inflates it, which can show false wear, and two pulses with no reading of the rest between them can add a cycle. A `gap_s` of no more than `pulse_s` prevents both. That could be the default, but a channel that logs more slowly would then get no cycles.
+- **Should `hold_c` be required?** Without it, a charge whose constant-voltage hold was interrupted passes as full, and the discharge after it can show false wear.
+- **How large is a resting channel's offset?** One that stays above `rest_c` for longer than a pulse is a charge or a discharge, so a pause can then add a cycle. A higher default would hide slow currents.
+- **Can a channel have a backlog when its cell moves?** It's only counted until the new channel's first reading arrives. The rest gets `ERR old`, and its cycles are never numbered. The new channel could wait for the old one, but that may have died.
+- **Do channels log both ends of each step?** If not, half the time to the next step's reading is counted. A 10 s pulse at 1C between rest readings a minute away then makes its cycle `pulsed`, so such a schedule gets no fade. Counting less could miss a discharge that was mostly unseen. A discharge is only `sparse` once it could be out by 10% of the nominal capacity, and a smaller error can still move an end of life. A tighter limit would refuse slow loggers.
+- **Should a cell that fails suddenly count as worn out?** One whose whole discharge is as brief as a pulse gets no more cycles, and so no end of life from them.
+- **Should a discharge after a gap join a cycle that had already finished?** It does, and makes it flawed, which can withdraw an end of life. Beginning a new cycle would instead let a silent pause add one.
 - **Is a discharge that was paused, and then ran to its end, "interrupted"?** We take it to be, if the pause was longer than a pulse. It stays one cycle with one capacity, but it can't show wear. So a schedule that pauses every discharge, or ends each with a long hold at the lower limit, gets capacities and no fade.
 - **What if cells are swapped before anyone tells the server?** Readings don't name their cell, and they aren't kept once they're integrated, so they can't be handed to another cell afterward. A move that's dated before a counted reading is refused. Record a move before the channel starts again.
 - **Which rate decides the end of life?** Each pair of charge and discharge rates has its own baseline, and the cell is worn out at the first cycle that falls below the threshold at any of them. One such cycle is enough.
 - **What if a rate drifts?** A cycle is only compared with a baseline, and never with another cycle of that baseline's series. So after cycles at 2.0, 2.1 and 2.2 mA, the third is a new baseline, though it's within 5% of the second, and fade is counted afresh from it.
+- **Should a mount that was taken back be forgotten?** A move can't be dated before the latest move of its cell or of the channel that it goes to, even such a mount. So a cell that was mounted too late by mistake can't be given its earlier readings.
 - **How brief is a pulse?** 60 seconds, unless the cell's `pulse_s` says otherwise.
 
 ## Rules that must always hold
@@ -17,16 +25,14 @@
 
 ## Other rules
 - A discharge before the first charge is cycle 0, and is never sound.
-- Cycles that run wholly inside a gap aren't numbered. If a gap hides a charge, the discharges on each side of it are one flawed cycle.
-- A cell whose whole discharge is as brief as a pulse gets no more cycles, and so no end of life from them.
+- Cycles that run wholly inside a gap aren't numbered. If a gap hides a charge, the discharges on each side of it are one flawed cycle. If it hides a discharge, the charges are added together, and the cycle can still be sound.
 - The latest cycle counts as soon as its discharge stops. If that discharge goes on later, the cycle is judged again, which can withdraw an end of life.
 - A step is cut into windows that each just outlast a pulse, and its rate is the highest current that it held through a whole window. So one that's held for under two windows may be missed. A pulse on top of a step, in the same direction and with no rest, is part of that step's capacity.
-- Efficiency is only given for a cycle that began and ended at the lower limit, with no gap and no large pulses. A cell's first cycle is taken to begin empty.
-- `SET` applies to all of a cell's past cycles, so it corrects a mistake, and doesn't record a change of schedule. `pulse_s`, `gap_s` and `rest_c` don't divide past readings again.
+- Efficiency is only given for a cycle that began and ended at the lower limit, and was neither `cut_short` nor `overshot` there. Neither leg may have a gap or large pulses, or be `sparse`. A cell's first cycle is taken to begin empty.
+- `SET` applies to all of a cell's past cycles, so it corrects a mistake, and doesn't record a change of schedule. Past readings aren't divided again for a new `pulse_s`, `gap_s` or rest current, which comes from `rest_c`, the mass and the nominal capacity.
 - Of two readings in the same millisecond, the first is counted.
-- A move can't be dated before the latest move of its cell or of the channel that it goes to, even if that was a mount that was taken back.
-- After a move, the old channel's backlog is only counted until the new channel's first reading arrives.
 - A reading for an empty channel isn't kept, so mount a cell before its channel starts.
 - Currents are kept to the nanoamp, up to 1,000 A, and voltages to the microvolt, up to 100 V.
 - Every token has the same rights, and a cell can't be removed.
+- A blank line is an unknown command. `CELLS` gives no rows for an unknown group, where `SISTERS` gives an error.
 - A connection that's silent for two hours is closed.

@@ -51,6 +51,8 @@ A name has up to 64 letters, digits, `_`, `-` or `.`. A time is in seconds since
 | `STEPS cell` | The last 200 charges, rests, discharges, pulses and gaps, and the step that's under way. |
 | `SETUP cell` | Its settings. |
 
+**A channel should send** the first and last reading of every step, and go on sending while it rests or is paused. Set `gap_s` just above its longest interval, since a shorter silence passes for unbroken current.
+
 **A channel that loses its connection** should send again, in order, everything that had no reply. `ERR old` means that the cell already has a reading from that time or later, so nothing is counted twice.
 
 The other errors are `vacant` (no cell was on the channel), `future` (over 5 minutes ahead of the server's clock), `occupied CELL`, `too_early TIME` (the earliest that the move can be), `not_mounted`, `exists`, `no_such_cell`, `no_such_group`, `too_many_cells` (over 10,000), `invalid FIELD`, `missing KEY` and `usage FORM`. None of those changes anything. The server closes the connection after `unknown_command`, `too_long` (over 1,024 bytes), `denied`, `busy` and `down`. After `down`, the change may or may not have been saved.
@@ -104,11 +106,12 @@ These are proved of each call:
 - **Charge.** Steps hold exactly the charge that the trapezoid rule gives, with none for a gap. A step that's added to a cycle raises a capacity only if it's a charge or a discharge, and by just what it holds.
 - **Channels.** Every change that the server can save leaves at most one cell on a channel, and a cell on at most one channel, at every time. A move changes just where that cell is from then on. It changes no cell's cycles, and is never dated at or before the moved cell's last reading. Without a time, it's only refused for an unknown cell, an occupied channel, or an `UNMOUNT` of a cell that isn't mounted.
 - **Readings.** A reading only changes the cell that was on that channel at that time, and only if it has no reading as late. Such a reading is always counted, unless it's over 5 minutes ahead. A refused reading or move changes nothing.
+- **Settings.** A cell has the settings that it was registered with, until a `SET` for that cell changes them.
 - **Fade.** A cycle is sound just when its record has none of the flaws above. Every sound cycle after formation is compared, and no other is. Each gets the earliest baseline whose rates are within 5% of its own, and is its own baseline only if there's none. The end of life is the first comparison that's below the threshold. So a sound cycle that's below the threshold at the first baseline's rates always gives an end of life.
 - **Sisters.** Any two cells in a set have the same limits, and sound cycles whose charge and discharge C-rates are both within 5%. Each cell that's sorted is in just one set, and is only kept out of an earlier one by a member that ran differently.
 
 ### Where the proofs stop
-They begin after a request is parsed, and end before a report is put together. They take the store's word for its tables, and say nothing of a call that panics. Nothing checks the rules about channels or readings against data that's already on disk. The claims share the code's conversions from a cell's mass and nominal capacity to its rest current, its hold current and its 1% limit on pulses.
+They begin once a request has been parsed and passed to src/state.stet, and end before a report is put together. They take the store's word for its tables, and say nothing of a call that panics. Nothing checks the rules about channels or readings against data that's already on disk. A cycle that was saved without its `surge` and `guessed_half_ms` is never `sparse`, and only its legs' last readings are checked for a pulse. The proofs know only what readings show, so not of a silent pause that's shorter than `gap_s` (NOTES.md). The claims share the code's conversions from a cell's mass and nominal capacity to its rest current, its hold current and its 1% limit on pulses.
 
 Two rules are checked at every change, and nothing is saved if one is broken: a past cycle's measurements never change, and a cycle number never goes back.
 
@@ -116,7 +119,9 @@ The rest is only tested:
 - the protocol, and that each report passes the right cell, group and cycle to the proved code and prints its answer
 - that a cell's cycles are listed once each and in order, which "earliest" and "first" rely on
 - that a record shows no gap or pause that didn't happen, and so that a good cycle's readings make a sound record
-- that a rate is the *highest* current held, the totals behind `pulsed` and `varied`, and which flaw is named
+- that a rate is the *highest* current held, the totals behind `pulsed`, `varied` and `sparse`, and which flaw is named
+- that a move with a time is only refused for good cause
+- that one dropout can't wear out a cell that still has its nominal capacity, at the default threshold
 - efficiency, retention, the figures per gram and the sisters' statistics
 - that confirmed readings and moves survive a crash.
 
