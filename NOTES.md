@@ -13,6 +13,7 @@
 - **Which rate decides the end of life?** Each pair of charge and discharge rates has its own baseline, and the cell is worn out at the first cycle that falls below the threshold at any of them. One such cycle is enough.
 - **What if a rate drifts?** A cycle is only compared with a baseline, and never with another cycle of that baseline's series. So after cycles at 2.0, 2.1 and 2.2 mA, the third is a new baseline, though it's within 5% of the second, and fade is counted afresh from it.
 - **Should a mount that was taken back be forgotten?** A move can't be dated before the latest move of its cell or of the channel that it goes to, even such a mount. So a cell that was mounted too late by mistake can't be given its earlier readings.
+- **Does a cell's first cycle begin empty?** We take it to, since a fresh cell can rest well above its lower limit. So one that was partly charged before its first reading gets too high a first efficiency. The alternative is to give no first-cycle efficiency.
 - **How brief is a pulse?** 60 seconds, unless the cell's `pulse_s` says otherwise.
 
 ## Rules that must always hold
@@ -28,7 +29,7 @@
 - Cycles that run wholly inside a gap aren't numbered. If a gap hides a charge, the discharges on each side of it are one flawed cycle. If it hides a discharge, the charges are added together, and the cycle can still be sound.
 - The latest cycle counts as soon as its discharge stops. If that discharge goes on later, the cycle is judged again, which can withdraw an end of life.
 - A step is cut into windows that each just outlast a pulse, and its rate is the highest current that it held through a whole window. So one that's held for under two windows may be missed. A pulse on top of a step, in the same direction and with no rest, is part of that step's capacity.
-- Efficiency is only given for a cycle that began and ended at the lower limit, and was neither `cut_short` nor `overshot` there. Neither leg may have a gap or large pulses, or be `sparse`. A cell's first cycle is taken to begin empty.
+- Efficiency is only given for a cycle that began and ended at the lower limit, and was neither `cut_short` nor `overshot` there. Neither leg may have a gap or large pulses, or be `sparse`.
 - `SET` applies to all of a cell's past cycles, so it corrects a mistake, and doesn't record a change of schedule. Past readings aren't divided again for a new `pulse_s`, `gap_s` or rest current, which comes from `rest_c`, the mass and the nominal capacity.
 - Of two readings in the same millisecond, the first is counted.
 - A reading for an empty channel isn't kept, so mount a cell before its channel starts.

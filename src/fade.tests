@@ -190,8 +190,11 @@ test "whatever interrupts it, a cell that doesn't fade never wears out" (acts: L
 }
 
 test "whatever interrupts it, a cell that loses no charge never seems to" (acts: List<Act>) {
-  var cell = IdealCell {}
-  for act in acts + [:fill(1), :empty(1), :fill(1), :empty(1)] { _ = cell.perform(act) }
+  var cell = IdealCell {}, first_level = 0
+  for act in acts + [:fill(1), :empty(1), :fill(1), :empty(1)] {
+    if cell.bench.cell.run is none { first_level = cell.level }
+    _ = cell.perform(act)
+  }
 
   cycles = cell.bench.cycles()
   for index, cycle in cycles {
@@ -200,9 +203,12 @@ test "whatever interrupts it, a cell that loses no charge never seems to" (acts:
       continue
     }
 
+    // The first cycle is taken to begin empty, so it gains whatever the cell came with.
+    gained = if index == 0 { F64(first_level) } else { 0.0 }
+
     // The margin is worth 110 mA s, and each leg's pulses may move 72.
     lost = milliamp_hours(cycle.charge?.amount else 0) * 3_600.0 * (1.0 - percent / 100.0)
-    expect lost.abs() <= 254.0
+    expect (lost + gained).abs() <= 254.0
   }
 }
 

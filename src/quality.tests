@@ -190,3 +190,10 @@ test "a charge whose start was missed only costs its cycle the efficiency" {
   bench.cycle(minutes: 60)
   expect bench.flaw() is none and bench.efficiency() is none
 }
+
+test "a first cycle is taken to begin empty, even if its charge was already under way" {
+  var bench = Bench()
+  bench.hold(2, minutes: 57, to: 4.3)
+  bench.drain(minutes: 60)
+  expect bench.efficiency() == "105.3"
+}
