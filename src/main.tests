@@ -1,7 +1,7 @@
 // These tests run the real main on a simulated network, disk and clock.
 import tasks
 import server/scenarios { power_loss, set_disk_fault, start, write_bytes }
-import ./samples { coin_cell }
+import ./samples { coin_base, coin_cell }
 
 with scenarios
 
@@ -39,6 +39,22 @@ test "a mistake gets an error, and the connection stays open" {
     expect ask("SETUP a") == "ERR no_such_cell"
     expect ask("CELL a/b {coin_cell}") == "ERR invalid name"
     expect ask("CELL a") == "ERR missing mass_mg"
+  })
+}
+
+test "a cell is only registered once its hold and its longest silence are stated" {
+  with_server(() => {
+    expect ask("CELL a {coin_base}") == "ERR missing hold_c"
+    expect ask("CELL a {coin_base} gap_s=45") == "ERR missing hold_c"
+    expect ask("CELL a {coin_base} hold_c=-") == "ERR missing gap_s"
+    expect ask("CELL a mass_mg=10") == "ERR missing nominal_mah_g"
+    expect ask("SETUP a") == "ERR no_such_cell"
+
+    for line in ["CELL a {coin_base} hold_c=- gap_s=45", "SET a eol_pct=70"] {
+      expect ask(line) == "OK"
+      expect column(ask("SETUP a"), "hold_c") == ["-"]
+      expect column(ask("SETUP a"), "gap_s") == ["45"]
+    }
   })
 }
 
@@ -274,6 +290,58 @@ test "an interrupted discharge shows no wear in any report" {
     expect column(ask("FADE a"), "eol_cycle") == ["-"]
     expect column(ask("SISTERS a"), "cycle") == ["1"]
     expect column(ask("SISTERS a 2"), "set") == ["-"]
+  })
+}
+
+// A steady current, which ends at the voltage `to`.
+data Stage { milliamps: Text, seconds: Int, to: Text = "3.7", is_logged: Bool = true }
+
+const full_charge = Stage { milliamps: "2", seconds: 3_600, to: "4.3" }
+const full_discharge = Stage { milliamps: "-2", seconds: 3_600, to: "3" }
+const short_rest = Stage { milliamps: "0", seconds: 300 }
+
+// Registers the cell a, and streams its test. Each stage is logged every 30 s and at both ends, and
+// the next begins 0.1 s later.
+fn run_stages(words: Str, stages: [Stage]) {
+  expect ask("CELL a {coin_base} {words}\nMOUNT a ch1 0").starts_with("OK\nOK")
+  var lines = List<Text>(), began = Moment.epoch()
+  for stage in stages {
+    for elapsed in 0..=stage.seconds by 30 {
+      voltage = if elapsed == stage.seconds { stage.to } else { "3.7" }
+      line = "READING ch1 {began + 1s * elapsed} {stage.milliamps} {voltage}"
+      if stage.is_logged { lines.push(line) }
+    }
+
+    began += 1s * stage.seconds + 100ms
+  }
+
+  expect send("ch1", lines.join("\n")).lines().count(reply => reply == "OK") == lines.size
+}
+
+test "a charge that's stopped before its stated hold shows no wear" {
+  with_server(() => {
+    hold = Stage { milliamps: "0.1", seconds: 600, to: "4.3" }
+    stopped = Stage { ..full_charge, seconds: 2_700 }
+    given_back = Stage { ..full_discharge, seconds: 2_700 }
+    stages = [full_charge, hold, full_discharge, stopped, given_back, short_rest]
+    run_stages("hold_c=0.06 gap_s=45", stages)
+
+    expect column(ask("CYCLES a"), "flaw") == ["-", "undercharged"]
+    expect column(ask("CELLS"), "eol_cycle") == ["-"]
+  })
+}
+
+test "a discharge with a longer silence than was stated isn't a baseline" {
+  with_server(() => {
+    half = Stage { milliamps: "-4", seconds: 900 }
+    silence = Stage { milliamps: "0", seconds: 840, is_logged: false }
+    whole = Stage { ..half, seconds: 1_800, to: "3" }
+    stages = [full_charge, half, silence, Stage { ..half, to: "3" }, full_charge, whole, short_rest]
+    run_stages("hold_c=- gap_s=45", stages)
+
+    expect column(ask("CYCLES a"), "flaw") == ["gap", "-"]
+    expect column(ask("CYCLES a"), "retention_pct") == ["-", "100.00"]
+    expect column(ask("CELLS"), "eol_cycle") == ["-"]
   })
 }
 

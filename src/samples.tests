@@ -6,7 +6,8 @@ import ./steps { Reading }
 import ./units { Current, Voltage }
 
 // 1C is 2 mA for this cell.
-pub const coin_cell = "mass_mg=10 nominal_mah_g=200 lower_v=3 upper_v=4.3"
+pub const coin_base = "mass_mg=10 nominal_mah_g=200 lower_v=3 upper_v=4.3"
+pub const coin_cell: Text = "{coin_base} hold_c=- gap_s=900"
 
 pub fn coin_setup(changes: Str = "") -> Setup {
   setup.parse("a", words_of(coin_cell)).changed_by(words_of(changes))
