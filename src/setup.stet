@@ -63,6 +63,10 @@ const required_keys: List<Text> = ["mass_mg", "nominal_mah_g", "lower_v", "upper
 
 // Reads the setup of a new cell. Unless the words give it a group, it's in one of its own.
 pub fn parse(cell: Name, words: [Text]) -> Setup {
+  // Readings can't settle its hold or its longest silence, so both are the researcher's own.
+  claim if succeeds { words.any(word => result.has_hold_of(word)) }
+  claim if succeeds { words.any(word => result.has_gap_of(word)) }
+
   for key in required_keys {
     if not words.any(word => key_of(word) == key) { fail Rejection.missing(key) }
   }
@@ -72,9 +76,15 @@ pub fn parse(cell: Name, words: [Text]) -> Setup {
 }
 
 pub fn Setup.changed_by(self, words: [Text]) -> Setup {
+  claim if succeeds { words.all(word => result.keeps_hold_or_gap(word)) }
+
   var changed = copy self
   var seen = Set<Text>()
-  for word in words {
+  for index, word in words {
+    invariant every done in words[..index] {
+      seen.has(key_of(done)) and changed.keeps_hold_or_gap(done)
+    }
+
     (key, value) = word.cut('=')
     if not seen.add(key) { fail Rejection.invalid(key) }
     changed = changed.with_value(key, value else "") else fail Rejection.invalid(key)
@@ -85,6 +95,21 @@ pub fn Setup.changed_by(self, words: [Text]) -> Setup {
 }
 
 fn key_of(word: Str) -> Str { word.cut('=').0 }
+
+spec fn Setup.has_hold_of(self, word: Str) -> Bool {
+  key_of(word) == "hold_c"
+    and word.cut('=').1 is some(value)
+    and if @hold is some(rate) { parse_decimal<Multiple>(value) == rate } else { value == "-" }
+}
+
+spec fn Setup.has_gap_of(self, word: Str) -> Bool {
+  key_of(word) == "gap_s" and word.cut('=').1?.to_int() == @gap_seconds
+}
+
+spec fn Setup.keeps_hold_or_gap(self, word: Str) -> Bool {
+  (if key_of(word) == "hold_c" { @has_hold_of(word) })
+    and if key_of(word) == "gap_s" { @has_gap_of(word) }
+}
 
 // Returns none if the key is unknown, or the value doesn't suit it.
 fn Setup.with_value(self, key: Str, value: Str) -> Setup? {
