@@ -1,8 +1,6 @@
 # Notes
 
 ## Open questions
-- **Do channels go silent when they're paused or resting?** A silence of up to `gap_s`, with current the same way on both sides, is taken as unbroken current. So a silent pause in a baseline's discharge inflates it, which can show false wear, and two pulses with no reading of the rest between them can add a cycle. A `gap_s` of no more than `pulse_s` prevents both. That could be the default, but a channel that logs more slowly would then get no cycles.
-- **Should `hold_c` be required?** Without it, a charge whose constant-voltage hold was interrupted passes as full, and the discharge after it can show false wear.
 - **How large is a resting channel's offset?** One that stays above `rest_c` for longer than a pulse is a charge or a discharge, so a pause can then add a cycle. A higher default would hide slow currents.
 - **Can a channel have a backlog when its cell moves?** It's only counted until the new channel's first reading arrives. The rest gets `ERR old`, and its cycles are never numbered. The new channel could wait for the old one, but that may have died.
 - **Do channels log both ends of each step?** If not, half the time to the next step's reading is counted. A 10 s pulse at 1C between rest readings a minute away then makes its cycle `pulsed`, so such a schedule gets no fade. Counting less could miss a discharge that was mostly unseen. A discharge is only `sparse` once it could be out by 10% of the nominal capacity, and a smaller error can still move an end of life. A tighter limit would refuse slow loggers.
@@ -23,6 +21,7 @@
 4. Cycles are only compared with cycles that ran at the same rates.
 5. Each reading is counted once, however often it's sent, and no charge is made up for a time without readings.
 6. Whatever the server has confirmed survives a crash, and a past cycle's measurements never change.
+7. No new cell is registered with a hold or a longest silence that its researcher didn't state.
 
 ## Other rules
 - A discharge before the first charge is cycle 0, and is never sound.
@@ -31,6 +30,8 @@
 - A step is cut into windows that each just outlast a pulse, and its rate is the highest current that it held through a whole window. So one that's held for under two windows may be missed. A pulse on top of a step, in the same direction and with no rest, is part of that step's capacity.
 - Efficiency is only given for a cycle that began and ended at the lower limit, and was neither `cut_short` nor `overshot` there. Neither leg may have a gap or large pulses, or be `sparse`.
 - `SET` applies to all of a cell's past cycles, so it corrects a mistake, and doesn't record a change of schedule. Past readings aren't divided again for a new `pulse_s`, `gap_s` or rest current, which comes from `rest_c`, the mass and the nominal capacity.
+- `ERR missing` names the first required key that's left out, in the order of README.md's table.
+- A saved cell keeps all its settings, including those that it got by default.
 - Of two readings in the same millisecond, the first is counted.
 - A reading for an empty channel isn't kept, so mount a cell before its channel starts.
 - Currents are kept to the nanoamp, up to 1,000 A, and voltages to the microvolt, up to 100 V.

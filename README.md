@@ -12,7 +12,7 @@ In bash, this registers a cell, and sends one cycle with a pulse in its rest:
 
     exec 3<> /dev/tcp/127.0.0.1/7070
     cat >&3 <<END
-    CELL a1 group=nmc mass_mg=10 nominal_mah_g=200 lower_v=3 upper_v=4.3 gap_s=3600
+    CELL a1 group=nmc mass_mg=10 nominal_mah_g=200 lower_v=3 upper_v=4.3 hold_c=- gap_s=3600
     MOUNT a1 ch7 0
     READING ch7 0 2 3.4
     READING ch7 3600 2 4.3
@@ -40,7 +40,7 @@ A name has up to 64 letters, digits, `_`, `-` or `.`. A time is in seconds since
 | Request | What it does |
 |-|-|
 | `CELL cell key=value...` | Registers a cell, with the settings below. |
-| `SET cell key=value...` | Corrects its settings. |
+| `SET cell key=value...` | Corrects just the settings that it gives. |
 | `MOUNT cell channel [time]` | Puts it on an empty channel, and takes it off any other. The time is now, unless it's given. |
 | `UNMOUNT cell [time]` | Takes it off its channel. To swap two cells, unmount one first. |
 | `READING channel time milliamps volts` | Counts a reading for the cell that was on the channel at that time. A positive current charges. One connection may carry many channels. |
@@ -51,7 +51,7 @@ A name has up to 64 letters, digits, `_`, `-` or `.`. A time is in seconds since
 | `STEPS cell` | The last 200 charges, rests, discharges, pulses and gaps, and the step that's under way. |
 | `SETUP cell` | Its settings. |
 
-**A channel should send** the first and last reading of every step, and go on sending while it rests or is paused. Set `gap_s` just above its longest interval, since a shorter silence passes for unbroken current.
+**A channel should send** the first and last reading of every step, and go on sending while it rests or is paused.
 
 **A channel that loses its connection** should send again, in order, everything that had no reply. `ERR old` means that the cell already has a reading from that time or later, so nothing is counted twice.
 
@@ -63,14 +63,18 @@ The other errors are `vacant` (no cell was on the channel), `future` (over 5 min
 | `mass_mg` | required | The mass of active material. |
 | `nominal_mah_g` | required | The capacity that defines 1C. |
 | `lower_v`, `upper_v` | required | Where a full discharge and a full charge end. |
+| `hold_c` | required | A little above the C-rate that ends a charge's constant-voltage hold, or `-` if charges have no hold. |
+| `gap_s` | required | A longer silence is a gap, and isn't integrated. |
 | `group` | the cell's name | Cells in one group are sisters. |
 | `eol_pct` | 80 | The end-of-life threshold, as a percentage of the baseline's capacity. |
 | `formation` | 0 | How many cycles to leave out before taking a baseline. |
-| `hold_c` | `-` | If charges end with a constant-voltage hold, set this a little above the C-rate that ends it. Otherwise an interrupted hold passes for a full charge. |
 | `margin_v` | 0.02 | How near to a limit counts as reaching it. Raise it if a channel doesn't log the last point of a step. |
 | `pulse_s` | 60 | A current whose readings span no more than this is a pulse. Set it somewhat above your longest. |
-| `gap_s` | 900 | A longer silence is a gap, and isn't integrated. |
 | `rest_c` | 0.002 | A current up to this C-rate is a rest. |
+
+## Limits
+- **A silence of up to `gap_s` passes for unbroken current.** A pause with no readings can then inflate a baseline and show false wear, or join two pulses into a cycle. Set `gap_s` just above the channel's longest interval.
+- **`hold_c=-` takes any charge that reached the upper limit as full.** If charges do have a hold, one that's stopped before it ends can then show false wear.
 
 ## Cycles and fade
 A cycle is a charge and the discharge after it. Pulses between steps are counted, but are part of neither capacity. A cycle is *sound* unless it has one of these flaws:
@@ -106,12 +110,12 @@ These are proved of each call:
 - **Charge.** Steps hold exactly the charge that the trapezoid rule gives, with none for a gap. A step that's added to a cycle raises a capacity only if it's a charge or a discharge, and by just what it holds.
 - **Channels.** Every change that the server can save leaves at most one cell on a channel, and a cell on at most one channel, at every time. A move changes just where that cell is from then on. It changes no cell's cycles, and is never dated at or before the moved cell's last reading. Without a time, it's only refused for an unknown cell, an occupied channel, or an `UNMOUNT` of a cell that isn't mounted.
 - **Readings.** A reading only changes the cell that was on that channel at that time, and only if it has no reading as late. Such a reading is always counted, unless it's over 5 minutes ahead. A refused reading or move changes nothing.
-- **Settings.** A cell has the settings that it was registered with, until a `SET` for that cell changes them.
+- **Settings.** A new cell's `hold_c` and `gap_s` are the ones that its `CELL` states. A cell has the settings that it was registered with, until a `SET` for that cell changes them.
 - **Fade.** A cycle is sound just when its record has none of the flaws above. Every sound cycle after formation is compared, and no other is. Each gets the earliest baseline whose rates are within 5% of its own, and is its own baseline only if there's none. The end of life is the first comparison that's below the threshold. So a sound cycle that's below the threshold at the first baseline's rates always gives an end of life.
 - **Sisters.** Any two cells in a set have the same limits, and sound cycles whose charge and discharge C-rates are both within 5%. Each cell that's sorted is in just one set, and is only kept out of an earlier one by a member that ran differently.
 
 ### Where the proofs stop
-They begin once a request has been parsed and passed to src/state.stet, and end before a report is put together. They take the store's word for its tables, and say nothing of a call that panics. Nothing checks the rules about channels or readings against data that's already on disk. A cycle that was saved without its `surge` and `guessed_half_ms` is never `sparse`, and only its legs' last readings are checked for a pulse. The proofs know only what readings show, so not of a silent pause that's shorter than `gap_s` (NOTES.md). The claims share the code's conversions from a cell's mass and nominal capacity to its rest current, its hold current and its 1% limit on pulses.
+Apart from the claim about `hold_c` and `gap_s`, they begin once a request has been parsed and passed to src/state.stet, and end before a report is put together. They take the store's word for its tables, and say nothing of a call that panics. Nothing checks the rules about channels or readings against data that's already on disk. A cycle that was saved without its `surge` and `guessed_half_ms` is never `sparse`, and only its legs' last readings are checked for a pulse. The proofs know only what readings show, so the limits above apply to them too. The claims share the code's conversions from a cell's mass and nominal capacity to its rest current, its hold current and its 1% limit on pulses.
 
 Two rules are checked at every change, and nothing is saved if one is broken: a past cycle's measurements never change, and a cycle number never goes back.
 

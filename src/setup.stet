@@ -24,10 +24,10 @@ pub data Setup {
   lower: Voltage,         // where a full discharge ends
   upper: Voltage,         // where a full charge ends
   margin: Margin = 0.02,  // how near to a limit counts as reaching it
-  hold: CRate? = none,    // A full charge ends with no more current than this.
+  hold: CRate?,           // A full charge ends with no more current than this.
   rest: CRate = 0.002,    // Any current up to this is a rest.
   pulse_seconds: WholeSeconds = 60,
-  gap_seconds: WholeSeconds = 900,
+  gap_seconds: WholeSeconds,
   end_of_life_percent: Percent = 80,  // of the baseline's capacity
   formation: Size = 0,                // This many cycles are left out before a baseline is taken.
 }
@@ -59,7 +59,9 @@ pub fn Setup.c_rate(self, current: Milliamps) -> F64 {
   F64(current) / F64(@nominal_milliamp_hours())
 }
 
-const required_keys: List<Text> = ["mass_mg", "nominal_mah_g", "lower_v", "upper_v"]
+const required_keys: List<Text> = [
+  "mass_mg", "nominal_mah_g", "lower_v", "upper_v", "hold_c", "gap_s",
+]
 
 // Reads the setup of a new cell. Unless the words give it a group, it's in one of its own.
 pub fn parse(cell: Name, words: [Text]) -> Setup {
@@ -71,8 +73,9 @@ pub fn parse(cell: Name, words: [Text]) -> Setup {
     if not words.any(word => key_of(word) == key) { fail Rejection.missing(key) }
   }
 
-  // The words replace every number here, since those keys are required.
-  Setup { group: cell, mass: 1, nominal: 1, lower: 0, upper: 0 }.changed_by(words)
+  // The words replace all of these but the group, since their keys are required.
+  blank = Setup { group: cell, mass: 1, nominal: 1, lower: 0, upper: 0, hold: none, gap_seconds: 1 }
+  blank.changed_by(words)
 }
 
 pub fn Setup.changed_by(self, words: [Text]) -> Setup {

@@ -1,6 +1,6 @@
 fn parse_line(line: Str) -> Setup { parse("a", line.words().map(word => Text(word))) }
 
-const required = "mass_mg=10 nominal_mah_g=200 lower_v=3 upper_v=4.3"
+const required = "mass_mg=10 nominal_mah_g=200 lower_v=3 upper_v=4.3 hold_c=- gap_s=45"
 
 expect parse_line(required).group == "a"
 expect parse_line("mass_mg=10 lower_v=3 upper_v=4.3") fails :missing("nominal_mah_g")
@@ -8,6 +8,20 @@ expect parse_line("{required} colour=red") fails :invalid("colour")
 expect parse_line("{required} mass_mg=11") fails :invalid("mass_mg")
 expect parse_line("{required} group") fails :invalid("group")
 expect parse_line(required).changed_by(["lower_v=4.3"]) fails :invalid("lower_v")
+
+test "the first required key that's left out is the one that's named" {
+  var words = required.words().map(word => Text(word))
+  first = each(0..words.size)
+  key = Text(key_of(words[first]))
+  words.remove_range(first, each(first + 1..=words.size))
+  expect parse("a", words) fails :missing(key)
+}
+
+test "a hold or a longest silence isn't stated by its key alone" {
+  blank = each("", "=")
+  expect parse_line(required.replace("=-", blank)) fails :invalid("hold_c")
+  expect parse_line(required.replace("=45", each(blank, "=-"))) fails :invalid("gap_s")
+}
 
 test "a mass has to be a positive number" {
   word: Text = "mass_mg={each("0", "-1", "nan", "inf", "1e300", "", "ten")}"

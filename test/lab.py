@@ -125,7 +125,7 @@ def check_reports():
 server = start_server()
 try:
     for cell in range(CELLS):
-        setup = f"group=batch mass_mg={mass_mg(cell)} nominal_mah_g=200 lower_v=3 upper_v=4.3 hold_c=0.06"
+        setup = f"group=batch mass_mg={mass_mg(cell)} nominal_mah_g=200 lower_v=3 upper_v=4.3 hold_c=0.06 gap_s=45"
         replies = exchange([f"CELL c{cell} {setup}", f"MOUNT c{cell} ch{cell} 0"])
         assert all(reply.startswith("OK") for reply in replies), replies
 
