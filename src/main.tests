@@ -456,6 +456,43 @@ test "whatever fails, a move is saved whole or not at all, and a confirmed one i
   })
 }
 
+// What a build whose types were saved/0004 wrote for these requests, without its padding:
+//     CELL a mass_mg=10 nominal_mah_g=200 lower_v=3 upper_v=4.3
+//     MOUNT a x 0
+//     READING x 0 2 3.4
+//     READING x 900 2 4.3
+//     READING x 901 -2 4.2
+//     READING x 1801 -2 3
+//     READING x 1802 0 3.2
+//     MOUNT a y 2000
+//     READING y 2000 0 3.2
+const older_files = embed "../test/older_data/"
+
+fn with_older_data(scenario: fn()) {
+  scenarios.run(main, autostart: false, () => {
+    for (name, contents) in older_files { scenarios.write_file("data/{name}", contents) }
+    start(["--listen", "127.0.0.1:8090"])
+    scenario()
+  })
+}
+
+test "a cell that an older build saved keeps its defaults and its cycles, and takes readings" {
+  with_older_data(() => {
+    expect ask("SETUP a\nCYCLES a") == """
+      OK 1
+      group=a mass_mg=10 nominal_mah_g=200 lower_v=3 upper_v=4.3 margin_v=0.02 hold_c=- rest_c=0.002 pulse_s=60 gap_s=900 eol_pct=80 formation=0
+      OK 1
+      cycle=1 from=1970-01-01T00:00:00.000Z charge_c=1.000 discharge_c=1.000 charge_mah_g=50.028 discharge_mah_g=50.056 discharge_mah=0.500556 efficiency_pct=100.056 retention_pct=100.00 baseline=1 pulses=0 flaw=-
+      """
+    stream("y", start: 1, [15])
+    expect ask("SET a eol_pct=70") == "OK"
+
+    start([])
+    expect column(send("later", "CYCLES a"), "flaw") == ["-", "-"]
+    expect send("later", "SETUP a").contains(" hold_c=- rest_c=0.002 pulse_s=60 gap_s=900 ")
+  })
+}
+
 test "with TOKENS set, nothing can be read or changed without one" {
   token = "0123456789abcdef0123456789abcdef"
   scenarios.run(main, settings: ["--listen", "127.0.0.1:8090", "TOKENS=lab:{token}"], () => {
