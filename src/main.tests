@@ -53,6 +53,7 @@ test "a cell is only registered once its hold and its longest silence are stated
     for line in ["CELL a {coin_base} hold_c=- gap_s=45", "SET a eol_pct=70"] {
       expect ask(line) == "OK"
       expect column(ask("SETUP a"), "hold_c") == ["-"]
+      expect column(ask("SETUP a"), "rest_c") == ["0.005"]
       expect column(ask("SETUP a"), "gap_s") == ["45"]
     }
   })
@@ -342,6 +343,24 @@ test "a discharge with a longer silence than was stated isn't a baseline" {
     expect column(ask("CYCLES a"), "flaw") == ["gap", "-"]
     expect column(ask("CYCLES a"), "retention_pct") == ["-", "100.00"]
     expect column(ask("CELLS"), "eol_cycle") == ["-"]
+  })
+}
+
+test "a pause adds no cycle while its channel reads up to 0.005C" {
+  with_server(() => {
+    offset = each("0.006", "0.010", "0.011")
+    half = Stage { milliamps: "-2", seconds: 1_800 }
+    pause = Stage { milliamps: offset, seconds: 600 }
+    stages = [full_charge, half, pause, Stage { ..half, to: "3" }, short_rest]
+    run_stages("hold_c=- gap_s=45", stages)
+
+    report = ask("CYCLES a")
+    if offset == "0.011" {
+      expect column(report, "cycle") == ["1", "2"]
+    } else {
+      expect column(report, "discharge_mah_g") == ["200.011"]
+      expect column(report, "flaw") == ["paused"]
+    }
   })
 }
 
