@@ -1,5 +1,5 @@
 import ./samples { Bench }
-import ./units { Current, milliamp_hours }
+import ./units { Current, Milliamps, milliamp_hours }
 
 fn capacity(leg: Leg?) -> Text { milliamp_hours(leg?.amount else 0).to_fixed(3) }
 
@@ -36,6 +36,26 @@ test "pulses, pauses and gaps add no cycle and no capacity" {
 
   [cycle] = bench.cycles() else panic("there should be one cycle")
   expect (capacity(cycle.charge), capacity(cycle.discharge), cycle.pulses) == ("2.000", "2.000", 8)
+}
+
+type WholeMilligrams = Int where 1 <= it <= 100_000
+type Offset = Int where -1_000 <= it <= 1_000  // in nanoamps for each milligram, so up to 0.005C
+
+test "by default, no pause with an offset up to 0.005C adds a cycle, whatever the cell's size" (
+  mass: WholeMilligrams,
+  offsets: List<Offset>,
+) {
+  var bench = Bench("mass_mg={mass}")
+  for sign in [1, -1, 1, -1] {
+    for _ in 0..2 {
+      bench.hold(Milliamps.units(sign * 200_000 * mass), minutes: 30, to: 3.7)
+      for offset in offsets {
+        bench.hold(Milliamps.units(offset * mass), minutes: 3, to: 3.7)
+      }
+    }
+  }
+
+  expect bench.cycles().map(cycle => (cycle.number, cycle.pulses)) == [(1, 0), (2, 0)]
 }
 
 test "a leg's rate is the highest of its steps', in either order" {
