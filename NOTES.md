@@ -1,7 +1,6 @@
 # Notes
 
 ## Open questions
-- **How large is a resting channel's offset?** One that stays above `rest_c` for longer than a pulse is a charge or a discharge, so a pause can then add a cycle. A higher default would hide slow currents.
 - **Can a channel have a backlog when its cell moves?** It's only counted until the new channel's first reading arrives. The rest gets `ERR old`, and its cycles are never numbered. The new channel could wait for the old one, but that may have died.
 - **Do channels log both ends of each step?** If not, half the time to the next step's reading is counted. A 10 s pulse at 1C between rest readings a minute away then makes its cycle `pulsed`, so such a schedule gets no fade. Counting less could miss a discharge that was mostly unseen. A discharge is only `sparse` once it could be out by 10% of the nominal capacity, and a smaller error can still move an end of life. A tighter limit would refuse slow loggers.
 - **Should a cell that fails suddenly count as worn out?** One whose whole discharge is as brief as a pulse gets no more cycles, and so no end of life from them.

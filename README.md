@@ -70,10 +70,11 @@ The other errors are `vacant` (no cell was on the channel), `future` (over 5 min
 | `formation` | 0 | How many cycles to leave out before taking a baseline. |
 | `margin_v` | 0.02 | How near to a limit counts as reaching it. Raise it if a channel doesn't log the last point of a step. |
 | `pulse_s` | 60 | A current whose readings span no more than this is a pulse. Set it somewhat above your longest. |
-| `rest_c` | 0.002 | A current up to this C-rate is a rest. |
+| `rest_c` | 0.005 | A current up to this C-rate is a rest. Keep it below your slowest current, including the end of a hold. |
 
 ## Limits
 - **A silence of up to `gap_s` passes for unbroken current.** A pause with no readings can then inflate a baseline and show false wear, or join two pulses into a cycle. Set `gap_s` just above the channel's longest interval.
+- **An offset above `rest_c` passes for a charge or a discharge,** once it has outlasted a pulse. A pause can then add a cycle. Check what a resting channel reads: the default allows 0.01 mA for a 2 mAh cell.
 - **`hold_c=-` takes any charge that reached the upper limit as full.** If charges do have a hold, one that's stopped before it ends can then show false wear.
 
 ## Cycles and fade

@@ -25,7 +25,7 @@ pub data Setup {
   upper: Voltage,         // where a full charge ends
   margin: Margin = 0.02,  // how near to a limit counts as reaching it
   hold: CRate?,           // A full charge ends with no more current than this.
-  rest: CRate = 0.002,    // Any current up to this is a rest.
+  rest: CRate = 0.005,    // Any current up to this is a rest.
   pulse_seconds: WholeSeconds = 60,
   gap_seconds: WholeSeconds,
   end_of_life_percent: Percent = 80,  // of the baseline's capacity

@@ -25,8 +25,8 @@ test "a pulse isn't lengthened by the slow readings of the rests around it" {
 }
 
 test "an instrument's offset is a rest" {
-  expect kinds_of([(0, 0.004), (100, -0.004), (200, 0.004)]) == [:rest]
-  expect kinds_of([(0, 0.005), (100, 0.005)]) == [:charge]
+  expect kinds_of([(0, 0.01), (100, -0.01), (200, 0.01)]) == [:rest]
+  expect kinds_of([(0, 0.010001), (100, 0.010001)]) == [:charge]
 }
 
 test "two pulses aren't joined across a gap, and nothing flows in it" {
