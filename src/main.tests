@@ -521,3 +521,12 @@ test "with TOKENS set, nothing can be read or changed without one" {
     expect ask("AUTH {token}\nCELLS") == "OK\nOK 0"
   })
 }
+
+test "with an empty or malformed TOKENS, the server exits before it listens" {
+  scenarios.run(main, autostart: false, () => {
+    tokens = each("", " ", ",", "lab", "lab:")
+    server = scenarios.start_command("TOKENS='{tokens}' --listen 127.0.0.1:8090")
+    expect server.wait_for_exit(10s) == 2
+    expect server.stderr().contains("TOKENS") and server.stdout() == ""
+  })
+}
