@@ -5,7 +5,7 @@ A TCP server for long battery tests. Test channels stream time, current and volt
     stet build
     tmp/main --listen 127.0.0.1:7070 --data data
 
-Anyone who can reach that address can use it. On a network, set `TOKENS=name:token,name:token`, with long random tokens. Each connection then has to begin with `AUTH token`. Nothing is encrypted.
+Anyone who can reach that address can use it. On a network, set `TOKENS=name:token,name:token`, with long random tokens. Each connection then has to begin with `AUTH token`. Nothing is encrypted. If `TOKENS` is set but empty or malformed, the server exits with 2 before it listens.
 
 ## Try it
 In bash, this registers a cell, and sends one cycle with a pulse in its rest:

@@ -30,12 +30,19 @@ fn serve(address: net.Address, tokens: config.Tokens?) {
   if not has_listened { tasks.quit(1) }
 }
 
-// The exit code is 2 for a bad option, 3 if the data is in use, 4 if it's damaged, and 1 for any
-// other failure.
+// Only an unset TOKENS leaves the server open. `settings.has` is false for an empty one too.
+fn read_tokens() -> config.Tokens? {
+  if settings.has("TOKENS") { return config.tokens_from_env("TOKENS") }
+  if Env.names().has("TOKENS") { fail settings.invalid("TOKENS", "it's set, but empty") }
+  none
+}
+
+// The exit code is 2 for a bad option or TOKENS, 3 if the data is in use, 4 if it's damaged, and 1
+// for any other failure.
 fn main() {
   system.private_file_modes()  // so that this machine's other users can't read what it saves
   options = cli.read<Options>("bookkeeper")
-  tokens = if settings.has("TOKENS") { some(config.tokens_from_env("TOKENS")) } else { none }
+  tokens = read_tokens()
   folder: Path = options.data?.path() else "data"
   with saved_state.Store = database.open_in(folder, saved_state.Options {}) {
     database.upkeep().run(() => serve(options.listen, tokens))
