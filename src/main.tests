@@ -141,6 +141,35 @@ test "a reading that arrives after a move goes to the cell that it was taken fro
   })
 }
 
+// Sends a resting reading for each channel and time, such as "x 30", and returns the replies.
+fn replies_to(connection: Str, points: [Text]) -> List<Text> {
+  lines = points.map(point => "READING {point} 0 3.7")
+  send(connection, lines.join("\n")).lines().map(reply => Text(reply))
+}
+
+test "a backlog that comes after a later stay's reading is late, and a resend is old" {
+  with_server(() => {
+    _ = ask("CELL m {coin_base} hold_c=- gap_s=45\nMOUNT m x 0")
+    expect replies_to("first", ["x 0", "x 30"]) == ["OK", "OK"]
+    expect ask("MOUNT m y 1000").starts_with("OK")
+    expect replies_to("first", ["x 60", "y 1000"]) == ["OK", "OK"]
+
+    reports = ask("CELLS\nSTEPS m")
+    points: List<Text> = ["x 60", "x 90", "y 1000", "x 1000"]
+    refusals: List<Text> = ["ERR old", "ERR late", "ERR old", "ERR vacant"]
+    expect replies_to("first", points) == refusals
+    expect send("first", "CELLS\nSTEPS m") == reports
+
+    power_loss()
+    start([])
+    expect replies_to("later", points) == refusals
+
+    for move in ["z 2000", "x 3000"] { expect send("later", "MOUNT m {move}").starts_with("OK") }
+    expect replies_to("later", ["x 3000", "x 90", "z 2500", "x 30"])
+      == ["OK", "ERR late", "ERR late", "ERR old"]
+  })
+}
+
 test "a reading from just before a move isn't rounded into the next cell's stay" {
   with_server(() => {
     _ = ask("CELL a {coin_cell}\nCELL b {coin_cell}\nMOUNT a ch1 0\nUNMOUNT a 200\nMOUNT b ch1 200")
