@@ -4,6 +4,7 @@ import ./cycles { Cycle }
 import ./fade { Comparison, Measurement }
 import ./history { History }
 import ./protocol { Command }
+import ./rejection { Rejection }
 import ./setup { Setup }
 import ./state { State }
 import ./steps { Reading }
@@ -23,8 +24,8 @@ pub fn cycles_after(requests: [(Request, Moment)], name: Name) -> Listing {
       and every cycle in result.cycles { result.history.bears_out(cycle) }
   }
 
-  (state, seen) = follow(name, requests)
-  Listing { cycles: state.cycles(name), history: seen }
+  (state, life) = follow(name, requests)
+  Listing { cycles: state.cycles(name), history: proof_only(life.history) }
 }
 
 // Finds a cell's end of life as CELLS does, once a new server has had these requests.
@@ -35,7 +36,8 @@ pub fn end_of_life_after(requests: [(Request, Moment)], name: Name) -> Verdict? 
       and seen.shows_whole_discharge(worn.baseline, setup)
   }
 
-  (state, seen) = follow(name, requests)
+  (state, life) = follow(name, requests)
+  spec seen = life.history
   setup = try state.cells.get(name)?.setup
   cycles = state.cycles(name) catch _ { return none }
   worn = try fade.end_of_life(fade.compare(cycles, setup), setup)
@@ -47,16 +49,69 @@ pub fn end_of_life_after(requests: [(Request, Moment)], name: Name) -> Verdict? 
     history.whole_discharge_is_shown(seen, cycle, measured, setup)
   }
 
-  Verdict { worn, setup, history: seen }
+  Verdict { worn, setup, history: proof_only(seen) }
+}
+
+pub data Reply { refusal: Rejection?, life: ProofOnly<Life> }
+
+// Answers one more reading, once a new server has had these requests.
+pub fn reply_after(
+  requests: [(Request, Moment)],
+  name: Name,
+  channel: Name,
+  reading: Reading,
+  now: Moment,
+) -> Reply {
+  // A lost backlog is never taken for a resend, nor a resend for a lost backlog.
+  claim if result.life.was_on(channel, reading.at) and reading.at - now <= 5m {
+    is_covered = result.life.has_reading_in_stay_from(reading.at)
+    (result.refusal is some(:old)) == is_covered
+      and (result.refusal is some(:late))
+        == (result.life.has_reading_in_later_stay(reading.at) and not is_covered)
+  }
+
+  // Wherever the cell has been since, a reading that was counted is never late.
+  claim if result.life.sources.get(reading.at) == channel { result.refusal is not some(:late) }
+
+  var (state, life) = follow(name, requests)
+
+  // allow(lost-edit): only the reply matters here
+  state.record(channel, reading, now) catch refusal { return Reply { refusal, life } }
+  Reply { refusal: none, life }
 }
 
 spec data Move { to: Name?, at: Moment }
 
 // What the server has confirmed about one cell. It's made from the requests and their replies.
-spec data Life { moves: List<Move> = [], history: History = History {} }
+spec data Life {
+  moves: List<Move> = [],
+  history: History = History {},
+  sources: SpecMap<Moment, Name> = SpecMap<Moment, Name>(),  // the channel that sent each reading
+}
 
 // A cell is wherever its latest move up to that time put it.
 spec fn last_move(moves: [Move], by: Moment) -> Move? { moves.last_where(move => move.at <= by) }
+
+spec fn Life.was_on(self, channel: Name, at: Moment) -> Bool {
+  last_move(@moves, at)?.to == channel
+}
+
+spec fn Life.has_moved(self, after: Moment, by: Moment) -> Bool {
+  @moves.any(move => after < move.at <= by)
+}
+
+// Whether the stay that `at` is in has a reading from then or later.
+spec fn Life.has_reading_in_stay_from(self, at: Moment) -> Bool {
+  any read_at: Moment {
+    @history.entries.get(read_at) is not none and at <= read_at and not @has_moved(at, read_at)
+  }
+}
+
+spec fn Life.has_reading_in_later_stay(self, at: Moment) -> Bool {
+  any read_at: Moment {
+    @history.entries.get(read_at) is not none and @has_moved(at, read_at)
+  }
+}
 
 spec fn Life.with_move(self, to: Name?, at: Moment) -> Life {
   Life { ..self, moves: @moves + [Move { to, at }] }
@@ -65,10 +120,10 @@ spec fn Life.with_move(self, to: Name?, at: Moment) -> Life {
 // A reading is only the cell's if it was on that channel at the time.
 spec fn Life.with_reading(self, channel: Name, reading: Reading, setup: Setup?) -> Life {
   known = setup else return self
-  if last_move(@moves, reading.at)?.to != channel { return self }
-  has_moved =
-    @history.last_at is some(previous) and @moves.any(move => previous < move.at <= reading.at)
-  Life { ..self, history: @history.with_reading(reading, known, has_moved) }
+  if not @was_on(channel, reading.at) { return self }
+  has_moved = @history.last_at is some(previous) and @has_moved(previous, reading.at)
+  sources = @sources.with_entry(reading.at, channel)
+  Life { ..self, history: @history.with_reading(reading, known, has_moved), sources }
 }
 
 spec fn Life.is_kept_in(self, state: State, name: Name) -> Bool {
@@ -94,8 +149,8 @@ spec fn are_in_order(moves: [Move], state: State, name: Name) -> Bool {
 }
 
 // Runs any requests at any times on a new server, and follows the life of one cell.
-fn follow(name: Name, requests: [(Request, Moment)]) -> (State, ProofOnly<History>) {
-  claim result.0.is_true_to(name, result.1)
+fn follow(name: Name, requests: [(Request, Moment)]) -> (State, ProofOnly<Life>) {
+  claim result.1.is_kept_in(result.0, name)
 
   var state = State(), life: ProofOnly<Life> = proof_only(Life {})
   for (request, now) in requests {
@@ -111,7 +166,7 @@ fn follow(name: Name, requests: [(Request, Moment)]) -> (State, ProofOnly<Histor
     }
   }
 
-  (state, proof_only(life.history))
+  (state, life)
 }
 
 // This and the next two make a request about any cell, and return the life of the cell `name`.

@@ -14,7 +14,8 @@ pub type Rejection =
   | too_early(earliest: Moment)  // the move would rewrite what's already recorded
   | future                       // the time is ahead of the server's clock
   | vacant                       // no cell was on the channel at that time
-  | old                          // the cell already has a reading from that time or later
+  | old                          // its stay already has a reading from that time or later
+  | late                         // it doesn't, but a later stay of its cell has a reading
 
 pub fn Rejection.reply(self) -> Text {
   match self {
@@ -32,5 +33,6 @@ pub fn Rejection.reply(self) -> Text {
     :future => "ERR future"
     :vacant => "ERR vacant"
     :old => "ERR old"
+    :late => "ERR late"
   }
 }

@@ -9,7 +9,7 @@ type Tick = Int where 0 <= it <= 6
 type Action = mount(Which, Channel, Tick) | unmount(Which, Tick) | read(Channel, Tick)
 
 data Move { cell: Which, to: Channel?, at: Tick }
-data Counted { cell: Which, channel: Channel, at: Tick }
+data Counted { cell: Which, channel: Channel, at: Tick, stay: Int }
 
 const now = Moment.from_seconds(1_000_000_000)
 
@@ -46,6 +46,33 @@ fn try_move(edit state: State, edit moves: List<Move>, counted: [Counted], move:
   moves.push(move)
 }
 
+fn try_read(
+  edit state: State,
+  moves: [Move],
+  edit counted: List<Counted>,
+  channel: Channel,
+  at: Tick,
+) {
+  cell = cells_on(moves, channel, at).first() else {
+    expect state.record(channel.name, reading(at, 2), now) fails :vacant
+    return
+  }
+
+  // A stay is known by the position of the move that began it.
+  stay =
+    moves.find_last_where(move => move.cell == cell and move.at <= at) else panic("it's mounted")
+  own = counted.filter(one => one.cell == cell)
+  if own.any(one => one.stay > stay) and not own.any(one => one.stay == stay and one.at >= at) {
+    expect state.record(channel.name, reading(at, 2), now) fails :late
+  } else if own.any(one => one.at >= at) {
+    expect state.record(channel.name, reading(at, 2), now) fails :old
+  } else {
+    state.record(channel.name, reading(at, 2), now)
+    expect state.cell(cell.name).last_read_at() == Moment.from_seconds(at)
+    counted.push(Counted { cell, channel, at, stay })
+  }
+}
+
 test "whatever the order of moves and readings, each reading is the right cell's" (
   actions: List<Action>,
 ) {
@@ -57,18 +84,17 @@ test "whatever the order of moves and readings, each reading is the right cell's
       :mount(cell, channel, at) =>
         try_move(edit state, edit moves, counted, Move { cell, to: channel, at })
       :unmount(cell, at) => try_move(edit state, edit moves, counted, Move { cell, to: none, at })
-      :read(channel, at) => if cells_on(moves, channel, at).first() is some(cell) {
-        if counted.any(earlier => earlier.cell == cell and earlier.at >= at) {
-          expect state.record(channel.name, reading(at, 2), now) fails :old
-        } else {
-          state.record(channel.name, reading(at, 2), now)
-          expect state.cell(cell.name).last_read_at() == Moment.from_seconds(at)
-          counted.push(Counted { cell, channel, at })
-        }
-      } else {
-        expect state.record(channel.name, reading(at, 2), now) fails :vacant
-      }
+      :read(channel, at) => try_read(edit state, moves, edit counted, channel, at)
     }
+  }
+
+  // Sending every reading, from the latest back, leaves each earlier stay with a backlog.
+  for at in reverse 0..7 {
+    for channel in Channel.all { try_read(edit state, moves, edit counted, channel, at) }
+  }
+
+  for one in counted {
+    expect state.record(one.channel.name, reading(one.at, 2), now) fails :old
   }
 
   // No later move has taken a reading from its cell, or put two cells on one channel.
