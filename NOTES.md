@@ -1,7 +1,6 @@
 # Notes
 
 ## Open questions
-- **Can a channel have a backlog when its cell moves?** It's only counted until the new channel's first reading arrives. The rest gets `ERR old`, and its cycles are never numbered. The new channel could wait for the old one, but that may have died.
 - **Do channels log both ends of each step?** If not, half the time to the next step's reading is counted. A 10 s pulse at 1C between rest readings a minute away then makes its cycle `pulsed`, so such a schedule gets no fade. Counting less could miss a discharge that was mostly unseen. A discharge is only `sparse` once it could be out by 10% of the nominal capacity, and a smaller error can still move an end of life. A tighter limit would refuse slow loggers.
 - **Should a cell that fails suddenly count as worn out?** One whose whole discharge is as brief as a pulse gets no more cycles, and so no end of life from them.
 - **Should a discharge after a gap join a cycle that had already finished?** It does, and makes it flawed, which can withdraw an end of life. Beginning a new cycle would instead let a silent pause add one.
@@ -21,6 +20,8 @@
 5. Each reading is counted once, however often it's sent, and no charge is made up for a time without readings.
 6. Whatever the server has confirmed survives a crash, and a past cycle's measurements never change.
 7. No new cell is registered with a hold or a longest silence that its researcher didn't state.
+8. A reading that was counted never gets `ERR late` when it's sent again, even after moves and restarts.
+9. A refused request changes nothing.
 
 ## Other rules
 - A discharge before the first charge is cycle 0, and is never sound.
@@ -32,6 +33,7 @@
 - `ERR missing` names the first required key that's left out, in the order of README.md's table.
 - A saved cell keeps all its settings, including those that it got by default.
 - Of two readings in the same millisecond, the first is counted.
+- A reading that was skipped gets `ERR old`, and not `ERR late`, once its own stay has a later one. Putting a cell back on the same channel begins a new stay.
 - A reading for an empty channel isn't kept, so mount a cell before its channel starts.
 - Currents are kept to the nanoamp, up to 1,000 A, and voltages to the microvolt, up to 100 V.
 - Every token has the same rights, and a cell can't be removed.

@@ -53,7 +53,11 @@ A name has up to 64 letters, digits, `_`, `-` or `.`. A time is in seconds since
 
 **A channel should send** the first and last reading of every step, and go on sending while it rests or is paused.
 
-**A channel that loses its connection** should send again, in order, everything that had no reply. `ERR old` means that the cell already has a reading from that time or later, so nothing is counted twice.
+**A channel that loses its connection** should send again, in order, everything that had no reply. Nothing is counted twice. A *stay* is the time from a cell's `MOUNT` to its next move, and two errors refer to the stay that a reading is from:
+- `ERR old` means that the stay already has a reading from that time or later. A harmless resend gets this.
+- `ERR late` means that it doesn't, but the cell has a reading from a later stay. **The reading is lost,** and cycles may be missing. See Limits.
+
+Neither changes anything, or closes the connection.
 
 The other errors are `vacant` (no cell was on the channel), `future` (over 5 minutes ahead of the server's clock), `occupied CELL`, `too_early TIME` (the earliest that the move can be), `not_mounted`, `exists`, `no_such_cell`, `no_such_group`, `too_many_cells` (over 10,000), `invalid FIELD`, `missing KEY` and `usage FORM`. None of those changes anything. The server closes the connection after `unknown_command`, `too_long` (over 1,024 bytes), `denied`, `busy` and `down`. After `down`, the change may or may not have been saved.
 
@@ -76,6 +80,7 @@ The other errors are `vacant` (no cell was on the channel), `future` (over 5 min
 - **A silence of up to `gap_s` passes for unbroken current.** A pause with no readings can then inflate a baseline and show false wear, or join two pulses into a cycle. Set `gap_s` just above the channel's longest interval.
 - **An offset above `rest_c` passes for a charge or a discharge,** once it has outlasted a pulse. A pause can then add a cycle. Check what a resting channel reads: the default allows 0.01 mA for a 2 mAh cell.
 - **`hold_c=-` takes any charge that reached the upper limit as full.** If charges do have a hold, one that's stopped before it ends can then show false wear.
+- **A backlog has to arrive before the new channel's first reading.** After that, a moved cell's unsent readings from its old channel get `ERR late`, and their cycles are never numbered. To check that it has arrived, send `CELLS` before the new channel can send anything for the cell, and see that the cell's `last_reading` is the time of the last reading that the old channel logged for it. To check afterward, send that reading again: `ERR old` means that it arrived, and `ERR late` that it didn't. A stay that was ended by a build without `ERR late` may answer `ERR old` either way.
 
 ## Cycles and fade
 A cycle is a charge and the discharge after it. Pulses between steps are counted, but are part of neither capacity. A cycle is *sound* unless it has one of these flaws:
@@ -105,6 +110,7 @@ The server doesn't keep readings, so src/history.stet says what a cell's reading
   - the discharge had held its rate for longer than a pulse
   - its capacity is just what the trapezoid rule gives for all of that cycle's discharging, apart from pulses between steps.
 - **A cell's cycles come from its own readings,** which are the confirmed ones from wherever its confirmed moves had put it at the time. It has a cycle for each number that those readings have reached, and none beyond, however it has moved.
+- **A lost backlog is told from a resend.** A reading from one of a cell's stays, and not over 5 minutes ahead, is `old` just when that stay has a counted reading from that time or later. It's `late` just when the stay has none and a later stay has a counted reading. A reading that was counted is never `late`, however its cell has moved since.
 
 These are proved of each call:
 - **Pulses and pauses.** A reading only raises a cell's cycle number, and then by one, if it's part of a charging current that has outlasted a pulse. A charge that resumes with no discharge in between doesn't raise it.
@@ -128,6 +134,7 @@ The rest is only tested:
 - that a move with a time is only refused for good cause
 - that one dropout can't wear out a cell that still has its nominal capacity, at the default threshold
 - efficiency, retention, the figures per gram and the sisters' statistics
-- that confirmed readings and moves survive a crash.
+- that confirmed readings and moves survive a crash, and that `old` and `late` are still told apart after one
+- that a cell from an older build keeps its settings and cycles, and that none of its counted readings is `late`.
 
 test/lab.py runs 48 noisy channels against the built server. With 60 channels and 1,500 cycles each, it took 23 million readings in about a minute.

@@ -22,6 +22,11 @@ pub spec fn Cell.cycle_number(self) -> Int { @counter.number_with(@run?.step.kin
 
 pub fn Cell.last_read_at(self) -> Moment? { @run?.step.last.at }
 
+pub fn Cell.last_read_since_move(self) -> Moment? {
+  at = try @last_read_at()
+  if at >= @moved_at { at } else { none }
+}
+
 pub fn Cell.is_new(self, reading: Reading) -> Bool {
   reading.at > (@last_read_at() else return true)
 }

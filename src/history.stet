@@ -195,6 +195,14 @@ spec fn History.discharges_only_in(self, number: Int, start: Moment, end: Moment
 
 pub spec fn History.ends_before(self, at: Moment) -> Bool { @last_at is some(end) and end < at }
 
+// Whether `last` is the time of the latest reading from `start` until just before `end`, if any.
+pub spec fn History.is_last_in(self, last: Moment?, start: Moment, end: Moment) -> Bool {
+  (if last is some(known) { start <= known < end and @entries.get(known) is not none })
+    and every at: Moment {
+      if start <= at < end and @entries.get(at) is not none { last is some(known) and at <= known }
+    }
+}
+
 spec fn History.direction_at(self, at: Moment) -> Direction? { @entries.get(at)?.direction }
 
 // Whether at least this current flowed for longer than a pulse, somewhere between two times.

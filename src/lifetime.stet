@@ -74,6 +74,18 @@ pub fn reply_after(
   claim if result.life.sources.get(reading.at) == channel { result.refusal is not some(:late) }
 
   var (state, life) = follow(name, requests)
+  proof if last_move(life.moves, reading.at) is some(latest) and latest.to == channel {
+    prove state.was_on(name, channel, latest.at, reading.at)
+
+    // The reading's stay lasts until the cell's next move.
+    prove every later: Moment {
+      if reading.at <= later {
+        state.was_on(name, channel, latest.at, later) == not life.has_moved(reading.at, later)
+      }
+    } by {
+      last_move_lasts(life, reading.at, later)
+    }
+  }
 
   // allow(lost-edit): only the reply matters here
   state.record(channel, reading, now) catch refusal { return Reply { refusal, life } }
@@ -129,8 +141,19 @@ spec fn Life.with_reading(self, channel: Name, reading: Reading, setup: Setup?) 
 spec fn Life.is_kept_in(self, state: State, name: Name) -> Bool {
   state.is_valid()
     and state.is_true_to(name, @history)
+    and state.stays_are_true_to(name, @history)
     and are_kept_in(@moves, state, name)
     and are_in_order(@moves, state, name)
+    and @has_kept_sources()
+}
+
+// Whether the moves still have the cell on the channel that sent each of its readings.
+spec fn Life.has_kept_sources(self) -> Bool {
+  every at: Moment {
+    if @sources.get(at) is some(channel) {
+      @history.entries.get(at) is not none and @was_on(channel, at)
+    }
+  }
 }
 
 spec fn are_kept_in(moves: [Move], state: State, name: Name) -> Bool {
@@ -146,6 +169,15 @@ spec fn are_in_order(moves: [Move], state: State, name: Name) -> Bool {
       and move.at <= cell.moved_at
       and every earlier in 0..index { moves[earlier].at <= move.at }
   }
+}
+
+proof fn last_move_lasts(life: Life, at: Moment, later: Moment) {
+  require at <= later
+  require every index, move in life.moves {
+    every earlier in 0..index { life.moves[earlier].at <= move.at }
+  }
+
+  claim (last_move(life.moves, at) == last_move(life.moves, later)) == not life.has_moved(at, later)
 }
 
 // Runs any requests at any times on a new server, and follows the life of one cell.

@@ -456,6 +456,18 @@ test "a reading that races with a move is counted only if the move is refused" {
   })
 }
 
+test "a backlog that races with the new channel's first reading is counted, or else late" {
+  with_server(() => {
+    _ = ask("CELL a {coin_cell}\nMOUNT a x 0\nMOUNT a y 1000")
+    points: List<Text> = ["x 30", "y 1000"]
+    replies = simulate(only: [], () => tasks.map(points, point => replies_to(point, [point])[0]))
+    is_counted = column(ask("STEPS a"), "step") == ["rest", "gap", "rest"]
+    expect replies == [if is_counted { "OK" } else { "ERR late" }, "OK"]
+    expect replies_to("again", points)
+      == [if is_counted { "ERR old" } else { "ERR late" }, "ERR old"]
+  })
+}
+
 test "a channel is cut off when its readings can't be saved, and can send them again" {
   with_server(() => {
     _ = ask("CELL a {coin_cell}\nMOUNT a ch1 0")
@@ -504,6 +516,20 @@ test "whatever fails, a move is saved whole or not at all, and a confirmed one i
   })
 }
 
+test "whatever fails, a backlog is later answered as old just if it was counted" {
+  with_server(() => {
+    _ = ask("CELL a {coin_cell}\nMOUNT a x 0\nREADING x 0 0 3.7\nMOUNT a y 1000")
+    replies = simulate(() => replies_to("first", ["x 30"]))
+
+    power_loss()
+    start([])
+    is_counted = column(send("later", "CELLS"), "last_reading") == ["1970-01-01T00:00:30.000Z"]
+    expect is_counted or replies != ["OK"]
+    expect replies_to("later", ["y 1000", "x 0", "x 30"])
+      == ["OK", "ERR old", if is_counted { "ERR old" } else { "ERR late" }]
+  })
+}
+
 // What a build whose types were saved/0004 wrote for these requests, without its padding:
 //     CELL a mass_mg=10 nominal_mah_g=200 lower_v=3 upper_v=4.3
 //     MOUNT a x 0
@@ -538,6 +564,14 @@ test "a cell that an older build saved keeps its defaults and its cycles, and ta
     start([])
     expect column(send("later", "CYCLES a"), "flaw") == ["-", "-"]
     expect send("later", "SETUP a").contains(" hold_c=- rest_c=0.002 pulse_s=60 gap_s=900 ")
+  })
+}
+
+test "nothing that an older build counted is late, but the rest of a stay that it began can be" {
+  with_older_data(() => {
+    expect ask("MOUNT a z 3000").starts_with("OK")
+    expect replies_to("all", ["z 3000", "x 0", "x 1802", "y 2000", "y 2030"])
+      == ["OK", "ERR old", "ERR old", "ERR old", "ERR late"]
   })
 }
 

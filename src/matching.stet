@@ -180,7 +180,8 @@ pub spec fn History.matches_cell(self, under_way: Run?, counter: Counter) -> Boo
   opaque
 
   claim if result { @last_at == under_way?.step.last.at }
-  claim if result and @last_at is some(end) { @ends_by(end) }
+  claim if result and @last_at is some(end) { @ends_by(end) and @entries.get(end) is not none }
+  claim if result and @last_at is none { identical(self, History {}) }
   claim if result {
     @cycle == counter.number_with(under_way?.step.kind else :rest)
   }

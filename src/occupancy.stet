@@ -26,6 +26,27 @@ pub spec fn State.has_moved(self, before: State, name: Name, to: Name?, moved_at
   }
 }
 
+// Whether each channel has held the same cells as in `other`, and at the same times.
+spec fn State.has_stays_of(self, other: State) -> Bool {
+  every channel: Name, mounted_at: Moment {
+    @stays.row((channel, mounted_at))?.cell == other.stays.row((channel, mounted_at))?.cell
+      and @stays.row((channel, mounted_at))?.until == other.stays.row((channel, mounted_at))?.until
+  }
+}
+
+// Whether each stay that a cell has ended knows which of these readings was its last.
+pub spec fn State.stays_are_true_to(self, name: Name, seen: History) -> Bool {
+  every channel: Name, mounted_at: Moment {
+    if @stays.row((channel, mounted_at)) is some(stay) and stay.cell == name {
+      match stay.progress {
+        :untracked => stay.until is none
+        :last_read_at(last) =>
+          stay.until is some(until) and seen.is_last_in(last, mounted_at, until)
+      }
+    }
+  }
+}
+
 // A new state is valid, and `rules` has every change prove that it keeps it so.
 pub spec fn State.is_valid(self) -> Bool {
   @stays_are_in_turn()

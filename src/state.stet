@@ -21,7 +21,17 @@ const steps_kept = 200
 const max_clock_lead = 5m
 
 // The time that a cell spent on a channel. Its key has the channel and the time that it began.
-data Stay { cell: Name, until: Moment? = none }
+data Stay { cell: Name, until: Moment? = none, progress: Progress = :untracked }
+
+// How far a stay's own readings have got. Until it ends, its cell keeps track of that.
+type Progress =
+  | untracked  // The stay hasn't ended, or an older build ended it.
+  | last_read_at(Moment?)
+
+// Whether a stay has ended, and is known to have no reading from this time or later.
+fn Stay.is_unread_from(self, at: Moment) -> Bool {
+  @progress is :last_read_at(last) and at > (last else return true)
+}
 
 pub type State {
   pub readonly cells: store.Table<Name, Cell> = store.Table(max_rows: max_cells),
@@ -259,7 +269,11 @@ fn State.last_stay(self, channel: Name, by: Moment? = none) -> (Moment, Stay)? {
 
 fn State.end_stay(edit self, cell: Cell, at: Moment) {
   channel = cell.channel else return
-  has_stay = @stays.update((channel, cell.moved_at), stay => { stay.until = at })
+  has_stay = @stays.update((channel, cell.moved_at), stay => {
+    stay.until = at
+    stay.progress = :last_read_at(cell.last_read_since_move())
+  })
+
   if not has_stay { panic("a mounted cell has a stay") }
 }
 
@@ -268,8 +282,13 @@ fn State.end_stay(edit self, cell: Cell, at: Moment) {
 // Gives a reading to the cell that was on the channel when it was taken, which may have left since.
 pub fn State.record(edit self, channel: Name, reading: Reading, now: Moment) {
   claim if (old self).is_valid() { @is_valid() }
-  claim identical(@stays, old @stays)
   claim @has_setups_of(old self, except: none)
+
+  // No cell is moved.
+  claim @has_stays_of(old self)
+  claim every name: Name {
+    @cells.row(name)?.moved_at == (old @cells).row(name)?.moved_at
+  }
 
   // The caller goes on with the same change after a refusal.
   claim if fails { identical(self, old self) }
@@ -305,7 +324,9 @@ pub fn State.record(edit self, channel: Name, reading: Reading, now: Moment) {
         and (old self).is_true_to(name, past)
         and (old self).was_on(name, channel, mounted_at, reading.at)
         and (old @cells).row(name) is some(before) {
-      @is_true_to(name, past.with_reading(reading, before.setup, past.ends_before(mounted_at)))
+      present = past.with_reading(reading, before.setup, past.ends_before(mounted_at))
+      @is_true_to(name, present)
+        and if (old self).stays_are_true_to(name, past) { @stays_are_true_to(name, present) }
     }
   }
 
@@ -316,10 +337,45 @@ pub fn State.record(edit self, channel: Name, reading: Reading, now: Moment) {
     }
   }
 
+  claim every name: Name, past: History {
+    if (old self).stays_are_true_to(name, past) {
+      @stays_are_true_to(name, past)
+        or any mounted_at: Moment { (old self).was_on(name, channel, mounted_at, reading.at) }
+    }
+  }
+
+  claim (fails Rejection.future) == (reading.at - now > 5m)
+
+  // It's old if its stay has a reading from then or after, and late if only another stay has.
+  claim every name: Name, past: History, mounted_at: Moment {
+    if (old self).is_valid()
+        and (old self).is_true_to(name, past)
+        and (old self).stays_are_true_to(name, past)
+        and (old self).was_on(name, channel, mounted_at, reading.at)
+        and reading.at - now <= 5m {
+      is_covered = any at: Moment {
+        reading.at <= at
+          and past.entries.get(at) is not none
+          and (old self).was_on(name, channel, mounted_at, at)
+      }
+
+      (fails Rejection.old) == is_covered
+        and (fails Rejection.late)
+          == (not is_covered and not (old self).has_no_reading_from(name, reading.at))
+    }
+  }
+
   if is_in_future(reading.at, now) { fail Rejection.future }
-  (name, mounted_at) = @occupant(channel, reading.at) else fail Rejection.vacant
+  (mounted_at, stay) = @stay_at(channel, reading.at) else fail Rejection.vacant
+  name = stay.cell
   var cell = @cell(name)
-  if not cell.is_new(reading) { fail Rejection.old }
+  if not cell.is_new(reading) {
+    fail if stay.is_unread_from(reading.at) { Rejection.late } else { Rejection.old }
+  }
+
+  if stay.until is not none {
+    @stays.put((channel, mounted_at), Stay { ..stay, progress: :last_read_at(reading.at) })
+  }
 
   first_index = cell.steps_ended
   ended = cell.record(reading, mounted_at)
@@ -332,16 +388,19 @@ pub fn State.record(edit self, channel: Name, reading: Reading, now: Moment) {
   @cells.put(name, cell)
 }
 
-// Returns the cell that was on a channel at some time, and when it was put there.
-fn State.occupant(self, channel: Name, at: Moment) -> (Name, Moment)? {
-  claim if result is some((name, mounted_at)) { @was_on(name, channel, mounted_at, at) }
+// Returns the stay that a channel had at some time, and when it began.
+fn State.stay_at(self, channel: Name, at: Moment) -> (Moment, Stay)? {
+  claim if result is some((mounted_at, stay)) {
+    @stays.row((channel, mounted_at)) == stay and @was_on(stay.cell, channel, mounted_at, at)
+  }
+
   claim if @is_valid() {
     every name: Name, mounted_at: Moment {
-      if @was_on(name, channel, mounted_at, at) { result == (name, mounted_at) }
+      if @was_on(name, channel, mounted_at, at) { result?.0 == mounted_at }
     }
   }
 
   (mounted_at, stay) = try @last_stay(channel, by: at)
   if stay.until is some(until) and until <= at { return none }
-  (stay.cell, mounted_at)
+  (mounted_at, stay)
 }
