@@ -1,16 +1,7 @@
 # Notes
 
 ## Open questions
-- **Do channels log both ends of each step?** If not, half the time to the next step's reading is counted. A 10 s pulse at 1C between rest readings a minute away then makes its cycle `pulsed`, so such a schedule gets no fade. Counting less could miss a discharge that was mostly unseen. A discharge is only `sparse` once it could be out by 10% of the nominal capacity, and a smaller error can still move an end of life. A tighter limit would refuse slow loggers.
-- **Should a cell that fails suddenly count as worn out?** One whose whole discharge is as brief as a pulse gets no more cycles, and so no end of life from them.
-- **Should a discharge after a gap join a cycle that had already finished?** It does, and makes it flawed, which can withdraw an end of life. Beginning a new cycle would instead let a silent pause add one.
-- **Is a discharge that was paused, and then ran to its end, "interrupted"?** We take it to be, if the pause was longer than a pulse. It stays one cycle with one capacity, but it can't show wear. So a schedule that pauses every discharge, or ends each with a long hold at the lower limit, gets capacities and no fade.
-- **What if cells are swapped before anyone tells the server?** Readings don't name their cell, and they aren't kept once they're integrated, so they can't be handed to another cell afterward. A move that's dated before a counted reading is refused. Record a move before the channel starts again.
-- **Which rate decides the end of life?** Each pair of charge and discharge rates has its own baseline, and the cell is worn out at the first cycle that falls below the threshold at any of them. One such cycle is enough.
-- **What if a rate drifts?** A cycle is only compared with a baseline, and never with another cycle of that baseline's series. So after cycles at 2.0, 2.1 and 2.2 mA, the third is a new baseline, though it's within 5% of the second, and fade is counted afresh from it.
-- **Should a mount that was taken back be forgotten?** A move can't be dated before the latest move of its cell or of the channel that it goes to, even such a mount. So a cell that was mounted too late by mistake can't be given its earlier readings.
-- **Does a cell's first cycle begin empty?** We take it to, since a fresh cell can rest well above its lower limit. So one that was partly charged before its first reading gets too high a first efficiency. The alternative is to give no first-cycle efficiency.
-- **How brief is a pulse?** 60 seconds, unless the cell's `pulse_s` says otherwise.
+None.
 
 ## Rules that must always hold
 1. A diagnostic pulse or a pause never adds a cycle.
@@ -24,6 +15,17 @@
 9. A refused request changes nothing.
 
 ## Other rules
+- A pulse lasts up to 60 seconds, unless the cell's `pulse_s` says otherwise.
+- A discharge that was paused for longer than a pulse is interrupted, even if it then ran to its end. It stays one cycle with one capacity, but can't show wear. So a schedule that pauses every discharge, or ends each with a long hold at the lower limit, gets capacities and no fade.
+- Half the time between two steps' readings is counted for each. So a 10 s pulse at 1C, between rest readings a minute away, makes its cycle `pulsed`.
+- A discharge is only `sparse` once it could be out by over 10% of the nominal capacity. A smaller error can still move an end of life.
+- Each pair of charge and discharge rates has its own baseline, and a cell is worn out at the first cycle that falls below the threshold at any of them. One such cycle is enough.
+- A cycle is only compared with a baseline, and never with another cycle of that baseline's series. So after cycles at 2.0, 2.1 and 2.2 mA, the third is a new baseline, and fade is counted afresh from it.
+- A cell that fails so suddenly that its whole discharge is as brief as a pulse gets no more cycles, and no end of life from them.
+- A discharge after a gap joins the latest cycle, even one that had finished. That makes it flawed, which can withdraw an end of life.
+- A cell's first cycle is taken to begin empty. So one that was partly charged before its first reading gets too high a first efficiency.
+- A move that's dated at or before its cell's last counted reading is refused, so a swap can't be reported late. Record a move before the channel starts again.
+- A move can't be dated before the latest move of its cell or of the channel that it goes to, even a mount that was taken back. So a cell that was mounted too late by mistake can't be given its earlier readings.
 - A discharge before the first charge is cycle 0, and is never sound.
 - Cycles that run wholly inside a gap aren't numbered. If a gap hides a charge, the discharges on each side of it are one flawed cycle. If it hides a discharge, the charges are added together, and the cycle can still be sound.
 - The latest cycle counts as soon as its discharge stops. If that discharge goes on later, the cycle is judged again, which can withdraw an end of life.
