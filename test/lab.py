@@ -122,6 +122,20 @@ def check_reports():
     print(f"CELLS and SISTERS took {time.time() - started:.2f} s")
 
 
+def check_lost_backlogs(counts):
+    """Moves each cell, and then has its old channel send everything again, with one more cycle."""
+    moved_at = 86_400 * (CYCLES + 1)
+    for cell in range(CELLS):
+        replies = exchange([f"MOUNT c{cell} new{cell} {moved_at}", f"READING new{cell} {moved_at} 0 3.3"])
+        assert all(reply.startswith("OK") for reply in replies), replies
+
+    before = query("CELLS")
+    for count, replies in zip(counts, stream_all(CYCLES + 1)):
+        assert count < len(replies)
+        assert replies == ["ERR old"] * count + ["ERR late"] * (len(replies) - count)
+    assert query("CELLS") == before
+
+
 server = start_server()
 try:
     for cell in range(CELLS):
@@ -142,6 +156,7 @@ try:
     print(f"{sum(map(len, all_replies))} readings took {time.time() - started:.2f} s")
 
     check_reports()
+    check_lost_backlogs([len(replies) for replies in all_replies])
     server.terminate()
     assert server.wait(10) == 0, "the server didn't stop cleanly"
 finally:
