@@ -122,7 +122,7 @@ These are proved of each call:
 - **Sisters.** Any two cells in a set have the same limits, and sound cycles whose charge and discharge C-rates are both within 5%. Each cell that's sorted is in just one set, and is only kept out of an earlier one by a member that ran differently.
 
 ### Where the proofs stop
-Apart from the claim about `hold_c` and `gap_s`, they begin once a request has been parsed and passed to src/state.stet, and end before a report is put together. They take the store's word for its tables, and say nothing of a call that panics. Nothing checks the rules about channels or readings against data that's already on disk. A cycle that was saved without its `surge` and `guessed_half_ms` is never `sparse`, and only its legs' last readings are checked for a pulse. The proofs know only what readings show, so the limits above apply to them too. The claims share the code's conversions from a cell's mass and nominal capacity to its rest current, its hold current and its 1% limit on pulses.
+They begin once a request has been parsed and passed to src/state.stet, and end before a reply or a report is put together. The one about `hold_c` and `gap_s` begins with a `CELL`'s words. Splitting its line, reading a number and passing the settings on are only tested. They take the store's word for its tables, and say nothing of a call that panics. Nothing checks the rules about channels or readings against data that's already on disk. A cycle that was saved without its `surge` and `guessed_half_ms` is never `sparse`, and only its legs' last readings are checked for a pulse. The proofs know only what readings show, so the limits above apply to them too. The claims share the code's conversions from a cell's mass and nominal capacity to its rest current, its hold current and its 1% limit on pulses.
 
 Two rules are checked at every change, and nothing is saved if one is broken: a past cycle's measurements never change, and a cycle number never goes back.
 
