@@ -13,13 +13,23 @@ None.
 7. No new cell is registered with a hold or a longest silence that its researcher didn't state.
 8. A reading that was counted never gets `ERR late` when it's sent again, even after moves and restarts.
 9. A refused request changes nothing.
+10. An excluded cycle is never a baseline, part of a low run, or part of a sisters' mean.
+11. Once a cell's exclusions are all taken back, every answer is as if they'd never been made, whatever arrived in between.
+12. Every end of life rests on `eol_run` sound cycles in a row, all below the threshold of one baseline.
+13. An incident is saved for all of its group's cells, or for none.
 
 ## Other rules
 - A pulse lasts up to 60 seconds, unless the cell's `pulse_s` says otherwise.
 - A discharge that was paused for longer than a pulse is interrupted, even if it then ran to its end. It stays one cycle with one capacity, but can't show wear. So a schedule that pauses every discharge, or ends each with a long hold at the lower limit, gets capacities and no fade.
 - Half the time between two steps' readings is counted for each. So a 10 s pulse at 1C, between rest readings a minute away, makes its cycle `pulsed`.
 - A discharge is only `sparse` once it could be out by over 10% of the nominal capacity. A smaller error can still move an end of life.
-- Each pair of charge and discharge rates has its own baseline, and a cell is worn out at the first cycle that falls below the threshold at any of them. One such cycle is enough.
+- Each pair of charge and discharge rates has its own baseline, and a cell is worn out at the first cycle that begins a run of `eol_run` low ones at any of the rates that `eol_c` allows.
+- `eol_at` is when the first cycle of that run ended. A later recovery sets `low_run` back to 0, but doesn't withdraw the end of life.
+- `eol_c` is kept to six places, like the other C-rates, so one that rounds to 0 is invalid.
+- An excluded cycle still counts as one of the `formation` cycles. One that's also flawed is in both of CELLS' counts.
+- `INCLUDE` gets `OK` even if nothing in its range was excluded.
+- `EXCLUDE`, `INCLUDE` and `INCIDENT` check their words from left to right, and only then look for the cell, the cycles or the group.
+- An incident may reach into the future, but never excludes a cycle that's counted later. That includes a charge that hadn't yet outlasted a pulse.
 - A cycle is only compared with a baseline, and never with another cycle of that baseline's series. So after cycles at 2.0, 2.1 and 2.2 mA, the third is a new baseline, and fade is counted afresh from it.
 - A cell that fails so suddenly that its whole discharge is as brief as a pulse gets no more cycles, and no end of life from them.
 - A discharge after a gap joins the latest cycle, even one that had finished. That makes it flawed, which can withdraw an end of life.
