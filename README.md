@@ -30,7 +30,7 @@ In bash, this registers a cell, and sends one cycle with a pulse in its rest:
 It prints:
 
     OK 1
-    cycle=1 from=1970-01-01T00:00:00.000Z charge_c=1.000 discharge_c=1.000 charge_mah_g=200.028 discharge_mah_g=190.056 discharge_mah=1.900556 efficiency_pct=95.015 retention_pct=100.00 baseline=1 pulses=1 flaw=-
+    cycle=1 from=1970-01-01T00:00:00.000Z charge_c=1.000 discharge_c=1.000 charge_mah_g=200.028 discharge_mah_g=190.056 discharge_mah=1.900556 efficiency_pct=95.015 retention_pct=100.00 baseline=1 pulses=1 flaw=- excluded=-
 
 ## The protocol
 A request is one line of words. Each gets a reply, in order, and a client may send ahead so long as it goes on reading them. `OK` means that a change is on disk. A query's reply is `OK n` and then n rows of `key=value` words, with `-` for what isn't known.
@@ -44,10 +44,12 @@ A name has up to 64 letters, digits, `_`, `-` or `.`. A time is in seconds since
 | `MOUNT cell channel [time]` | Puts it on an empty channel, and takes it off any other. The time is now, unless it's given. |
 | `UNMOUNT cell [time]` | Takes it off its channel. To swap two cells, unmount one first. |
 | `READING channel time milliamps volts` | Counts a reading for the cell that was on the channel at that time. A positive current charges. One connection may carry many channels. |
-| `CELLS [group]` | Where each cell is, what it's doing, its latest retention, and the cycle and time at which it wore out. |
-| `CYCLES cell [first]` | Each cycle's rates, capacities, efficiency, retention and flaw, for up to 10,000 cycles from `first`. |
+| `EXCLUDE cell first last reason` | Leaves those cycles out of all comparisons, with both ends. The reason is a name other than `-`, and replaces any earlier one. |
+| `INCLUDE cell first last` | Takes back any exclusions in that range. |
+| `CELLS [group]` | Where each cell is, what it's doing, its latest retention and the baseline of that, the cycle and time at which it wore out, and how many cycles are flawed and excluded. |
+| `CYCLES cell [first]` | Each cycle's rates, capacities, efficiency, retention, flaw and reason for exclusion, for up to 10,000 cycles from `first`. |
 | `FADE cell` | For each pair of rates: the baseline, the latest cycle, the loss per cycle and the end of life. |
-| `SISTERS group [cycle]` | Each cell's distance from the mean of the sisters that ran that cycle at the same C-rates and limits. By default it's the latest cycle that's sound in the most cells. |
+| `SISTERS group [cycle]` | Each cell's distance from the mean of the sisters that ran that cycle at the same C-rates and limits. By default it's the latest cycle that's sound and not excluded in the most cells. |
 | `STEPS cell` | The last 200 charges, rests, discharges, pulses and gaps, and the step that's under way. |
 | `SETUP cell` | Its settings. |
 
@@ -59,7 +61,7 @@ A name has up to 64 letters, digits, `_`, `-` or `.`. A time is in seconds since
 
 Neither changes anything, or closes the connection.
 
-The other errors are `vacant` (no cell was on the channel), `future` (over 5 minutes ahead of the server's clock), `occupied CELL`, `too_early TIME` (the earliest that the move can be), `not_mounted`, `exists`, `no_such_cell`, `no_such_group`, `too_many_cells` (over 10,000), `invalid FIELD`, `missing KEY` and `usage FORM`. None of those changes anything. The server closes the connection after `unknown_command`, `too_long` (over 1,024 bytes), `denied`, `busy` and `down`. After `down`, the change may or may not have been saved.
+The other errors are `vacant` (no cell was on the channel), `future` (over 5 minutes ahead of the server's clock), `occupied CELL`, `too_early TIME` (the earliest that the move can be), `not_mounted`, `exists`, `no_such_cell`, `no_such_group`, `no_such_cycle` (for either end of a range), `too_many_cells` (over 10,000), `invalid FIELD`, `missing KEY` and `usage FORM`. None of those changes anything. The server closes the connection after `unknown_command`, `too_long` (over 1,024 bytes), `denied`, `busy` and `down`. After `down`, the change may or may not have been saved.
 
 ### A cell's settings
 | Key | Default | Meaning |
@@ -98,7 +100,10 @@ A cycle is a charge and the discharge after it. Pulses between steps are counted
 | `stored` | The discharge began over 24 hours after the charge. |
 | `sparse` | Readings were so far apart as the discharge began or stopped that it could be out by over 10% of the nominal capacity. At 1C, that's 12 minutes in all. |
 
-Only sound cycles are compared. After formation, each is compared with the earliest *baseline* whose charge and discharge rates are both within 5% of its own. If there's none, it becomes a baseline itself. A cell wears out at the first one that's below `eol_pct` of its baseline. The best time to move a cell is in the rest after a discharge, which spoils no cycle.
+Only sound cycles that aren't excluded are compared. After formation, each is compared with the earliest *baseline* whose charge and discharge rates are both within 5% of its own. If there's none, it becomes a baseline itself. A cell wears out at the first one that's below `eol_pct` of its baseline. The best time to move a cell is in the rest after a discharge, which spoils no cycle.
+
+### Choosing what counts
+- **To leave cycles out,** send `EXCLUDE a1 111 112 cold`. An excluded cycle keeps its number, rates, capacities, efficiency and flaw. It has no retention, is never a baseline, and is in no set of sisters. It may be flawed or unfinished, and stays excluded until an `INCLUDE`.
 
 ## What's proved
 The server doesn't keep readings, so src/history.stet says what a cell's readings have shown, for proofs alone. src/lifetime.stet then proves these for a new server and any sequence of `CELL`, `SET`, `MOUNT`, `UNMOUNT` and `READING`:

@@ -1,5 +1,6 @@
 // The cycles of one cell that a researcher has left out. They're kept as ranges, so that a long
 // incident in a large group is still a small enough change to save at once.
+import server/store
 import ./units { Name }
 
 // A dash is what reports show for a cycle that isn't excluded.
@@ -16,6 +17,8 @@ pub type Exclusions { in_order: List<Exclusion> = [] }
   claim every index in 1..@in_order.size {
     @in_order[index - 1].span.last < @in_order[index].span.first
   }
+
+pub Exclusions is store.Row
 
 pub fn Exclusions.new() -> Exclusions { Exclusions {} }
 

@@ -1,5 +1,6 @@
 // Compares each sound cycle with the first that ran at the same rates.
 import ./cycles { Cycle }
+import ./exclusions { Exclusions }
 import ./quality
 import ./setup { Setup }
 import ./units { Charge, Milliamps }
@@ -10,7 +11,7 @@ pub const same_rate_percent = 95
 pub type Rate = Milliamps where it >= 0
 
 // What a sound cycle says about its cell. Only `measure` makes one, so no report can compare a
-// cycle that has a flaw.
+// cycle that has a flaw or is excluded.
 pub type Measurement {
   pub readonly number: Int,
   pub readonly at: Moment,  // when the discharge ended
@@ -54,12 +55,12 @@ spec fn Comparison.is_fair(self, cycles: [Cycle], setup: Setup) -> Bool {
     and @cycle.ran_like(@baseline)
 }
 
-// Returns none if the cycle has a flaw.
-pub fn measure(cycle: Cycle, setup: Setup) -> Measurement? {
-  claim (result is not none) == quality.is_sound(cycle, setup)
+// Returns none if the cycle has a flaw or is excluded.
+pub fn measure(cycle: Cycle, setup: Setup, excluded: Exclusions) -> Measurement? {
+  claim (result is not none) == (quality.is_sound(cycle, setup) and not excluded.has(cycle.number))
   claim if result is some(measured) { measured.is_of_whole(cycle, setup) }
 
-  if quality.flaw_of(cycle, setup) is not none { return none }
+  if quality.flaw_of(cycle, setup) is not none or excluded.has(cycle.number) { return none }
   charge = cycle.charge else panic("a sound cycle has a charge")
   discharge = cycle.discharge else panic("a sound cycle has a discharge")
   Measurement {
@@ -77,8 +78,12 @@ spec fn Measurement.ran_like(self, other: Measurement) -> Bool {
 }
 
 // The cycles that have to be compared.
-pub spec fn comparable(cycles: [Cycle], setup: Setup) -> [Cycle] {
-  cycles.filter(cycle => cycle.number > setup.formation and quality.is_sound(cycle, setup))
+pub spec fn comparable(cycles: [Cycle], setup: Setup, excluded: Exclusions) -> [Cycle] {
+  cycles.filter(cycle => {
+    cycle.number > setup.formation
+      and quality.is_sound(cycle, setup)
+      and not excluded.has(cycle.number)
+  })
 }
 
 // The earliest baseline of these comparisons that ran at a cycle's rates.
@@ -86,13 +91,16 @@ spec fn baseline_among(comparisons: [Comparison], cycle: Measurement) -> Measure
   comparisons.first_where(each => each.baseline.ran_like(cycle))?.baseline
 }
 
-// Returns a comparison for each sound cycle after formation, in order. A cycle whose rates match no
-// earlier baseline becomes one, and is compared with itself.
-pub fn compare(cycles: [Cycle], setup: Setup) -> List<Comparison> {
+// Returns a comparison for each sound cycle after formation that isn't excluded, in order. A cycle
+// whose rates match no earlier baseline becomes one, and is compared with itself.
+pub fn compare(cycles: [Cycle], setup: Setup, excluded: Exclusions) -> List<Comparison> {
   claim every comparison in result { comparison.is_fair(cycles, setup) }
+  claim every each in result {
+    not excluded.has(each.cycle.number) and not excluded.has(each.baseline.number)
+  }
 
   // No cycle that's fit to compare is left out.
-  spec wanted = comparable(cycles, setup)
+  spec wanted = comparable(cycles, setup, excluded)
   claim result.size == wanted.size
   claim every index, cycle in wanted { result[index].cycle.is_of_whole(cycle, setup) }
 
@@ -103,7 +111,7 @@ pub fn compare(cycles: [Cycle], setup: Setup) -> List<Comparison> {
 
   var baselines = List<Measurement>(), comparisons = List<Comparison>()
   for done, cycle in cycles {
-    spec so_far = comparable(cycles[..done], setup)
+    spec so_far = comparable(cycles[..done], setup, excluded)
 
     invariant comparisons.size == so_far.size
     invariant every index, each in so_far { comparisons[index].cycle.is_of_whole(each, setup) }
@@ -116,7 +124,7 @@ pub fn compare(cycles: [Cycle], setup: Setup) -> List<Comparison> {
     }
 
     if cycle.number <= setup.formation { continue }
-    measured = measure(cycle, setup) else continue
+    measured = measure(cycle, setup, excluded) else continue
     if baselines.first_where(baseline => baseline.has_rates_of(measured)) is some(baseline) {
       comparisons.push(Comparison { cycle: measured, baseline })
     } else {
@@ -155,22 +163,23 @@ pub fn end_of_life(comparisons: [Comparison], setup: Setup) -> Comparison? {
 pub proof fn wear_is_noticed(
   cycles: [Cycle],
   setup: Setup,
+  excluded: Exclusions,
   index: Size,
   first: Measurement,
   faded: Measurement,
 ) {
-  spec wanted = comparable(cycles, setup)
+  spec wanted = comparable(cycles, setup, excluded)
 
   require index < wanted.size
   require first.is_of_whole(wanted[0], setup), faded.is_of_whole(wanted[index], setup)
   require faded.ran_like(first), 100 * faded.capacity < setup.end_of_life_percent * first.capacity
 
-  claim if compare(cycles, setup) returns comparisons {
+  claim if compare(cycles, setup, excluded) returns comparisons {
     end_of_life(comparisons, setup) is some(worn)
       and any earlier in 0..=index { worn.cycle.number == wanted[earlier].number }
   }
 
-  if compare(cycles, setup) returns comparisons {
+  if compare(cycles, setup, excluded) returns comparisons {
     prove comparisons[0].baseline == first and comparisons[index].cycle == faded
     prove comparisons[index].baseline == first
   }

@@ -1,9 +1,11 @@
 import ./samples { Bench }
 import ./units { Current, Voltage, Volts, milliamp_hours }
 
+fn Bench.comparisons(self) -> List<Comparison> { compare(@cycles(), @cell.setup, Exclusions()) }
+
 // Returns the numbers of the cycle at which the cell wore out, and of its baseline.
 fn Bench.worn_out_at(self) -> (Int, Int)? {
-  worn = try end_of_life(compare(@cycles(), @cell.setup), @cell.setup)
+  worn = try end_of_life(@comparisons(), @cell.setup)
   (worn.cycle.number, worn.baseline.number)
 }
 
@@ -79,14 +81,14 @@ test "a rate that drifts is measured against the baseline, and not the cycle bef
   var bench = cycled([60])
   bench.cycle(minutes: 50, current: 2.1)
   bench.cycle(minutes: 30, current: 2.2)
-  expect compare(bench.cycles(), bench.cell.setup).map(each => each.baseline.number) == [1, 1, 3]
+  expect bench.comparisons().map(each => each.baseline.number) == [1, 1, 3]
 }
 
 test "a cycle between two baselines gets the earlier, and exactly 5% is the same rate" {
   var bench = Bench()
   currents: List<Current> = [2, 1.899999, 1.9, 1.85]
   for current in currents { bench.cycle(minutes: 60, current) }
-  expect compare(bench.cycles(), bench.cell.setup).map(each => each.baseline.number) == [1, 2, 1, 2]
+  expect bench.comparisons().map(each => each.baseline.number) == [1, 2, 1, 2]
 }
 
 // A schedule for a cell that never fades. It holds 7,200 mA s, and its voltage follows its charge.

@@ -40,7 +40,7 @@ pub fn end_of_life_after(requests: [(Request, Moment)], name: Name) -> Verdict? 
   spec seen = life.history
   setup = try state.cells.get(name)?.setup
   cycles = state.cycles(name) catch _ { return none }
-  worn = try fade.end_of_life(fade.compare(cycles, setup), setup)
+  worn = try fade.end_of_life(fade.compare(cycles, setup, state.excluded(name)), setup)
   prove every cycle in cycles {
     every measured: Measurement {
       if measured.is_of_whole(cycle, setup) { seen.shows_whole_discharge(measured, setup) }
@@ -194,6 +194,8 @@ fn follow(name: Name, requests: [(Request, Moment)]) -> (State, ProofOnly<Life>)
       :command(:mount(cell, channel, at)) =>
         life = mount(edit state, cell, channel, at, now, name, life)
       :command(:unmount(cell, at)) => life = unmount(edit state, cell, at, now, name, life)
+      :command(:exclude(cell, span, reason)) => state.set_exclusion(cell, span, reason) catch _ {}
+      :command(:include(cell, span)) => state.set_exclusion(cell, span, none) catch _ {}
       :reading(channel, reading) => life = record(edit state, channel, reading, now, name, life)
     }
   }

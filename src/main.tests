@@ -252,7 +252,7 @@ test "a researcher sees how each rate has faded, and when the cell wore out" {
       """
     expect ask("CELLS nmc") == """
       OK 1
-      cell=a group=nmc channel=ch1 last_reading=1970-01-01T15:45:02.000Z step=rest cycle=4 flawed=0 retention_pct=75.00 eol_cycle=4 eol_at=1970-01-01T13:30:01.001Z
+      cell=a group=nmc channel=ch1 last_reading=1970-01-01T15:45:02.000Z step=rest cycle=4 flawed=0 retention_pct=75.00 eol_cycle=4 eol_at=1970-01-01T13:30:01.001Z baseline=1 excluded=0
       """
   })
 }
@@ -316,7 +316,8 @@ test "an interrupted discharge shows no wear in any report" {
 
     expect column(ask("CYCLES a"), "flaw") == ["-", "gap"]
     expect column(ask("CYCLES a"), "retention_pct") == ["100.00", "-"]
-    expect ask("CELLS").ends_with("cycle=2 flawed=1 retention_pct=100.00 eol_cycle=- eol_at=-")
+    expect ask("CELLS")
+      .ends_with("cycle=2 flawed=1 retention_pct=100.00 eol_cycle=- eol_at=- baseline=1 excluded=0")
     expect column(ask("FADE a"), "eol_cycle") == ["-"]
     expect column(ask("SISTERS a"), "cycle") == ["1"]
     expect column(ask("SISTERS a 2"), "set") == ["-"]
@@ -330,22 +331,31 @@ const full_charge = Stage { milliamps: "2", seconds: 3_600, to: "4.3" }
 const full_discharge = Stage { milliamps: "-2", seconds: 3_600, to: "3" }
 const short_rest = Stage { milliamps: "0", seconds: 300 }
 
-// Registers the cell a, and streams its test. Each stage is logged every 30 s and at both ends, and
-// the next begins 0.1 s later.
-fn run_stages(words: Str, stages: [Stage]) {
-  expect ask("CELL a {coin_base} {words}\nMOUNT a ch1 0").starts_with("OK\nOK")
-  var lines = List<Text>(), began = Moment.epoch()
+// Each stage is logged every 30 s and at both ends, and the next begins 0.1 s later.
+fn stage_lines(channel: Str, stages: [Stage], from: Int = 0) -> List<Text> {
+  var lines = List<Text>(), began = Moment.from_seconds(from)
   for stage in stages {
-    for elapsed in 0..=stage.seconds by 30 {
+    for tick in 0..=stage.seconds.ceil_div(30) {
+      elapsed = min(30 * tick, stage.seconds)
       voltage = if elapsed == stage.seconds { stage.to } else { "3.7" }
-      line = "READING ch1 {began + 1s * elapsed} {stage.milliamps} {voltage}"
+      line = "READING {channel} {began + 1s * elapsed} {stage.milliamps} {voltage}"
       if stage.is_logged { lines.push(line) }
     }
 
     began += 1s * stage.seconds + 100ms
   }
 
-  expect send("ch1", lines.join("\n")).lines().count(reply => reply == "OK") == lines.size
+  lines
+}
+
+fn send_readings(lines: [Text]) {
+  expect send("channels", lines.join("\n")).lines().count(reply => reply == "OK") == lines.size
+}
+
+// Registers the cell a, and streams its test.
+fn run_stages(words: Str, stages: [Stage]) {
+  expect ask("CELL a {coin_base} {words}\nMOUNT a ch1 0").starts_with("OK\nOK")
+  send_readings(stage_lines("ch1", stages))
 }
 
 test "a charge that's stopped before its stated hold shows no wear" {
@@ -556,7 +566,7 @@ test "a cell that an older build saved keeps its defaults and its cycles, and ta
       OK 1
       group=a mass_mg=10 nominal_mah_g=200 lower_v=3 upper_v=4.3 margin_v=0.02 hold_c=- rest_c=0.002 pulse_s=60 gap_s=900 eol_pct=80 formation=0
       OK 1
-      cycle=1 from=1970-01-01T00:00:00.000Z charge_c=1.000 discharge_c=1.000 charge_mah_g=50.028 discharge_mah_g=50.056 discharge_mah=0.500556 efficiency_pct=100.056 retention_pct=100.00 baseline=1 pulses=0 flaw=-
+      cycle=1 from=1970-01-01T00:00:00.000Z charge_c=1.000 discharge_c=1.000 charge_mah_g=50.028 discharge_mah_g=50.056 discharge_mah=0.500556 efficiency_pct=100.056 retention_pct=100.00 baseline=1 pulses=0 flaw=- excluded=-
       """
     stream("y", start: 1, [15])
     expect ask("SET a eol_pct=70") == "OK"
@@ -591,5 +601,127 @@ test "with an empty or malformed TOKENS, the server exits before it listens" {
     server = scenarios.start_command("TOKENS='{tokens}' --listen 127.0.0.1:8090")
     expect server.wait_for_exit(10s) == 2
     expect server.stderr().contains("TOKENS") and server.stdout() == ""
+  })
+}
+
+// ## Choosing what counts
+
+// Returns a cycle for each percentage of the nominal capacity.
+fn cycles_of(percents: [Int], c_rate: Int = 1, down_to: Str = "3") -> List<Stage> {
+  percents.flat_map(percent => {
+    seconds = 36 * percent / c_rate
+    charge = Stage { milliamps: "{2 * c_rate}", seconds, to: "4.3" }
+    [charge, short_rest, Stage { milliamps: "{-2 * c_rate}", seconds, to: down_to }, short_rest]
+  })
+}
+
+// Registers a cell, and streams its test on a channel of the same name.
+fn run_cell(name: Str, stages: [Stage], words: Str = "", from: Int = 0) {
+  expect ask("CELL {name} {coin_base} hold_c=- gap_s=45 {words}") == "OK"
+  expect ask("MOUNT {name} {name} 0").starts_with("OK")
+  if not stages.is_empty() { send_readings(stage_lines(name, stages, from)) }
+}
+
+test "a cold cycle can be left out, stays so after a restart, and can be taken back" {
+  with_server(() => {
+    run_cell("a", cycles_of([100, 99, 78, 98]))
+    queries = "CELLS\nCYCLES a\nFADE a"
+    at_first = ask(queries)
+    expect column(ask("CELLS"), "eol_cycle") == ["3"]
+
+    expect ask("EXCLUDE a 3 3 cold") == "OK"
+    ending = "flawed=0 retention_pct=98.00 eol_cycle=- eol_at=- baseline=1 excluded=1"
+    expect ask("CELLS").ends_with(ending)
+    row = Text(ask("CYCLES a 3").lines()[1])
+    expect column(row, "discharge_mah_g") == ["156.006"]
+    expect row.ends_with("retention_pct=- baseline=- pulses=0 flaw=- excluded=cold")
+    corrected = ask(queries)
+    expect column(corrected, "efficiency_pct") == column(at_first, "efficiency_pct")
+
+    power_loss()
+    start([])
+    expect send("later", queries) == corrected
+    expect send("later", "INCLUDE a 1 4") == "OK"
+    expect send("later", queries) == at_first
+  })
+}
+
+test "when a baseline is excluded, the next cycle takes its place" {
+  with_server(() => {
+    run_cell("a", cycles_of([110, 100, 87]))
+    expect ask("CELLS").contains(" retention_pct=79.09 eol_cycle=3 ")
+    expect column(ask("CELLS"), "baseline") == ["1"]
+
+    expect ask("EXCLUDE a 1 1 warm") == "OK"
+    expect ask("CELLS").contains(" retention_pct=87.00 eol_cycle=- ")
+    expect column(ask("CELLS"), "baseline") == ["2"]
+  })
+}
+
+test "an excluded cycle is in no set of sisters, and doesn't choose their cycle" {
+  with_server(() => {
+    for (name, second) in [("a", 98), ("b", 96), ("c", 70)] {
+      run_cell(name, cycles_of([100, second]), "group=g")
+    }
+
+    expect ask("EXCLUDE c 2 2 loose_clip") == "OK"
+    report = ask("SISTERS g 2")
+    expect column(report, "cell") == ["a", "b", "c"]
+    expect column(report, "set") == ["1", "1", "-"]
+    expect report.count(" peers=2 mean_mah_g=194.006 ") == 2
+    expect report.ends_with(" flaw=- excluded=loose_clip")
+
+    expect column(ask("SISTERS g"), "cycle") == ["1", "1", "1"]
+    expect column(ask("SISTERS g"), "peers") == ["3", "3", "3"]
+    expect ask("SISTERS g 3").ends_with("\ncell=c set=- cycle=3 flaw=no_such_cycle")
+  })
+}
+
+test "an unfinished cycle stays excluded through later readings, a move and a SET" {
+  with_server(() => {
+    run_cell("a", [])
+    stages = cycles_of([100, 70, 99])
+    in_charge = stage_lines("a", stages[..4]).size + 1 + 600 / 30
+    in_last_rest = stage_lines("a", stages[..7]).size + 1 + 150 / 30
+    send_readings(stage_lines("a", stages)[..in_charge])
+    expect ask("EXCLUDE a 2 2 door") == "OK"
+    expect ask("CYCLES a").ends_with(" flaw=unfinished excluded=door")
+
+    send_readings(stage_lines("a", stages)[in_charge..in_last_rest])
+    expect ask("SET a eol_pct=81\nMOUNT a other 13300").starts_with("OK\nOK")
+    send_readings(stage_lines("other", stages)[in_last_rest..])
+    expect column(ask("CYCLES a"), "flaw") == ["-", "-", "-"]
+    expect column(ask("CYCLES a"), "excluded") == ["-", "door", "-"]
+    expect ask("CELLS").contains(" retention_pct=99.00 eol_cycle=- ")
+  })
+}
+
+test "a flawed cycle can be excluded, even cycle 0, and is still counted as flawed" {
+  with_server(() => {
+    run_cell("a", [full_discharge] + cycles_of([100, 99]))
+    expect ask("EXCLUDE a 0 2 cold\nEXCLUDE a 0 0 door\nINCLUDE a 1 1") == "OK\nOK\nOK"
+    expect column(ask("CYCLES a"), "flaw") == ["undercharged", "-", "-"]
+    expect column(ask("CYCLES a"), "excluded") == ["door", "-", "cold"]
+    expect column(ask("CELLS"), "flawed") == ["1"]
+    expect column(ask("CELLS"), "excluded") == ["2"]
+  })
+}
+
+test "a mistaken choice of what counts is refused, and changes nothing" {
+  with_server(() => {
+    run_cell("a", cycles_of([100, 99]))
+    for (line, reply) in [
+      ("EXCLUDE a 1 3 x", "ERR no_such_cycle"),
+      ("EXCLUDE a 0 1 x", "ERR no_such_cycle"),
+      ("INCLUDE a 3 3", "ERR no_such_cycle"),
+      ("EXCLUDE a 2 1 x", "ERR invalid cycle"),
+      ("EXCLUDE a 1 1 -", "ERR invalid reason"),
+      ("EXCLUDE nope 1 1 x", "ERR no_such_cell"),
+      ("EXCLUDE a 1 1", "ERR usage EXCLUDE cell first last reason"),
+    ] {
+      expect ask(line) == reply
+    }
+
+    expect ask("CELLS").ends_with(" excluded=0")
   })
 }

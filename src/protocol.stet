@@ -1,4 +1,5 @@
 // Turns a line into a request. README.md describes the protocol.
+import ./exclusions { Reason, Span }
 import ./rejection { Rejection }
 import ./setup { Setup }
 import ./steps { Reading }
@@ -11,6 +12,8 @@ pub type Command =
   | change_setup(cell: Name, words: List<Text>)
   | mount(cell: Name, channel: Name, at: Moment?)
   | unmount(cell: Name, at: Moment?)
+  | exclude(cell: Name, span: Span, reason: Reason)
+  | include(cell: Name, span: Span)
 
 pub type Query =
   | setup(cell: Name)
@@ -35,6 +38,9 @@ pub fn parse(line: [u8]) -> Request {
       :command(:mount(parse_name(cell), parse_name(channel), time_field(at)))
     ["UNMOUNT", cell] => :command(:unmount(parse_name(cell), none))
     ["UNMOUNT", cell, at] => :command(:unmount(parse_name(cell), time_field(at)))
+    ["EXCLUDE", cell, first, last, reason] =>
+      :command(:exclude(parse_name(cell), span_fields(first, last), reason_field(reason)))
+    ["INCLUDE", cell, first, last] => :command(:include(parse_name(cell), span_fields(first, last)))
     ["SETUP", cell] => :query(:setup(parse_name(cell)))
     ["STEPS", cell] => :query(:steps(parse_name(cell)))
     ["CYCLES", cell] => :query(:cycles(parse_name(cell), 0))
@@ -73,11 +79,21 @@ fn cycle_field(word: Str) -> Size {
   Size.of(word.to_int() else fail Rejection.invalid("cycle")) else fail Rejection.invalid("cycle")
 }
 
+fn span_fields(first_word: Str, last_word: Str) -> Span {
+  (first, last) = (cycle_field(first_word), cycle_field(last_word))
+  if first > last { fail Rejection.invalid("cycle") }
+  Span { first, last }
+}
+
+fn reason_field(word: Str) -> Reason { Reason.of(word) else fail Rejection.invalid("reason") }
+
 table form_of(verb: Str) -> Str? {
   "CELL"    => "CELL cell key=value..."
   "SET"     => "SET cell key=value..."
   "MOUNT"   => "MOUNT cell channel [time]"
   "UNMOUNT" => "UNMOUNT cell [time]"
+  "EXCLUDE" => "EXCLUDE cell first last reason"
+  "INCLUDE" => "INCLUDE cell first last"
   "STEPS"   => "STEPS cell"
   "SETUP"   => "SETUP cell"
   "CYCLES"  => "CYCLES cell [first]"

@@ -12,6 +12,8 @@ expect parse_reading("READING ch1 1.0004 -1e6 100").1
 // A move with a bad time mustn't be taken for one that happens now.
 expect parse(each("MOUNT a ch1 noon", "UNMOUNT a -1")) fails :invalid("time")
 expect parse(each("CYCLES a -1", "SISTERS nmc last")) fails :invalid("cycle")
+expect parse("INCLUDE a {each("-1 1", "1 1.5", "x 1", "2 1")}") fails :invalid("cycle")
+expect parse("EXCLUDE a 1 1 {each("-", "a/b", "x".repeat(65))}") fails :invalid("reason")
 expect parse(each("", " ", "cells")) fails :unknown_command
 expect parse([0xff]) fails :unknown_command
 
@@ -21,6 +23,8 @@ test "a command with the wrong number of words is told its form" {
     "SET a",
     "MOUNT a",
     "UNMOUNT",
+    "EXCLUDE a 1 1 two words",
+    "INCLUDE a 1 1 cold",
     "STEPS",
     "CYCLES",
     "FADE a b",

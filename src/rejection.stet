@@ -8,6 +8,7 @@ pub type Rejection =
   | exists
   | no_such_cell
   | no_such_group
+  | no_such_cycle
   | too_many_cells
   | occupied(cell: Text)  // the channel holds this cell
   | not_mounted
@@ -26,6 +27,7 @@ pub fn Rejection.reply(self) -> Text {
     :exists => "ERR exists"
     :no_such_cell => "ERR no_such_cell"
     :no_such_group => "ERR no_such_group"
+    :no_such_cycle => "ERR no_such_cycle"
     :too_many_cells => "ERR too_many_cells"
     :occupied(cell) => "ERR occupied {cell}"
     :not_mounted => "ERR not_mounted"

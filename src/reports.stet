@@ -1,5 +1,6 @@
 // Answers queries. Each row of an answer is a line of key=value words.
 import ./cycles { Cycle }
+import ./exclusions { Exclusions }
 import ./fade { Comparison }
 import ./protocol { Query }
 import ./quality
@@ -44,18 +45,25 @@ fn step_row(step: Step, setup: Setup) -> Text {
 fn cycle_rows(state: State, name: Name, first: Int) -> List<Text> {
   setup = state.cell(name).setup
   cycles = state.cycles(name)
-  comparisons = Map.of(fade.compare(cycles, setup), each => (each.cycle.number, each))
+  excluded = state.excluded(name)
+  comparisons = Map.of(fade.compare(cycles, setup, excluded), each => (each.cycle.number, each))
   var page = List<Text>()
   for index, cycle in cycles {
     if cycle.number >= first and page.size < cycles_per_page {
-      page.push(cycle_row(cycles, index, comparisons.get(cycle.number), setup))
+      page.push(cycle_row(cycles, index, comparisons.get(cycle.number), setup, excluded))
     }
   }
 
   page
 }
 
-fn cycle_row(cycles: [Cycle], index: Size, comparison: Comparison?, setup: Setup) -> Text {
+fn cycle_row(
+  cycles: [Cycle],
+  index: Size,
+  comparison: Comparison?,
+  setup: Setup,
+  excluded: Exclusions,
+) -> Text {
   cycle = cycles[index]
   Cycle { charge, discharge, .. } = cycle
   [
@@ -71,13 +79,15 @@ fn cycle_row(cycles: [Cycle], index: Size, comparison: Comparison?, setup: Setup
     "baseline={shown(comparison?.baseline.number)}",
     "pulses={cycle.pulses}",
     "flaw={shown(quality.flaw_of(cycle, setup)?.name)}",
+    "excluded={shown(excluded.reason_for(cycle.number))}",
   ].join(" ")
 }
 
 // Has a row for each baseline.
 fn fade_rows(state: State, name: Name) -> List<Text> {
   setup = state.cell(name).setup
-  by_baseline = fade.compare(state.cycles(name), setup).group_by(each => each.baseline.number)
+  comparisons = fade.compare(state.cycles(name), setup, state.excluded(name))
+  by_baseline = comparisons.group_by(each => each.baseline.number)
   by_baseline.map((_, series) => fade_row(series, setup))
 }
 
@@ -100,7 +110,8 @@ fn fade_row(series: [Comparison], setup: Setup) -> Text {
 fn cell_row(state: State, name: Name) -> Text {
   cell = state.cell(name)
   cycles = state.cycles(name)
-  comparisons = fade.compare(cycles, cell.setup)
+  excluded = state.excluded(name)
+  comparisons = fade.compare(cycles, cell.setup, excluded)
   flaws = cycles.filter_map(cycle => quality.flaw_of(cycle, cell.setup))
   [
     "cell={name}",
@@ -112,6 +123,8 @@ fn cell_row(state: State, name: Name) -> Text {
     "flawed={flaws.count(flaw => flaw is not :unfinished)}",
     "retention_pct={fixed(comparisons.last()?.retention(), 2)}",
     end_of_life_words(comparisons, cell.setup),
+    "baseline={shown(comparisons.last()?.baseline.number)}",
+    "excluded={cycles.count(cycle => excluded.has(cycle.number))}",
   ].join(" ")
 }
 
@@ -120,8 +133,9 @@ fn end_of_life_words(comparisons: [Comparison], setup: Setup) -> Text {
   "eol_cycle={shown(worn?.cycle.number)} eol_at={shown(worn?.cycle.at)}"
 }
 
-// Has a row for each cell of the group: first each set of peers, and then the cells that have no
-// sound cycle at that number. It's empty if no number was given and no cell has a sound cycle.
+// Has a row for each cell of the group: first each set of peers, and then the cells whose cycle at
+// that number is missing, flawed or excluded. It's empty if no number was given and no cell has a
+// cycle to compare.
 fn sister_rows(state: State, group: Name, requested: Int?) -> List<Text> {
   names = state.names_in(group)
   if names.is_empty() { fail Rejection.no_such_group }
@@ -138,9 +152,11 @@ fn sister_rows(state: State, group: Name, requested: Int?) -> List<Text> {
       continue
     }
 
-    comparison = fade.compare(cycles, setup).first_where(each => each.cycle.number == number)
-    row = cycle_row(cycles, index, comparison, setup)
-    if fade.measure(cycles[index], setup) is some(measured) {
+    excluded = state.excluded(name)
+    comparison =
+      fade.compare(cycles, setup, excluded).first_where(each => each.cycle.number == number)
+    row = cycle_row(cycles, index, comparison, setup, excluded)
+    if fade.measure(cycles[index], setup, excluded) is some(measured) {
       sound.push(Sister { name, setup, cycle: measured })
       details[name] = row
     } else {
@@ -153,7 +169,8 @@ fn sister_rows(state: State, group: Name, requested: Int?) -> List<Text> {
 
 fn sound_numbers(state: State, name: Name) -> List<Int> {
   setup = state.cell(name).setup
-  state.cycles(name).filter_map(cycle => fade.measure(cycle, setup)?.number)
+  excluded = state.excluded(name)
+  state.cycles(name).filter_map(cycle => fade.measure(cycle, setup, excluded)?.number)
 }
 
 // `details` has the words about each sister's own cycle.

@@ -1,10 +1,12 @@
+import ./exclusions { Exclusions }
 import ./samples { Bench }
 import ./units { Current, Milliamps }
 
 fn sister(name: Name, changes: Str, minutes: Int, current: Current = 2) -> Sister {
   var bench = Bench(changes)
   bench.cycle(minutes, current)
-  cycle = fade.measure(bench.cycles()[0], bench.cell.setup) else panic("the cycle is sound")
+  cycle =
+    fade.measure(bench.cycles()[0], bench.cell.setup, Exclusions()) else panic("the cycle is sound")
   Sister { name, setup: bench.cell.setup, cycle }
 }
 

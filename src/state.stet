@@ -3,6 +3,7 @@ import server/saved_state
 import server/store
 import ./cell { Cell }
 import ./cycles { Counter, Cycle }
+import ./exclusions { Exclusions, Reason, Span }
 import ./history { History }
 import ./steps { Reading, Step }
 import ./rejection { Rejection }
@@ -38,6 +39,7 @@ pub type State {
   stays: store.Table<(Name, Moment), Stay> = store.Table(),
   pub readonly steps: store.Table<(Name, Int), Step> = store.Table(),
   past_cycles: store.Table<(Name, Int), Cycle> = store.Table(),
+  exclusions: store.Table<Name, Exclusions> = store.Table(),
 }
 
 pub State is store.Tables
@@ -152,6 +154,25 @@ spec fn State.setup_of(self, name: Name) -> Setup? { @cells.row(name)?.setup }
 // Whether each cell is judged by the same settings as in `other`.
 spec fn State.has_setups_of(self, other: State, except: Name?) -> Bool {
   every name: Name { name == except or @setup_of(name) == other.setup_of(name) }
+}
+
+// ## Exclusions
+
+pub fn State.excluded(self, name: Name) -> Exclusions { @exclusions.get(name) else Exclusions() }
+
+// Excludes a span of a cell's cycles, or takes their exclusions back if there's no reason.
+pub fn State.set_exclusion(edit self, name: Name, span: Span, reason: Reason?) {
+  claim @differs_only_in_exclusions(old self)
+
+  numbers = @cycles(name).map(cycle => cycle.number)
+  if not numbers.has(span.first) or not numbers.has(span.last) { fail Rejection.no_such_cycle }
+  var excluded = @excluded(name)
+  excluded.set(span, reason)
+  @exclusions.put(name, excluded)
+}
+
+spec fn State.differs_only_in_exclusions(self, other: State) -> Bool {
+  identical(self, State { ..other, exclusions: @exclusions })
 }
 
 // ## Channels

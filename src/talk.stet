@@ -114,6 +114,8 @@ fn run_command(edit state: State, command: Command, now: Moment) -> Text {
     :change_setup(cell, words) => state.change_setup(cell, words)
     :mount(cell, channel, at) => return "OK {state.mount(cell, channel, at, now)}"
     :unmount(cell, at) => return "OK {state.unmount(cell, at, now)}"
+    :exclude(cell, span, reason) => state.set_exclusion(cell, span, reason)
+    :include(cell, span) => state.set_exclusion(cell, span, none)
   }
 
   "OK"
