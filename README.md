@@ -46,6 +46,7 @@ A name has up to 64 letters, digits, `_`, `-` or `.`. A time is in seconds since
 | `READING channel time milliamps volts` | Counts a reading for the cell that was on the channel at that time. A positive current charges. One connection may carry many channels. |
 | `EXCLUDE cell first last reason` | Leaves those cycles out of all comparisons, with both ends. The reason is a name other than `-`, and replaces any earlier one. |
 | `INCLUDE cell first last` | Takes back any exclusions in that range. |
+| `INCIDENT group from to reason` | Excludes each of the group's cycles that overlaps that time. It replies as a query does, with a row such as `cell=a first=2 last=3` for each cell. |
 | `CELLS [group]` | Where each cell is, what it's doing, its latest retention and the baseline of that, the cycle and time at which it wore out, and how many cycles are flawed and excluded. |
 | `CYCLES cell [first]` | Each cycle's rates, capacities, efficiency, retention, flaw and reason for exclusion, for up to 10,000 cycles from `first`. |
 | `FADE cell` | For each pair of rates: the baseline, the latest cycle, the loss per cycle and the end of life. |
@@ -104,6 +105,7 @@ Only sound cycles that aren't excluded are compared. After formation, each is co
 
 ### Choosing what counts
 - **To leave cycles out,** send `EXCLUDE a1 111 112 cold`. An excluded cycle keeps its number, rates, capacities, efficiency and flaw. It has no retention, is never a baseline, and is in no set of sisters. It may be flawed or unfinished, and stays excluded until an `INCLUDE`.
+- **When a chamber fails,** sisters are at different cycles, so give `INCIDENT` the times. A cycle lasts from its `from` until its discharge's last reading, or its charge's if it has no discharge, and touching at one instant is overlapping. It's saved for all the cells or none. It acts once, on the readings counted so far, so **repeat it after a backlog,** or if it wasn't over when you sent it.
 
 ## What's proved
 The server doesn't keep readings, so src/history.stet says what a cell's readings have shown, for proofs alone. src/lifetime.stet then proves these for a new server and any sequence of `CELL`, `SET`, `MOUNT`, `UNMOUNT` and `READING`:

@@ -146,6 +146,11 @@ pub fn Counter.latest_cycles(self, under_way: Step) -> List<Cycle> {
 // Only cycle 0 can be empty.
 pub fn Cycle.is_empty(self) -> Bool { @charge is none and @discharge is none }
 
+pub fn Cycle.start(self) -> Moment? { @charge?.start else @discharge?.start }
+
+// The rest that follows a cycle isn't part of it.
+pub fn Cycle.end(self) -> Moment? { @discharge?.last.at else @charge?.last.at }
+
 fn Cycle.is_charging(self) -> Bool { @charge is not none and @discharge is none }
 
 // Returns the cycle that this ends.

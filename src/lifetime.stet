@@ -196,6 +196,7 @@ fn follow(name: Name, requests: [(Request, Moment)]) -> (State, ProofOnly<Life>)
       :command(:unmount(cell, at)) => life = unmount(edit state, cell, at, now, name, life)
       :command(:exclude(cell, span, reason)) => state.set_exclusion(cell, span, reason) catch _ {}
       :command(:include(cell, span)) => state.set_exclusion(cell, span, none) catch _ {}
+      :command(:incident(group, incident)) => _ = state.record_incident(group, incident) catch _ {}
       :reading(channel, reading) => life = record(edit state, channel, reading, now, name, life)
     }
   }

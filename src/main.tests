@@ -707,6 +707,68 @@ test "a flawed cycle can be excluded, even cycle 0, and is still counted as flaw
   })
 }
 
+test "an incident excludes whichever cycles each sister was running, even for an instant" {
+  with_server(() => {
+    run_cell("c", [], "group=h")
+    run_cell("a", cycles_of([100, 100, 100]), "group=h")
+    run_cell("b", cycles_of([100, 100, 100]), "group=h", from: 4_000)
+    run_cell("other", cycles_of([100, 100]))
+
+    expect ask("INCIDENT h 8000 12000 cold")
+      == "OK 3\ncell=a first=2 last=2\ncell=b first=1 last=2\ncell=c first=- last=-"
+    expect ask("INCIDENT h 7500.201 7800.399 door")
+      == "OK 3\ncell=a first=- last=-\ncell=b first=1 last=1\ncell=c first=- last=-"
+    expect column(ask("CYCLES a"), "excluded") == ["-", "cold", "-"]
+    expect column(ask("CYCLES b"), "excluded") == ["door", "cold", "-"]
+
+    expect ask("INCIDENT h 7500.2 7500.2 door")
+      == "OK 3\ncell=a first=1 last=1\ncell=b first=1 last=1\ncell=c first=- last=-"
+    expect ask("INCIDENT h 7800.4 7800.4 door")
+      == "OK 3\ncell=a first=2 last=2\ncell=b first=1 last=1\ncell=c first=- last=-"
+    expect column(ask("CELLS"), "excluded") == ["2", "2", "0", "0"]
+  })
+}
+
+test "an incident only reaches a backlog's cycles if it's repeated" {
+  with_server(() => {
+    stages = [full_discharge] + cycles_of([100, 70])
+    run_cell("a", stages[..3])
+
+    // Cycle 0 has no charge, and cycle 1 has no discharge yet.
+    expect ask("INCIDENT a 7200.101 20000 cold") == "OK 1\ncell=a first=- last=-"
+    expect ask("INCIDENT a 0 20000 cold") == "OK 1\ncell=a first=0 last=1"
+
+    send_readings(stage_lines("a", stages)[stage_lines("a", stages[..3]).size..])
+    expect column(ask("CYCLES a"), "excluded") == ["cold", "cold", "-"]
+    expect ask("INCIDENT a 0 20000 cold") == "OK 1\ncell=a first=0 last=2"
+  })
+}
+
+test "whatever fails, an incident is saved for every sister or none, and a confirmed one is kept" {
+  with_server(() => {
+    for name in ["a", "b", "c"] { run_cell(name, cycles_of([5]), "group=g") }
+    reply = simulate(() => send("first", "INCIDENT g 0 100 cold"))
+
+    power_loss()
+    start([])
+    counts = column(send("later", "CELLS"), "excluded")
+    expect counts == ["1", "1", "1"] or (counts == ["0", "0", "0"] and not reply.starts_with("OK"))
+  })
+}
+
+test "researchers who exclude at once lose none of each other's changes, and see no half incident" {
+  with_server(() => {
+    for name in ["a", "b"] { run_cell(name, cycles_of([5, 5, 5]), "group=g") }
+    expect ask("EXCLUDE a 3 3 warm") == "OK"
+    lines = ["SISTERS g 1", "INCIDENT g 0 100 cold", "EXCLUDE a 2 2 door", "INCLUDE a 3 3"]
+    replies = simulate(only: [], () => tasks.map(lines, line => send(line, line)))
+
+    expect column(replies[0], "excluded") is ["-", "-"] | ["cold", "cold"]
+    expect replies[1..] == ["OK 2\ncell=a first=1 last=1\ncell=b first=1 last=1", "OK", "OK"]
+    expect column(ask("CYCLES a"), "excluded") == ["cold", "door", "-"]
+  })
+}
+
 test "a mistaken choice of what counts is refused, and changes nothing" {
   with_server(() => {
     run_cell("a", cycles_of([100, 99]))
@@ -718,6 +780,8 @@ test "a mistaken choice of what counts is refused, and changes nothing" {
       ("EXCLUDE a 1 1 -", "ERR invalid reason"),
       ("EXCLUDE nope 1 1 x", "ERR no_such_cell"),
       ("EXCLUDE a 1 1", "ERR usage EXCLUDE cell first last reason"),
+      ("INCIDENT a 9 8 x", "ERR invalid time"),
+      ("INCIDENT nope 8 9 x", "ERR no_such_group"),
     ] {
       expect ask(line) == reply
     }

@@ -1,5 +1,6 @@
 // Turns a line into a request. README.md describes the protocol.
 import ./exclusions { Reason, Span }
+import ./incident { Incident }
 import ./rejection { Rejection }
 import ./setup { Setup }
 import ./steps { Reading }
@@ -14,6 +15,7 @@ pub type Command =
   | unmount(cell: Name, at: Moment?)
   | exclude(cell: Name, span: Span, reason: Reason)
   | include(cell: Name, span: Span)
+  | incident(group: Name, incident: Incident)
 
 pub type Query =
   | setup(cell: Name)
@@ -41,6 +43,8 @@ pub fn parse(line: [u8]) -> Request {
     ["EXCLUDE", cell, first, last, reason] =>
       :command(:exclude(parse_name(cell), span_fields(first, last), reason_field(reason)))
     ["INCLUDE", cell, first, last] => :command(:include(parse_name(cell), span_fields(first, last)))
+    ["INCIDENT", group, from, to, reason] =>
+      :command(:incident(parse_name(group), incident_fields(from, to, reason)))
     ["SETUP", cell] => :query(:setup(parse_name(cell)))
     ["STEPS", cell] => :query(:steps(parse_name(cell)))
     ["CYCLES", cell] => :query(:cycles(parse_name(cell), 0))
@@ -87,18 +91,25 @@ fn span_fields(first_word: Str, last_word: Str) -> Span {
 
 fn reason_field(word: Str) -> Reason { Reason.of(word) else fail Rejection.invalid("reason") }
 
+fn incident_fields(from_word: Str, to_word: Str, reason: Str) -> Incident {
+  (from, to) = (time_field(from_word), time_field(to_word))
+  if from > to { fail Rejection.invalid("time") }
+  Incident { from, to, reason: reason_field(reason) }
+}
+
 table form_of(verb: Str) -> Str? {
-  "CELL"    => "CELL cell key=value..."
-  "SET"     => "SET cell key=value..."
-  "MOUNT"   => "MOUNT cell channel [time]"
-  "UNMOUNT" => "UNMOUNT cell [time]"
-  "EXCLUDE" => "EXCLUDE cell first last reason"
-  "INCLUDE" => "INCLUDE cell first last"
-  "STEPS"   => "STEPS cell"
-  "SETUP"   => "SETUP cell"
-  "CYCLES"  => "CYCLES cell [first]"
-  "FADE"    => "FADE cell"
-  "CELLS"   => "CELLS [group]"
-  "SISTERS" => "SISTERS group [cycle]"
-  else      => none
+  "CELL"     => "CELL cell key=value..."
+  "SET"      => "SET cell key=value..."
+  "MOUNT"    => "MOUNT cell channel [time]"
+  "UNMOUNT"  => "UNMOUNT cell [time]"
+  "EXCLUDE"  => "EXCLUDE cell first last reason"
+  "INCLUDE"  => "INCLUDE cell first last"
+  "INCIDENT" => "INCIDENT group from to reason"
+  "STEPS"    => "STEPS cell"
+  "SETUP"    => "SETUP cell"
+  "CYCLES"   => "CYCLES cell [first]"
+  "FADE"     => "FADE cell"
+  "CELLS"    => "CELLS [group]"
+  "SISTERS"  => "SISTERS group [cycle]"
+  else       => none
 }

@@ -14,6 +14,8 @@ expect parse(each("MOUNT a ch1 noon", "UNMOUNT a -1")) fails :invalid("time")
 expect parse(each("CYCLES a -1", "SISTERS nmc last")) fails :invalid("cycle")
 expect parse("INCLUDE a {each("-1 1", "1 1.5", "x 1", "2 1")}") fails :invalid("cycle")
 expect parse("EXCLUDE a 1 1 {each("-", "a/b", "x".repeat(65))}") fails :invalid("reason")
+expect parse("INCIDENT g {each("noon 9", "8 noon", "-1 9", "8.001 8")} x") fails :invalid("time")
+expect parse("INCIDENT g 8 9 -") fails :invalid("reason")
 expect parse(each("", " ", "cells")) fails :unknown_command
 expect parse([0xff]) fails :unknown_command
 
@@ -25,6 +27,7 @@ test "a command with the wrong number of words is told its form" {
     "UNMOUNT",
     "EXCLUDE a 1 1 two words",
     "INCLUDE a 1 1 cold",
+    "INCIDENT g 8 9",
     "STEPS",
     "CYCLES",
     "FADE a b",

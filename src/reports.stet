@@ -1,6 +1,6 @@
 // Answers queries. Each row of an answer is a line of key=value words.
 import ./cycles { Cycle }
-import ./exclusions { Exclusions }
+import ./exclusions { Exclusions, Span }
 import ./fade { Comparison }
 import ./protocol { Query }
 import ./quality
@@ -22,6 +22,10 @@ pub fn rows(state: State, query: Query) -> List<Text> {
     :cells(group) => state.names_in(group).map(cell => cell_row(state, cell))
     :sisters(group, cycle) => sister_rows(state, group, cycle)
   }
+}
+
+pub fn incident_rows(overlaps: [(Name, Span?)]) -> List<Text> {
+  overlaps.map(((name, span)) => "cell={name} first={shown(span?.first)} last={shown(span?.last)}")
 }
 
 fn step_rows(state: State, name: Name) -> List<Text> {
@@ -68,7 +72,7 @@ fn cycle_row(
   Cycle { charge, discharge, .. } = cycle
   [
     "cycle={cycle.number}",
-    "from={shown(charge?.start else discharge?.start)}",
+    "from={shown(cycle.start())}",
     "charge_c={fixed(charge.map(leg => setup.c_rate(leg.rate)), 3)}",
     "discharge_c={fixed(discharge.map(leg => setup.c_rate(leg.rate)), 3)}",
     "charge_mah_g={fixed(charge.map(leg => setup.per_gram(leg.amount)), 3)}",

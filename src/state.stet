@@ -5,6 +5,7 @@ import ./cell { Cell }
 import ./cycles { Counter, Cycle }
 import ./exclusions { Exclusions, Reason, Span }
 import ./history { History }
+import ./incident { Incident }
 import ./steps { Reading, Step }
 import ./rejection { Rejection }
 import ./setup { Setup }
@@ -166,6 +167,24 @@ pub fn State.set_exclusion(edit self, name: Name, span: Span, reason: Reason?) {
 
   numbers = @cycles(name).map(cycle => cycle.number)
   if not numbers.has(span.first) or not numbers.has(span.last) { fail Rejection.no_such_cycle }
+  @put_exclusion(name, span, reason)
+}
+
+// Returns each of the group's cells in order, with the cycles that the incident has excluded.
+pub fn State.record_incident(edit self, group: Name, incident: Incident) -> List<(Name, Span?)> {
+  claim @differs_only_in_exclusions(old self)
+
+  names = @names_in(group)
+  if names.is_empty() { fail Rejection.no_such_group }
+  overlaps = names.map(name => (name, incident.span_of(@cycles(name))))
+  for (name, overlap) in overlaps {
+    if overlap is some(span) { @put_exclusion(name, span, incident.reason) }
+  }
+
+  overlaps
+}
+
+fn State.put_exclusion(edit self, name: Name, span: Span, reason: Reason?) {
   var excluded = @excluded(name)
   excluded.set(span, reason)
   @exclusions.put(name, excluded)

@@ -116,6 +116,8 @@ fn run_command(edit state: State, command: Command, now: Moment) -> Text {
     :unmount(cell, at) => return "OK {state.unmount(cell, at, now)}"
     :exclude(cell, span, reason) => state.set_exclusion(cell, span, reason)
     :include(cell, span) => state.set_exclusion(cell, span, none)
+    :incident(group, incident) =>
+      return reply_with(reports.incident_rows(state.record_incident(group, incident)))
   }
 
   "OK"
@@ -123,7 +125,10 @@ fn run_command(edit state: State, command: Command, now: Moment) -> Text {
 
 // The report is made in a task of its own, so that a long one doesn't hold up the channels.
 fn answer(query: Query) -> Text {
-  rows = store.read_state(database.state(), state => reports.rows(state, query))
+  reply_with(store.read_state(database.state(), state => reports.rows(state, query)))
+}
+
+fn reply_with(rows: [Text]) -> Text {
   var reply = "OK {rows.size}"
   for row in rows { reply.add("\n{row}") }
   reply
