@@ -141,38 +141,80 @@ spec fn Comparison.has_worn_out(self, setup: Setup) -> Bool {
     > @baseline.capacity * (100 - setup.end_of_life_percent)
 }
 
-// Returns the first comparison that's below the cell's threshold.
+// Whether the first of these comparisons begins a run of `eol_run` that are all below the threshold
+// of its baseline. Those with other baselines are passed over.
+pub spec fn is_start_of_wear(comparisons: [Comparison], setup: Setup) -> Bool {
+  first = comparisons.first() else return false
+  series = comparisons.filter(each => each.baseline == first.baseline)
+  series.size >= setup.end_of_life_run
+    and every index in 0..setup.end_of_life_run { series[index].has_worn_out(setup) }
+}
+
+// Returns the first comparison that begins a long enough run of low cycles in its own series.
 pub fn end_of_life(comparisons: [Comparison], setup: Setup) -> Comparison? {
   claim if result is none {
-    every each in comparisons { not each.has_worn_out(setup) }
+    every index in 0..comparisons.size { not is_start_of_wear(comparisons[index..], setup) }
   }
 
   claim if result is some(worn) {
     any index in 0..comparisons.size {
       comparisons[index] == worn
         and worn.has_worn_out(setup)
-        and every earlier in comparisons[..index] { not earlier.has_worn_out(setup) }
+        and is_start_of_wear(comparisons[index..], setup)
+        and every earlier in 0..index { not is_start_of_wear(comparisons[earlier..], setup) }
     }
   }
 
-  comparisons.first_where(comparison => comparison.is_below(setup.end_of_life_percent))
+  for index, comparison in comparisons {
+    if begins_low_run(comparisons[index..], setup) { return comparison }
+  }
+
+  none
 }
 
-// A cell that has faded is found out. If a cycle ran at the rates of the first comparable one, and
-// is below the threshold, the cell has an end of life, at that cycle or before.
+fn begins_low_run(comparisons: [Comparison], setup: Setup) -> Bool {
+  claim result == is_start_of_wear(comparisons, setup)
+
+  var length = 0
+  for each in comparisons {
+    if each.baseline != comparisons[0].baseline { continue }
+    if not each.is_below(setup.end_of_life_percent) { return false }
+    length += 1
+    if length == setup.end_of_life_run { return true }
+  }
+
+  false
+}
+
+// How many of a series' latest cycles in a row are below the threshold.
+pub fn low_run(series: [Comparison], setup: Setup) -> Size {
+  claim result <= series.size
+  claim every each in series[series.size - result..] { each.has_worn_out(setup) }
+  claim if result < series.size { not series[series.size - result - 1].has_worn_out(setup) }
+
+  last_good = series.find_last_where(each => not each.is_below(setup.end_of_life_percent))
+  if last_good is some(index) { series.size - index - 1 } else { series.size }
+}
+
+// A cell that has faded is found out. If `eol_run` comparable cycles in a row ran at the rates of
+// the first one, and are below the threshold, the cell has an end of life, there or before.
 pub proof fn wear_is_noticed(
   cycles: [Cycle],
   setup: Setup,
   excluded: Exclusions,
   index: Size,
   first: Measurement,
-  faded: Measurement,
+  run: [Measurement],
 ) {
   spec wanted = comparable(cycles, setup, excluded)
 
-  require index < wanted.size
-  require first.is_of_whole(wanted[0], setup), faded.is_of_whole(wanted[index], setup)
-  require faded.ran_like(first), 100 * faded.capacity < setup.end_of_life_percent * first.capacity
+  require run.size == setup.end_of_life_run, index + run.size <= wanted.size
+  require first.is_of_whole(wanted[0], setup)
+  require every offset, faded in run {
+    faded.is_of_whole(wanted[index + offset], setup)
+      and faded.ran_like(first)
+      and 100 * faded.capacity < setup.end_of_life_percent * first.capacity
+  }
 
   claim if compare(cycles, setup, excluded) returns comparisons {
     end_of_life(comparisons, setup) is some(worn)
@@ -180,8 +222,9 @@ pub proof fn wear_is_noticed(
   }
 
   if compare(cycles, setup, excluded) returns comparisons {
-    prove comparisons[0].baseline == first and comparisons[index].cycle == faded
-    prove comparisons[index].baseline == first
+    prove comparisons[0].baseline == first
+    prove every offset, faded in run { comparisons[index + offset].cycle == faded }
+    prove every offset in 0..run.size { comparisons[index + offset].baseline == first }
   }
 }
 

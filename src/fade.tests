@@ -22,6 +22,21 @@ expect cycled([60, 53], "eol_pct=90").worn_out_at() == (2, 1)
 expect cycled([80, 60, 50, 47], "formation=1").worn_out_at() == (4, 2)
 expect cycled([]).worn_out_at() is none
 
+// A run is dated by its first cycle, and one that's exactly at the threshold breaks it.
+expect cycled([60, 47, 48, 47], "eol_run=2").worn_out_at() is none
+expect cycled([60, 47, 48, 47, 46, 60, 40, 40], "eol_run=2").worn_out_at() == (4, 1)
+expect cycled([5] + List.filled(99, 3), "eol_run=100").worn_out_at() is none
+expect cycled([5] + List.filled(100, 3), "eol_run=100").worn_out_at() == (2, 1)
+
+test "the run that began first decides, even if another rate's was complete before it" {
+  var bench = cycled([60, 40], "eol_run=2")
+  for minutes in [30, 20, 20] { bench.cycle(minutes, current: 4) }
+  expect bench.worn_out_at() == (4, 3)
+
+  bench.cycle(minutes: 40)
+  expect bench.worn_out_at() == (2, 1)
+}
+
 test "a faster cycle isn't compared with a slower one" {
   var bench = cycled([60])
   bench.cycle(minutes: 10, current: 4)

@@ -247,8 +247,8 @@ test "a researcher sees how each rate has faded, and when the cell wore out" {
     expect column(ask("CYCLES a 2"), "baseline") == ["1", "3", "1"]
     expect ask("FADE a") == """
       OK 2
-      baseline=1 charge_c=1.000 discharge_c=1.000 cycles=3 baseline_mah_g=200.000 latest=4 latest_mah_g=150.000 retention_pct=75.00 loss_pct_per_cycle=8.3333 eol_cycle=4 eol_at=1970-01-01T13:30:01.001Z
-      baseline=3 charge_c=2.000 discharge_c=2.000 cycles=1 baseline_mah_g=100.000 latest=3 latest_mah_g=100.000 retention_pct=100.00 loss_pct_per_cycle=- eol_cycle=- eol_at=-
+      baseline=1 charge_c=1.000 discharge_c=1.000 cycles=3 baseline_mah_g=200.000 latest=4 latest_mah_g=150.000 retention_pct=75.00 loss_pct_per_cycle=8.3333 eol_cycle=4 eol_at=1970-01-01T13:30:01.001Z low_run=1
+      baseline=3 charge_c=2.000 discharge_c=2.000 cycles=1 baseline_mah_g=100.000 latest=3 latest_mah_g=100.000 retention_pct=100.00 loss_pct_per_cycle=- eol_cycle=- eol_at=- low_run=0
       """
     expect ask("CELLS nmc") == """
       OK 1
@@ -564,7 +564,7 @@ test "a cell that an older build saved keeps its defaults and its cycles, and ta
   with_older_data(() => {
     expect ask("SETUP a\nCYCLES a") == """
       OK 1
-      group=a mass_mg=10 nominal_mah_g=200 lower_v=3 upper_v=4.3 margin_v=0.02 hold_c=- rest_c=0.002 pulse_s=60 gap_s=900 eol_pct=80 formation=0
+      group=a mass_mg=10 nominal_mah_g=200 lower_v=3 upper_v=4.3 margin_v=0.02 hold_c=- rest_c=0.002 pulse_s=60 gap_s=900 eol_pct=80 formation=0 eol_run=1
       OK 1
       cycle=1 from=1970-01-01T00:00:00.000Z charge_c=1.000 discharge_c=1.000 charge_mah_g=50.028 discharge_mah_g=50.056 discharge_mah=0.500556 efficiency_pct=100.056 retention_pct=100.00 baseline=1 pulses=0 flaw=- excluded=-
       """
@@ -769,6 +769,27 @@ test "researchers who exclude at once lose none of each other's changes, and see
   })
 }
 
+test "flawed cycles, excluded ones and other rates neither add to a low run nor break it" {
+  with_server(() => {
+    so_far = cycles_of([100, 79, 81, 79])
+      + cycles_of([50], down_to: "3.7")
+      + cycles_of([60], c_rate: 2)
+      + cycles_of([78])
+    run_cell("a", so_far, "eol_run=3")
+    expect column(ask("CELLS"), "eol_cycle") == ["-"]
+    expect column(ask("FADE a"), "baseline") == ["1", "6"]
+    expect column(ask("FADE a"), "low_run") == ["2", "0"]
+
+    send_readings(stage_lines("a", so_far + cycles_of([77]))[stage_lines("a", so_far).size..])
+    expect column(ask("CELLS\nFADE a"), "eol_cycle") == ["4", "4", "-"]
+    expect column(ask("FADE a"), "low_run") == ["3", "0"]
+
+    expect ask("EXCLUDE a 3 3 warm") == "OK"
+    expect column(ask("CELLS\nFADE a"), "eol_cycle") == ["2", "2", "-"]
+    expect column(ask("FADE a"), "low_run") == ["4", "0"]
+  })
+}
+
 test "a mistaken choice of what counts is refused, and changes nothing" {
   with_server(() => {
     run_cell("a", cycles_of([100, 99]))
@@ -782,10 +803,13 @@ test "a mistaken choice of what counts is refused, and changes nothing" {
       ("EXCLUDE a 1 1", "ERR usage EXCLUDE cell first last reason"),
       ("INCIDENT a 9 8 x", "ERR invalid time"),
       ("INCIDENT nope 8 9 x", "ERR no_such_group"),
+      ("SET a eol_run=0", "ERR invalid eol_run"),
+      ("SET a eol_run=101", "ERR invalid eol_run"),
     ] {
       expect ask(line) == reply
     }
 
     expect ask("CELLS").ends_with(" excluded=0")
+    expect ask("SETUP a").ends_with(" formation=0 eol_run=1")
   })
 }

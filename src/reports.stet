@@ -108,6 +108,7 @@ fn fade_row(series: [Comparison], setup: Setup) -> Text {
     "retention_pct={fixed(latest.retention(), 2)}",
     "loss_pct_per_cycle={fixed(latest.loss_per_cycle(), 4)}",
     end_of_life_words(series, setup),
+    "low_run={fade.low_run(series, setup)}",
   ].join(" ")
 }
 

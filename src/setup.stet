@@ -15,6 +15,7 @@ pub type CRate = Multiple where 0 <= it <= 1_000
 
 pub type Margin = Volts where 0 <= it <= 1
 pub type Percent = Int where 1 <= it <= 100
+pub type RunLength = Int where 1 <= it <= 100
 pub type WholeSeconds = Int where 1 <= it <= 86_400
 
 pub data Setup {
@@ -30,6 +31,7 @@ pub data Setup {
   gap_seconds: WholeSeconds,
   end_of_life_percent: Percent = 80,  // of the baseline's capacity
   formation: Size = 0,                // This many cycles are left out before a baseline is taken.
+  end_of_life_run: RunLength = 1,     // It takes this many low cycles in a row to wear out.
 }
 
 // The longest that a pulse can be.
@@ -132,6 +134,7 @@ fn Setup.with_value(self, key: Str, value: Str) -> Setup? {
     "gap_s" => setup.gap_seconds = try WholeSeconds.of(try value.to_int())
     "eol_pct" => setup.end_of_life_percent = try Percent.of(try value.to_int())
     "formation" => setup.formation = try Size.of(try value.to_int())
+    "eol_run" => setup.end_of_life_run = try RunLength.of(try value.to_int())
     else => return none
   }
 
@@ -153,6 +156,7 @@ pub fn Setup.words(self) -> List<Text> {
     "gap_s={@gap_seconds}",
     "eol_pct={@end_of_life_percent}",
     "formation={@formation}",
+    "eol_run={@end_of_life_run}",
   ]
 }
 
