@@ -75,6 +75,7 @@ The other errors are `vacant` (no cell was on the channel), `future` (over 5 min
 | `group` | the cell's name | Cells in one group are sisters. |
 | `eol_pct` | 80 | The end-of-life threshold, as a percentage of the baseline's capacity. |
 | `eol_run` | 1 | How many cycles in a row have to be below that threshold, from 1 to 100. |
+| `eol_c` | `-` | The discharge C-rate that decides CELLS' retention and end of life, above 0 and up to 1,000, or `-` for all rates. |
 | `formation` | 0 | How many cycles to leave out before taking a baseline. |
 | `margin_v` | 0.02 | How near to a limit counts as reaching it. Raise it if a channel doesn't log the last point of a step. |
 | `pulse_s` | 60 | A current whose readings span no more than this is a pulse. Set it somewhat above your longest. |
@@ -108,6 +109,9 @@ Only sound cycles that aren't excluded are compared. After formation, each is co
 - **To leave cycles out,** send `EXCLUDE a1 111 112 cold`. An excluded cycle keeps its number, rates, capacities, efficiency and flaw. It has no retention, is never a baseline, and is in no set of sisters. It may be flawed or unfinished, and stays excluded until an `INCLUDE`.
 - **When a chamber fails,** sisters are at different cycles, so give `INCIDENT` the times. A cycle lasts from its `from` until its discharge's last reading, or its charge's if it has no discharge, and touching at one instant is overlapping. It's saved for all the cells or none. It acts once, on the readings counted so far, so **repeat it after a backlog,** or if it wasn't over when you sent it.
 - **To see through scatter,** raise `eol_run`. Flawed cycles, excluded cycles and other series' cycles neither count toward a run nor break it.
+- **To ignore checks at other rates,** set `eol_c`. CELLS then only uses the series whose baseline's discharge rate is within 5% of it, and shows dashes if there's none. FADE still shows every series, each with its own end of life.
+
+Both settings apply to all past cycles.
 
 ## What's proved
 The server doesn't keep readings, so src/history.stet says what a cell's readings have shown, for proofs alone. src/lifetime.stet then proves these for a new server and any sequence of `CELL`, `SET`, `MOUNT`, `UNMOUNT` and `READING`:

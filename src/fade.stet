@@ -2,11 +2,11 @@
 import ./cycles { Cycle }
 import ./exclusions { Exclusions }
 import ./quality
-import ./setup { Setup }
+import ./setup { CRate, Setup }
 import ./units { Charge, Milliamps }
 
 // Two rates are the same if the lower is at least this share of the higher.
-pub const same_rate_percent = 95
+const same_rate_percent = 95
 
 pub type Rate = Milliamps where it >= 0
 
@@ -77,6 +77,13 @@ spec fn Measurement.ran_like(self, other: Measurement) -> Bool {
     and is_within_a_twentieth(@discharge_rate.units, other.discharge_rate.units)
 }
 
+spec fn Measurement.was_discharged_at(self, rate: CRate, setup: Setup) -> Bool {
+  is_within_a_twentieth(
+    @discharge_rate.units * 1_000_000_000,
+    rate.units * setup.mass.units * setup.nominal.units,
+  )
+}
+
 // The cycles that have to be compared.
 pub spec fn comparable(cycles: [Cycle], setup: Setup, excluded: Exclusions) -> [Cycle] {
   cycles.filter(cycle => {
@@ -134,6 +141,18 @@ pub fn compare(cycles: [Cycle], setup: Setup, excluded: Exclusions) -> List<Comp
   }
 
   comparisons
+}
+
+// Returns the comparisons of the series that decide a cell's retention and end of life, in order.
+pub fn deciding(take comparisons: List<Comparison>, setup: Setup) -> List<Comparison> {
+  claim if setup.end_of_life_rate is some(rate) {
+    result == (old comparisons).filter(each => each.baseline.was_discharged_at(rate, setup))
+  } else {
+    result == old comparisons
+  }
+
+  rate = setup.end_of_life_rate else return comparisons
+  comparisons.filter(each => each.baseline.has_discharge_rate(rate, setup))
 }
 
 spec fn Comparison.has_worn_out(self, setup: Setup) -> Bool {
@@ -244,10 +263,17 @@ pub fn Comparison.loss_per_cycle(self) -> F64? {
 fn Measurement.has_rates_of(self, other: Measurement) -> Bool {
   claim result == @ran_like(other)
 
-  is_same_rate(@charge_rate, other.charge_rate)
-    and is_same_rate(@discharge_rate, other.discharge_rate)
+  is_same_rate(@charge_rate.units, other.charge_rate.units)
+    and is_same_rate(@discharge_rate.units, other.discharge_rate.units)
 }
 
-fn is_same_rate(a: Milliamps, b: Milliamps) -> Bool {
-  i128(min(a, b).units) * 100 >= i128(max(a, b).units) * same_rate_percent
+// Both currents are in billionths of a nanoamp, so that neither has to be rounded.
+fn Measurement.has_discharge_rate(self, rate: CRate, setup: Setup) -> Bool {
+  claim result == @was_discharged_at(rate, setup)
+
+  chosen = i128(rate.units) * setup.mass.units * setup.nominal.units
+  is_same_rate(i128(@discharge_rate.units) * 1_000_000_000, chosen)
 }
+
+// The two may be in any one unit.
+pub fn is_same_rate(a: i128, b: i128) -> Bool { min(a, b) * 100 >= max(a, b) * same_rate_percent }

@@ -5,7 +5,7 @@ fn Bench.comparisons(self) -> List<Comparison> { compare(@cycles(), @cell.setup,
 
 // Returns the numbers of the cycle at which the cell wore out, and of its baseline.
 fn Bench.worn_out_at(self) -> (Int, Int)? {
-  worn = try end_of_life(@comparisons(), @cell.setup)
+  worn = try end_of_life(deciding(@comparisons(), @cell.setup), @cell.setup)
   (worn.cycle.number, worn.baseline.number)
 }
 
@@ -35,6 +35,26 @@ test "the run that began first decides, even if another rate's was complete befo
 
   bench.cycle(minutes: 40)
   expect bench.worn_out_at() == (2, 1)
+}
+
+test "a baseline decides if its discharge is up to exactly 5% from eol_c, on either side" {
+  cases: List<(Current, Size)> = [(1.899999, 0), (1.9, 1), (2.105263, 1), (2.105264, 0)]
+  (current, expected) = each(cases)
+  var bench = Bench("eol_c=1")
+  bench.cycle(minutes: 60, current)
+  expect deciding(bench.comparisons(), bench.cell.setup).size == expected
+}
+
+test "a series decides by its baseline's discharge, whatever its charge or its later rates" {
+  var bench = cycled([60], "eol_c=0.95")
+  for minutes in [60, 40] {
+    bench.hold(8, minutes: minutes / 4, to: 4.3)
+    bench.hold(if minutes == 60 { -2 } else { -2.1 }, minutes, to: 3)
+    bench.rest()
+  }
+
+  bench.cycle(minutes: 40)
+  expect bench.worn_out_at() == (3, 2)
 }
 
 test "a faster cycle isn't compared with a slower one" {

@@ -40,7 +40,8 @@ pub fn end_of_life_after(requests: [(Request, Moment)], name: Name) -> Verdict? 
   spec seen = life.history
   setup = try state.cells.get(name)?.setup
   cycles = state.cycles(name) catch _ { return none }
-  worn = try fade.end_of_life(fade.compare(cycles, setup, state.excluded(name)), setup)
+  comparisons = fade.deciding(fade.compare(cycles, setup, state.excluded(name)), setup)
+  worn = try fade.end_of_life(comparisons, setup)
   prove every cycle in cycles {
     every measured: Measurement {
       if measured.is_of_whole(cycle, setup) { seen.shows_whole_discharge(measured, setup) }

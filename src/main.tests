@@ -564,7 +564,7 @@ test "a cell that an older build saved keeps its defaults and its cycles, and ta
   with_older_data(() => {
     expect ask("SETUP a\nCYCLES a") == """
       OK 1
-      group=a mass_mg=10 nominal_mah_g=200 lower_v=3 upper_v=4.3 margin_v=0.02 hold_c=- rest_c=0.002 pulse_s=60 gap_s=900 eol_pct=80 formation=0 eol_run=1
+      group=a mass_mg=10 nominal_mah_g=200 lower_v=3 upper_v=4.3 margin_v=0.02 hold_c=- rest_c=0.002 pulse_s=60 gap_s=900 eol_pct=80 formation=0 eol_run=1 eol_c=-
       OK 1
       cycle=1 from=1970-01-01T00:00:00.000Z charge_c=1.000 discharge_c=1.000 charge_mah_g=50.028 discharge_mah_g=50.056 discharge_mah=0.500556 efficiency_pct=100.056 retention_pct=100.00 baseline=1 pulses=0 flaw=- excluded=-
       """
@@ -790,6 +790,44 @@ test "flawed cycles, excluded ones and other rates neither add to a low run nor 
   })
 }
 
+test "CELLS goes by the chosen rate, and FADE still shows every series" {
+  with_server(() => {
+    stages = [(100, 1), (60, 2), (95, 1), (45, 2)].flat_map(
+      ((percent, c_rate)) => cycles_of([percent], c_rate)
+    )
+    run_cell("a", stages)
+    at_first = ask("CELLS")
+    expect at_first.contains(" retention_pct=75.00 eol_cycle=4 ")
+    expect column(at_first, "baseline") == ["2"]
+    series = ask("FADE a")
+    expect column(series, "baseline") == ["1", "2"] and column(series, "eol_cycle") == ["-", "4"]
+
+    for (rate, ending) in [
+      ("1", "retention_pct=95.00 eol_cycle=- eol_at=- baseline=1 excluded=0"),
+      ("0.95", "retention_pct=95.00 eol_cycle=- eol_at=- baseline=1 excluded=0"),
+      ("0.949", "retention_pct=- eol_cycle=- eol_at=- baseline=- excluded=0"),
+    ] {
+      expect ask("SET a eol_c={rate}") == "OK"
+      expect ask("CELLS").ends_with(ending)
+      expect ask("FADE a") == series
+    }
+
+    expect ask("SET a eol_c=-\nCELLS") == "OK\n{at_first}"
+  })
+}
+
+test "a cell that an older build saved can be given exclusions and the new settings" {
+  with_older_data(() => {
+    expect ask("CELLS").ends_with(" eol_cycle=- eol_at=- baseline=1 excluded=0")
+    expect ask("EXCLUDE a 1 1 cold\nSET a eol_run=100 eol_c=0.5") == "OK\nOK"
+
+    power_loss()
+    start([])
+    expect send("later", "CELLS").ends_with(" baseline=- excluded=1")
+    expect send("later", "SETUP a").ends_with(" eol_run=100 eol_c=0.5")
+  })
+}
+
 test "a mistaken choice of what counts is refused, and changes nothing" {
   with_server(() => {
     run_cell("a", cycles_of([100, 99]))
@@ -805,11 +843,12 @@ test "a mistaken choice of what counts is refused, and changes nothing" {
       ("INCIDENT nope 8 9 x", "ERR no_such_group"),
       ("SET a eol_run=0", "ERR invalid eol_run"),
       ("SET a eol_run=101", "ERR invalid eol_run"),
+      ("SET a eol_c=0", "ERR invalid eol_c"),
     ] {
       expect ask(line) == reply
     }
 
     expect ask("CELLS").ends_with(" excluded=0")
-    expect ask("SETUP a").ends_with(" formation=0 eol_run=1")
+    expect ask("SETUP a").ends_with(" formation=0 eol_run=1 eol_c=-")
   })
 }

@@ -116,7 +116,7 @@ fn cell_row(state: State, name: Name) -> Text {
   cell = state.cell(name)
   cycles = state.cycles(name)
   excluded = state.excluded(name)
-  comparisons = fade.compare(cycles, cell.setup, excluded)
+  comparisons = fade.deciding(fade.compare(cycles, cell.setup, excluded), cell.setup)
   flaws = cycles.filter_map(cycle => quality.flaw_of(cycle, cell.setup))
   [
     "cell={name}",

@@ -12,6 +12,7 @@ pub type Nominal = MilliampHoursPerGram where 1 <= it <= 10_000
 // A current as a multiple of 1C, which would pass the nominal capacity in an hour.
 pub type Multiple = Decimal(6)
 pub type CRate = Multiple where 0 <= it <= 1_000
+pub type PositiveCRate = CRate where it > 0
 
 pub type Margin = Volts where 0 <= it <= 1
 pub type Percent = Int where 1 <= it <= 100
@@ -32,6 +33,9 @@ pub data Setup {
   end_of_life_percent: Percent = 80,  // of the baseline's capacity
   formation: Size = 0,                // This many cycles are left out before a baseline is taken.
   end_of_life_run: RunLength = 1,     // It takes this many low cycles in a row to wear out.
+
+  // The discharge rate that decides whether the cell has worn out, or none if any rate may.
+  end_of_life_rate: PositiveCRate? = none,
 }
 
 // The longest that a pulse can be.
@@ -135,6 +139,8 @@ fn Setup.with_value(self, key: Str, value: Str) -> Setup? {
     "eol_pct" => setup.end_of_life_percent = try Percent.of(try value.to_int())
     "formation" => setup.formation = try Size.of(try value.to_int())
     "eol_run" => setup.end_of_life_run = try RunLength.of(try value.to_int())
+    "eol_c" if value == "-" => setup.end_of_life_rate = none
+    "eol_c" => setup.end_of_life_rate = try PositiveCRate.of(try parse_decimal<Multiple>(value))
     else => return none
   }
 
@@ -157,6 +163,7 @@ pub fn Setup.words(self) -> List<Text> {
     "eol_pct={@end_of_life_percent}",
     "formation={@formation}",
     "eol_run={@end_of_life_run}",
+    "eol_c={@end_of_life_rate.map(rate => short(rate)) else "-"}",
   ]
 }
 

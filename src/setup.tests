@@ -28,6 +28,14 @@ test "a mass has to be a positive number" {
   expect parse_line(required).changed_by([word]) fails :invalid("mass_mg")
 }
 
+test "the rate that decides is above 0 and up to 1,000, or a dash" {
+  expect parse_line("{required} eol_c=1000").end_of_life_rate == 1_000
+  expect parse_line("{required} eol_c=1").changed_by(["eol_c=-"]) == parse_line(required)
+
+  value = each("0", "1e-7", "-1", "1000.001", "nan", "")
+  expect parse_line("{required} eol_c={value}") fails :invalid("eol_c")
+}
+
 test "a setup reads back from its words" (setup: Setup) {
   if setup.lower < setup.upper { expect parse("a", setup.words()) == setup }
 }

@@ -1,5 +1,5 @@
 // Compares sister cells at one cycle number, for each gram of active material.
-import ./fade { Measurement, Rate, is_within_a_twentieth, same_rate_percent }
+import ./fade { Measurement, Rate, is_same_rate, is_within_a_twentieth }
 import ./setup { Setup }
 import ./units { Name }
 
@@ -80,7 +80,7 @@ fn Sister.is_run_like(self, other: Sister) -> Bool {
 fn is_same_c_rate(rate: Rate, setup: Setup, other_rate: Rate, other_setup: Setup) -> Bool {
   a = i128(rate.units) * (other_setup.mass.units * other_setup.nominal.units)
   b = i128(other_rate.units) * (setup.mass.units * setup.nominal.units)
-  min(a, b) * 100 >= max(a, b) * same_rate_percent
+  is_same_rate(a, b)
 }
 
 fn Sister.per_gram(self) -> F64 { @setup.per_gram(@cycle.capacity) }
