@@ -122,6 +122,21 @@ def check_reports():
     print(f"CELLS and SISTERS took {time.time() - started:.2f} s")
 
 
+def check_incident():
+    """Excludes every cycle of every cell, and then takes that back."""
+    before = query("CELLS"), query("SISTERS batch")
+    started = time.time()
+    rows = query("INCIDENT batch 0 9999-01-01T00:00:00Z " + "x" * 64)
+    print(f"INCIDENT took {time.time() - started:.2f} s")
+    assert rows == [{"cell": row["cell"], "first": "1", "last": str(CYCLES)} for row in before[0]]
+    for row in query("CELLS"):
+        assert (row["excluded"], row["baseline"], row["eol_cycle"]) == (str(CYCLES), "-", "-"), row
+    assert query("SISTERS batch") == []
+
+    assert exchange([f"INCLUDE c{cell} 1 {CYCLES}" for cell in range(CELLS)]) == ["OK"] * CELLS
+    assert (query("CELLS"), query("SISTERS batch")) == before
+
+
 def check_lost_backlogs(counts):
     """Moves each cell, and then has its old channel send everything again, with one more cycle."""
     moved_at = 86_400 * (CYCLES + 1)
@@ -156,6 +171,7 @@ try:
     print(f"{sum(map(len, all_replies))} readings took {time.time() - started:.2f} s")
 
     check_reports()
+    check_incident()
     check_lost_backlogs([len(replies) for replies in all_replies])
     server.terminate()
     assert server.wait(10) == 0, "the server didn't stop cleanly"

@@ -1,0 +1,175 @@
+// Checks what counts toward an end of life against a slow, plain model.
+import ./incident { Incident }
+import ./samples { coin_setup, reading }
+import ./units { Current, Voltage }
+
+type Speed = Int where 1 <= it <= 2
+type Run = Int where 1 <= it <= 3
+
+// Each is exactly 80% of the one before, so a cycle is only low if it's two below its baseline.
+table Capacity | seconds: Int {
+  large        | 1_250
+  medium       | 1_000
+  small        | 800
+  tiny         | 640
+}
+
+type Action =
+  | cycle(Capacity, Speed, times: Run)
+  | cut_short(Speed)
+  | exclude(u8, length: Run)
+  | include(u8, length: Run)
+  | incident(u8, length: Run)
+  | set(eol_run: Run, eol_c: Speed?)
+  | move
+
+data Ran {
+  number: Int,
+  capacity: Capacity,
+  speed: Speed,
+  is_sound: Bool,
+  from: Int,
+  to: Int,
+  is_excluded: Bool = false,
+}
+
+const far_ahead = Moment.from_seconds(1_000_000_000)
+
+type Lab {
+  state: State,
+  untouched: State,  // It gets all of the same requests, apart from exclusions.
+  cycles: List<Ran> = [],
+  eol_run: Run = 1,
+  eol_c: Speed? = none,
+  channel: Name = "ch",
+  now: Int = 0,
+}
+
+fn Lab.new() -> Lab {
+  var state = State()
+  state.add_cell("a", coin_setup("gap_s=2000"))
+  _ = state.mount("a", "ch", Moment.epoch(), far_ahead)
+  Lab { state: copy state, untouched: copy state }
+}
+
+fn Lab.hold(edit self, milliamps: Int, seconds: Int, to: Voltage) {
+  for at in [@now, @now + seconds] {
+    @state.record(@channel, reading(at, Current(milliamps), to), far_ahead)
+    @untouched.record(@channel, reading(at, Current(milliamps), to), far_ahead)
+  }
+
+  @now += seconds + 1
+}
+
+fn Lab.run_cycle(edit self, capacity: Capacity, speed: Speed, is_sound: Bool) {
+  // A step also gets half of the second on each side of it.
+  (from, seconds) = (@now, capacity.seconds / speed - 1)
+  @hold(2 * speed, seconds, to: 4.3)
+  @hold(-2 * speed, seconds, to: if is_sound { 3 } else { 3.7 })
+  @cycles.push(Ran { number: @cycles.size + 1, capacity, speed, is_sound, from, to: @now - 1 })
+  @hold(0, seconds: 300, to: 3.7)
+}
+
+fn Lab.perform(edit self, action: Action) {
+  match action {
+    :cycle(capacity, speed, times) => for _ in 0..times { @run_cycle(capacity, speed, true) }
+    :cut_short(speed) => @run_cycle(:tiny, speed, is_sound: false)
+    :exclude(place, length) | :include(place, length) => {
+      first = 1 + Int(place) % @cycles.size
+      span = Span { first, last: min(first + length - 1, @cycles.size) }
+      @state.set_exclusion("a", span, if action is :exclude(_, _) { "cold" } else { none })
+      for edit cycle in @cycles[first - 1..span.last] {
+        cycle.is_excluded = action is :exclude(_, _)
+      }
+    }
+    :incident(place, length) => {
+      from = 250 * Int(place) % @now
+      to = from + 1_000 * (length - 1)
+      door = Incident {
+        from: Moment.from_seconds(from),
+        to: Moment.from_seconds(to),
+        reason: "door",
+      }
+
+      _ = @state.record_incident("a", door)
+      for edit cycle in @cycles {
+        if max(from, cycle.from) <= min(to, cycle.to) { cycle.is_excluded = true }
+      }
+    }
+    :set(eol_run, eol_c) => {
+      @eol_run = eol_run
+      @eol_c = eol_c
+      words: List<Text> = ["eol_run={eol_run}", "eol_c={shown(eol_c)}"]
+      @state.change_setup("a", words)
+      @untouched.change_setup("a", words)
+    }
+    :move => {
+      @now += 1
+      @channel = "ch{@now}"
+      _ = @state.mount("a", @channel, Moment.from_seconds(@now), far_ahead)
+      _ = @untouched.mount("a", @channel, Moment.from_seconds(@now), far_ahead)
+    }
+  }
+}
+
+// `marks` has an L for each low cycle, and a dot for each other.
+data Series { cycles: List<Ran>, marks: Text }
+
+fn Lab.series(self) -> List<Series> {
+  compared = @cycles.filter(cycle => cycle.is_sound and not cycle.is_excluded)
+  compared.group_by(cycle => cycle.speed).map((_, cycles) => {
+    baseline = Int(cycles[0].capacity)
+    marks = cycles.map(cycle => if Int(cycle.capacity) >= baseline + 2 { "L" } else { "." })
+    Series { cycles, marks: marks.join("") }
+  })
+}
+
+fn Series.end_of_life(self, run: Run) -> Int? {
+  @cycles[try @marks.find_bytes("L".repeat(run))].number
+}
+
+fn Series.latest(self) -> Int { @cycles[@cycles.size - 1].number }
+
+fn Lab.column(self, query: Query, key: Str) -> List<Int?> {
+  rows(@state, query).map(row => " {row}".cut_text(" {key}=").1?.cut(' ').0.to_int())
+}
+
+fn Lab.check_reports(self) {
+  all = @series()
+  expect @column(:fade("a"), "baseline") == all.map(one => some(one.cycles[0].number))
+  expect @column(:fade("a"), "eol_cycle") == all.map(one => one.end_of_life(@eol_run))
+  expect @column(:fade("a"), "low_run") == all.map(one => one.marks.cut_last('.').1?.size)
+
+  chosen = all.filter(one => @eol_c is none or @eol_c == one.cycles[0].speed)
+  expect @column(:cells(none), "eol_cycle")
+    == [chosen.filter_map(one => one.end_of_life(@eol_run)).min()]
+  expect @column(:cells(none), "baseline") == [chosen.max_by(one => one.latest())?.cycles[0].number]
+  expect @column(:cells(none), "excluded") == [some(@cycles.count(cycle => cycle.is_excluded))]
+  expect @column(:sisters("a", none), "cycle").filter_map(number => number).first()
+    == all.map(one => one.latest()).max()
+}
+
+type Actions = List<Action> where it.size <= 30
+
+test "reports agree with the model, and exclusions that are taken back leave no trace" (
+  eol_run: Run,
+  actions: Actions,
+) {
+  var lab = Lab()
+  start: List<Action> = [:set(eol_run, none), :cycle(:large, 1, 1), :cycle(:large, 2, 1)]
+  for action in start + actions {
+    lab.perform(action)
+    lab.check_reports()
+  }
+
+  lab.state.set_exclusion("a", Span { first: 1, last: lab.cycles.size }, none)
+  queries: List<Query> = [
+    :setup("a"),
+    :steps("a"),
+    :cycles("a", 0),
+    :fade("a"),
+    :cells(none),
+    :sisters("a", none),
+  ]
+  for query in queries { expect rows(lab.state, query) == rows(lab.untouched, query) }
+}
