@@ -165,7 +165,9 @@ pub fn State.excluded(self, name: Name) -> Exclusions { @exclusions.get(name) el
 pub fn State.set_exclusion(edit self, name: Name, span: Span, reason: Reason?) {
   claim @differs_only_in_exclusions(old self)
 
-  numbers = @cycles(name).map(cycle => cycle.number)
+  // Other changes wait for this one, so it doesn't read the cell's whole past.
+  past_ends = [span.first, span.last].filter_map(number => @past_cycles.get((name, number)))
+  numbers = @cell(name).all_cycles(past_ends).map(cycle => cycle.number)
   if not numbers.has(span.first) or not numbers.has(span.last) { fail Rejection.no_such_cycle }
   @put_exclusion(name, span, reason)
 }
