@@ -195,7 +195,12 @@ fn begins_low_run(comparisons: [Comparison], setup: Setup) -> Bool {
   claim result == is_start_of_wear(comparisons, setup)
 
   var length = 0
-  for each in comparisons {
+  for done, each in comparisons {
+    spec series = comparisons[..done].filter(one => one.baseline == comparisons[0].baseline)
+
+    invariant length == series.size and length < setup.end_of_life_run
+    invariant every one in series { one.has_worn_out(setup) }
+
     if each.baseline != comparisons[0].baseline { continue }
     if not each.is_below(setup.end_of_life_percent) { return false }
     length += 1
@@ -242,9 +247,26 @@ pub proof fn wear_is_noticed(
 
   if compare(cycles, setup, excluded) returns comparisons {
     prove comparisons[0].baseline == first
-    prove every offset, faded in run { comparisons[index + offset].cycle == faded }
-    prove every offset in 0..run.size { comparisons[index + offset].baseline == first }
+    prove every at in index..index + run.size {
+      comparisons[at].baseline == first and comparisons[at].has_worn_out(setup)
+    } by {
+      prove comparisons[at].cycle == run[at - index]
+      prove first.ran_like(comparisons[at].cycle)
+      prove at == 0 or baseline_among(comparisons[..at], comparisons[at].cycle) == first
+    }
+
+    unbroken_run_is_wear(comparisons[index..], setup)
   }
+}
+
+proof fn unbroken_run_is_wear(comparisons: [Comparison], setup: Setup) {
+  require setup.end_of_life_run <= comparisons.size
+  require every index in 0..setup.end_of_life_run {
+    comparisons[index].baseline == comparisons[0].baseline
+      and comparisons[index].has_worn_out(setup)
+  }
+
+  claim is_start_of_wear(comparisons, setup)
 }
 
 fn Comparison.is_below(self, percent: Int) -> Bool {
