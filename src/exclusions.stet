@@ -50,6 +50,15 @@ pub fn Exclusions.set(edit self, span: Span, reason: Reason?) {
   @in_order = kept + @in_order.filter_map(each => each.part_after(span.last))
 }
 
+// Exclusions that have all been taken back leave no trace.
+pub proof fn nothing_is_left(excluded: Exclusions) {
+  require every number: Int { not excluded.has(number) }
+
+  claim excluded == Exclusions()
+
+  prove if excluded.in_order.first() is some(each) { excluded.has(each.span.first) }
+}
+
 fn Exclusion.part_before(self, number: Int) -> Exclusion? {
   if @span.first >= number { return none }
   Exclusion { ..self, span: Span { first: @span.first, last: min(@span.last, number - 1) } }

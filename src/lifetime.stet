@@ -1,6 +1,7 @@
 // Joins the other modules' claims into one about a cell's whole life, whatever the clients send.
 // The server doesn't run any of this.
 import ./cycles { Cycle }
+import ./exclusions { Exclusions }
 import ./fade { Comparison, Measurement }
 import ./history { History }
 import ./protocol { Command }
@@ -14,7 +15,14 @@ pub type Request = command(Command) | reading(channel: Name, reading: Reading)
 
 // What the server has for a cell, beside the readings that it confirmed for it.
 pub data Listing { cycles: List<Cycle>, history: ProofOnly<History> }
-pub data Verdict { worn: Comparison, setup: Setup, history: ProofOnly<History> }
+
+pub data Verdict {
+  worn: Comparison,
+  comparisons: List<Comparison>,  // all those that it was chosen from
+  setup: Setup,
+  excluded: Exclusions,
+  history: ProofOnly<History>,
+}
 
 // Finds a cell's cycles as each report does, once a new server has had these requests.
 pub fn cycles_after(requests: [(Request, Moment)], name: Name) -> Listing {
@@ -31,16 +39,32 @@ pub fn cycles_after(requests: [(Request, Moment)], name: Name) -> Listing {
 // Finds a cell's end of life as CELLS does, once a new server has had these requests.
 pub fn end_of_life_after(requests: [(Request, Moment)], name: Name) -> Verdict? {
   // An interrupted discharge never shows wear, either as the low cycle or as the baseline.
-  claim if result is some(Verdict { worn, setup, history: seen }) {
+  claim if result is some(Verdict { worn, setup, history: seen, .. }) {
     seen.shows_whole_discharge(worn.cycle, setup)
       and seen.shows_whole_discharge(worn.baseline, setup)
+  }
+
+  // It rests on a whole run, in which no cycle is interrupted or excluded, and nor is the baseline.
+  claim if result is some(Verdict { worn, comparisons, setup, .. }) {
+    any index in 0..comparisons.size {
+      comparisons[index] == worn and fade.is_start_of_wear(comparisons[index..], setup)
+    }
+  }
+
+  claim if result is some(Verdict { comparisons, setup, excluded, history: seen, .. }) {
+    every each in comparisons {
+      seen.shows_whole_discharge(each.cycle, setup)
+        and not excluded.has(each.cycle.number)
+        and not excluded.has(each.baseline.number)
+    }
   }
 
   (state, life) = follow(name, requests)
   spec seen = life.history
   setup = try state.cells.get(name)?.setup
   cycles = state.cycles(name) catch _ { return none }
-  comparisons = fade.deciding(fade.compare(cycles, setup, state.excluded(name)), setup)
+  excluded = state.excluded(name)
+  comparisons = fade.deciding(fade.compare(cycles, setup, excluded), setup)
   worn = try fade.end_of_life(comparisons, setup)
   prove every cycle in cycles {
     every measured: Measurement {
@@ -50,7 +74,7 @@ pub fn end_of_life_after(requests: [(Request, Moment)], name: Name) -> Verdict? 
     history.whole_discharge_is_shown(seen, cycle, measured, setup)
   }
 
-  Verdict { worn, setup, history: proof_only(seen) }
+  Verdict { worn, comparisons, setup, excluded, history: proof_only(seen) }
 }
 
 pub data Reply { refusal: Rejection?, life: ProofOnly<Life> }

@@ -128,6 +128,7 @@ pub fn State.cycles(self, name: Name) -> List<Cycle> {
 
 pub fn State.add_cell(edit self, name: Name, setup: Setup) {
   claim if (old self).is_valid() { @is_valid() }
+  claim identical(@exclusions, old @exclusions)
   claim identical(@stays, old @stays)
   claim if succeeds { @setup_of(name) == setup }
   claim @has_setups_of(old self, except: name)
@@ -139,6 +140,7 @@ pub fn State.add_cell(edit self, name: Name, setup: Setup) {
 
 pub fn State.change_setup(edit self, name: Name, words: [Text]) {
   claim if (old self).is_valid() { @is_valid() }
+  claim identical(@exclusions, old @exclusions)
   claim identical(@stays, old @stays)
   claim @has_setups_of(old self, except: name)
   claim if (old self).setup_of(name) is some(before) and before.changed_by(words) returns after {
@@ -164,6 +166,17 @@ pub fn State.excluded(self, name: Name) -> Exclusions { @exclusions.get(name) el
 // Excludes a span of a cell's cycles, or takes their exclusions back if there's no reason.
 pub fn State.set_exclusion(edit self, name: Name, span: Span, reason: Reason?) {
   claim @differs_only_in_exclusions(old self)
+  claim if fails { identical(self, old self) }
+  claim if succeeds {
+    every cell: Name, number: Int {
+      @reason_for(cell, number)
+        == if cell == name and span.first <= number <= span.last {
+          reason
+        } else {
+          (old self).reason_for(cell, number)
+        }
+    }
+  }
 
   // Other changes wait for this one, so it doesn't read the cell's whole past.
   past_ends = [span.first, span.last].filter_map(number => @past_cycles.get((name, number)))
@@ -175,11 +188,33 @@ pub fn State.set_exclusion(edit self, name: Name, span: Span, reason: Reason?) {
 // Returns each of the group's cells in order, with the cycles that the incident has excluded.
 pub fn State.record_incident(edit self, group: Name, incident: Incident) -> List<(Name, Span?)> {
   claim @differs_only_in_exclusions(old self)
+  claim if fails { identical(self, old self) }
+
+  // It excludes just what it reports.
+  claim if succeeds {
+    every cell: Name, number: Int {
+      @reason_for(cell, number)
+        == if is_among(result, cell, number) {
+          some(incident.reason)
+        } else {
+          (old self).reason_for(cell, number)
+        }
+    }
+  }
 
   names = @names_in(group)
   if names.is_empty() { fail Rejection.no_such_group }
   overlaps = names.map(name => (name, incident.span_of(@cycles(name))))
-  for (name, overlap) in overlaps {
+  for done, (name, overlap) in overlaps {
+    invariant every cell: Name, number: Int {
+      @reason_for(cell, number)
+        == if is_among(overlaps[..done], cell, number) {
+          some(incident.reason)
+        } else {
+          (old self).reason_for(cell, number)
+        }
+    }
+
     if overlap is some(span) { @put_exclusion(name, span, incident.reason) }
   }
 
@@ -190,6 +225,14 @@ fn State.put_exclusion(edit self, name: Name, span: Span, reason: Reason?) {
   var excluded = @excluded(name)
   excluded.set(span, reason)
   @exclusions.put(name, excluded)
+}
+
+spec fn State.reason_for(self, name: Name, number: Int) -> Reason? {
+  @exclusions.row(name)?.reason_for(number)
+}
+
+spec fn is_among(spans: [(Name, Span?)], name: Name, number: Int) -> Bool {
+  spans.any(each => each.0 == name and each.1 is some(span) and span.first <= number <= span.last)
 }
 
 spec fn State.differs_only_in_exclusions(self, other: State) -> Bool {
@@ -212,6 +255,7 @@ pub fn State.mount(
   claim if (old self).is_valid() and succeeds { @has_moved(old self, name, channel, result) }
   claim if succeeds and requested is some(at) { result == at }
   claim if (old self).is_valid() { @is_valid() }
+  claim identical(@exclusions, old @exclusions)
 
   // A move without a time is only refused for an unknown cell, or a channel that holds one.
   claim if (old self).is_valid() and requested is none {
@@ -238,6 +282,7 @@ pub fn State.unmount(edit self, name: Name, requested: Moment?, now: Moment) -> 
   claim if (old self).is_valid() and succeeds { @has_moved(old self, name, none, result) }
   claim if succeeds and requested is some(at) { result == at }
   claim if (old self).is_valid() { @is_valid() }
+  claim identical(@exclusions, old @exclusions)
   claim if requested is none { succeeds == ((old @cells).row(name)?.channel is not none) }
 
   var cell = @cell(name)
@@ -324,6 +369,7 @@ fn State.end_stay(edit self, cell: Cell, at: Moment) {
 // Gives a reading to the cell that was on the channel when it was taken, which may have left since.
 pub fn State.record(edit self, channel: Name, reading: Reading, now: Moment) {
   claim if (old self).is_valid() { @is_valid() }
+  claim identical(@exclusions, old @exclusions)
   claim @has_setups_of(old self, except: none)
 
   // No cell is moved.
