@@ -114,8 +114,8 @@ Only sound cycles that aren't excluded are compared. After formation, each is co
 Both settings apply to all past cycles.
 
 ## What's proved
-The server doesn't keep readings, so src/history.stet says what a cell's readings have shown, for proofs alone. src/lifetime.stet then proves these for a new server and any sequence of `CELL`, `SET`, `MOUNT`, `UNMOUNT` and `READING`:
-- **An interrupted discharge never shows wear.** Of both the cycle at which a cell wears out and its baseline, the cell's readings show that:
+The server doesn't keep readings, so src/history.stet says what a cell's readings have shown, for proofs alone. src/lifetime.stet then proves these for a new server and any sequence of `CELL`, `SET`, `MOUNT`, `UNMOUNT`, `READING`, `EXCLUDE`, `INCLUDE` and `INCIDENT`:
+- **An interrupted discharge never shows wear.** An end of life rests on `eol_run` compared cycles in a row, all below the threshold of one baseline. Neither they nor the baseline are excluded, and of each, the cell's readings show that:
   - there was no gap and no move from the end of the charge until a reading showed that the discharge had stopped
   - no pause in the discharge was longer than a pulse
   - the charge's last reading had reached the upper limit, and the discharge's the lower
@@ -131,8 +131,9 @@ These are proved of each call:
 - **Channels.** Every change that the server can save leaves at most one cell on a channel, and a cell on at most one channel, at every time. A move changes just where that cell is from then on. It changes no cell's cycles, and is never dated at or before the moved cell's last reading. Without a time, it's only refused for an unknown cell, an occupied channel, or an `UNMOUNT` of a cell that isn't mounted.
 - **Readings.** A reading only changes the cell that was on that channel at that time, and only if it has no reading as late. Such a reading is always counted, unless it's over 5 minutes ahead. A refused reading or move changes nothing.
 - **Settings.** A new cell's `hold_c` and `gap_s` are the ones that its `CELL` states. A cell has the settings that it was registered with, until a `SET` for that cell changes them.
-- **Fade.** A cycle is sound just when its record has none of the flaws above. Every sound cycle after formation is compared, and no other is. Each gets the earliest baseline whose rates are within 5% of its own, and is its own baseline only if there's none. The end of life is the first comparison that's below the threshold. So a sound cycle that's below the threshold at the first baseline's rates always gives an end of life.
-- **Sisters.** Any two cells in a set have the same limits, and sound cycles whose charge and discharge C-rates are both within 5%. Each cell that's sorted is in just one set, and is only kept out of an earlier one by a member that ran differently.
+- **Exclusions.** An `EXCLUDE` or an `INCLUDE` that's accepted sets or clears the reasons of just that cell's cycles in that range. An `INCIDENT` excludes just the ranges that it reports. They change nothing else, nothing at all if they're refused, and no other request changes an exclusion. Once a cell's are all taken back, they're the same as a new cell's.
+- **Fade.** A cycle is sound just when its record has none of the flaws above. Every sound cycle after formation that isn't excluded is compared, and no other is. Each gets the earliest baseline whose rates are within 5% of its own, and is its own baseline only if there's none. With `eol_c`, the series that decide are just those whose baseline's discharge is within 5% of it. The end of life is the first comparison that begins a run of `eol_run` low ones in its series. So without `eol_c`, that many compared cycles in a row that are below the threshold at the first baseline's rates always give an end of life. `low_run` counts back to the latest cycle of a series that isn't low.
+- **Sisters.** An excluded cycle gives no capacity for a mean. Any two cells in a set have the same limits, and sound cycles whose charge and discharge C-rates are both within 5%. Each cell that's sorted is in just one set, and is only kept out of an earlier one by a member that ran differently.
 
 ### Where the proofs stop
 They begin once a request has been parsed and passed to src/state.stet, and end before a reply or a report is put together. The one about `hold_c` and `gap_s` begins with a `CELL`'s words. Splitting its line, reading a number and passing the settings on are only tested. They take the store's word for its tables, and say nothing of a call that panics. Nothing checks the rules about channels or readings against data that's already on disk. A cycle that was saved without its `surge` and `guessed_half_ms` is never `sparse`, and only its legs' last readings are checked for a pulse. The proofs know only what readings show, so the limits above apply to them too. The claims share the code's conversions from a cell's mass and nominal capacity to its rest current, its hold current and its 1% limit on pulses.
@@ -140,14 +141,16 @@ They begin once a request has been parsed and passed to src/state.stet, and end 
 Two rules are checked at every change, and nothing is saved if one is broken: a past cycle's measurements never change, and a cycle number never goes back.
 
 The rest is only tested:
-- the protocol, and that each report passes the right cell, group and cycle to the proved code and prints its answer
-- that a cell's cycles are listed once each and in order, which "earliest" and "first" rely on
+- the protocol, and that each report passes the right cell, group, cycle, series and exclusions to the proved code and prints its answer
+- that a cell's cycles are listed once each and in order, which "earliest", "first" and "in a row" rely on
 - that a record shows no gap or pause that didn't happen, and so that a good cycle's readings make a sound record
 - that a rate is the *highest* current held, the totals behind `pulsed`, `varied` and `sparse`, and which flaw is named
-- that a move with a time is only refused for good cause
+- that a move with a time is only refused for good cause, and when a range gets `no_such_cycle`
+- which cells and cycles an incident overlaps, and that it's saved for all of them or none
+- that answers are as if exclusions had never been made, once they're taken back, whatever arrived in between
 - that one dropout can't wear out a cell that still has its nominal capacity, at the default threshold
 - efficiency, retention, the figures per gram and the sisters' statistics
-- that confirmed readings and moves survive a crash, and that `old` and `late` are still told apart after one
+- that confirmed readings, moves and exclusions survive a crash, and that `old` and `late` are still told apart after one
 - that a cell from an older build keeps its settings and cycles, and that none of its counted readings is `late`.
 
 test/lab.py runs 48 noisy channels against the built server. With 60 channels and 1,500 cycles each, it took 23 million readings in about a minute.
