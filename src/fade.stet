@@ -252,7 +252,6 @@ pub proof fn wear_is_noticed(
     } by {
       prove comparisons[at].cycle == run[at - index]
       prove first.ran_like(comparisons[at].cycle)
-      prove at == 0 or baseline_among(comparisons[..at], comparisons[at].cycle) == first
     }
 
     unbroken_run_is_wear(comparisons[index..], setup)
