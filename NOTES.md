@@ -17,6 +17,8 @@ None.
 11. Once a cell's exclusions are all taken back, every answer is as if they'd never been made, whatever arrived in between.
 12. Every end of life rests on `eol_run` sound cycles in a row, all below the threshold of one baseline.
 13. An incident is saved for all of its group's cells, or for none.
+14. An end of life is never at a cycle before its own baseline.
+15. Once `baseline_cycle` is `-` again, every answer is as if it had never been set.
 
 ## Other rules
 - A pulse lasts up to 60 seconds, unless the cell's `pulse_s` says otherwise.
@@ -26,6 +28,11 @@ None.
 - Each pair of charge and discharge rates has its own baseline, and a cell is worn out at the first cycle that begins a run of `eol_run` low ones at any of the rates that `eol_c` allows.
 - `eol_at` is when the first cycle of that run ended. A later recovery sets `low_run` back to 0, but doesn't withdraw the end of life.
 - `eol_c` is kept to six places, like the other C-rates, so one that rounds to 0 is invalid.
+- Rules 2, 4 and 10 outrank `baseline_cycle`. While the cycle that it names is flawed or excluded, answers are as with `-`, and no neighbor stands in for it. Cycles at other rates aren't measured against it.
+- A cycle whose rates match both the named cycle and an earlier baseline is measured against the named one.
+- A cycle that's measured against the named one is no longer a baseline for others. So with cycles at 2.0, 2.1 and 1.92 mA and `baseline_cycle=2`, the third is a new baseline, though with `-` it's compared with the first.
+- An end of life that's shown before the named cycle has run can be withdrawn once it has. One at other rates stays, even if it's before the named cycle.
+- A `CELL` or `SET` is checked against `formation` once all its words are read, and after `lower_v` is checked against `upper_v`.
 - An excluded cycle still counts as one of the `formation` cycles. One that's also flawed is in both of CELLS' counts.
 - `INCLUDE` gets `OK` even if nothing in its range was excluded.
 - `EXCLUDE`, `INCLUDE` and `INCIDENT` check their words from left to right, and only then look for the cell, the cycles or the group.
