@@ -77,6 +77,7 @@ The other errors are `vacant` (no cell was on the channel), `future` (over 5 min
 | `eol_run` | 1 | How many cycles in a row have to be below that threshold, from 1 to 100. |
 | `eol_c` | `-` | The discharge C-rate that decides CELLS' retention and end of life, above 0 and up to 1,000, or `-` for all rates. |
 | `formation` | 0 | How many cycles to leave out before taking a baseline. |
+| `baseline_cycle` | `-` | The cycle to measure retention against, from 1 to 1,000,000 and above `formation`, or `-` for the first at each pair of rates. |
 | `margin_v` | 0.02 | How near to a limit counts as reaching it. Raise it if a channel doesn't log the last point of a step. |
 | `pulse_s` | 60 | A current whose readings span no more than this is a pulse. Set it somewhat above your longest. |
 | `rest_c` | 0.005 | A current up to this C-rate is a rest. Keep it below your slowest current, including the end of a hold. |

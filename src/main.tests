@@ -564,7 +564,7 @@ test "a cell that an older build saved keeps its defaults and its cycles, and ta
   with_older_data(() => {
     expect ask("SETUP a\nCYCLES a") == """
       OK 1
-      group=a mass_mg=10 nominal_mah_g=200 lower_v=3 upper_v=4.3 margin_v=0.02 hold_c=- rest_c=0.002 pulse_s=60 gap_s=900 eol_pct=80 formation=0 eol_run=1 eol_c=-
+      group=a mass_mg=10 nominal_mah_g=200 lower_v=3 upper_v=4.3 margin_v=0.02 hold_c=- rest_c=0.002 pulse_s=60 gap_s=900 eol_pct=80 formation=0 eol_run=1 eol_c=- baseline_cycle=-
       OK 1
       cycle=1 from=1970-01-01T00:00:00.000Z charge_c=1.000 discharge_c=1.000 charge_mah_g=50.028 discharge_mah_g=50.056 discharge_mah=0.500556 efficiency_pct=100.056 retention_pct=100.00 baseline=1 pulses=0 flaw=- excluded=-
       """
@@ -824,7 +824,7 @@ test "a cell that an older build saved can be given exclusions and the new setti
     power_loss()
     start([])
     expect send("later", "CELLS").ends_with(" baseline=- excluded=1")
-    expect send("later", "SETUP a").ends_with(" eol_run=100 eol_c=0.5")
+    expect send("later", "SETUP a").ends_with(" eol_run=100 eol_c=0.5 baseline_cycle=-")
   })
 }
 
@@ -849,6 +849,41 @@ test "a mistaken choice of what counts is refused, and changes nothing" {
     }
 
     expect ask("CELLS").ends_with(" excluded=0")
-    expect ask("SETUP a").ends_with(" formation=0 eol_run=1 eol_c=-")
+    expect ask("SETUP a").ends_with(" formation=0 eol_run=1 eol_c=- baseline_cycle=-")
+  })
+}
+
+// ## Naming the baseline
+
+test "a baseline cycle is refused unless it's a whole number after formation" {
+  with_server(() => {
+    refusal = "ERR invalid baseline_cycle"
+    run_cell("a", [], "formation=2")
+    for value in ["0", "2", "2.5", "x", "1000001"] {
+      expect ask("SET a baseline_cycle={value}") == refusal
+    }
+
+    expect ask("SETUP a").ends_with(" formation=2 eol_run=1 eol_c=- baseline_cycle=-")
+    expect ask("SET a baseline_cycle=3") == "OK"
+    expect ask("SET a formation=3") == refusal
+    expect ask("SETUP a").ends_with(" formation=2 eol_run=1 eol_c=- baseline_cycle=3")
+    expect ask("SET a formation=3 baseline_cycle=4") == "OK"
+    expect ask("SETUP a").ends_with(" formation=3 eol_run=1 eol_c=- baseline_cycle=4")
+
+    expect ask("CELL b {coin_cell} baseline_cycle=1 formation=1") == refusal
+    expect ask("SETUP b") == "ERR no_such_cell"
+  })
+}
+
+test "two researchers at once can't leave the baseline cycle within formation" {
+  with_server(() => {
+    run_cell("a", [])
+    lines = ["SET a baseline_cycle=3", "SET a formation=3"]
+    replies = simulate(only: [], () => tasks.map(lines, line => send(line, line)))
+    expect replies.sorted() == ["ERR invalid baseline_cycle", "OK"]
+
+    (formation, named) = if replies[0] == "OK" { ("0", "3") } else { ("3", "-") }
+    expect ask("SETUP a")
+      .ends_with(" formation={formation} eol_run=1 eol_c=- baseline_cycle={named}")
   })
 }

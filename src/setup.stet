@@ -17,6 +17,7 @@ pub type PositiveCRate = CRate where it > 0
 pub type Margin = Volts where 0 <= it <= 1
 pub type Percent = Int where 1 <= it <= 100
 pub type RunLength = Int where 1 <= it <= 100
+pub type BaselineCycle = Int where 1 <= it <= 1_000_000
 pub type WholeSeconds = Int where 1 <= it <= 86_400
 
 pub data Setup {
@@ -36,6 +37,9 @@ pub data Setup {
 
   // The discharge rate that decides whether the cell has worn out, or none if any rate may.
   end_of_life_rate: PositiveCRate? = none,
+
+  // The cycle to measure retention against, or none to take the first at each pair of rates.
+  baseline_cycle: BaselineCycle? = none,
 }
 
 // The longest that a pulse can be.
@@ -86,6 +90,7 @@ pub fn parse(cell: Name, words: [Text]) -> Setup {
 
 pub fn Setup.changed_by(self, words: [Text]) -> Setup {
   claim if succeeds { words.all(word => result.keeps_hold_or_gap(word)) }
+  claim if succeeds and result.baseline_cycle is some(number) { number > result.formation }
 
   var changed = copy self
   var seen = Set<Text>()
@@ -100,6 +105,10 @@ pub fn Setup.changed_by(self, words: [Text]) -> Setup {
   }
 
   if changed.lower >= changed.upper { fail Rejection.invalid("lower_v") }
+  if changed.baseline_cycle is some(number) and number <= changed.formation {
+    fail Rejection.invalid("baseline_cycle")
+  }
+
   changed
 }
 
@@ -141,6 +150,8 @@ fn Setup.with_value(self, key: Str, value: Str) -> Setup? {
     "eol_run" => setup.end_of_life_run = try RunLength.of(try value.to_int())
     "eol_c" if value == "-" => setup.end_of_life_rate = none
     "eol_c" => setup.end_of_life_rate = try PositiveCRate.of(try parse_decimal<Multiple>(value))
+    "baseline_cycle" if value == "-" => setup.baseline_cycle = none
+    "baseline_cycle" => setup.baseline_cycle = try BaselineCycle.of(try value.to_int())
     else => return none
   }
 
@@ -164,6 +175,7 @@ pub fn Setup.words(self) -> List<Text> {
     "formation={@formation}",
     "eol_run={@end_of_life_run}",
     "eol_c={@end_of_life_rate.map(rate => short(rate)) else "-"}",
+    "baseline_cycle={@baseline_cycle.map(number => "{number}") else "-"}",
   ]
 }
 

@@ -36,6 +36,31 @@ test "the rate that decides is above 0 and up to 1,000, or a dash" {
   expect parse_line("{required} eol_c={value}") fails :invalid("eol_c")
 }
 
+test "the baseline cycle is from 1 to 1,000,000, or a dash" {
+  for number in [1, 1_000_000] {
+    named = parse_line("{required} baseline_cycle={number}")
+    expect named.baseline_cycle == number
+    expect named.changed_by(["baseline_cycle=-"]) == parse_line(required)
+  }
+
+  value = each("0", "-1", "1000001", "2.5", "1e3", "x", "", "3 baseline_cycle=3")
+  expect parse_line("{required} baseline_cycle={value}") fails :invalid("baseline_cycle")
+}
+
+test "the baseline cycle has to end up after formation, whichever word comes first" {
+  clash = each("formation=3 baseline_cycle=3", "baseline_cycle=2 formation=3")
+  expect parse_line("{required} {clash}") fails :invalid("baseline_cycle")
+
+  named = parse_line("{required} formation=2 baseline_cycle=3")
+  expect named.changed_by(["baseline_cycle=1", "formation=0"]).baseline_cycle == 1
+  expect named.changed_by(["formation=9", "baseline_cycle=-"]).formation == 9
+}
+
 test "a setup reads back from its words" (setup: Setup) {
-  if setup.lower < setup.upper { expect parse("a", setup.words()) == setup }
+  if setup.lower >= setup.upper { return }
+  if setup.baseline_cycle is some(number) and number <= setup.formation {
+    expect parse("a", setup.words()) fails :invalid("baseline_cycle")
+  } else {
+    expect parse("a", setup.words()) == setup
+  }
 }
