@@ -49,7 +49,7 @@ A name has up to 64 letters, digits, `_`, `-` or `.`. A time is in seconds since
 | `INCIDENT group from to reason` | Excludes each of the group's cycles that overlaps that time. It replies as a query does, with a row such as `cell=a first=2 last=3` for each cell. |
 | `CELLS [group]` | Where each cell is, what it's doing, its latest retention and the baseline of that, the cycle and time at which it wore out, and how many cycles are flawed and excluded. |
 | `CYCLES cell [first]` | Each cycle's rates, capacities, efficiency, retention, flaw and reason for exclusion, for up to 10,000 cycles from `first`. |
-| `FADE cell` | For each pair of rates: the baseline, the latest cycle, the loss per cycle, the end of life, and `low_run`, which is how many of its latest cycles in a row are below the threshold. |
+| `FADE cell` | For each pair of rates, in order of their baselines' numbers: the baseline, the latest cycle, the loss per cycle, the end of life, and `low_run`, which is how many of its latest cycles in a row are below the threshold. |
 | `SISTERS group [cycle]` | Each cell's distance from the mean of the sisters that ran that cycle at the same C-rates and limits. By default it's the latest cycle that's sound and not excluded in the most cells. |
 | `STEPS cell` | The last 200 charges, rests, discharges, pulses and gaps, and the step that's under way. |
 | `SETUP cell` | Its settings. |
@@ -104,15 +104,16 @@ A cycle is a charge and the discharge after it. Pulses between steps are counted
 | `stored` | The discharge began over 24 hours after the charge. |
 | `sparse` | Readings were so far apart as the discharge began or stopped that it could be out by over 10% of the nominal capacity. At 1C, that's 12 minutes in all. |
 
-Only sound cycles that aren't excluded are compared. After formation, each is compared with the earliest *baseline* whose charge and discharge rates are both within 5% of its own. If there's none, it becomes a baseline itself. A baseline and the cycles that are compared with it are a *series*. A series wears out once `eol_run` of them in a row are below `eol_pct` of the baseline, and its end of life is the first cycle of the first such run. A cell's is the lowest-numbered of those. The best time to move a cell is in the rest after a discharge, which spoils no cycle.
+Only sound cycles that aren't excluded are compared. After formation, and unless `baseline_cycle` says otherwise, each is compared with the earliest *baseline* whose charge and discharge rates are both within 5% of its own. If there's none, it becomes a baseline itself. A baseline and the cycles that are compared with it are a *series*. A series wears out once `eol_run` of them in a row are below `eol_pct` of the baseline, and its end of life is the first cycle of the first such run. A cell's is the lowest-numbered of those. The best time to move a cell is in the rest after a discharge, which spoils no cycle.
 
 ### Choosing what counts
 - **To leave cycles out,** send `EXCLUDE a1 111 112 cold`. An excluded cycle keeps its number, rates, capacities, efficiency and flaw. It has no retention, is never a baseline, and is in no set of sisters. It may be flawed or unfinished, and stays excluded until an `INCLUDE`.
 - **When a chamber fails,** sisters are at different cycles, so give `INCIDENT` the times. A cycle lasts from its `from` until its discharge's last reading, or its charge's if it has no discharge, and touching at one instant is overlapping. It's saved for all the cells or none. It acts once, on the readings counted so far, so **repeat it after a backlog,** or if it wasn't over when you sent it.
 - **To see through scatter,** raise `eol_run`. Flawed cycles, excluded cycles and other series' cycles neither count toward a run nor break it.
 - **To ignore checks at other rates,** set `eol_c`. CELLS then only uses the series whose baseline's discharge rate is within 5% of it, and shows dashes if there's none. FADE still shows every series, each with its own end of life.
+- **To measure against a later cycle,** such as a cathode's peak, set `baseline_cycle`. That cycle is then the baseline of every compared cycle whose rates are within 5% of its own, earlier or later. An earlier one shows its retention and counts in FADE's `cycles`, but is never part of a low run. Cycles at other rates get their baselines among themselves, as above. While the named cycle hasn't run, is flawed or is excluded, answers are as with `-`, so check a row's `baseline`. Naming a cycle that had already faded hides that fade.
 
-Both settings apply to all past cycles.
+These settings apply to all past cycles.
 
 ## What's proved
 The server doesn't keep readings, so src/history.stet says what a cell's readings have shown, for proofs alone. src/lifetime.stet then proves these for a new server and any sequence of `CELL`, `SET`, `MOUNT`, `UNMOUNT`, `READING`, `EXCLUDE`, `INCLUDE` and `INCIDENT`:

@@ -1,4 +1,4 @@
-// Compares each sound cycle with the first that ran at the same rates.
+// Compares each sound cycle with a baseline that ran at the same rates.
 import ./cycles { Cycle }
 import ./exclusions { Exclusions }
 import ./quality
@@ -98,8 +98,24 @@ spec fn baseline_among(comparisons: [Comparison], cycle: Measurement) -> Measure
   comparisons.first_where(each => each.baseline.ran_like(cycle))?.baseline
 }
 
-// Returns a comparison for each sound cycle after formation that isn't excluded, in order. A cycle
-// whose rates match no earlier baseline becomes one, and is compared with itself.
+// The cycle that `baseline_cycle` names, if it's one of those that are compared.
+spec fn named_among(comparisons: [Comparison], setup: Setup) -> Measurement? {
+  comparisons.first_where(each => each.cycle.number == setup.baseline_cycle)?.cycle
+}
+
+// What a cycle has to be compared with. It's only its own baseline if no other would do.
+spec fn baseline_for(
+  cycle: Measurement,
+  named: Measurement?,
+  earlier: [Comparison],
+) -> Measurement {
+  if named is some(baseline) and baseline.ran_like(cycle) { return baseline }
+  baseline_among(earlier, cycle) else cycle
+}
+
+// Returns a comparison for each sound cycle after formation that isn't excluded, in order. If one
+// of them is named, it's the baseline of all that ran at its rates. Any other cycle whose rates
+// match no earlier baseline becomes one, and is compared with itself.
 pub fn compare(cycles: [Cycle], setup: Setup, excluded: Exclusions) -> List<Comparison> {
   claim every comparison in result { comparison.is_fair(cycles, setup) }
   claim every each in result {
@@ -111,27 +127,30 @@ pub fn compare(cycles: [Cycle], setup: Setup, excluded: Exclusions) -> List<Comp
   claim result.size == wanted.size
   claim every index, cycle in wanted { result[index].cycle.is_of_whole(cycle, setup) }
 
-  // A cycle is only its own baseline if no earlier baseline would do.
   claim every index, each in result {
-    each.baseline == (baseline_among(result[..index], each.cycle) else each.cycle)
+    each.baseline == baseline_for(each.cycle, named_among(result, setup), result[..index])
   }
 
-  var baselines = List<Measurement>(), comparisons = List<Comparison>()
-  for done, cycle in cycles {
-    spec so_far = comparable(cycles[..done], setup, excluded)
+  measurements = cycles.filter_map(cycle => {
+    if cycle.number > setup.formation { measure(cycle, setup, excluded) } else { none }
+  })
 
-    invariant comparisons.size == so_far.size
-    invariant every index, each in so_far { comparisons[index].cycle.is_of_whole(each, setup) }
+  // The named cycle is tried first, even for the cycles before it.
+  named = measurements.first_where(each => each.number == setup.baseline_cycle)
+  var baselines = List<Measurement>(), comparisons = List<Comparison>()
+  if named is some(baseline) { baselines.push(baseline) }
+  for done, measured in measurements {
+    invariant comparisons.size == done
     invariant every index, each in comparisons {
-      each.baseline == (baseline_among(comparisons[..index], each.cycle) else each.cycle)
+      each.cycle == measurements[index]
+        and each.baseline == baseline_for(each.cycle, named, comparisons[..index])
     }
 
     invariant every next: Measurement {
-      baseline_among(comparisons, next) == baselines.first_where(each => each.ran_like(next))
+      baselines.first_where(each => each.ran_like(next))
+        == if named?.ran_like(next) == true { named } else { baseline_among(comparisons, next) }
     }
 
-    if cycle.number <= setup.formation { continue }
-    measured = measure(cycle, setup, excluded) else continue
     if baselines.first_where(baseline => baseline.has_rates_of(measured)) is some(baseline) {
       comparisons.push(Comparison { cycle: measured, baseline })
     } else {
@@ -156,12 +175,13 @@ pub fn deciding(take comparisons: List<Comparison>, setup: Setup) -> List<Compar
 }
 
 spec fn Comparison.has_worn_out(self, setup: Setup) -> Bool {
-  (@baseline.capacity - @cycle.capacity) * 100
-    > @baseline.capacity * (100 - setup.end_of_life_percent)
+  @cycle.number > @baseline.number
+    and (@baseline.capacity - @cycle.capacity) * 100
+      > @baseline.capacity * (100 - setup.end_of_life_percent)
 }
 
-// Whether the first of these comparisons begins a run of `eol_run` that are all below the threshold
-// of its baseline. Those with other baselines are passed over.
+// Whether the first of these comparisons begins a run of `eol_run` that are all after its baseline,
+// and below its threshold. Those with other baselines are passed over.
 pub spec fn is_start_of_wear(comparisons: [Comparison], setup: Setup) -> Bool {
   first = comparisons.first() else return false
   series = comparisons.filter(each => each.baseline == first.baseline)
@@ -202,7 +222,7 @@ fn begins_low_run(comparisons: [Comparison], setup: Setup) -> Bool {
     invariant every one in series { one.has_worn_out(setup) }
 
     if each.baseline != comparisons[0].baseline { continue }
-    if not each.is_below(setup.end_of_life_percent) { return false }
+    if not each.is_low(setup.end_of_life_percent) { return false }
     length += 1
     if length == setup.end_of_life_run { return true }
   }
@@ -210,13 +230,13 @@ fn begins_low_run(comparisons: [Comparison], setup: Setup) -> Bool {
   false
 }
 
-// How many of a series' latest cycles in a row are below the threshold.
+// How many of a series' latest cycles in a row are low.
 pub fn low_run(series: [Comparison], setup: Setup) -> Size {
   claim result <= series.size
   claim every each in series[series.size - result..] { each.has_worn_out(setup) }
   claim if result < series.size { not series[series.size - result - 1].has_worn_out(setup) }
 
-  last_good = series.find_last_where(each => not each.is_below(setup.end_of_life_percent))
+  last_good = series.find_last_where(each => not each.is_low(setup.end_of_life_percent))
   if last_good is some(index) { series.size - index - 1 } else { series.size }
 }
 
@@ -268,8 +288,9 @@ proof fn unbroken_run_is_wear(comparisons: [Comparison], setup: Setup) {
   claim is_start_of_wear(comparisons, setup)
 }
 
-fn Comparison.is_below(self, percent: Int) -> Bool {
-  @cycle.capacity * 100 < @baseline.capacity * percent
+// A cycle before its baseline is never low, since the cell was still gaining.
+fn Comparison.is_low(self, percent: Int) -> Bool {
+  @cycle.number > @baseline.number and @cycle.capacity * 100 < @baseline.capacity * percent
 }
 
 // The capacity as a percentage of the baseline's.

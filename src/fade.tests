@@ -126,6 +126,45 @@ test "a cycle between two baselines gets the earlier, and exactly 5% is the same
   expect bench.comparisons().map(each => each.baseline.number) == [1, 2, 1, 2]
 }
 
+fn Bench.baselines(self) -> List<Int> { @comparisons().map(each => each.baseline.number) }
+
+fn cycled_at(currents: List<Current>, changes: Str) -> Bench {
+  var bench = Bench(changes)
+  for current in currents { bench.cycle(minutes: 60, current) }
+  bench
+}
+
+// Only the cycles after a named baseline can be low.
+expect cycled([40, 40, 60, 48], "baseline_cycle=3").worn_out_at() is none
+expect cycled([40, 40, 60, 47], "baseline_cycle=3").worn_out_at() == (4, 3)
+expect cycled([40, 60], "baseline_cycle=2 eol_pct=100").worn_out_at() is none
+
+// An end of life stands until the named cycle has run.
+expect cycled([60, 40], "baseline_cycle=3").worn_out_at() == (2, 1)
+expect cycled([60, 40, 60], "baseline_cycle=3").worn_out_at() is none
+
+// The named cycle comes before an earlier baseline, but only for cycles within 5% of its rates.
+expect cycled_at([1.899999, 1.9, 2, 1.9, 1.85], "baseline_cycle=3").baselines() == [1, 3, 3, 3, 1]
+
+// A cycle that's measured against it is no baseline for others.
+expect cycled_at([2, 2.1, 1.92], "baseline_cycle=-").baselines() == [1, 1, 1]
+expect cycled_at([2, 2.1, 1.92], "baseline_cycle=2").baselines() == [2, 2, 3]
+
+test "an interrupted discharge isn't a baseline, even if it's named" {
+  var bench = cycled([60], "baseline_cycle=2")
+  bench.hold(2, minutes: 90, to: 4.3)
+  bench.hold(-2, minutes: 90, to: 3.7)
+  bench.rest()
+  bench.cycle(minutes: 60)
+  expect bench.baselines() == [1, 1] and bench.worn_out_at() is none
+}
+
+test "a cell can wear out at other rates before the named cycle" {
+  var bench = cycled([60, 40], "baseline_cycle=3")
+  bench.cycle(minutes: 30, current: 4)
+  expect bench.worn_out_at() == (2, 1)
+}
+
 // A schedule for a cell that never fades. It holds 7,200 mA s, and its voltage follows its charge.
 type Speed = Int where 1 <= it <= 2
 type Minutes = Int where 2 <= it <= 90

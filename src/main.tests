@@ -887,3 +887,123 @@ test "two researchers at once can't leave the baseline cycle within formation" {
       .ends_with(" formation={formation} eol_run=1 eol_c=- baseline_cycle={named}")
   })
 }
+
+test "a cell can be measured against its peak, stays so after a restart, and can go back" {
+  with_server(() => {
+    run_cell("a", cycles_of([70, 90, 100, 95, 78]))
+    queries = "CELLS\nCYCLES a\nFADE a"
+    at_first = ask(queries)
+    expect ask("CELLS")
+      .ends_with(" retention_pct=111.43 eol_cycle=- eol_at=- baseline=1 excluded=0")
+
+    expect ask("SET a baseline_cycle=3") == "OK"
+    expect column(ask("CYCLES a"), "retention_pct")
+      == ["70.00", "90.00", "100.00", "95.00", "78.00"]
+    expect column(ask("CYCLES a"), "baseline") == ["3", "3", "3", "3", "3"]
+    expect ask("CELLS").contains(" retention_pct=78.00 eol_cycle=5 ")
+    expect column(ask("CELLS"), "baseline") == ["3"]
+    series = ask("FADE a")
+    expect series.starts_with("OK 1\nbaseline=3 ") and series.ends_with(" low_run=1")
+    expect series.contains(" cycles=5 baseline_mah_g=200.006 latest=5 ")
+    expect series.contains(" loss_pct_per_cycle=10.9997 eol_cycle=5 ")
+    named = ask(queries)
+
+    power_loss()
+    start([])
+    expect send("later", queries) == named
+    expect send("later", "SET a baseline_cycle=-") == "OK"
+    expect send("later", queries) == at_first
+  })
+}
+
+test "a named cycle only becomes the baseline once it has ended" {
+  with_server(() => {
+    stages = cycles_of([70, 90, 100])
+    run_cell("a", stages[..8], "baseline_cycle=3")
+    unnamed = " retention_pct=128.57 eol_cycle=- eol_at=- baseline=1 excluded=0"
+    expect ask("CELLS").ends_with(unnamed)
+
+    sent = stage_lines("a", stages[..8]).size
+    in_charge = sent + 1 + 600 / 30
+    send_readings(stage_lines("a", stages)[sent..in_charge])
+    expect ask("CELLS").ends_with(" cycle=3 flawed=0{unnamed}")
+
+    send_readings(stage_lines("a", stages)[in_charge..])
+    expect ask("CELLS")
+      .ends_with(" retention_pct=100.00 eol_cycle=- eol_at=- baseline=3 excluded=0")
+    expect ask("CYCLES a").lines()[1].contains(" retention_pct=70.00 baseline=3 ")
+    expect ask("FADE a").ends_with(" loss_pct_per_cycle=- eol_cycle=- eol_at=- low_run=0")
+  })
+}
+
+test "the cycles before a named baseline are no part of a low run" {
+  with_server(() => {
+    stages = cycles_of([70, 75, 100, 79, 77])
+    run_cell("a", stages[..16], "baseline_cycle=3 eol_run=2")
+    expect column(ask("CELLS"), "eol_cycle") == ["-"]
+    expect column(ask("FADE a"), "low_run") == ["1"]
+
+    send_readings(stage_lines("a", stages)[stage_lines("a", stages[..16]).size..])
+    expect column(ask("CELLS\nFADE a"), "eol_cycle") == ["4", "4"]
+    expect column(ask("FADE a"), "low_run") == ["2"]
+  })
+}
+
+test "a formation cycle isn't measured against a named baseline" {
+  with_server(() => {
+    run_cell("a", cycles_of([60, 90, 100, 104]), "formation=1 baseline_cycle=3")
+    expect column(ask("CYCLES a"), "retention_pct") == ["-", "90.00", "100.00", "104.00"]
+    expect column(ask("CYCLES a"), "baseline") == ["-", "3", "3", "3"]
+    expect column(ask("FADE a"), "cycles") == ["3"]
+  })
+}
+
+test "sisters with different baselines are still peers" {
+  with_server(() => {
+    run_cell("a", cycles_of([80, 100]), "group=g baseline_cycle=2")
+    run_cell("b", cycles_of([80, 100]), "group=g")
+    report = ask("SISTERS g 1")
+    expect report.count(" peers=2 mean_mah_g=160.006 ") == 2
+    expect column(report, "cell") == ["a", "b"]
+    expect column(report, "retention_pct") == ["80.00", "100.00"]
+    expect column(report, "baseline") == ["2", "1"]
+  })
+}
+
+test "other rates keep their own baselines, and FADE is in order of the baselines' numbers" {
+  with_server(() => {
+    stages = [(70, 1), (60, 2), (100, 1), (45, 2), (40, 4)].flat_map(
+      ((percent, c_rate)) => cycles_of([percent], c_rate)
+    )
+    run_cell("a", stages, "baseline_cycle=3")
+    expect column(ask("CYCLES a"), "baseline") == ["3", "2", "3", "2", "5"]
+    expect column(ask("FADE a"), "baseline") == ["2", "3", "5"]
+    expect column(ask("FADE a"), "eol_cycle") == ["4", "-", "-"]
+  })
+}
+
+test "while the named cycle is excluded, answers are as if none were named" {
+  with_server(() => {
+    run_cell("a", cycles_of([70, 100, 78]))
+    queries = "CELLS\nCYCLES a\nFADE a\nSISTERS a"
+    expect ask("EXCLUDE a 2 2 warm") == "OK"
+    unnamed = ask(queries)
+    expect ask("SET a baseline_cycle=2") == "OK"
+    expect ask(queries) == unnamed
+
+    expect ask("INCLUDE a 2 2") == "OK"
+    expect column(ask("CYCLES a"), "baseline") == ["2", "2", "2"]
+    expect column(ask("CELLS"), "eol_cycle") == ["3"]
+  })
+}
+
+test "a cell that an older build saved can be given a baseline cycle" {
+  with_older_data(() => {
+    stream("y", start: 1, [30])
+    expect ask("SET a baseline_cycle=2") == "OK"
+
+    power_loss()
+    start([])
+    expect column(send("later", "CYCLES a"), "retention_pct") == ["50.06", "100.00"]
+  })
+}

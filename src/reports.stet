@@ -87,12 +87,12 @@ fn cycle_row(
   ].join(" ")
 }
 
-// Has a row for each baseline.
+// Has a row for each baseline, in order of their numbers.
 fn fade_rows(state: State, name: Name) -> List<Text> {
   setup = state.cell(name).setup
   comparisons = fade.compare(state.cycles(name), setup, state.excluded(name))
   by_baseline = comparisons.group_by(each => each.baseline.number)
-  by_baseline.map((_, series) => fade_row(series, setup))
+  by_baseline.keys().sorted().map(number => fade_row(by_baseline[number], setup))
 }
 
 fn fade_row(series: [Comparison], setup: Setup) -> Text {
