@@ -1,10 +1,12 @@
 // Checks what counts toward an end of life against a slow, plain model.
+import ./exclusions { Reason }
 import ./incident { Incident }
 import ./samples { coin_setup, reading }
 import ./units { Current, Voltage }
 
 type Speed = Int where 1 <= it <= 2
 type Run = Int where 1 <= it <= 3
+type Named = Int where 1 <= it <= 12
 
 // Each is exactly 80% of the one before, so a cycle is only low if it's two below its baseline.
 table Capacity | seconds: Int {
@@ -21,6 +23,7 @@ type Action =
   | include(u8, length: Run)
   | incident(u8, length: Run)
   | set(eol_run: Run, eol_c: Speed?)
+  | name(Named?)
   | move
 
 data Ran {
@@ -38,9 +41,11 @@ const far_ahead = Moment.from_seconds(1_000_000_000)
 type Lab {
   state: State,
   untouched: State,  // It gets all of the same requests, apart from exclusions.
+  unnamed: State,    // It gets them all, apart from baseline_cycle.
   cycles: List<Ran> = [],
   eol_run: Run = 1,
   eol_c: Speed? = none,
+  named: Named? = none,
   channel: Name = "ch",
   now: Int = 0,
 }
@@ -49,13 +54,14 @@ fn Lab.new() -> Lab {
   var state = State()
   state.add_cell("a", coin_setup("gap_s=2000"))
   _ = state.mount("a", "ch", Moment.epoch(), far_ahead)
-  Lab { state: copy state, untouched: copy state }
+  Lab { state: copy state, untouched: copy state, unnamed: copy state }
 }
 
 fn Lab.hold(edit self, milliamps: Int, seconds: Int, to: Voltage) {
   for at in [@now, @now + seconds] {
     @state.record(@channel, reading(at, Current(milliamps), to), far_ahead)
     @untouched.record(@channel, reading(at, Current(milliamps), to), far_ahead)
+    @unnamed.record(@channel, reading(at, Current(milliamps), to), far_ahead)
   }
 
   @now += seconds + 1
@@ -77,7 +83,9 @@ fn Lab.perform(edit self, action: Action) {
     :exclude(place, length) | :include(place, length) => {
       first = 1 + Int(place) % @cycles.size
       span = Span { first, last: min(first + length - 1, @cycles.size) }
-      @state.set_exclusion("a", span, if action is :exclude(_, _) { "cold" } else { none })
+      reason: Reason? = if action is :exclude(_, _) { "cold" } else { none }
+      @state.set_exclusion("a", span, reason)
+      @unnamed.set_exclusion("a", span, reason)
       for edit cycle in @cycles[first - 1..span.last] {
         cycle.is_excluded = action is :exclude(_, _)
       }
@@ -92,6 +100,7 @@ fn Lab.perform(edit self, action: Action) {
       }
 
       _ = @state.record_incident("a", door)
+      _ = @unnamed.record_incident("a", door)
       for edit cycle in @cycles {
         if max(from, cycle.from) <= min(to, cycle.to) { cycle.is_excluded = true }
       }
@@ -102,26 +111,40 @@ fn Lab.perform(edit self, action: Action) {
       words: List<Text> = ["eol_run={eol_run}", "eol_c={shown(eol_c)}"]
       @state.change_setup("a", words)
       @untouched.change_setup("a", words)
+      @unnamed.change_setup("a", words)
+    }
+    :name(number) => {
+      @named = number
+      words: List<Text> = ["baseline_cycle={shown(number)}"]
+      @state.change_setup("a", words)
+      @untouched.change_setup("a", words)
     }
     :move => {
       @now += 1
       @channel = "ch{@now}"
       _ = @state.mount("a", @channel, Moment.from_seconds(@now), far_ahead)
       _ = @untouched.mount("a", @channel, Moment.from_seconds(@now), far_ahead)
+      _ = @unnamed.mount("a", @channel, Moment.from_seconds(@now), far_ahead)
     }
   }
 }
 
 // `marks` has an L for each low cycle, and a dot for each other.
-data Series { cycles: List<Ran>, marks: Text }
+data Series { baseline: Int, cycles: List<Ran>, marks: Text }
 
 fn Lab.series(self) -> List<Series> {
   compared = @cycles.filter(cycle => cycle.is_sound and not cycle.is_excluded)
-  compared.group_by(cycle => cycle.speed).map((_, cycles) => {
-    baseline = Int(cycles[0].capacity)
-    marks = cycles.map(cycle => if Int(cycle.capacity) >= baseline + 2 { "L" } else { "." })
-    Series { cycles, marks: marks.join("") }
+  all = compared.group_by(cycle => cycle.speed).map((_, cycles) => {
+    gaining = cycles.find_where(cycle => cycle.number == @named) else 0
+    baseline = cycles[gaining]
+    marks = cycles[gaining..].map(cycle => {
+      if Int(cycle.capacity) >= Int(baseline.capacity) + 2 { "L" } else { "." }
+    })
+
+    Series { baseline: baseline.number, cycles, marks: ".".repeat(gaining) + marks.join("") }
   })
+
+  all.sorted_by(one => one.baseline)
 }
 
 fn Series.end_of_life(self, run: Run) -> Int? {
@@ -136,14 +159,17 @@ fn Lab.column(self, query: Query, key: Str) -> List<Int?> {
 
 fn Lab.check_reports(self) {
   all = @series()
-  expect @column(:fade("a"), "baseline") == all.map(one => some(one.cycles[0].number))
+  expect @column(:fade("a"), "baseline") == all.map(one => some(one.baseline))
+  expect @column(:fade("a"), "cycles") == all.map(one => some(one.cycles.size))
+  expect @column(:cycles("a", 0), "baseline")
+    == @cycles.map(cycle => all.first_where(one => one.cycles.has(cycle))?.baseline)
   expect @column(:fade("a"), "eol_cycle") == all.map(one => one.end_of_life(@eol_run))
   expect @column(:fade("a"), "low_run") == all.map(one => one.marks.cut_last('.').1?.size)
 
   chosen = all.filter(one => @eol_c is none or @eol_c == one.cycles[0].speed)
   expect @column(:cells(none), "eol_cycle")
     == [chosen.filter_map(one => one.end_of_life(@eol_run)).min()]
-  expect @column(:cells(none), "baseline") == [chosen.max_by(one => one.latest())?.cycles[0].number]
+  expect @column(:cells(none), "baseline") == [chosen.max_by(one => one.latest())?.baseline]
   expect @column(:cells(none), "excluded") == [some(@cycles.count(cycle => cycle.is_excluded))]
   expect @column(:sisters("a", none), "cycle").filter_map(number => number).first()
     == all.map(one => one.latest()).max()
@@ -151,18 +177,7 @@ fn Lab.check_reports(self) {
 
 type Actions = List<Action> where it.size <= 30
 
-test "reports agree with the model, and exclusions that are taken back leave no trace" (
-  eol_run: Run,
-  actions: Actions,
-) {
-  var lab = Lab()
-  start: List<Action> = [:set(eol_run, none), :cycle(:large, 1, 1), :cycle(:large, 2, 1)]
-  for action in start + actions {
-    lab.perform(action)
-    lab.check_reports()
-  }
-
-  lab.state.set_exclusion("a", Span { first: 1, last: lab.cycles.size }, none)
+fn expect_same_answers(state: State, twin: State) {
   queries: List<Query> = [
     :setup("a"),
     :steps("a"),
@@ -171,5 +186,26 @@ test "reports agree with the model, and exclusions that are taken back leave no 
     :cells(none),
     :sisters("a", none),
   ]
-  for query in queries { expect rows(lab.state, query) == rows(lab.untouched, query) }
+  for query in queries { expect rows(state, query) == rows(twin, query) }
+}
+
+test "reports agree with the model, and choices that are taken back leave no trace" (
+  eol_run: Run,
+  named: Named?,
+  actions: Actions,
+) {
+  var lab = Lab()
+  lab.perform(:name(named))
+  start: List<Action> = [:set(eol_run, none), :cycle(:large, 1, 1), :cycle(:large, 2, 1)]
+  for action in start + actions {
+    lab.perform(action)
+    lab.check_reports()
+  }
+
+  var cleared = copy lab.state
+  cleared.change_setup("a", ["baseline_cycle=-"])
+  expect_same_answers(cleared, lab.unnamed)
+
+  lab.state.set_exclusion("a", Span { first: 1, last: lab.cycles.size }, none)
+  expect_same_answers(lab.state, lab.untouched)
 }

@@ -137,6 +137,24 @@ def check_incident():
     assert (query("CELLS"), query("SISTERS batch")) == before
 
 
+def check_named_baseline():
+    """Measures every cell against its third cycle, then names a flawed one, and then none."""
+    def name(cycle):
+        assert exchange([f"SET c{cell} baseline_cycle={cycle}" for cell in range(CELLS)]) == ["OK"] * CELLS
+        return query("CELLS"), query("SISTERS batch 1")
+
+    before = query("CELLS"), query("SISTERS batch 1")
+    for rows, cycle in zip(name(3), (CYCLES, 1)):
+        assert len(rows) == CELLS
+        for row in rows:
+            cell = int(row["cell"][1:])
+            retention = 100 * capacity(cell, cycle) / capacity(cell, 3)
+            assert row["baseline"] == "3" and abs(float(row["retention_pct"]) - retention) < 0.06, row
+
+    assert name(INTERRUPTED) == before
+    assert name("-") == before
+
+
 def check_lost_backlogs(counts):
     """Moves each cell, and then has its old channel send everything again, with one more cycle."""
     moved_at = 86_400 * (CYCLES + 1)
@@ -172,6 +190,7 @@ try:
 
     check_reports()
     check_incident()
+    check_named_baseline()
     check_lost_backlogs([len(replies) for replies in all_replies])
     server.terminate()
     assert server.wait(10) == 0, "the server didn't stop cleanly"
