@@ -127,6 +127,11 @@ pub fn compare(cycles: [Cycle], setup: Setup, excluded: Exclusions) -> List<Comp
   claim result.size == wanted.size
   claim every index, cycle in wanted { result[index].cycle.is_of_whole(cycle, setup) }
 
+  // No formation cycle is compared or is a baseline, even if it's named.
+  claim every each in result {
+    each.cycle.number > setup.formation and each.baseline.number > setup.formation
+  }
+
   claim every index, each in result {
     each.baseline == baseline_for(each.cycle, named_among(result, setup), result[..index])
   }
@@ -191,6 +196,9 @@ pub spec fn is_start_of_wear(comparisons: [Comparison], setup: Setup) -> Bool {
 
 // Returns the first comparison that begins a long enough run of low cycles in its own series.
 pub fn end_of_life(comparisons: [Comparison], setup: Setup) -> Comparison? {
+  // A cell can't have worn out while it was still gaining.
+  claim if result is some(worn) { worn.cycle.number > worn.baseline.number }
+
   claim if result is none {
     every index in 0..comparisons.size { not is_start_of_wear(comparisons[index..], setup) }
   }
@@ -240,24 +248,27 @@ pub fn low_run(series: [Comparison], setup: Setup) -> Size {
   if last_good is some(index) { series.size - index - 1 } else { series.size }
 }
 
-// A cell that has faded is found out. If `eol_run` comparable cycles in a row ran at the rates of
-// the first one, and are below the threshold, the cell has an end of life, there or before.
+// A cell that has faded is found out. Take the named cycle if it's comparable, or else the first
+// that is. If `eol_run` later ones in a row ran at its rates, and are below the threshold, the cell
+// has an end of life, there or before.
 pub proof fn wear_is_noticed(
   cycles: [Cycle],
   setup: Setup,
   excluded: Exclusions,
   index: Size,
-  first: Measurement,
+  baseline: Measurement,
   run: [Measurement],
 ) {
   spec wanted = comparable(cycles, setup, excluded)
+  spec origin = wanted.find_where(cycle => cycle.number == setup.baseline_cycle) else 0
 
   require run.size == setup.end_of_life_run, index + run.size <= wanted.size
-  require first.is_of_whole(wanted[0], setup)
+  require baseline.is_of_whole(wanted[origin], setup)
   require every offset, faded in run {
     faded.is_of_whole(wanted[index + offset], setup)
-      and faded.ran_like(first)
-      and 100 * faded.capacity < setup.end_of_life_percent * first.capacity
+      and faded.number > baseline.number
+      and faded.ran_like(baseline)
+      and 100 * faded.capacity < setup.end_of_life_percent * baseline.capacity
   }
 
   claim if compare(cycles, setup, excluded) returns comparisons {
@@ -266,12 +277,14 @@ pub proof fn wear_is_noticed(
   }
 
   if compare(cycles, setup, excluded) returns comparisons {
-    prove comparisons[0].baseline == first
+    prove comparisons[origin].cycle == baseline
+    prove named_among(comparisons, setup) == baseline
+      or (named_among(comparisons, setup) is none and comparisons[0].baseline == baseline)
     prove every at in index..index + run.size {
-      comparisons[at].baseline == first and comparisons[at].has_worn_out(setup)
+      comparisons[at].baseline == baseline and comparisons[at].has_worn_out(setup)
     } by {
       prove comparisons[at].cycle == run[at - index]
-      prove first.ran_like(comparisons[at].cycle)
+      prove baseline.ran_like(comparisons[at].cycle)
     }
 
     unbroken_run_is_wear(comparisons[index..], setup)

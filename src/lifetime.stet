@@ -44,6 +44,9 @@ pub fn end_of_life_after(requests: [(Request, Moment)], name: Name) -> Verdict? 
       and seen.shows_whole_discharge(worn.baseline, setup)
   }
 
+  // It's never before its own baseline.
+  claim if result is some(Verdict { worn, .. }) { worn.cycle.number > worn.baseline.number }
+
   // It rests on a whole run, in which no cycle is interrupted or excluded, and nor is the baseline.
   claim if result is some(Verdict { worn, comparisons, setup, .. }) {
     any index in 0..comparisons.size {
