@@ -49,7 +49,7 @@ A name has up to 64 letters, digits, `_`, `-` or `.`. A time is in seconds since
 | `INCIDENT group from to reason` | Excludes each of the group's cycles that overlaps that time. It replies as a query does, with a row such as `cell=a first=2 last=3` for each cell. |
 | `CELLS [group]` | Where each cell is, what it's doing, its latest retention and the baseline of that, the cycle and time at which it wore out, and how many cycles are flawed and excluded. |
 | `CYCLES cell [first]` | Each cycle's rates, capacities, efficiency, retention, flaw and reason for exclusion, for up to 10,000 cycles from `first`. |
-| `FADE cell` | For each pair of rates, in order of their baselines' numbers: the baseline, the latest cycle, the loss per cycle, the end of life, and `low_run`, which is how many of its latest cycles in a row are below the threshold. |
+| `FADE cell` | For each pair of rates, in order of their baselines' numbers: the baseline, the latest cycle, the loss per cycle, the end of life, and `low_run`, which is how many of its latest cycles in a row are after the baseline and below the threshold. |
 | `SISTERS group [cycle]` | Each cell's distance from the mean of the sisters that ran that cycle at the same C-rates and limits. By default it's the latest cycle that's sound and not excluded in the most cells. |
 | `STEPS cell` | The last 200 charges, rests, discharges, pulses and gaps, and the step that's under way. |
 | `SETUP cell` | Its settings. |
@@ -104,7 +104,7 @@ A cycle is a charge and the discharge after it. Pulses between steps are counted
 | `stored` | The discharge began over 24 hours after the charge. |
 | `sparse` | Readings were so far apart as the discharge began or stopped that it could be out by over 10% of the nominal capacity. At 1C, that's 12 minutes in all. |
 
-Only sound cycles that aren't excluded are compared. After formation, and unless `baseline_cycle` says otherwise, each is compared with the earliest *baseline* whose charge and discharge rates are both within 5% of its own. If there's none, it becomes a baseline itself. A baseline and the cycles that are compared with it are a *series*. A series wears out once `eol_run` of them in a row are below `eol_pct` of the baseline, and its end of life is the first cycle of the first such run. A cell's is the lowest-numbered of those. The best time to move a cell is in the rest after a discharge, which spoils no cycle.
+Only sound cycles that aren't excluded are compared. After formation, and unless `baseline_cycle` says otherwise, each is compared with the earliest *baseline* whose charge and discharge rates are both within 5% of its own. If there's none, it becomes a baseline itself. A baseline and the cycles that are compared with it are a *series*. A cycle is *low* if it's after its baseline, and below `eol_pct` of it. A series wears out once `eol_run` of its cycles in a row are low, and its end of life is the first cycle of the first such run. A cell's is the lowest-numbered of those. The best time to move a cell is in the rest after a discharge, which spoils no cycle.
 
 ### Choosing what counts
 - **To leave cycles out,** send `EXCLUDE a1 111 112 cold`. An excluded cycle keeps its number, rates, capacities, efficiency and flaw. It has no retention, is never a baseline, and is in no set of sisters. It may be flawed or unfinished, and stays excluded until an `INCLUDE`.
@@ -124,6 +124,7 @@ The server doesn't keep readings, so src/history.stet says what a cell's reading
   - in the last `pulse_s` of the step that ended each, no reading at that limit was over 10% above its rate
   - the discharge had held its rate for longer than a pulse
   - its capacity is just what the trapezoid rule gives for all of that cycle's discharging, apart from pulses between steps.
+- **An end of life is never before its own baseline.** Every cycle of its run has a higher number than that baseline.
 - **A cell's cycles come from its own readings,** which are the confirmed ones from wherever its confirmed moves had put it at the time. It has a cycle for each number that those readings have reached, and none beyond, however it has moved.
 - **A lost backlog is told from a resend.** A reading from one of a cell's stays, and not over 5 minutes ahead, is `old` just when that stay has a counted reading from that time or later. It's `late` just when the stay has none and a later stay has a counted reading. A reading that was counted is never `late`, however its cell has moved since.
 
@@ -132,9 +133,9 @@ These are proved of each call:
 - **Charge.** Steps hold exactly the charge that the trapezoid rule gives, with none for a gap. A step that's added to a cycle raises a capacity only if it's a charge or a discharge, and by just what it holds.
 - **Channels.** Every change that the server can save leaves at most one cell on a channel, and a cell on at most one channel, at every time. A move changes just where that cell is from then on. It changes no cell's cycles, and is never dated at or before the moved cell's last reading. Without a time, it's only refused for an unknown cell, an occupied channel, or an `UNMOUNT` of a cell that isn't mounted.
 - **Readings.** A reading only changes the cell that was on that channel at that time, and only if it has no reading as late. Such a reading is always counted, unless it's over 5 minutes ahead. A refused reading or move changes nothing.
-- **Settings.** A new cell's `hold_c` and `gap_s` are the ones that its `CELL` states. A cell has the settings that it was registered with, until a `SET` for that cell changes them.
+- **Settings.** A new cell's `hold_c` and `gap_s` are the ones that its `CELL` states. A cell has the settings that it was registered with, until a `SET` for that cell changes them. The settings that a `CELL` or a `SET` gives never have `baseline_cycle` at or below `formation`.
 - **Exclusions.** An `EXCLUDE` or an `INCLUDE` that's accepted sets or clears the reasons of just that cell's cycles in that range. An `INCIDENT` excludes just the ranges that it reports. They change nothing else, nothing at all if they're refused, and no other request changes an exclusion. Once a cell's are all taken back, they're the same as a new cell's.
-- **Fade.** A cycle is sound just when its record has none of the flaws above. Every sound cycle after formation that isn't excluded is compared, and no other is. Each gets the earliest baseline whose rates are within 5% of its own, and is its own baseline only if there's none. With `eol_c`, the series that decide are just those whose baseline's discharge is within 5% of it. The end of life is the first comparison that begins a run of `eol_run` low ones in its series. So without `eol_c`, that many compared cycles in a row that are below the threshold at the first baseline's rates always give an end of life. `low_run` counts back to the latest cycle of a series that isn't low.
+- **Fade.** A cycle is sound just when its record has none of the flaws above. Every sound cycle after formation that isn't excluded is compared, and no other is. If `baseline_cycle` names one of them, it's the baseline of all whose rates are within 5% of its own. Each other gets the earliest baseline whose rates are within 5% of its own, and is its own baseline only if there's none. With `eol_c`, the series that decide are just those whose baseline's discharge is within 5% of it. The end of life is the first comparison that begins a run of `eol_run` low ones in its series. So without `eol_c`, take the named cycle if it's compared, or else the first that is: that many later compared cycles in a row, at its rates and below its threshold, always give an end of life. `low_run` counts back to the latest cycle of a series that isn't low.
 - **Sisters.** An excluded cycle gives no capacity for a mean. Any two cells in a set have the same limits, and sound cycles whose charge and discharge C-rates are both within 5%. Each cell that's sorted is in just one set, and is only kept out of an earlier one by a member that ran differently.
 
 ### Where the proofs stop
@@ -150,6 +151,7 @@ The rest is only tested:
 - that a move with a time is only refused for good cause, and when a range gets `no_such_cycle`
 - which cells and cycles an incident overlaps, and that it's saved for all of them or none
 - that answers are as if exclusions had never been made, once they're taken back, whatever arrived in between
+- that answers are as if `baseline_cycle` had never been set, once it's `-` again, and the order of FADE's rows
 - that one dropout can't wear out a cell that still has its nominal capacity, at the default threshold
 - efficiency, retention, the figures per gram and the sisters' statistics
 - that confirmed readings, moves and exclusions survive a crash, and that `old` and `late` are still told apart after one
