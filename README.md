@@ -116,35 +116,47 @@ Only sound cycles that aren't excluded are compared. After formation, and unless
 These settings apply to all past cycles.
 
 ## What's proved
-The server doesn't keep readings, so src/history.stet says what a cell's readings have shown, for proofs alone. src/lifetime.stet then proves these for a new server and any sequence of `CELL`, `SET`, `MOUNT`, `UNMOUNT`, `READING`, `EXCLUDE`, `INCLUDE` and `INCIDENT`:
-- **An interrupted discharge never shows wear.** An end of life rests on `eol_run` compared cycles in a row, all below the threshold of one baseline. Neither they nor the baseline are excluded, and of each, the cell's readings show that:
-  - there was no gap and no move from the end of the charge until a reading showed that the discharge had stopped
+The proofs are about what a cell's readings show, which may not be what the cell did. "Where the proofs stop" says more.
+
+These hold for a new server, after any sequence of requests (src/lifetime.stet):
+- **A discharge never shows wear if its readings show an interruption.** An end of life rests on `eol_run` cycles in a row of one series, all below its threshold. Neither they nor their baseline are excluded, and the readings of each show that:
+  - there was no gap and no move from the end of the charge until the discharge was seen to stop
   - no pause in the discharge was longer than a pulse
   - the charge's last reading had reached the upper limit, and the discharge's the lower
-  - in the last `pulse_s` of the step that ended each, no reading at that limit was over 10% above its rate
-  - the discharge had held its rate for longer than a pulse
-  - its capacity is just what the trapezoid rule gives for all of that cycle's discharging, apart from pulses between steps.
-- **An end of life is never before its own baseline.** Every cycle of its run has a higher number than that baseline.
-- **A cell's cycles come from its own readings,** which are the confirmed ones from wherever its confirmed moves had put it at the time. It has a cycle for each number that those readings have reached, and none beyond, however it has moved.
-- **A lost backlog is told from a resend.** A reading from one of a cell's stays, and not over 5 minutes ahead, is `old` just when that stay has a counted reading from that time or later. It's `late` just when the stay has none and a later stay has a counted reading. A reading that was counted is never `late`, however its cell has moved since.
+  - no pulse had it at either limit just before the end. That means a current over 10% above the rate, in the step's last `pulse_s`.
+  - the discharge held its rate for longer than a pulse
+  - its capacity is what the trapezoid rule gives for all of that cycle's discharging, apart from pulses between steps.
+- **An end of life is always after its own baseline,** and so is every cycle of its run.
+- **A cell's cycles come from its own readings.** Those are the confirmed readings of whichever channel its moves had put it on at the time. However it has moved, it has a cycle for each number that they've reached, and none beyond.
+- **A lost backlog is told from a resend.** A reading from one of a cell's stays gets `old` or `late` exactly as "The protocol" says, unless it's over 5 minutes ahead. One that was counted is never `late`, however its cell has moved since.
 
-These are proved of each call:
-- **Pulses and pauses.** A reading only raises a cell's cycle number, and then by one, if it's part of a charging current that has outlasted a pulse. A charge that resumes with no discharge in between doesn't raise it.
-- **Charge.** Steps hold exactly the charge that the trapezoid rule gives, with none for a gap. A step that's added to a cycle raises a capacity only if it's a charge or a discharge, and by just what it holds.
-- **Channels.** Every change that the server can save leaves at most one cell on a channel, and a cell on at most one channel, at every time. A move changes just where that cell is from then on. It changes no cell's cycles, and is never dated at or before the moved cell's last reading. Without a time, it's only refused for an unknown cell, an occupied channel, or an `UNMOUNT` of a cell that isn't mounted.
-- **Readings.** A reading only changes the cell that was on that channel at that time, and only if it has no reading as late. Such a reading is always counted, unless it's over 5 minutes ahead. A refused reading or move changes nothing.
-- **Settings.** A new cell's `hold_c` and `gap_s` are the ones that its `CELL` states. A cell has the settings that it was registered with, until a `SET` for that cell changes them. The settings that a `CELL` or a `SET` gives never have `baseline_cycle` at or below `formation`.
-- **Exclusions.** An `EXCLUDE` or an `INCLUDE` that's accepted sets or clears the reasons of just that cell's cycles in that range. An `INCIDENT` excludes just the ranges that it reports. They change nothing else, nothing at all if they're refused, and no other request changes an exclusion. Once a cell's are all taken back, they're the same as a new cell's.
-- **Fade.** A cycle is sound just when its record has none of the flaws above. Every sound cycle after formation that isn't excluded is compared, and no other is. If `baseline_cycle` names one of them, it's the baseline of all whose rates are within 5% of its own. Each other gets the earliest baseline whose rates are within 5% of its own, and is its own baseline only if there's none. With `eol_c`, the series that decide are just those whose baseline's discharge is within 5% of it. The end of life is the first comparison that begins a run of `eol_run` low ones in its series. So without `eol_c`, take the named cycle if it's compared, or else the first that is: that many later compared cycles in a row, at its rates and below its threshold, always give an end of life. `low_run` counts back to the latest cycle of a series that isn't low.
-- **Sisters.** An excluded cycle gives no capacity for a mean. Any two cells in a set have the same limits, and sound cycles whose charge and discharge C-rates are both within 5%. Each cell that's sorted is in just one set, and is only kept out of an earlier one by a member that ran differently.
+These hold for each request or calculation:
+- **Pulses and pauses.** A cell's cycle number only rises when a charging current has outlasted a pulse, and then by one. A charge that resumes with no discharge in between doesn't raise it.
+- **Charge.** Steps hold exactly the charge that the trapezoid rule gives, with none for a gap. Only a charge or a discharge adds to a capacity, and it adds just what it holds.
+- **Channels.** A channel never holds two cells at once, and a cell is never on two channels. A move only changes where that cell is from then on. It changes no cycles, and always comes after the cell's last reading. Without a time, it's only refused for an unknown cell, an occupied channel, or an `UNMOUNT` of a cell that isn't mounted.
+- **Readings.** A reading only changes the cell that was on that channel at that time. It's counted exactly when it's later than all of that cell's others, and no more than 5 minutes ahead. A refused reading or move changes nothing.
+- **Settings.** A new cell's `hold_c` and `gap_s` are the ones that its `CELL` states. Only a `CELL` or a `SET` that names a cell can change its settings, and those that it gives never have `baseline_cycle` at or below `formation`. It's only tested that a second `CELL` for a name is refused, and that a refused `CELL` or `SET` changes nothing.
+- **Exclusions.** `EXCLUDE` and `INCLUDE` change the exclusions of just that cell and range, and `INCIDENT` of just the ranges that it reports. They change nothing else, and nothing at all if they're refused. No other request changes an exclusion. Once a cell's are all taken back, they're the same as a new cell's.
+- **Which cycles are compared.** A cycle is sound exactly when what's recorded of it has none of the flaws above. Every sound cycle after formation that isn't excluded is compared, and no other is.
+- **Baselines.** If `baseline_cycle` names a compared cycle, that's the baseline of all whose rates are within 5% of its own. Any other gets the earliest baseline within 5% of its rates, or is its own if there's none.
+- **End of life.** It's the first cycle that begins a run of `eol_run` low ones in its series, so such a run is never missed. With `eol_c`, a series only counts if its baseline's discharge rate is within 5% of that. `low_run` counts back to a series' latest cycle that isn't low.
+- **Sisters.** An excluded cycle gives no capacity for a mean. Any two cells in a set have the same voltage limits, and sound cycles whose charge and discharge C-rates are both within 5%. Each cell that's compared is in just one set, and is only kept out of an earlier set by a member that ran differently.
 
 ### Where the proofs stop
-They begin once a request has been parsed and passed to src/state.stet, and end before a reply or a report is put together. The one about `hold_c` and `gap_s` begins with a `CELL`'s words. Splitting its line, reading a number and passing the settings on are only tested. They take the store's word for its tables, and say nothing of a call that panics. Nothing checks the rules about channels or readings against data that's already on disk. A cycle that was saved without its `surge` and `guessed_half_ms` is never `sparse`, and only its legs' last readings are checked for a pulse. The proofs know only what readings show, so the limits above apply to them too. The claims share the code's conversions from a cell's mass and nominal capacity to its rest current, its hold current and its 1% limit on pulses.
+They take readings at their word, so all that's under Limits applies to them too. So do these:
+- **A rate is worked out from the readings that arrived.** Nothing proves that it's the rate that the cell ran at. If a gap hides all of a charge but its hold, the cycle is still sound, and gets too low a rate. It's then compared with the wrong baseline and sisters, which can hide wear or show false wear. REVIEWS.md has this bug.
+- **One reading is enough to reach a limit or finish a hold.** So a stray one, just as a step is interrupted, can make the cycle sound and show false wear.
+- **A reading's time decides whose it is.** If a move has no time, and the channel's clock differs from the server's, readings from around the move can go to the wrong cell.
 
-Two rules are checked at every change, and nothing is saved if one is broken: a past cycle's measurements never change, and a cycle number never goes back.
+The proofs begin once a request has been parsed, and end before its reply is put together. Only those about a new cell's `hold_c` and `gap_s` go back to the request's words. They trust the store, and say nothing of a request that panics. They also trust the code's conversions from a cell's mass and nominal capacity to its rest current, its hold current and its 1% limit on pulses.
+
+Nothing checks the rules about channels or readings against data that's already on disk. A cycle that was saved by a build without the `sparse` flaw never gets it, and only the last readings of its charge and discharge are checked for a pulse.
+
+Two rules are checked at every change, and nothing is saved if one is broken: a cycle number never goes back, and a cycle's measurements never change once the next cycle's charge has stopped. The latest cycle can still change, if its discharge goes on.
 
 The rest is only tested:
-- the protocol, and that each report passes the right cell, group, cycle, series and exclusions to the proved code and prints its answer
+- the protocol, including how a line's words become numbers and settings
+- that each report passes the right cell, group, cycle, series and exclusions to the proved code and prints its answer
 - that a cell's cycles are listed once each and in order, which "earliest", "first" and "in a row" rely on
 - that a record shows no gap or pause that didn't happen, and so that a good cycle's readings make a sound record
 - that a rate is the *highest* current held, the totals behind `pulsed`, `varied` and `sparse`, and which flaw is named
