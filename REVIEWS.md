@@ -51,3 +51,89 @@ Each of these was seen, follows from the rules as they're written, and could hur
 - **Callers.** Strangers with `TOKENS` set, an HTTP request, six connections with the same readings at once, and a second server on the same folder, also through a link.
 - **Damage.** Each data file was cut, emptied, removed and given a wrong bit, and the folder was removed while in use. The server answered as before, exited with 4 or replied `ERR down`, with one exception. A journal that's cut short after a *kill* is taken for a torn write, so the server logs that and starts without the lost part. After a clean stop, it's refused.
 - **Size.** 200 cells of 5,000 cycles, and 10,000 cells of 20. Each report and `INCIDENT` took under a second alone, and a reading didn't wait for 45 reports at once. 5,000 separate exclusions of one cell took 10 s in all.
+
+## 2027-01-08, at 30fef0a
+This review looked where the one above didn't, and found three more bugs. The code hasn't changed since then, so that review's bug is still open. Cells and cycles of "p" are as above.
+
+### Bug 1: a pulse can finish a two-stage charge, which shows false wear
+This healthy cell charges at 2C, and then at 0.5C. In cycle 2 it's only at 4.1 V when a 10 s pulse of 2C takes it to 4.3 V, and so ends the charge.
+
+    CELL a mass_mg=10 nominal_mah_g=200 lower_v=3 upper_v=4.3 hold_c=- gap_s=3600
+    MOUNT a x 0
+    READING x 0 4 3.4
+    READING x 900 4 4.1
+    READING x 901 1 3.9
+    READING x 4500 1 4.3
+    READING x 4501 -2 4.2
+    READING x 8101 -2 3
+    READING x 8102 4 3.4
+    READING x 9002 4 4.1
+    READING x 9003 1 3.9
+    READING x 10800 1 4.1
+    READING x 10801 4 4.25
+    READING x 10811 4 4.3
+    READING x 10812 -2 4
+    READING x 13512 -2 3
+    READING x 13513 0 3.2
+    CYCLES a
+    CELLS
+
+**The right answer** is `flaw=undercharged` for cycle 2, and no end of life. README.md's table gives that flaw if a pulse had the charge at its limit in its last `pulse_s`, and this pulse is four times the current that it interrupts. The claims miss it, since they only count a current over 10% above the charge's *highest* rate as a pulse.
+
+**The program** gives cycle 2 `flaw=-`, and CELLS has `flawed=0 retention_pct=75.01 eol_cycle=2`. It does likewise with readings every 30 s and a rest between the stages, and a third cycle of 100 leaves `eol_cycle=2`. The cycle is rightly `undercharged` if the pulse is 4.5 mA, or if the whole charge is at 0.5C.
+
+### Bug 2: two harmless pulses make a whole discharge `cut_short`
+A strong pulse comes within the margin of the lower limit, 20 minutes before the end. A weak one in the last minute only reaches 3.2 V. The discharge then reaches 3 V at its own rate. After the same `CELL` and `MOUNT`:
+
+    READING x 0 2 3.4
+    READING x 3600 2 4.3
+    READING x 3601 -2 4.2
+    READING x 6000 -2 3.5
+    READING x 6001 -10 3.01
+    READING x 6002 -2 3.5
+    READING x 7150 -2 3.3
+    READING x 7151 -3 3.2
+    READING x 7152 -2 3.3
+    READING x 7201 -2 3
+    READING x 7202 0 3.2
+    CYCLES a
+
+**The right answer** is `flaw=-`, as it is with either pulse alone. No pulse had the discharge at its limit in its last `pulse_s`.
+
+**The program** gives `flaw=cut_short`, with no retention or efficiency. That can hide wear: with two such 10 s pulses in a 75 that follows a 100, CELLS has `flawed=1 retention_pct=100.00 eol_cycle=-`.
+
+### Bug 3: a time with seven decimals can be rounded up, into the next cell's stay
+This is minor, since it takes a time within about 100 ns of the next millisecond. With cells a and b registered:
+
+    MOUNT a x 0
+    UNMOUNT a 1700000000
+    MOUNT b x 1700000000
+    READING x 1699999999.9999999 -2 3
+    READING x 1700000000 0 3.4
+    CELLS
+
+**The right answer** is `OK` for both readings, with one for each cell, since README.md says that a time is rounded down. Written as `2023-11-14T22:13:19.9999999Z`, the first does go to a.
+
+**The program** gives a's reading to b, and refuses b's own with `ERR old`.
+
+### For the owner to decide
+These go on from the list above. Each was seen, follows from the rules as they're written, and could hurt a user. The first five are the likeliest to be unwanted.
+
+11. **Steps that share a timestamp inflate a capacity.** If a channel logs one step's last reading and the next one's first at the same time, the second gets `ERR old`. With `gap_s=700`, and cycle 1's rests logged every 10 minutes, a 100 then has 215.833 mAh/g for 200. An 85 after it gives `flawed=0 eol_cycle=2`.
+12. **Starting again after an interrupted discharge gives a false rate, with no gap.** With `hold_c=0.06`, a discharge is stopped after 2 minutes. The 1C charge that follows reaches 4.3 V in 20 s, holds for 200 s, and gets `charge_c=0.729`. Its cycle is sound, so a 75 after a 100 shows `retention_pct=100.00`. With an earlier series at 0.75C, a healthy cell gets an end of life.
+13. **A channel's clock that's set back shows wear.** After a 100 at C/4, the clock goes back an hour in the next discharge, as at the end of summer time. That hour's readings get `ERR old`, like a harmless resend, and CELLS has `flawed=0 retention_pct=75.00 eol_cycle=2`.
+14. **An incident can miss a cycle even if it's over, and there's no backlog.** One that's wholly within the rest after a charge gets `first=- last=-` if it's sent before the discharge begins. A 70 then gives `eol_cycle=2`. Sent after the discharge, it excludes that cycle. README.md's advice on when to repeat it leaves this out.
+15. **Unlike charges are compared.** A 115 that's charged to 4.4 V is the baseline for a 100 and a 90 at 4.3 V, which gives `eol_cycle=3`. With `hold_c=-`, a cycle with a hold is the baseline for one without. Sisters with `hold_c=0.06` and `hold_c=-` are peers.
+16. **A test that stops on its last discharge never counts it.** If cycles of 100, 90 and 75 end with the reading at 3 V, CELLS has `flawed=0 retention_pct=90.00 eol_cycle=-`, even after `UNMOUNT`.
+17. **A brief break in a step's last minute turns the rest of it into a pulse.** A 75 with a 10 s charging pulse, 50 s before it reaches 3 V, is `cut_short`. With a 1 s pause every 5 minutes, to measure resistance, an 85 and a 76 are flawed. With one every minute, the cell has no cycles at all.
+18. **A slow check of what's left spoils a finished cycle.** Cycles of 100, 85 and 70 have no end of life if the first is followed by a rest and a C/20 discharge to 3 V. It's `paused`, so the 85 is the baseline.
+19. **Cycle numbers can fall behind with no flaw.** If a channel sends a live reading ahead of a backlog of two cycles, the backlog gets `ERR old`, and the fourth cycle is reported as `eol_cycle=2`. A 20C discharge of 54 s is a pulse, so its cycle and the next are one sound cycle, with both charges.
+20. **A swap that's reported late mixes two cells for good.** The new cell's 70 is the old cell's `eol_cycle=2`, and the backdated `UNMOUNT` gets `ERR too_early`.
+21. **The allowances go by the nominal capacity.** With `gap_s=900`, a steady cell that only holds 30% gets `flawed=0 eol_cycle=2` if a discharge's first 10 minutes are lost. A 10 s pulse at 3C after the charge gives a lossless cell `efficiency_pct=99.168`.
+
+### What else was tried, with no bug found
+- **From readings to cycles.** Every reply, cycle number, capacity and count of pulses agreed with a separate model, for 450 cells and 920,000 requests. Those had random moves, backlogs, resends and kills, and currents and silences at the edges of `rest_c` and `gap_s`.
+- **Stopping while busy.** After SIGTERM, SIGINT, SIGHUP, SIGKILL or a failed write, just the confirmed readings were kept. Sending everything again gave the same reports as an unbroken run.
+- **Other builds.** Data from ef79579, 0ae1596, dbb8e3d and 435f873 was carried on from a random reading, after a stop or a kill, and gave the same reports. Each of those builds refused today's data, and left it whole.
+- **Callers.** 500 connections from one address, 20 of which stopped reading their replies. A long or blank line among waiting readings, the year 9999, and huge cycle numbers.
+- **Memory.** With a limit of 48 MB and one cell of 200,000 cycles, reports and `INCIDENT` lost their connection with no reply. The server stayed up, and lost no data.
