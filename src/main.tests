@@ -1007,3 +1007,56 @@ test "a cell that an older build saved can be given a baseline cycle" {
     expect column(send("later", "CYCLES a"), "retention_pct") == ["50.06", "100.00"]
   })
 }
+
+// ## Readings that mislead
+
+// Sends readings for the cell a. Each is a time, milliamps and volts, and commas part them.
+fn send_points(points: Str) {
+  send_readings(points.split(',').map(point => "READING a {point.trim()}"))
+}
+
+fn run_points(points: Str, hold_c: Str = "-") {
+  expect ask("CELL a {coin_base} hold_c={hold_c} gap_s=3600\nMOUNT a a 0").starts_with("OK\nOK")
+  send_points(points)
+}
+
+fn cycle_row(number: Int) -> Text { ask("CYCLES a {number}").lines()[1] }
+
+fn expect_same_reports_after_restart() {
+  queries = "CELLS\nCYCLES a\nFADE a\nSISTERS a\nSTEPS a"
+  before = ask(queries)
+  power_loss()
+  start([])
+  expect send("later", queries) == before
+}
+
+const stray_ending = """
+  0 2 3.4, 3600 2 4.3, 3601 -2 4.2, 7201 -2 3,
+  7202 2 3.4, 10802 2 4.3, 10803 -2 4.2, 12603 -2 3.7, 12604 -0.5 2.95, 12605 0 3.7
+  """
+
+test "a stray reading doesn't finish an interrupted discharge" {
+  with_server(() => {
+    run_points(stray_ending)
+    expect column(cycle_row(2), "discharge_mah_g") == ["100.069"]
+    expect cycle_row(2)
+      .contains(" efficiency_pct=- retention_pct=- baseline=- pulses=0 flaw=cut_short ")
+    expect ask("CELLS").contains(" flawed=1 retention_pct=100.00 eol_cycle=- ")
+    expect_same_reports_after_restart()
+  })
+}
+
+test "a stray reading doesn't spoil a discharge that had reached the limit, even a corrected one" {
+  with_server(() => {
+    if each(false, true) {
+      run_points(stray_ending)
+      expect ask("SET a lower_v=3.3 margin_v=0.4") == "OK"
+    } else {
+      run_points(stray_ending.replace("12603 -2 3.7", "12603 -2 3"))
+    }
+
+    expect cycle_row(2).contains(" retention_pct=50.02 baseline=1 pulses=0 flaw=- ")
+    expect column(ask("CELLS"), "eol_cycle") == ["2"]
+    expect_same_reports_after_restart()
+  })
+}
