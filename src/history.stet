@@ -142,6 +142,7 @@ spec fn History.is_whole_discharge(
   // It reached the limit at a current that it had held, or within 10% of one, and not in a pulse.
   has_emptied = is_at_limit(last, setup)
     and @has_held(:discharging, measured.discharge_rate, start, end)
+    and @has_emptied_at(measured.discharge_rate, setup, start, end)
     and @has_no_late_pulse_at_limit(measured.discharge_rate, setup, end)
 
   // So had the charge, or the discharge began partway down.
@@ -161,6 +162,23 @@ spec fn is_at_limit(entry: Entry, setup: Setup) -> Bool {
   microvolts = entry.reading.voltage.units
   if entry.direction is :charging { return microvolts >= setup.upper.units - setup.margin.units }
   microvolts <= setup.lower.units + setup.margin.units
+}
+
+// Whether a reading between two times was at the lower limit, with a current within 10% of `rate`.
+spec fn History.has_emptied_at(
+  self,
+  rate: Milliamps,
+  setup: Setup,
+  start: Moment,
+  end: Moment,
+) -> Bool {
+  any at: Moment {
+    start <= at <= end
+      and @entries.get(at) is some(entry)
+      and entry.direction is :discharging
+      and is_at_limit(entry, setup)
+      and 9 * rate.units <= 10 * entry.reading.current.units.abs() <= 11 * rate.units
+  }
 }
 
 // Of the step that ended at `end`, whether each reading at the limit had no more than 10% over

@@ -1,4 +1,5 @@
 import ./samples { Bench }
+import ./steps { Reading }
 import ./units { Current }
 
 fn Bench.last_cycle(self) -> Cycle { @cycles().last() else panic("there's no cycle") }
@@ -196,4 +197,78 @@ test "a first cycle is taken to begin empty, even if its charge was already unde
   bench.hold(2, minutes: 57, to: 4.3)
   bench.drain(minutes: 60)
   expect bench.efficiency() == "105.3"
+}
+
+// ## Drawn steps, which are judged again from all of their readings
+
+table Wait | time: Duration {
+  instant  | 1ms
+  brief    | 10s
+  half     | 30s
+  whole    | 60s
+  long     | 61s
+}
+
+// Several of these are exactly a tenth of one rate from another.
+table Level | current: Current {
+  off       | 0
+  trickle   | 0.5
+  slow      | 1
+  raised    | 1.2
+  high      | 1.4
+  under     | 1.8
+  usual     | 2
+  over      | 2.2
+  fast      | 4
+}
+
+table Place | from_limit: Volts {
+  far       | 0.5
+  near      | 0.021
+  in_margin | 0.02
+  reached   | 0
+}
+
+data Point { wait: Wait, level: Level, place: Place }
+type Points = List<Point> where it.size <= 14
+
+// Sends points as a charge or a discharge, and then a rest. Returns the readings of each step that
+// outlasted a pulse.
+fn Bench.play(edit self, points: [Point], is_charge: Bool) -> List<List<Reading>> {
+  var readings = List<Reading>()
+  for Point { wait, level, place } in points {
+    if is_charge {
+      @read(wait.time, level.current, 4.3 - place.from_limit)
+    } else {
+      @read(wait.time, -level.current, 3 + place.from_limit)
+    }
+
+    readings.push(@cell.run?.step.last else panic("it has a reading"))
+  }
+
+  @rest()
+  readings
+    .split_where(reading => reading.current == 0)
+    .filter(step => not step.is_empty() and step[step.size - 1].at - step[0].at > 60s)
+    .map(step => copy step)
+}
+
+test "a discharge is cut short unless a reading had it at the limit at its own rate" (
+  points: Points,
+) {
+  // The margin is corrected once the readings are in.
+  var bench = charged("margin_v={each("0", "1")}")
+  stray = Point { wait: :long, level: :trickle, place: :reached }
+  steps = bench.play(points + [stray, stray], is_charge: false)
+  bench.cell.setup.margin = 0.02
+  rate = bench.last_cycle().discharge?.rate else return
+  readings = steps.flat_map(step => step)
+  end = readings[readings.size - 1]
+  at_limit = readings.filter(reading => reading.voltage <= 3.02)
+  is_whole = at_limit.has(end)
+    and at_limit.any(reading => (reading.current.abs() - rate).abs() * 10 <= rate)
+    and at_limit.all(
+      reading => end.at - reading.at > 60s or reading.current.abs() * 10 <= rate * 11
+    )
+  expect (bench.flaw() == :cut_short) == not is_whole
 }
