@@ -19,10 +19,12 @@ None.
 13. An incident is saved for all of its group's cells, or for none.
 14. An end of life is never at a cycle before its own baseline.
 15. Once `baseline_cycle` is `-` again, every answer is as if it had never been set.
+16. A discharge never shows wear unless a reading had it at the lower limit at its own rate.
 
 ## Other rules
 - A pulse lasts up to 60 seconds, unless the cell's `pulse_s` says otherwise.
 - A discharge that was paused for longer than a pulse is interrupted, even if it then ran to its end. It stays one cycle with one capacity, but can't show wear. So a schedule that pauses every discharge, or ends each with a long hold at the lower limit, gets capacities and no fade.
+- Of a discharge's readings whose currents are within 2% of each other, only the lowest may be kept. So if its rate was still to rise when it reached the limit, and its only readings there were 8 to 10% from that rate, it may be `cut_short`.
 - Half the time between two steps' readings is counted for each. So a 10 s pulse at 1C, between rest readings a minute away, makes its cycle `pulsed`.
 - A discharge is only `sparse` once it could be out by over 10% of the nominal capacity. A smaller error can still move an end of life.
 - Each pair of charge and discharge rates has its own baseline, and a cell is worn out at the first cycle that begins a run of `eol_run` low ones at any of the rates that `eol_c` allows.

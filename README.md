@@ -86,6 +86,8 @@ The other errors are `vacant` (no cell was on the channel), `future` (over 5 min
 - **A silence of up to `gap_s` passes for unbroken current.** A pause with no readings can then inflate a baseline and show false wear, or join two pulses into a cycle. Set `gap_s` just above the channel's longest interval.
 - **An offset above `rest_c` passes for a charge or a discharge,** once it has outlasted a pulse. A pause can then add a cycle. Check what a resting channel reads: the default allows 0.01 mA for a 2 mAh cell.
 - **`hold_c=-` takes any charge that reached the upper limit as full.** If charges do have a hold, one that's stopped before it ends can then show false wear.
+- **A stray reading at the full rate can still finish a discharge.** If a loose clip logs one at the lower limit just as a discharge is interrupted, the cycle is sound, and can show false wear. Use `EXCLUDE` on it.
+- **A stray reading can still finish a hold, or a charge.** One weak reading at the upper limit is enough, and can show false wear too.
 - **A backlog has to arrive before the new channel's first reading.** After that, a moved cell's unsent readings from its old channel get `ERR late`, and their cycles are never numbered. To check that it has arrived, send `CELLS` before the new channel can send anything for the cell, and see that the cell's `last_reading` is the time of the last reading that the old channel logged for it. To check afterward, send that reading again: `ERR old` means that it arrived, and `ERR late` that it didn't. A stay that was ended by a build without `ERR late` may answer `ERR old` either way.
 
 ## Cycles and fade
@@ -95,7 +97,7 @@ A cycle is a charge and the discharge after it. Pulses between steps are counted
 |-|-|
 | `unfinished` | The discharge hasn't begun, or no reading has shown that it stopped. |
 | `gap` | There was a gap or a move between the end of the charge and the end of the discharge. |
-| `cut_short` | The discharge stopped above the lower limit, or a pulse had it there in its last `pulse_s`. |
+| `cut_short` | The discharge stopped above the lower limit, no reading had it there with a current within 10% of its rate, or a pulse had it there in its last `pulse_s`. |
 | `paused` | The discharge stopped for longer than a pulse, and went on later. |
 | `undercharged` | The charge didn't reach the upper limit, a pulse had it there in its last `pulse_s`, or it didn't finish its hold. |
 | `overshot` | The charge or the discharge ended over 0.1 V outside its limit and margin. |
@@ -124,7 +126,7 @@ These hold for a new server, after any sequence of requests (src/lifetime.stet):
   - no pause in the discharge was longer than a pulse
   - the charge's last reading had reached the upper limit, and the discharge's the lower
   - no pulse had it at either limit just before the end. That means a current over 10% above the rate, in the step's last `pulse_s`.
-  - the discharge held its rate for longer than a pulse
+  - the discharge held its rate for longer than a pulse, and had a reading at the lower limit with a current within 10% of that rate
   - its capacity is what the trapezoid rule gives for all of that cycle's discharging, apart from pulses between steps.
 - **An end of life is always after its own baseline,** and so is every cycle of its run.
 - **A cell's cycles come from its own readings.** Those are the confirmed readings of whichever channel its moves had put it on at the time. However it has moved, it has a cycle for each number that they've reached, and none beyond.
@@ -145,7 +147,6 @@ These hold for each request or calculation:
 ### Where the proofs stop
 They take readings at their word, so all that's under Limits applies to them too. So do these:
 - **A rate is worked out from the readings that arrived.** Nothing proves that it's the rate that the cell ran at. If a gap hides all of a charge but its hold, the cycle is still sound, and gets too low a rate. It's then compared with the wrong baseline and sisters, which can hide wear or show false wear. REVIEWS.md has this bug.
-- **One reading is enough to reach a limit or finish a hold.** So a stray one, just as a step is interrupted, can make the cycle sound and show false wear.
 - **A reading's time decides whose it is.** If a move has no time, and the channel's clock differs from the server's, readings from around the move can go to the wrong cell.
 
 The proofs begin once a request has been parsed, and end before its reply is put together. Only those about a new cell's `hold_c` and `gap_s` go back to the request's words. They trust the store, and say nothing of a request that panics. They also trust the code's conversions from a cell's mass and nominal capacity to its rest current, its hold current and its 1% limit on pulses.

@@ -105,16 +105,16 @@ pub fn Cell.record(edit self, reading: Reading, mounted_at: Moment) -> Ended {
 }
 
 // Returns the cell's cycles in order, given those that `record` has returned.
-pub fn Cell.all_cycles(self, past: List<Cycle>) -> List<Cycle> {
+pub fn Cell.all_cycles(self, take past: List<Cycle>) -> List<Cycle> {
   claim every seen: History {
-    if seen.matches_cell(@run, @counter) and past.all(cycle => seen.has_finished(cycle)) {
+    if seen.matches_cell(@run, @counter) and (old past).all(cycle => seen.has_finished(cycle)) {
       every cycle in result { seen.bears_out(cycle) }
     }
   }
 
   // None is left out, unless it's empty.
   claim if @run is not none {
-    every cycle in past { cycle.is_empty() or result.has(cycle) }
+    every cycle in old past { cycle.is_empty() or result.has(cycle) }
   }
 
   claim if @run is not none and @counter.cycle.charge is not none {
@@ -125,8 +125,10 @@ pub fn Cell.all_cycles(self, past: List<Cycle>) -> List<Cycle> {
     result.any(cycle => cycle.number == @cycle_number())
   }
 
-  claim every cycle in result { past.has(cycle) or cycle.number <= @cycle_number() }
+  claim every cycle in result { (old past).has(cycle) or cycle.number <= @cycle_number() }
 
   run = @run else return []
-  (past + @counter.latest_cycles(run.step)).filter(cycle => not cycle.is_empty())
+  past.append(@counter.latest_cycles(run.step))
+  past.retain(cycle => not cycle.is_empty())
+  past
 }

@@ -1,6 +1,7 @@
 // Gathers steps into cycles. A cycle only holds what was measured, so that it can be judged again
 // if the cell's setup is corrected.
 import server/store
+import ./depths
 import ./history { History }
 import ./steps { Kind, Reading, Step, Surge }
 import ./units { Charge, Milliamps }
@@ -22,6 +23,9 @@ pub data Leg {
   // The part of `half_ms` that was before a step's first reading or after its last. The current may
   // have flowed for that much less time, or that much more.
   guessed_half_ms: Int = 0,
+
+  // A discharge's lowest readings, unless an older build began it.
+  depths: List<Reading>? = none,
 }
 
 // A charge and the discharge after it. Whatever comes before the first charge is cycle 0.
@@ -116,10 +120,14 @@ pub fn Counter.add(edit self, step: Step) -> Cycle? {
         leg.disturbance.has_gap = true
       }
     }
-    :discharge => @cycle.discharge = joined(@cycle.discharge, @take_leg(step))
+    :discharge => {
+      leg = @take_leg(step)
+      @cycle.discharge = joined(@cycle.discharge, leg)
+    }
     :charge => {
       past = if @cycle.is_charging() { none } else { some(@begin_cycle()) }
-      @cycle.charge = joined(@cycle.charge, @take_leg(step))
+      leg = @take_leg(step)
+      @cycle.charge = joined(@cycle.charge, leg)
       return past
     }
   }
@@ -168,6 +176,7 @@ fn Counter.take_leg(edit self, step: Step) -> Leg {
     half_ms: step.half_ms,
     rate: step.rate,
     surge: step.surge,
+    depths: step.depths,
     guessed_half_ms: step.half_ms - 2 * (step.last.at - step.start).ms(),
     disturbance: replace(edit @disturbance, Disturbance {}),
   }
@@ -175,13 +184,15 @@ fn Counter.take_leg(edit self, step: Step) -> Leg {
 
 fn joined(so_far: Leg?, next: Leg) -> Leg {
   earlier = so_far else return next
+  rate = max(earlier.rate, next.rate)
   Leg {
     start: earlier.start,
     last: next.last,
     amount: earlier.amount + next.amount,
     half_ms: earlier.half_ms + next.half_ms,
-    rate: max(earlier.rate, next.rate),
+    rate,
     surge: next.surge,
+    depths: depths.joined(earlier.depths, next.depths, rate),
     guessed_half_ms: earlier.guessed_half_ms + next.guessed_half_ms,
     longest_pause: max(earlier.longest_pause, next.start - earlier.last.at),
     disturbance: Disturbance {

@@ -31,6 +31,7 @@ pub spec fn Measurement.is_of_whole(self, cycle: Cycle, setup: Setup) -> Bool {
     and not cycle.is_discharging
     and discharge.last.voltage.units <= setup.lower.units + setup.margin.units
     and discharge.last.current.units.abs() * 10 <= discharge.rate.units * 11
+    and quality.is_emptied_at_rate(discharge, setup)
     and not quality.is_pulsed_to_bottom(discharge, setup)
     and charge.last.voltage.units >= setup.upper.units - setup.margin.units
     and not quality.is_pulsed_to_top(charge, setup)

@@ -18,6 +18,7 @@ pub spec fn History.matches_run(self, run: Run) -> Bool {
       @entries.get(run.window_start) is not none
         and @flows(run.direction, run.window_low, run.window_start, last.at)
         and @is_within(rate, run.step.surge, start, last.at)
+        and @has_depths(run.direction, run.step.depths, start, last.at)
     }
 }
 
@@ -43,6 +44,7 @@ pub spec fn History.matches_step(self, step: Step) -> Bool {
         and @has_held(direction, rate, start, last.at)
         and entry.since == start
         and @is_within(rate, step.surge, start, last.at)
+        and @has_depths(direction, step.depths, start, last.at)
         and @is_in_latest_cycle(start)
         and @is_charged == (kind is :charge)
     } else {
@@ -66,6 +68,24 @@ spec fn History.is_within(
         and at <= known.latest
         and reading.current.units.abs() <= known.strongest.units
         and known.lowest <= reading.voltage <= known.highest
+    }
+  }
+}
+
+// Whether a discharge has its depths, and each is one of its readings between two times.
+spec fn History.has_depths(
+  self,
+  direction: Direction,
+  depths: List<Reading>?,
+  start: Moment,
+  end: Moment,
+) -> Bool {
+  if direction is :discharging {
+    depths is some(readings) and every reading in readings {
+      start <= reading.at <= end
+        and @entries.get(reading.at) is some(entry)
+        and entry.reading == reading
+        and entry.direction == direction
     }
   }
 }
@@ -158,6 +178,7 @@ pub spec fn History.matches_leg(
         and entry.since <= last.at
         and @flows(direction, 0, entry.since, last.at)
         and @is_within(rate, known.surge, entry.since, last.at)
+        and @has_depths(direction, known.depths, start, last.at)
         and @pauses_within(direction, longest_pause, start, last.at)
     }
 }
@@ -272,6 +293,7 @@ pub proof fn longer_leg_matches(
     history.matches_step(step)
   require after.last == step.last, after.start == (before?.start else step.start)
   require after.surge == step.surge, after.rate >= step.rate
+  require history.has_depths(direction, after.depths, after.start, after.last.at)
   require after.rate == step.rate or before?.rate == after.rate
   require if before is some(leg) {
     after.longest_pause >= max(leg.longest_pause, step.start - leg.last.at)

@@ -1,7 +1,7 @@
 // Decides whether a cycle measured what its cell can hold.
 import ./cycles { Cycle, Disturbance, Leg }
 import ./setup { Setup }
-import ./steps { Surge, is_above_rate, rate_slack_percent }
+import ./steps { Surge, is_above_rate, is_below_rate, rate_slack_percent }
 import ./units { Charge, Voltage, Volts }
 
 // How far past a voltage limit, beyond the cell's margin, a step may end.
@@ -14,7 +14,7 @@ const max_storage = 24h
 pub type Flaw =
   | unfinished    // the discharge hasn't begun, or is still going
   | gap           // readings are missing between the end of the charge and the end of the discharge
-  | cut_short     // the discharge stopped above the lower limit, or only a pulse took it there
+  | cut_short     // the discharge stopped above the lower limit, or wasn't there at its own rate
   | paused        // the discharge stopped for longer than a pulse, and went on later
   | undercharged  // the charge didn't fill the cell
   | overshot      // the charge or the discharge ended well outside the limits
@@ -43,6 +43,7 @@ spec fn is_full_charge(leg: Leg, setup: Setup) -> Bool {
 spec fn is_full_discharge(leg: Leg, setup: Setup) -> Bool {
   at_rate = leg.rate.units * leg.half_ms
   is_at_limit(leg, setup.lower.units - leg.last.voltage.units, setup)
+    and is_emptied_at_rate(leg, setup)
     and not is_pulsed_to_bottom(leg, setup)
     and not leg.disturbance.has_gap
     and leg.longest_pause <= 1s * setup.pulse_seconds
@@ -55,6 +56,15 @@ spec fn is_full_discharge(leg: Leg, setup: Setup) -> Bool {
 spec fn is_at_limit(leg: Leg, microvolts_past: Int, setup: Setup) -> Bool {
   -setup.margin.units <= microvolts_past <= setup.margin.units + 100_000
     and 10 * leg.last.current.units.abs() <= 11 * leg.rate.units
+}
+
+pub spec fn is_emptied_at_rate(leg: Leg, setup: Setup) -> Bool {
+  if leg.depths is some(depths) {
+    any reading in depths {
+      reading.voltage.units <= setup.lower.units + setup.margin.units
+        and 9 * leg.rate.units <= 10 * reading.current.units.abs() <= 11 * leg.rate.units
+    }
+  }
 }
 
 pub spec fn is_pulsed_to_top(leg: Leg, setup: Setup) -> Bool {
@@ -126,7 +136,19 @@ fn has_emptied(discharge: Leg, setup: Setup) -> Bool {
     return false
   }
 
-  is_at_bottom(discharge.last.voltage, setup) and not has_ended_in_pulse(discharge)
+  is_at_bottom(discharge.last.voltage, setup)
+    and not has_ended_in_pulse(discharge)
+    and has_reached_bottom_at_rate(discharge, setup)
+}
+
+// A loose clip can log a weak current at the limit, however much the cell still holds.
+fn has_reached_bottom_at_rate(discharge: Leg, setup: Setup) -> Bool {
+  depths = discharge.depths else return true  // An older build saved too little to tell.
+  depths.any(reading => {
+    is_at_bottom(reading.voltage, setup)
+      and not is_below_rate(reading.current, discharge.rate)
+      and not is_above_rate(reading.current, discharge.rate)
+  })
 }
 
 fn has_filled(charge: Leg, setup: Setup) -> Bool {

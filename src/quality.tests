@@ -1,6 +1,6 @@
 import ./samples { Bench }
 import ./steps { Reading }
-import ./units { Current }
+import ./units { Current, Milliamps }
 
 fn Bench.last_cycle(self) -> Cycle { @cycles().last() else panic("there's no cycle") }
 fn Bench.flaw(self) -> Flaw? { flaw_of(@last_cycle(), @cell.setup) }
@@ -87,6 +87,32 @@ test "a discharge that only just outlasts a pulse isn't spoiled by its own first
   var bench = charged()
   bench.hold(-100, minutes: 1, to: 3.01)
   bench.read(1s, -100, 3)
+  bench.rest()
+  expect bench.flaw() is none
+}
+
+test "a reading that's exactly 10% from the rate finishes a discharge, even beside a lower one" {
+  (inside, outside): (Current, Current) = each((-1.8, -1.799999), (-2.2, -2.200001))
+  voltage: Voltage = each(3.02, 3.020001)
+  var bench = charged()
+  bench.hold(-2, minutes: 58, to: 3.2)
+  bench.read(1s, outside, 2.99)
+  bench.read(1s, inside, voltage)
+  bench.read(1s, outside, 2.98)
+  bench.read(61s, -0.5, 3)
+  bench.rest()
+  expect bench.flaw() == if voltage == 3.02 { none } else { some(Flaw.cut_short) }
+}
+
+test "a discharge can end in a short hold, even if a brief pause came just before the limit" {
+  var bench = charged()
+  bench.hold(-2, minutes: 58, to: 3.1)
+  if each(false, true) { bench.read(1s, 0, 3.2) }
+  bench.read(1s, -2, 3.1)
+  for second in 0..90 {
+    bench.read(1s, Milliamps.units(-2_000_000 + 20_000 * second), 3)
+  }
+
   bench.rest()
   expect bench.flaw() is none
 }

@@ -1,4 +1,5 @@
 // Divides a cell's readings into steps, and integrates the current over each.
+import ./depths
 import ./history { History }
 import ./setup { Setup }
 import ./units { Charge, Current, Milliamps, Voltage, end_of_time }
@@ -20,6 +21,9 @@ pub data Step {
   half_ms: Int = 0,     // the time over which `flow` was integrated
   rate: Milliamps = 0,  // the highest current that it held for longer than a pulse
   surge: Surge? = none,
+
+  // Its lowest readings, if it's discharging and wasn't begun by an older build.
+  depths: List<Reading>? = none,
 }
 
 // The extremes of a step's readings that were above its rate as it then stood. They take in any
@@ -38,6 +42,10 @@ fn widened(so_far: Surge?, reading: Reading) -> Surge {
 
 pub fn is_above_rate(current: Milliamps, rate: Milliamps) -> Bool {
   i128(current.units).abs() * 100 > i128(rate.units) * (100 + rate_slack_percent)
+}
+
+pub fn is_below_rate(current: Milliamps, rate: Milliamps) -> Bool {
+  i128(current.units).abs() * 100 < i128(rate.units) * (100 - rate_slack_percent)
 }
 
 pub spec fn Step.is_sustained(self) -> Bool { @kind is :charge | :discharge }
@@ -63,12 +71,9 @@ pub fn Run.new(first: Reading, setup: Setup) -> Run {
   direction = direction_of(first, setup)
   kind: Kind = if direction is :resting { :rest } else { :pulse }
   surge = if direction is :resting { none } else { some(widened(none, first)) }
-  Run {
-    step: Step { kind, start: first.at, last: first, surge },
-    direction,
-    window_start: first.at,
-    window_low: first.current.abs(),
-  }
+  var step = Step { kind, start: first.at, last: first, surge }
+  if direction is :discharging { step.depths = [first] }
+  Run { step, direction, window_start: first.at, window_low: first.current.abs() }
 }
 
 fn direction_of(reading: Reading, setup: Setup) -> Direction {
@@ -175,4 +180,5 @@ fn Run.extend(edit self, reading: Reading, max_pulse: Duration) {
   }
 
   if is_above_rate(reading.current, @step.rate) { @step.surge = widened(@step.surge, reading) }
+  if edit @step.depths is some(lowest) { depths.add(edit lowest, reading, @step.rate) }
 }

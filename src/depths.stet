@@ -1,0 +1,47 @@
+// How low a discharge went at each of its currents. One reading wouldn't do, since the rate can
+// still rise, and the lower limit can be corrected.
+import ./steps { Reading, is_above_rate, is_below_rate }
+import ./units { Milliamps }
+
+// Adds a reading, and keeps those that could be the lowest at `rate` or at a higher one.
+pub fn add(edit depths: List<Reading>, reading: Reading, rate: Milliamps) {
+  claim every kept in depths { kept == reading or (old depths).has(kept) }
+
+  depths.retain(kept => not is_below_rate(kept.current, rate))
+  if is_below_rate(reading.current, rate) { return }
+  if depths.any(kept => stands_for(kept, reading, rate)) { return }
+  depths.retain(kept => not stands_for(reading, kept, rate))
+  depths.push(reading)
+}
+
+// Returns the depths of two parts of a discharge, or none if either part's aren't known.
+pub fn joined(earlier: List<Reading>?, later: List<Reading>?, rate: Milliamps) -> List<Reading>? {
+  claim (result is none) == (earlier is none or later is none)
+  claim if result is some(all) and earlier is some(first) and later is some(second) {
+    every kept in all { first.has(kept) or second.has(kept) }
+  }
+
+  readings = (try earlier) + (try later)
+  var depths = List<Reading>()
+  for reading in readings {
+    invariant every kept in depths { readings.has(kept) }
+
+    add(edit depths, reading, rate)
+  }
+
+  depths
+}
+
+// Nearly equal currents share a reading, or a noisy channel's would all be kept.
+fn stands_for(one: Reading, other: Reading, rate: Milliamps) -> Bool {
+  one.voltage <= other.voltage
+    and coarse(one.current) == coarse(other.current)
+    and is_above_rate(one.current, rate) == is_above_rate(other.current, rate)
+}
+
+// Keeps the first seven bits of a current's size, which changes it by under 2%.
+fn coarse(current: Milliamps) -> Int {
+  nanoamps = current.units.abs()
+  dropped = max(64 - nanoamps.leading_zeros() - 7, 0)
+  (nanoamps >> dropped) << dropped
+}
