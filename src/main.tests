@@ -1060,3 +1060,56 @@ test "a stray reading doesn't spoil a discharge that had reached the limit, even
     expect_same_reports_after_restart()
   })
 }
+
+const held_charge = "0 2 3.4, 3300 2 4.3, 3600 0.8 4.3, 3900 0.1 4.3, 3901 -2 4.2"
+
+// A gap hides the second charge until the readings `first`, which its hold follows.
+fn hidden_charge(first: Str = "") -> Text {
+  """
+    {held_charge}, 7501 -2 3, 7502 0 3.2, {first}
+    11200 0.8 4.3, 11300 0.5 4.3, 11400 0.1 4.3, 11401 -2 4.2, 14101 -2 3, 14102 0 3.2
+    """
+}
+
+test "a charge that a gap hides until its hold has no rate, and isn't compared" {
+  with_server(() => {
+    run_points(hidden_charge(each("", "11111 2 4.2, 11171 2 4.3,")), hold_c: "0.06")
+    expect column(cycle_row(2), "charge_c") == ["-"]
+    expect column(cycle_row(2), "discharge_mah_g") == ["150.056"]
+    expect cycle_row(2).contains(" retention_pct=- baseline=- pulses=0 flaw=unrated ")
+    expect column(ask("CELLS"), "flawed") == ["1"]
+    expect column(ask("FADE a"), "cycles") == ["1"]
+    expect column(ask("SISTERS a 2"), "set") == ["-"]
+    expect_same_reports_after_restart()
+  })
+}
+
+test "a gap alone doesn't cost a charge its rate" {
+  with_server(() => {
+    run_points(hidden_charge("11110 2 4.2, 11171 2 4.3,"), hold_c: "0.06")
+    expect column(cycle_row(2), "charge_c") == ["1.000"]
+    expect ask("CELLS").contains(" flawed=0 retention_pct=75.01 eol_cycle=2 ")
+
+    expect ask("SET a margin_v=0.1") == "OK"
+    expect column(ask("CYCLES a"), "flaw") == ["-", "unrated"]
+    expect ask("SET a margin_v=0.099999") == "OK"
+    expect column(ask("CYCLES a"), "flaw") == ["-", "-"]
+    expect_same_reports_after_restart()
+  })
+}
+
+test "a top-up after an interrupted discharge isn't a baseline" {
+  with_server(() => {
+    run_points("{held_charge}, 4021 -2 4.1", hold_c: "0.06")
+    send_points("4022 2 4.2, 4042 2 4.3, 4102 1.4 4.3, 4242 0.1 4.3")
+    expect column(ask("CYCLES a"), "charge_c") == ["1.000", "-"]
+    expect column(ask("CYCLES a"), "flaw") == ["cut_short", "unfinished"]
+
+    send_points("4243 -2 4.2, 7843 -2 3, 7844 0 3.2")
+    expect column(ask("CYCLES a"), "charge_c") == ["1.000", "-"]
+    expect column(ask("CYCLES a"), "flaw") == ["cut_short", "unrated"]
+    expect column(cycle_row(2), "discharge_mah_g") == ["200.056"]
+    expect ask("FADE a") == "OK 0"
+    expect_same_reports_after_restart()
+  })
+}
