@@ -109,6 +109,31 @@ pub spec fn History.has_numbers_of(self, cycles: [Cycle]) -> Bool {
   }
 }
 
+// Whether some step of a cycle's charge stayed below the upper limit for longer than a pulse, from
+// its first reading on. Otherwise the limit may have held down every current that was seen.
+pub spec fn History.shows_charge_rate(self, number: Int, setup: Setup) -> Bool {
+  @has_charge_from_below(setup.upper.units - setup.margin.units, number)
+}
+
+spec fn History.has_charge_from_below(self, microvolts: Int, number: Int) -> Bool {
+  any end: Moment {
+    @entries.get(end) is some(last)
+      and last.direction is :charging
+      and last.is_sustained
+      and last.cycle == number
+      and @opens_below(microvolts, last.since, end)
+  }
+}
+
+// Whether a step's readings were below a voltage, until a pulse's length after its start.
+spec fn History.opens_below(self, microvolts: Int, start: Moment, end: Moment) -> Bool {
+  every at: Moment {
+    if start <= at <= end and @entries.get(at) is some(entry) and at - start <= entry.max_pulse {
+      entry.reading.voltage.units < microvolts
+    }
+  }
+}
+
 // Whether the readings themselves show that a measured discharge wasn't interrupted.
 pub spec fn History.shows_whole_discharge(self, measured: Measurement, setup: Setup) -> Bool {
   opaque

@@ -5,6 +5,7 @@ import ./exclusions { Exclusions }
 import ./fade { Comparison, Measurement }
 import ./history { History }
 import ./protocol { Command }
+import ./quality
 import ./rejection { Rejection }
 import ./setup { Setup }
 import ./state { State }
@@ -30,6 +31,15 @@ pub fn cycles_after(requests: [(Request, Moment)], name: Name) -> Listing {
   claim if succeeds {
     result.history.has_numbers_of(result.cycles)
       and every cycle in result.cycles { result.history.bears_out(cycle) }
+  }
+
+  // A cycle whose charge rate is unknown is never sound, and so is never compared with any other.
+  claim if succeeds {
+    every cycle in result.cycles {
+      every setup: Setup {
+        if quality.is_sound(cycle, setup) { result.history.shows_charge_rate(cycle.number, setup) }
+      }
+    }
   }
 
   (state, life) = follow(name, requests)
