@@ -20,6 +20,7 @@ None.
 14. An end of life is never at a cycle before its own baseline.
 15. Once `baseline_cycle` is `-` again, every answer is as if it had never been set.
 16. A discharge never shows wear unless a reading had it at the lower limit at its own rate.
+17. A cycle whose charge rate is unknown is never compared with another cycle, or with a sister's.
 
 ## Other rules
 - A pulse lasts up to 60 seconds, unless the cell's `pulse_s` says otherwise.
@@ -49,6 +50,7 @@ None.
 - Cycles that run wholly inside a gap aren't numbered. If a gap hides a charge, the discharges on each side of it are one flawed cycle. If it hides a discharge, the charges are added together, and the cycle can still be sound.
 - The latest cycle counts as soon as its discharge stops. If that discharge goes on later, the cycle is judged again, which can withdraw an end of life.
 - A step is cut into windows that each just outlast a pulse, and its rate is the highest current that it held through a whole window. So one that's held for under two windows may be missed. A pulse on top of a step, in the same direction and with no rest, is part of that step's capacity.
+- A charge that has a rate takes the highest of all its steps', including any that began at the upper limit. STEPS shows each step's measured rate, even in an `unrated` charge.
 - Efficiency is only given for a cycle that began and ended at the lower limit, and was neither `cut_short` nor `overshot` there. Neither leg may have a gap or large pulses, or be `sparse`.
 - `SET` applies to all of a cell's past cycles, so it corrects a mistake, and doesn't record a change of schedule. Past readings aren't divided again for a new `pulse_s`, `gap_s` or rest current, which comes from `rest_c`, the mass and the nominal capacity.
 - `ERR missing` names the first required key that's left out, in the order of README.md's table.

@@ -88,6 +88,7 @@ The other errors are `vacant` (no cell was on the channel), `future` (over 5 min
 - **`hold_c=-` takes any charge that reached the upper limit as full.** If charges do have a hold, one that's stopped before it ends can then show false wear.
 - **A stray reading at the full rate can still finish a discharge.** If a loose clip logs one at the lower limit just as a discharge is interrupted, the cycle is sound, and can show false wear. Use `EXCLUDE` on it.
 - **A stray reading can still finish a hold, or a charge.** One weak reading at the upper limit is enough, and can show false wear too.
+- **A fast charge of an aged cell can be `unrated`,** once it reaches the upper limit within `pulse_s`. Its cycles then show no wear, so watch CELLS' `flawed`.
 - **A backlog has to arrive before the new channel's first reading.** After that, a moved cell's unsent readings from its old channel get `ERR late`, and their cycles are never numbered. To check that it has arrived, send `CELLS` before the new channel can send anything for the cell, and see that the cell's `last_reading` is the time of the last reading that the old channel logged for it. To check afterward, send that reading again: `ERR old` means that it arrived, and `ERR late` that it didn't. A stay that was ended by a build without `ERR late` may answer `ERR old` either way.
 
 ## Cycles and fade
@@ -105,6 +106,7 @@ A cycle is a charge and the discharge after it. Pulses between steps are counted
 | `varied` | The discharge's mean current was over 10% from its rate. |
 | `stored` | The discharge began over 24 hours after the charge. |
 | `sparse` | Readings were so far apart as the discharge began or stopped that it could be out by over 10% of the nominal capacity. At 1C, that's 12 minutes in all. |
+| `unrated` | Every step of the charge had a reading at the upper limit within `pulse_s` of its first, so its rate is unknown. That's only named if there's no other flaw, but always shows as `charge_c=-`. |
 
 Only sound cycles that aren't excluded are compared. After formation, and unless `baseline_cycle` says otherwise, each is compared with the earliest *baseline* whose charge and discharge rates are both within 5% of its own. If there's none, it becomes a baseline itself. A baseline and the cycles that are compared with it are a *series*. A cycle is *low* if it's after its baseline, and below `eol_pct` of it. A series wears out once `eol_run` of its cycles in a row are low, and its end of life is the first cycle of the first such run. A cell's is the lowest-numbered of those. The best time to move a cell is in the rest after a discharge, which spoils no cycle.
 
@@ -128,6 +130,7 @@ These hold for a new server, after any sequence of requests (src/lifetime.stet):
   - no pulse had it at either limit just before the end. That means a current over 10% above the rate, in the step's last `pulse_s`.
   - the discharge held its rate for longer than a pulse, and had a reading at the lower limit with a current within 10% of that rate
   - its capacity is what the trapezoid rule gives for all of that cycle's discharging, apart from pulses between steps.
+- **A cycle whose charge rate is unknown is never compared,** with another cycle or a sister's. It's only sound if some step of its charge had no reading at the upper limit in its first `pulse_s`.
 - **An end of life is always after its own baseline,** and so is every cycle of its run.
 - **A cell's cycles come from its own readings.** Those are the confirmed readings of whichever channel its moves had put it on at the time. However it has moved, it has a cycle for each number that they've reached, and none beyond.
 - **A lost backlog is told from a resend.** A reading from one of a cell's stays gets `old` or `late` exactly as "The protocol" says, unless it's over 5 minutes ahead. One that was counted is never `late`, however its cell has moved since.
@@ -146,7 +149,7 @@ These hold for each request or calculation:
 
 ### Where the proofs stop
 They take readings at their word, so all that's under Limits applies to them too. So do these:
-- **A rate is worked out from the readings that arrived.** Nothing proves that it's the rate that the cell ran at. If a gap hides all of a charge but its hold, the cycle is still sound, and gets too low a rate. It's then compared with the wrong baseline and sisters, which can hide wear or show false wear. REVIEWS.md has this bug.
+- **A rate is worked out from the readings that arrived.** Nothing proves that it's the rate that the cell ran at.
 - **A reading's time decides whose it is.** If a move has no time, and the channel's clock differs from the server's, readings from around the move can go to the wrong cell.
 
 The proofs begin once a request has been parsed, and end before its reply is put together. Only those about a new cell's `hold_c` and `gap_s` go back to the request's words. They trust the store, and say nothing of a request that panics. They also trust the code's conversions from a cell's mass and nominal capacity to its rest current, its hold current and its 1% limit on pulses.

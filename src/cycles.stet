@@ -4,7 +4,7 @@ import server/store
 import ./depths
 import ./history { History }
 import ./steps { Kind, Reading, Step, Surge }
-import ./units { Charge, Milliamps }
+import ./units { Charge, Milliamps, Voltage }
 
 // What happened outside of charges and discharges, other than rest.
 pub data Disturbance { pulse_flow: Charge = 0, has_gap: Bool = false }
@@ -26,6 +26,9 @@ pub data Leg {
 
   // A discharge's lowest readings, unless an older build began it.
   depths: List<Reading>? = none,
+
+  // The lowest of a charge's steps' opening peaks, unless an older build began it.
+  opening_peak: Voltage? = none,
 }
 
 // A charge and the discharge after it. Whatever comes before the first charge is cycle 0.
@@ -177,6 +180,7 @@ fn Counter.take_leg(edit self, step: Step) -> Leg {
     rate: step.rate,
     surge: step.surge,
     depths: step.depths,
+    opening_peak: step.opening_peak,
     guessed_half_ms: step.half_ms - 2 * (step.last.at - step.start).ms(),
     disturbance: replace(edit @disturbance, Disturbance {}),
   }
@@ -193,6 +197,7 @@ fn joined(so_far: Leg?, next: Leg) -> Leg {
     rate,
     surge: next.surge,
     depths: depths.joined(earlier.depths, next.depths, rate),
+    opening_peak: lower_if_known(earlier.opening_peak, next.opening_peak),
     guessed_half_ms: earlier.guessed_half_ms + next.guessed_half_ms,
     longest_pause: max(earlier.longest_pause, next.start - earlier.last.at),
     disturbance: Disturbance {
@@ -201,3 +206,5 @@ fn joined(so_far: Leg?, next: Leg) -> Leg {
     },
   }
 }
+
+fn lower_if_known(one: Voltage?, other: Voltage?) -> Voltage? { min(try one, try other) }

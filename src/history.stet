@@ -112,12 +112,14 @@ pub spec fn History.has_numbers_of(self, cycles: [Cycle]) -> Bool {
 // Whether some step of a cycle's charge stayed below the upper limit for longer than a pulse, from
 // its first reading on. Otherwise the limit may have held down every current that was seen.
 pub spec fn History.shows_charge_rate(self, number: Int, setup: Setup) -> Bool {
-  @has_charge_from_below(setup.upper.units - setup.margin.units, number)
+  @last_at is some(end)
+    and @has_charge_from_below(setup.upper.units - setup.margin.units, number, end)
 }
 
-spec fn History.has_charge_from_below(self, microvolts: Int, number: Int) -> Bool {
+spec fn History.has_charge_from_below(self, microvolts: Int, number: Int, by: Moment) -> Bool {
   any end: Moment {
-    @entries.get(end) is some(last)
+    end <= by
+      and @entries.get(end) is some(last)
       and last.direction is :charging
       and last.is_sustained
       and last.cycle == number

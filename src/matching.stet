@@ -19,6 +19,7 @@ pub spec fn History.matches_run(self, run: Run) -> Bool {
         and @flows(run.direction, run.window_low, run.window_start, last.at)
         and @is_within(rate, run.step.surge, start, last.at)
         and @has_depths(run.direction, run.step.depths, start, last.at)
+        and if run.direction is :charging { @has_opening_peak(run.step) }
     }
 }
 
@@ -39,12 +40,14 @@ pub spec fn History.matches_step(self, step: Step) -> Bool {
       @entries.get(start) is not none
         and @entries.get(last.at) is some(entry)
         and entry.reading == last
+        and entry.is_sustained
         and entry.cycle == @cycle
         and @flows(direction, 0, start, last.at)
         and @has_held(direction, rate, start, last.at)
         and entry.since == start
         and @is_within(rate, step.surge, start, last.at)
         and @has_depths(direction, step.depths, start, last.at)
+        and (if kind is :charge { @has_opening_peak(step) })
         and @is_in_latest_cycle(start)
         and @is_charged == (kind is :charge)
     } else {
@@ -88,6 +91,10 @@ spec fn History.has_depths(
         and entry.direction == direction
     }
   }
+}
+
+spec fn History.has_opening_peak(self, step: Step) -> Bool {
+  step.opening_peak is some(peak) and @opens_below(peak.units + 1, step.start, step.last.at)
 }
 
 spec fn History.has_no_gap(self, start: Moment, end: Moment) -> Bool {
@@ -179,6 +186,10 @@ pub spec fn History.matches_leg(
         and @flows(direction, 0, entry.since, last.at)
         and @is_within(rate, known.surge, entry.since, last.at)
         and @has_depths(direction, known.depths, start, last.at)
+        and (if direction is :charging {
+          known.opening_peak is some(peak)
+            and @has_charge_from_below(peak.units + 1, number, last.at)
+        })
         and @pauses_within(direction, longest_pause, start, last.at)
     }
 }
@@ -294,6 +305,8 @@ pub proof fn longer_leg_matches(
   require after.last == step.last, after.start == (before?.start else step.start)
   require after.surge == step.surge, after.rate >= step.rate
   require history.has_depths(direction, after.depths, after.start, after.last.at)
+  require after.opening_peak == step.opening_peak
+    or (before is some(earlier) and after.opening_peak == earlier.opening_peak)
   require after.rate == step.rate or before?.rate == after.rate
   require if before is some(leg) {
     after.longest_pause >= max(leg.longest_pause, step.start - leg.last.at)

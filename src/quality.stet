@@ -2,7 +2,7 @@
 import ./cycles { Cycle, Disturbance, Leg }
 import ./setup { Setup }
 import ./steps { Surge, is_above_rate, is_below_rate, rate_slack_percent }
-import ./units { Charge, Voltage, Volts }
+import ./units { Charge, Milliamps, Voltage, Volts }
 
 // How far past a voltage limit, beyond the cell's margin, a step may end.
 const max_overshoot: Volts = 0.1
@@ -22,6 +22,7 @@ pub type Flaw =
   | varied        // the discharge didn't keep to one current
   | stored        // the cell was left charged for too long
   | sparse        // readings were too far apart to tell when the discharge began or stopped
+  | unrated       // the charge was at the upper limit too soon to show its rate
 
 // Whether a cycle has none of the flaws in README.md's table. It's worded apart from the code, with
 // limits of its own, so that a slip there can't change it.
@@ -30,6 +31,9 @@ pub spec fn is_sound(cycle: Cycle, setup: Setup) -> Bool {
     and cycle.discharge is some(discharge)
     and not cycle.is_discharging
     and is_full_charge(charge, setup)
+    and (if charge.opening_peak is some(peak) {
+      peak.units < setup.upper.units - setup.margin.units
+    })
     and is_full_discharge(discharge, setup)
     and discharge.start - charge.last.at <= 24h
 }
@@ -101,7 +105,14 @@ pub fn flaw_of(cycle: Cycle, setup: Setup) -> Flaw? {
   if not is_steady(discharge) { return :varied }
   if discharge.start - charge.last.at > max_storage { return :stored }
   if is_largely_guessed(discharge, setup) { return :sparse }
+  if charge_rate(charge, setup) is none { return :unrated }
   none
+}
+
+// Returns none if every step was at the upper limit before it had outlasted a pulse. The limit then
+// held its current down, so the rate that was measured may not be the one that it was set to.
+pub fn charge_rate(charge: Leg, setup: Setup) -> Milliamps? {
+  if charge.opening_peak is some(peak) and is_at_top(peak, setup) { none } else { charge.rate }
 }
 
 // Returns the discharge of one of a cell's cycles as a percentage of its charge. That only means

@@ -218,6 +218,17 @@ test "a charge whose start was missed only costs its cycle the efficiency" {
   expect bench.flaw() is none and bench.efficiency() is none
 }
 
+test "an unrated cycle keeps its efficiency, and any other flaw is named first" {
+  is_sparse = each(false, true)
+  var bench = Bench()
+  bench.read(1s, 2, 4.28)
+  bench.hold(2, minutes: 60, to: 4.3)
+  if is_sparse { bench.stay_silent(minutes: 13) }
+  bench.drain(minutes: 57)
+  expect bench.flaw() == if is_sparse { Flaw.sparse } else { :unrated }
+  expect is_sparse or bench.efficiency() == "95.0"
+}
+
 test "a first cycle is taken to begin empty, even if its charge was already under way" {
   var bench = Bench()
   bench.hold(2, minutes: 57, to: 4.3)
@@ -297,4 +308,23 @@ test "a discharge is cut short unless a reading had it at the limit at its own r
       reading => end.at - reading.at > 60s or reading.current.abs() * 10 <= rate * 11
     )
   expect (bench.flaw() == :cut_short) == not is_whole
+}
+
+test "a charge has a rate just if one of its steps outlasted a pulse below the limit" (
+  points: Points,
+  resumed: Points,
+) {
+  var bench = Bench("margin_v={each("0", "1")}")
+  steps = bench.play(points, is_charge: true) + bench.play(resumed, is_charge: true)
+  bench.cell.setup.margin = 0.02
+  bench.drain(minutes: 60)
+  charge = bench.last_cycle().charge else return
+  is_unrated = steps.all(step => {
+    step.any(reading => reading.at - step[0].at <= 60s and reading.voltage >= 4.28)
+  })
+
+  expect charge_rate(charge, bench.cell.setup) == if is_unrated { none } else { some(charge.rate) }
+  if bench.flaw() is not some(:undercharged | :pulsed) {
+    expect bench.flaw() == if is_unrated { some(Flaw.unrated) } else { none }
+  }
 }

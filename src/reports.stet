@@ -70,10 +70,11 @@ fn cycle_row(
 ) -> Text {
   cycle = cycles[index]
   Cycle { charge, discharge, .. } = cycle
+  charge_rate = if charge is some(leg) { quality.charge_rate(leg, setup) } else { none }
   [
     "cycle={cycle.number}",
     "from={shown(cycle.start())}",
-    "charge_c={fixed(charge.map(leg => setup.c_rate(leg.rate)), 3)}",
+    "charge_c={fixed(charge_rate.map(rate => setup.c_rate(rate)), 3)}",
     "discharge_c={fixed(discharge.map(leg => setup.c_rate(leg.rate)), 3)}",
     "charge_mah_g={fixed(charge.map(leg => setup.per_gram(leg.amount)), 3)}",
     "discharge_mah_g={fixed(discharge.map(leg => setup.per_gram(leg.amount)), 3)}",

@@ -59,9 +59,10 @@ fn Lab.new() -> Lab {
 
 fn Lab.hold(edit self, milliamps: Int, seconds: Int, to: Voltage) {
   for at in [@now, @now + seconds] {
-    @state.record(@channel, reading(at, Current(milliamps), to), far_ahead)
-    @untouched.record(@channel, reading(at, Current(milliamps), to), far_ahead)
-    @unnamed.record(@channel, reading(at, Current(milliamps), to), far_ahead)
+    point = reading(at, Current(milliamps), if at == @now { 3.7 } else { to })
+    @state.record(@channel, point, far_ahead)
+    @untouched.record(@channel, point, far_ahead)
+    @unnamed.record(@channel, point, far_ahead)
   }
 
   @now += seconds + 1

@@ -24,6 +24,10 @@ pub data Step {
 
   // Its lowest readings, if it's discharging and wasn't begun by an older build.
   depths: List<Reading>? = none,
+
+  // Its highest voltage within a pulse's length of its start, if it's charging and wasn't begun by
+  // an older build.
+  opening_peak: Voltage? = none,
 }
 
 // The extremes of a step's readings that were above its rate as it then stood. They take in any
@@ -73,6 +77,7 @@ pub fn Run.new(first: Reading, setup: Setup) -> Run {
   surge = if direction is :resting { none } else { some(widened(none, first)) }
   var step = Step { kind, start: first.at, last: first, surge }
   if direction is :discharging { step.depths = [first] }
+  if direction is :charging { step.opening_peak = first.voltage }
   Run { step, direction, window_start: first.at, window_low: first.current.abs() }
 }
 
@@ -181,4 +186,7 @@ fn Run.extend(edit self, reading: Reading, max_pulse: Duration) {
 
   if is_above_rate(reading.current, @step.rate) { @step.surge = widened(@step.surge, reading) }
   if edit @step.depths is some(lowest) { depths.add(edit lowest, reading, @step.rate) }
+  if @step.opening_peak is some(peak) and reading.at - @step.start <= max_pulse {
+    @step.opening_peak = max(peak, reading.voltage)
+  }
 }
