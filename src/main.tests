@@ -1113,3 +1113,26 @@ test "a top-up after an interrupted discharge isn't a baseline" {
     expect_same_reports_after_restart()
   })
 }
+
+fn first_charged_to(volts: Str) -> Text {
+  """
+    0 2 3.4, 3600 2 {volts}, 3601 -2 4.2, 7201 -2 3,
+    7202 2 3.4, 10010 2 4.3, 10011 -2 4.2, 12819 -2 3, 12820 0 3.2
+    """
+}
+
+test "a charge to a higher voltage isn't a baseline, unless the margin allows for it" {
+  with_server(() => {
+    volts = each("4.4", "4.341", "4.34")
+    run_points(first_charged_to(volts))
+    if volts != "4.34" {
+      expect column(ask("CYCLES a"), "flaw") == ["overshot", "-"]
+      expect cycle_row(2).contains(" retention_pct=100.00 baseline=2 ")
+      expect column(ask("CELLS"), "eol_cycle") == ["-"]
+      expect ask("SET a margin_v=0.08") == "OK"
+    }
+
+    expect ask("CELLS").contains(" flawed=0 retention_pct=78.01 eol_cycle=2 ")
+    expect_same_reports_after_restart()
+  })
+}
