@@ -88,6 +88,16 @@ spec fn is_late_pulse(surge: Surge, leg: Leg, setup: Setup) -> Bool {
     and leg.last.at - surge.latest <= 1s * setup.pulse_seconds
 }
 
+// Any two cycles that can be compared were charged to the same voltage, give or take the margin on
+// each side of the limit, and 0.02 V.
+pub proof fn sound_charges_end_alike(one: Cycle, other: Cycle, setup: Setup) {
+  claim if is_sound(one, setup) and is_sound(other, setup) {
+    one.charge is some(first)
+      and other.charge is some(second)
+      and first.last.voltage.units - second.last.voltage.units <= 2 * setup.margin.units + 20_000
+  }
+}
+
 // Returns the first flaw that a cycle has, or none if it's sound.
 pub fn flaw_of(cycle: Cycle, setup: Setup) -> Flaw? {
   claim (result is none) == is_sound(cycle, setup)
