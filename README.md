@@ -101,7 +101,7 @@ A cycle is a charge and the discharge after it. Pulses between steps are counted
 | `cut_short` | The discharge stopped above the lower limit, no reading had it there with a current within 10% of its rate, or a pulse had it there in its last `pulse_s`. |
 | `paused` | The discharge stopped for longer than a pulse, and went on later. |
 | `undercharged` | The charge didn't reach the upper limit, a pulse had it there in its last `pulse_s`, or it didn't finish its hold. |
-| `overshot` | The charge or the discharge ended over 0.1 V outside its limit and margin. |
+| `overshot` | The charge ended over 0.02 V above its limit and margin, or the discharge over 0.1 V below its own. |
 | `pulsed` | After the charge, pulses moved over 1% of the nominal capacity, on balance. |
 | `varied` | The discharge's mean current was over 10% from its rate. |
 | `stored` | The discharge began over 24 hours after the charge. |
@@ -142,7 +142,7 @@ These hold for each request or calculation:
 - **Readings.** A reading only changes the cell that was on that channel at that time. It's counted exactly when it's later than all of that cell's others, and no more than 5 minutes ahead. A refused reading or move changes nothing.
 - **Settings.** A new cell's `hold_c` and `gap_s` are the ones that its `CELL` states. Only a `CELL` or a `SET` that names a cell can change its settings, and those that it gives never have `baseline_cycle` at or below `formation`. It's only tested that a second `CELL` for a name is refused, and that a refused `CELL` or `SET` changes nothing.
 - **Exclusions.** `EXCLUDE` and `INCLUDE` change the exclusions of just that cell and range, and `INCIDENT` of just the ranges that it reports. They change nothing else, and nothing at all if they're refused. No other request changes an exclusion. Once a cell's are all taken back, they're the same as a new cell's.
-- **Which cycles are compared.** A cycle is sound exactly when what's recorded of it has none of the flaws above. Every sound cycle after formation that isn't excluded is compared, and no other is.
+- **Which cycles are compared.** A cycle is sound exactly when what's recorded of it has none of the flaws above. Every sound cycle after formation that isn't excluded is compared, and no other is. The charges of any two of them ended within twice `margin_v`, plus 0.02 V, of each other.
 - **Baselines.** If `baseline_cycle` names a compared cycle, that's the baseline of all whose rates are within 5% of its own. Any other gets the earliest baseline within 5% of its rates, or is its own if there's none.
 - **End of life.** It's the first cycle that begins a run of `eol_run` low ones in its series, so such a run is never missed. With `eol_c`, a series only counts if its baseline's discharge rate is within 5% of that. `low_run` counts back to a series' latest cycle that isn't low.
 - **Sisters.** An excluded cycle gives no capacity for a mean. Any two cells in a set have the same voltage limits, and sound cycles whose charge and discharge C-rates are both within 5%. Each cell that's compared is in just one set, and is only kept out of an earlier set by a member that ran differently.

@@ -4,8 +4,10 @@ import ./setup { Setup }
 import ./steps { Surge, is_above_rate, is_below_rate, rate_slack_percent }
 import ./units { Charge, Milliamps, Voltage, Volts }
 
-// How far past a voltage limit, beyond the cell's margin, a step may end.
-const max_overshoot: Volts = 0.1
+// How far past a voltage limit, beyond the cell's margin, a charge and a discharge may end. A cell
+// holds much more just above its upper limit than just below its lower one.
+const max_overfill: Volts = 0.02
+const max_overdrain: Volts = 0.1
 
 // How long a charged cell may wait for its discharge, before self-discharge could look like wear.
 const max_storage = 24h
@@ -39,14 +41,14 @@ pub spec fn is_sound(cycle: Cycle, setup: Setup) -> Bool {
 }
 
 spec fn is_full_charge(leg: Leg, setup: Setup) -> Bool {
-  is_at_limit(leg, leg.last.voltage.units - setup.upper.units, setup)
+  is_at_limit(leg, leg.last.voltage.units - setup.upper.units, allowed: 20_000, setup)
     and not is_pulsed_to_top(leg, setup)
     and if setup.hold is some(hold) { leg.last.current <= setup.current_at(hold) }
 }
 
 spec fn is_full_discharge(leg: Leg, setup: Setup) -> Bool {
   at_rate = leg.rate.units * leg.half_ms
-  is_at_limit(leg, setup.lower.units - leg.last.voltage.units, setup)
+  is_at_limit(leg, setup.lower.units - leg.last.voltage.units, allowed: 100_000, setup)
     and is_emptied_at_rate(leg, setup)
     and not is_pulsed_to_bottom(leg, setup)
     and not leg.disturbance.has_gap
@@ -57,8 +59,8 @@ spec fn is_full_discharge(leg: Leg, setup: Setup) -> Bool {
 }
 
 // Whether a leg that ended this far past its limit was at it, and at no more than its own current.
-spec fn is_at_limit(leg: Leg, microvolts_past: Int, setup: Setup) -> Bool {
-  -setup.margin.units <= microvolts_past <= setup.margin.units + 100_000
+spec fn is_at_limit(leg: Leg, microvolts_past: Int, allowed: Int, setup: Setup) -> Bool {
+  -setup.margin.units <= microvolts_past <= setup.margin.units + allowed
     and 10 * leg.last.current.units.abs() <= 11 * leg.rate.units
 }
 
@@ -189,11 +191,11 @@ fn late_surge(leg: Leg, setup: Setup) -> Surge? {
 }
 
 fn has_overfilled(charge: Leg, setup: Setup) -> Bool {
-  charge.last.voltage > setup.upper + setup.margin + max_overshoot
+  charge.last.voltage > setup.upper + setup.margin + max_overfill
 }
 
 fn has_overdrained(discharge: Leg, setup: Setup) -> Bool {
-  discharge.last.voltage < setup.lower - setup.margin - max_overshoot
+  discharge.last.voltage < setup.lower - setup.margin - max_overdrain
 }
 
 // Whether pulses moved over a hundredth of the nominal capacity, on balance.

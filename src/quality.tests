@@ -179,6 +179,13 @@ test "a cycle over a wider range of voltage isn't comparable" {
   expect bench.flaw() == :overshot
 }
 
+test "a discharge may end 0.1 V below its limit and margin" {
+  bottom: Voltage = each(2.88, 2.879999)
+  var bench = charged()
+  bench.drain(minutes: 60, to: bottom)
+  expect bench.flaw() == if bottom == 2.88 { none } else { some(Flaw.overshot) }
+}
+
 test "pulses that drain a charged cell are a flaw" {
   var bench = charged()
   for _ in 0..2 { bench.pulse(-2, seconds: 30) }

@@ -19,7 +19,7 @@ test "sisters are peers if their C-rates and limits match, whatever their masses
     sister("a", "", minutes: 60),
     sister("fast", "", minutes: 20, current: 4),
     sister("heavy", "mass_mg=20", minutes: 54, current: 4),
-    sister("narrow", "upper_v=4.25", minutes: 60),
+    sister("narrow", "upper_v=4.26", minutes: 60),
   ])
   names = sets.map(set => set.members.map(member => member.name).join(" "))
   expect names == ["a heavy", "fast", "narrow"]
