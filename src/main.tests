@@ -1136,3 +1136,37 @@ test "a charge to a higher voltage isn't a baseline, unless the margin allows fo
     expect_same_reports_after_restart()
   })
 }
+
+const two_pulses = """
+  0 2 3.4, 3600 2 4.3, 3601 -2 4.2, 6000 -2 3.5, 6001 -10 3.01, 6002 -2 3.5,
+  7150 -2 3.3, 7151 -3 3.2, 7152 -2 3.3, 7201 -2 3, 7202 0 3.2
+  """
+
+test "an early pulse at the limit and a late one far from it don't cut a discharge short" {
+  with_server(() => {
+    run_points(two_pulses)
+    expect cycle_row(1)
+      .contains(" efficiency_pct=100.139 retention_pct=100.00 baseline=1 pulses=0 flaw=- ")
+
+    // Each correction brings one of the two pulses to the limit in the last pulse_s, or nearly.
+    for (words, flaw) in [
+      ("margin_v=0.2", "cut_short"),
+      ("margin_v=0.199999", "-"),
+      ("pulse_s=1200", "cut_short"),
+      ("pulse_s=1199", "-"),
+    ] {
+      expect ask("SET a {words}") == "OK"
+      expect column(cycle_row(1), "flaw") == [flaw]
+    }
+
+    expect_same_reports_after_restart()
+  })
+}
+
+test "a late pulse at the limit cuts a discharge short, even after a stronger one" {
+  with_server(() => {
+    run_points(two_pulses.replace("7151 -3 3.2", "7151 -3 3.01"))
+    expect column(cycle_row(1), "flaw") == ["cut_short"]
+    expect_same_reports_after_restart()
+  })
+}
