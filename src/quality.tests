@@ -297,13 +297,17 @@ fn Bench.play(edit self, points: [Point], is_charge: Bool) -> List<List<Reading>
     .map(step => copy step)
 }
 
-test "a discharge is cut short unless a reading had it at the limit at its own rate" (
+test "a discharge is whole just if it reached the limit at its rate, with no late pulse there" (
   points: Points,
+  ending: Points,
 ) {
   // The margin is corrected once the readings are in.
   var bench = charged("margin_v={each("0", "1")}")
+  steady = Point { wait: :long, level: :usual, place: :far }
   stray = Point { wait: :long, level: :trickle, place: :reached }
-  steps = bench.play(points + [stray, stray], is_charge: false)
+  last = Point { wait: :instant, level: :usual, place: :reached }
+  rest: List<Point> = each([], [stray, stray], [steady, steady] + ending + [last])
+  steps = bench.play(points + rest, is_charge: false)
   bench.cell.setup.margin = 0.02
   rate = bench.last_cycle().discharge?.rate else return
   readings = steps.flat_map(step => step)
@@ -334,4 +338,26 @@ test "a charge has a rate just if one of its steps outlasted a pulse below the l
   if bench.flaw() is not some(:undercharged | :pulsed) {
     expect bench.flaw() == if is_unrated { some(Flaw.unrated) } else { none }
   }
+}
+
+test "a charge is full just if it ended at the limit, with no late pulse there" (
+  points: Points,
+  ending: Points,
+) {
+  var bench = Bench("margin_v={each("0", "1")}")
+  steady = Point { wait: :long, level: :usual, place: :far }
+  last = Point { wait: :instant, level: :usual, place: :reached }
+  pulses =
+    ending.flat_map(point => [Point { ..point, level: :fast }, Point { ..steady, wait: :instant }])
+  steps = bench.play(points + [steady, steady] + pulses + [last], is_charge: true)
+  bench.cell.setup.margin = 0.02
+  bench.drain(minutes: 60)
+  rate = bench.last_cycle().charge?.rate else return
+  step = steps[steps.size - 1]
+  end = step[step.size - 1]
+  is_full = end.voltage >= 4.28 and not step.any(reading => {
+    reading.voltage >= 4.28 and end.at - reading.at <= 60s and reading.current * 10 > rate * 11
+  })
+
+  expect (bench.flaw() == :undercharged) == not is_full
 }
