@@ -26,6 +26,7 @@ None.
 - A pulse lasts up to 60 seconds, unless the cell's `pulse_s` says otherwise.
 - A discharge that was paused for longer than a pulse is interrupted, even if it then ran to its end. It stays one cycle with one capacity, but can't show wear. So a schedule that pauses every discharge, or ends each with a long hold at the lower limit, gets capacities and no fade.
 - Of a discharge's readings whose currents are within 2% of each other, only the lowest may be kept. So if its rate was still to rise when it reached the limit, and its only readings there were 8 to 10% from that rate, it may be `cut_short`.
+- Once a step has over 16 different readings in pulses, the oldest are merged, and so are those within one second. That can only add a flaw: a pulse can seem up to a second later than it was, or, after `pulse_s` is raised, two harmless ones can be taken for one.
 - Half the time between two steps' readings is counted for each. So a 10 s pulse at 1C, between rest readings a minute away, makes its cycle `pulsed`.
 - A discharge is only `sparse` once it could be out by over 10% of the nominal capacity. A smaller error can still move an end of life.
 - Each pair of charge and discharge rates has its own baseline, and a cell is worn out at the first cycle that begins a run of `eol_run` low ones at any of the rates that `eol_c` allows.

@@ -3,7 +3,8 @@
 import server/store
 import ./depths
 import ./history { History }
-import ./steps { Kind, Reading, Step, Surge }
+import ./steps { Kind, Reading, Step }
+import ./surges { Surge }
 import ./units { Charge, Milliamps, Voltage }
 
 // What happened outside of charges and discharges, other than rest.
@@ -18,7 +19,10 @@ pub data Leg {
   rate: Milliamps,
   longest_pause: Duration = 0s,
   disturbance: Disturbance,  // from the end of the previous leg to the end of this one
-  surge: Surge? = none,      // in its last step
+
+  // These two are its last step's.
+  surges: List<Surge> = [],
+  earlier_surge: Surge? = none,
 
   // The part of `half_ms` that was before a step's first reading or after its last. The current may
   // have flowed for that much less time, or that much more.
@@ -30,6 +34,8 @@ pub data Leg {
   // The lowest of a charge's steps' opening peaks, unless an older build began it.
   opening_peak: Voltage? = none,
 }
+
+pub Leg is store.Row { earlier_surge as "surge" }
 
 // A charge and the discharge after it. Whatever comes before the first charge is cycle 0.
 pub data Cycle {
@@ -178,7 +184,8 @@ fn Counter.take_leg(edit self, step: Step) -> Leg {
     amount: step.flow.abs(),
     half_ms: step.half_ms,
     rate: step.rate,
-    surge: step.surge,
+    surges: step.surges,
+    earlier_surge: step.earlier_surge,
     depths: step.depths,
     opening_peak: step.opening_peak,
     guessed_half_ms: step.half_ms - 2 * (step.last.at - step.start).ms(),
@@ -195,7 +202,8 @@ fn joined(so_far: Leg?, next: Leg) -> Leg {
     amount: earlier.amount + next.amount,
     half_ms: earlier.half_ms + next.half_ms,
     rate,
-    surge: next.surge,
+    surges: next.surges,
+    earlier_surge: next.earlier_surge,
     depths: depths.joined(earlier.depths, next.depths, rate),
     opening_peak: lower_if_known(earlier.opening_peak, next.opening_peak),
     guessed_half_ms: earlier.guessed_half_ms + next.guessed_half_ms,

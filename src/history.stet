@@ -3,7 +3,8 @@
 import ./cycles { Counter, Cycle, Leg, amount_of }
 import ./fade { Measurement }
 import ./setup { Setup }
-import ./steps { Direction, Reading, Run, Step, Surge }
+import ./steps { Direction, Reading, Run, Step }
+import ./surges { Surge, is_kept }
 import ./units { Milliamps }
 
 part matching

@@ -17,7 +17,7 @@ pub spec fn History.matches_run(self, run: Run) -> Bool {
     and if run.direction is not :resting {
       @entries.get(run.window_start) is not none
         and @flows(run.direction, run.window_low, run.window_start, last.at)
-        and @is_within(rate, run.step.surge, start, last.at)
+        and @is_within(run.direction, rate, run.step.surges, run.step.earlier_surge, start, last.at)
         and @has_depths(run.direction, run.step.depths, start, last.at)
         and if run.direction is :charging { @has_opening_peak(run.step) }
     }
@@ -45,7 +45,7 @@ pub spec fn History.matches_step(self, step: Step) -> Bool {
         and @flows(direction, 0, start, last.at)
         and @has_held(direction, rate, start, last.at)
         and entry.since == start
-        and @is_within(rate, step.surge, start, last.at)
+        and @is_within(direction, rate, step.surges, step.earlier_surge, start, last.at)
         and @has_depths(direction, step.depths, start, last.at)
         and (if kind is :charge { @has_opening_peak(step) })
         and @is_in_latest_cycle(start)
@@ -55,11 +55,13 @@ pub spec fn History.matches_step(self, step: Step) -> Bool {
     }
 }
 
-// Whether `surge` takes in each reading between two times that was over 10% above `rate`.
+// Whether the surges take in each reading between two times that was over 10% above `rate`.
 spec fn History.is_within(
   self,
+  direction: Direction,
   rate: Milliamps,
-  surge: Surge?,
+  kept: [Surge],
+  earlier: Surge?,
   start: Moment,
   end: Moment,
 ) -> Bool {
@@ -67,10 +69,7 @@ spec fn History.is_within(
     if start <= at <= end
         and @entries.get(at)?.reading is some(reading)
         and 10 * reading.current.units.abs() > 11 * rate.units {
-      surge is some(known)
-        and at <= known.latest
-        and reading.current.units.abs() <= known.strongest.units
-        and known.lowest <= reading.voltage <= known.highest
+      reading.at == at and is_kept(reading, kept, earlier, direction)
     }
   }
 }
@@ -184,7 +183,7 @@ pub spec fn History.matches_leg(
         and @has_held(direction, rate, start, last.at)
         and entry.since <= last.at
         and @flows(direction, 0, entry.since, last.at)
-        and @is_within(rate, known.surge, entry.since, last.at)
+        and @is_within(direction, rate, known.surges, known.earlier_surge, entry.since, last.at)
         and @has_depths(direction, known.depths, start, last.at)
         and (if direction is :charging {
           known.opening_peak is some(peak)
@@ -303,7 +302,8 @@ pub proof fn longer_leg_matches(
   require history.matches_leg(before, direction, history.cycle, step.start),
     history.matches_step(step)
   require after.last == step.last, after.start == (before?.start else step.start)
-  require after.surge == step.surge, after.rate >= step.rate
+  require after.surges == step.surges, after.earlier_surge == step.earlier_surge
+  require after.rate >= step.rate
   require history.has_depths(direction, after.depths, after.start, after.last.at)
   require after.opening_peak == step.opening_peak
     or (before is some(earlier) and after.opening_peak == earlier.opening_peak)

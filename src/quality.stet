@@ -1,7 +1,8 @@
 // Decides whether a cycle measured what its cell can hold.
 import ./cycles { Cycle, Disturbance, Leg }
 import ./setup { Setup }
-import ./steps { Surge, is_above_rate, is_below_rate, rate_slack_percent }
+import ./steps { is_above_rate, is_below_rate, rate_slack_percent }
+import ./surges { Surge }
 import ./units { Charge, Milliamps, Voltage, Volts }
 
 // How far past a voltage limit, beyond the cell's margin, a charge and a discharge may end. A cell
@@ -74,19 +75,22 @@ pub spec fn is_emptied_at_rate(leg: Leg, setup: Setup) -> Bool {
 }
 
 pub spec fn is_pulsed_to_top(leg: Leg, setup: Setup) -> Bool {
-  leg.surge is some(surge)
-    and is_late_pulse(surge, leg, setup)
-    and surge.highest.units >= setup.upper.units - setup.margin.units
+  any surge: Surge {
+    is_late_pulse(surge, leg, setup)
+      and surge.highest.units >= setup.upper.units - setup.margin.units
+  }
 }
 
 pub spec fn is_pulsed_to_bottom(leg: Leg, setup: Setup) -> Bool {
-  leg.surge is some(surge)
-    and is_late_pulse(surge, leg, setup)
-    and surge.lowest.units <= setup.lower.units + setup.margin.units
+  any surge: Surge {
+    is_late_pulse(surge, leg, setup)
+      and surge.lowest.units <= setup.lower.units + setup.margin.units
+  }
 }
 
 spec fn is_late_pulse(surge: Surge, leg: Leg, setup: Setup) -> Bool {
-  10 * surge.strongest.units.abs() > 11 * leg.rate.units
+  (leg.surges.has(surge) or leg.earlier_surge == surge)
+    and 10 * surge.strongest.units.abs() > 11 * leg.rate.units
     and leg.last.at - surge.latest <= 1s * setup.pulse_seconds
 }
 
@@ -155,12 +159,9 @@ fn is_at_bottom(voltage: Voltage, setup: Setup) -> Bool { voltage <= setup.lower
 fn is_at_top(voltage: Voltage, setup: Setup) -> Bool { voltage >= setup.upper - setup.margin }
 
 fn has_emptied(discharge: Leg, setup: Setup) -> Bool {
-  if late_surge(discharge, setup) is some(surge) and is_at_bottom(surge.lowest, setup) {
-    return false
-  }
-
   is_at_bottom(discharge.last.voltage, setup)
     and not has_ended_in_pulse(discharge)
+    and not has_late_pulse(discharge, setup, surge => is_at_bottom(surge.lowest, setup))
     and has_reached_bottom_at_rate(discharge, setup)
 }
 
@@ -176,7 +177,7 @@ fn has_reached_bottom_at_rate(discharge: Leg, setup: Setup) -> Bool {
 
 fn has_filled(charge: Leg, setup: Setup) -> Bool {
   if setup.hold is some(rate) and charge.last.current > setup.current_at(rate) { return false }
-  if late_surge(charge, setup) is some(surge) and is_at_top(surge.highest, setup) { return false }
+  if has_late_pulse(charge, setup, surge => is_at_top(surge.highest, setup)) { return false }
   is_at_top(charge.last.voltage, setup) and not has_ended_in_pulse(charge)
 }
 
@@ -184,10 +185,15 @@ fn has_filled(charge: Leg, setup: Setup) -> Bool {
 fn has_ended_in_pulse(leg: Leg) -> Bool { is_above_rate(leg.last.current, leg.rate) }
 
 // The voltage can stay at a limit for a while after such a pulse, as the current falls.
-fn late_surge(leg: Leg, setup: Setup) -> Surge? {
-  surge = try leg.surge
-  is_late = leg.last.at - surge.latest <= setup.max_pulse()
-  if is_late and is_above_rate(surge.strongest, leg.rate) { surge } else { none }
+fn has_late_pulse(leg: Leg, setup: Setup, has_reached_limit: fn(Surge) -> Bool) -> Bool {
+  leg.surges.any(surge => is_pulse_near_end(surge, leg, setup) and has_reached_limit(surge))
+    or (leg.earlier_surge is some(surge)
+      and is_pulse_near_end(surge, leg, setup)
+      and has_reached_limit(surge))
+}
+
+fn is_pulse_near_end(surge: Surge, leg: Leg, setup: Setup) -> Bool {
+  surge.is_pulse(leg.rate) and leg.last.at - surge.latest <= setup.max_pulse()
 }
 
 fn has_overfilled(charge: Leg, setup: Setup) -> Bool {

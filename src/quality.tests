@@ -83,6 +83,25 @@ test "a late pulse only spoils a discharge if it reached the limit in the last m
   expect bench.flaw() == if is_spoiled { some(Flaw.cut_short) } else { none }
 }
 
+test "however many readings its pulses have, only a late one at the limit spoils a discharge" {
+  spoiled_at = each(-1, 0, 150, 299)
+  var bench = charged()
+  bench.hold(-2, minutes: 40, to: 3.5)
+  for tick in 0..300 { bench.read(100ms, Milliamps.units(tick - 10_000_000), 3.01) }
+  bench.hold(-2, minutes: 18, to: 3.3)
+  for tick in 0..300 {
+    bench.read(
+      100ms,
+      Milliamps.units(tick - 3_000_000),
+      if tick == spoiled_at { 3.01 } else { 3.2 },
+    )
+  }
+
+  bench.read(1s, -2, 3)
+  bench.rest()
+  expect bench.flaw() == if spoiled_at >= 0 { some(Flaw.cut_short) } else { none }
+}
+
 test "a discharge that only just outlasts a pulse isn't spoiled by its own first readings" {
   var bench = charged()
   bench.hold(-100, minutes: 1, to: 3.01)

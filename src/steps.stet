@@ -1,7 +1,9 @@
 // Divides a cell's readings into steps, and integrates the current over each.
+import server/store
 import ./depths
 import ./history { History }
 import ./setup { Setup }
+import ./surges { Surge }
 import ./units { Charge, Current, Milliamps, Voltage, end_of_time }
 
 // How far a current may be from its step's rate.
@@ -20,7 +22,11 @@ pub data Step {
   flow: Charge = 0,     // negative if it left the cell
   half_ms: Int = 0,     // the time over which `flow` was integrated
   rate: Milliamps = 0,  // the highest current that it held for longer than a pulse
-  surge: Surge? = none,
+
+  // Its readings that may be part of a pulse. The oldest can be merged into `earlier_surge`, which
+  // also has all of those that an older build saw.
+  surges: List<Surge> = [],
+  earlier_surge: Surge? = none,
 
   // Its lowest readings, if it's discharging and wasn't begun by an older build.
   depths: List<Reading>? = none,
@@ -30,19 +36,7 @@ pub data Step {
   opening_peak: Voltage? = none,
 }
 
-// The extremes of a step's readings that were above its rate as it then stood. They take in any
-// pulse on top of the step, and also its first readings, which came before it had a rate.
-pub data Surge { latest: Moment, strongest: Milliamps, lowest: Voltage, highest: Voltage }
-
-fn widened(so_far: Surge?, reading: Reading) -> Surge {
-  Reading { at, current, voltage } = reading
-  Surge {
-    latest: at,
-    strongest: max(so_far?.strongest else 0, current.abs()),
-    lowest: min(so_far?.lowest else voltage, voltage),
-    highest: max(so_far?.highest else voltage, voltage),
-  }
-}
+pub Step is store.Row { earlier_surge as "surge" }
 
 pub fn is_above_rate(current: Milliamps, rate: Milliamps) -> Bool {
   i128(current.units).abs() * 100 > i128(rate.units) * (100 + rate_slack_percent)
@@ -74,8 +68,8 @@ table Direction.allows(self, kind: Kind) -> Bool {
 pub fn Run.new(first: Reading, setup: Setup) -> Run {
   direction = direction_of(first, setup)
   kind: Kind = if direction is :resting { :rest } else { :pulse }
-  surge = if direction is :resting { none } else { some(widened(none, first)) }
-  var step = Step { kind, start: first.at, last: first, surge }
+  var step = Step { kind, start: first.at, last: first }
+  if direction is not :resting { step.surges = [Surge(first)] }
   if direction is :discharging { step.depths = [first] }
   if direction is :charging { step.opening_peak = first.voltage }
   Run { step, direction, window_start: first.at, window_low: first.current.abs() }
@@ -184,7 +178,14 @@ fn Run.extend(edit self, reading: Reading, max_pulse: Duration) {
     @window_low = reading.current.abs()
   }
 
-  if is_above_rate(reading.current, @step.rate) { @step.surge = widened(@step.surge, reading) }
+  surges.add(
+    edit @step.surges,
+    edit @step.earlier_surge,
+    Surge(reading),
+    @step.rate,
+    @direction,
+    max_pulse,
+  )
   if edit @step.depths is some(lowest) { depths.add(edit lowest, reading, @step.rate) }
   if @step.opening_peak is some(peak) and reading.at - @step.start <= max_pulse {
     @step.opening_peak = max(peak, reading.voltage)

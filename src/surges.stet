@@ -1,0 +1,100 @@
+// Keeps the readings of a step that may be part of a pulse on top of it. Whether one spoils the
+// step is only decided later, since the rate can still rise, and the limits can be corrected.
+import ./steps { Direction, Reading, is_above_rate }
+import ./units { Milliamps, Voltage }
+
+// Surges are only merged once a step has this many, which takes a fast channel or many pulses.
+const crowd = 16
+
+// The extremes of one such reading, or of several that were merged.
+pub data Surge { latest: Moment, strongest: Milliamps, lowest: Voltage, highest: Voltage }
+
+pub fn Surge.new(reading: Reading) -> Surge {
+  Reading { at, current, voltage } = reading
+  Surge { latest: at, strongest: current.abs(), lowest: voltage, highest: voltage }
+}
+
+pub fn Surge.is_pulse(self, rate: Milliamps) -> Bool { is_above_rate(@strongest, rate) }
+
+// Whether this is as late and as strong as `other`, and as far toward the limit.
+fn Surge.covers(self, other: Surge, direction: Direction) -> Bool {
+  @latest >= other.latest
+    and @strongest >= other.strongest
+    and if direction is :charging { @highest >= other.highest } else { @lowest <= other.lowest }
+}
+
+fn Surge.merged_with(self, other: Surge) -> Surge {
+  Surge {
+    latest: max(@latest, other.latest),
+    strongest: max(@strongest, other.strongest),
+    lowest: min(@lowest, other.lowest),
+    highest: max(@highest, other.highest),
+  }
+}
+
+// Whether some surge is as late and as strong as a reading, and as far toward the limit.
+pub spec fn is_kept(
+  reading: Reading,
+  surges: [Surge],
+  earlier: Surge?,
+  direction: Direction,
+) -> Bool {
+  (earlier is some(merged) and merged.takes_in(reading, direction))
+    or any surge in surges { surge.takes_in(reading, direction) }
+}
+
+spec fn Surge.takes_in(self, reading: Reading, direction: Direction) -> Bool {
+  reading.at <= @latest
+    and reading.current.units.abs() <= @strongest.units
+    and if direction is :charging {
+      reading.voltage <= @highest
+    } else {
+      reading.voltage >= @lowest
+    }
+}
+
+// Adds a step's latest reading, and drops the surges that can no longer matter.
+pub fn add(
+  edit surges: List<Surge>,
+  edit earlier: Surge?,
+  next: Surge,
+  rate: Milliamps,
+  direction: Direction,
+  max_pulse: Duration,
+) {
+  // No reading that's over 10% above the rate is forgotten.
+  claim every reading: Reading {
+    if 10 * reading.current.units.abs() > 11 * rate.units
+        and (next.takes_in(reading, direction)
+          or is_kept(reading, old surges, old earlier, direction)) {
+      is_kept(reading, surges, earlier, direction)
+    }
+  }
+
+  surges.retain(surge => surge.is_pulse(rate))
+  if not next.is_pulse(rate) { return }
+  surges.retain(surge => not next.covers(surge, direction))
+  surges.push(next)
+  if surges.size > crowd { thin_out(edit surges, edit earlier, max_pulse) }
+}
+
+// A merged surge has one reading's time and another's voltage. So those of the last `max_pulse` are
+// only merged within a second.
+fn thin_out(edit surges: List<Surge>, edit earlier: Surge?, max_pulse: Duration) {
+  require surges.size >= 2
+
+  claim every reading: Reading, direction: Direction {
+    if is_kept(reading, old surges, old earlier, direction) {
+      is_kept(reading, surges, earlier, direction)
+    }
+  }
+
+  end = surges.size - 1
+  if surges[end].latest - surges[0].latest > max_pulse {
+    oldest = surges.remove(0)
+    earlier = oldest.merged_with(earlier else oldest)
+  } else if surges[end].latest.seconds() == surges[end - 1].latest.seconds() {
+    newest = surges.remove(end)
+    surges[end - 1] = newest.merged_with(surges[end - 1])
+  }
+}
