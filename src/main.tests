@@ -1170,3 +1170,28 @@ test "a late pulse at the limit cuts a discharge short, even after a stronger on
     expect_same_reports_after_restart()
   })
 }
+
+// Two charges at 2C and then 0.5C, of which the second goes on from 4.1 V with `ending`.
+fn two_stages(ending: Str) -> Text {
+  """
+    0 4 3.4, 900 4 4.1, 901 1 3.9, 4500 1 4.3, 4501 -2 4.2, 8101 -2 3,
+    8102 4 3.4, 9002 4 4.1, 9003 1 3.9, 10800 1 4.1, {ending}, 10812 -2 4, 13512 -2 3, 13513 0 3.2
+    """
+}
+
+test "a pulse doesn't finish a two-stage charge, but a rise of just 10% of its rate does" {
+  with_server(() => {
+    milliamps = each("4", "1.400001", "1.4")
+    points = two_stages("10801 {milliamps} 4.25, 10811 {milliamps} 4.3")
+    run_points(each(points, points.replace("9003 1", "9002.5 0 4, 9003 1")))
+    expect column(cycle_row(2), "pulses") == ["0"]
+    if milliamps == "1.4" {
+      expect ask("CELLS").contains(" flawed=0 retention_pct=75.01 eol_cycle=2 ")
+    } else {
+      expect column(ask("CYCLES a"), "flaw") == ["-", "undercharged"]
+      expect ask("CELLS").contains(" flawed=1 retention_pct=100.00 eol_cycle=- ")
+    }
+
+    expect_same_reports_after_restart()
+  })
+}
