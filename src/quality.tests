@@ -359,24 +359,39 @@ test "a charge has a rate just if one of its steps outlasted a pulse below the l
   }
 }
 
+// Whether the current rose to this reading's by over a tenth of the rate, and stayed that near to
+// it, or above, for no longer than a pulse.
+fn is_in_brief_rise(step: [Reading], index: Size, rate: Milliamps) -> Bool {
+  top = step[index].current
+  before = step[..index].find_last_where(each => (top - each.current) * 10 > rate) else return false
+  rest = step[before + 1..]
+  length = rest.find_where(each => (top - each.current) * 10 > rate) else rest.size
+  rest[length - 1].at - rest[0].at <= 60s
+}
+
 test "a charge is full just if it ended at the limit, with no late pulse there" (
   points: Points,
   ending: Points,
+  level: Level,
 ) {
   var bench = Bench("margin_v={each("0", "1")}")
-  steady = Point { wait: :long, level: :usual, place: :far }
-  last = Point { wait: :instant, level: :usual, place: :reached }
+  first_stage = List.filled(each(0, 2), Point { wait: :long, level: :fast, place: :far })
+  steady = Point { wait: :long, level, place: :far }
+  last = Point { wait: :instant, level, place: :reached }
   pulses =
     ending.flat_map(point => [Point { ..point, level: :fast }, Point { ..steady, wait: :instant }])
-  steps = bench.play(points + [steady, steady] + pulses + [last], is_charge: true)
+  rest: List<Point> = each([], [last], [steady, steady] + pulses + [last])
+  steps = bench.play(first_stage + points + rest, is_charge: true)
   bench.cell.setup.margin = 0.02
   bench.drain(minutes: 60)
   rate = bench.last_cycle().charge?.rate else return
   step = steps[steps.size - 1]
   end = step[step.size - 1]
-  is_full = end.voltage >= 4.28 and not step.any(reading => {
-    reading.voltage >= 4.28 and end.at - reading.at <= 60s and reading.current * 10 > rate * 11
-  })
+  var is_full = end.voltage >= 4.28
+  for index, reading in step {
+    is_pulse = reading.current * 10 > rate * 11 or is_in_brief_rise(step, index, rate)
+    if is_pulse and reading.voltage >= 4.28 and end.at - reading.at <= 60s { is_full = false }
+  }
 
   expect (bench.flaw() == :undercharged) == not is_full
 }
