@@ -26,7 +26,8 @@ None.
 - A pulse lasts up to 60 seconds, unless the cell's `pulse_s` says otherwise.
 - A discharge that was paused for longer than a pulse is interrupted, even if it then ran to its end. It stays one cycle with one capacity, but can't show wear. So a schedule that pauses every discharge, or ends each with a long hold at the lower limit, gets capacities and no fade.
 - Of a discharge's readings whose currents are within 2% of each other, only the lowest may be kept. So if its rate was still to rise when it reached the limit, and its only readings there were 8 to 10% from that rate, it may be `cut_short`.
-- Once a step has over 16 different readings in pulses, the oldest are merged, and so are those within one second. That can only add a flaw: a pulse can seem up to a second later than it was, or, after `pulse_s` is raised, two harmless ones can be taken for one.
+- A rise in a charge is measured within one step, over any number of readings, and lasts until the current is again over 10% of the rate below it. So a step's first current is no rise, and coming back from a brief dip is one.
+- Once a step has over 16 different readings in pulses, or in one rise, the oldest are merged, and so are those within one second. That can only add a flaw: a pulse can be out by a second, or, after `pulse_s` is raised, two harmless ones can be taken for one.
 - Half the time between two steps' readings is counted for each. So a 10 s pulse at 1C, between rest readings a minute away, makes its cycle `pulsed`.
 - A discharge is only `sparse` once it could be out by over 10% of the nominal capacity. A smaller error can still move an end of life.
 - Each pair of charge and discharge rates has its own baseline, and a cell is worn out at the first cycle that begins a run of `eol_run` low ones at any of the rates that `eol_c` allows.
@@ -53,7 +54,7 @@ None.
 - A step is cut into windows that each just outlast a pulse, and its rate is the highest current that it held through a whole window. So one that's held for under two windows may be missed. A pulse on top of a step, in the same direction and with no rest, is part of that step's capacity.
 - A charge that has a rate takes the highest of all its steps', including any that began at the upper limit. STEPS shows each step's measured rate, even in an `unrated` charge.
 - Efficiency is only given for a cycle that began and ended at the lower limit, and was neither `cut_short` nor `overshot` there. Neither leg may have a gap or large pulses, or be `sparse`.
-- `SET` applies to all of a cell's past cycles, so it corrects a mistake, and doesn't record a change of schedule. Past readings aren't divided again for a new `pulse_s`, `gap_s` or rest current, which comes from `rest_c`, the mass and the nominal capacity.
+- `SET` applies to all of a cell's past cycles, so it corrects a mistake, and doesn't record a change of schedule. Past readings aren't divided again for a new `pulse_s`, `gap_s` or rest current, which comes from `rest_c`, the mass and the nominal capacity. Nor does a new `pulse_s` change which past charges are `unrated`, or which past rises were brief.
 - `ERR missing` names the first required key that's left out, in the order of README.md's table.
 - A saved cell keeps all its settings, including those that it got by default.
 - Of two readings in the same millisecond, the first is counted.

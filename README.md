@@ -108,6 +108,8 @@ A cycle is a charge and the discharge after it. Pulses between steps are counted
 | `sparse` | Readings were so far apart as the discharge began or stopped that it could be out by over 10% of the nominal capacity. At 1C, that's 12 minutes in all. |
 | `unrated` | Every step of the charge had a reading at the upper limit within `pulse_s` of its first, so its rate is unknown. That's only named if there's no other flaw, but always shows as `charge_c=-`. |
 
+For `cut_short` and `undercharged`, a pulse is a current over 10% above the rate. In a charge, it's also any rise in the current by over 10% of the rate that lasts no longer than `pulse_s`.
+
 Only sound cycles that aren't excluded are compared. After formation, and unless `baseline_cycle` says otherwise, each is compared with the earliest *baseline* whose charge and discharge rates are both within 5% of its own. If there's none, it becomes a baseline itself. A baseline and the cycles that are compared with it are a *series*. A cycle is *low* if it's after its baseline, and below `eol_pct` of it. A series wears out once `eol_run` of its cycles in a row are low, and its end of life is the first cycle of the first such run. A cell's is the lowest-numbered of those. The best time to move a cell is in the rest after a discharge, which spoils no cycle.
 
 ### Choosing what counts

@@ -90,7 +90,8 @@ pub spec fn is_pulsed_to_bottom(leg: Leg, setup: Setup) -> Bool {
 
 spec fn is_late_pulse(surge: Surge, leg: Leg, setup: Setup) -> Bool {
   (leg.surges.has(surge) or leg.earlier_surge == surge)
-    and 10 * surge.strongest.units.abs() > 11 * leg.rate.units
+    and (10 * surge.strongest.units.abs() > 11 * leg.rate.units
+      or (surge.held is some(held) and 10 * (surge.strongest.units - held.units) > leg.rate.units))
     and leg.last.at - surge.latest <= 1s * setup.pulse_seconds
 }
 

@@ -102,6 +102,19 @@ test "however many readings its pulses have, only a late one at the limit spoils
   expect bench.flaw() == if spoiled_at >= 0 { some(Flaw.cut_short) } else { none }
 }
 
+test "a rise in a charge is a pulse for up to a minute, even if it comes in small steps" {
+  length = each(60s, 60_001ms)
+  var bench = Bench()
+  bench.hold(4, minutes: 15, to: 4.1)
+  bench.hold(1, minutes: 30, to: 4.1)
+  for tenths in 11..=20 { bench.read(1s, Milliamps.units(100_000 * tenths), 4.3) }
+
+  // It came within 0.4 mA of its top four seconds ago.
+  bench.read(length - 4s, 2, 4.3)
+  bench.drain(minutes: 45)
+  expect bench.flaw() == if length == 60s { some(Flaw.undercharged) } else { none }
+}
+
 test "a discharge that only just outlasts a pulse isn't spoiled by its own first readings" {
   var bench = charged()
   bench.hold(-100, minutes: 1, to: 3.01)

@@ -4,6 +4,7 @@ import ./depths
 import ./history { History }
 import ./setup { Setup }
 import ./surges { Surge }
+import ./troughs { Trough }
 import ./units { Charge, Current, Milliamps, Voltage, end_of_time }
 
 // How far a current may be from its step's rate.
@@ -55,8 +56,13 @@ pub type Direction = resting | charging | discharging
 //
 // To find its rate, a run is cut into windows that are each longer than a pulse. No pulse can
 // raise the lowest current of a whole window, and nor can the tail of a constant-voltage hold.
-pub data Run { step: Step, direction: Direction, window_start: Moment, window_low: Milliamps }
-  where step.start <= window_start <= step.last.at and direction.allows(step.kind)
+pub data Run {
+  step: Step,
+  direction: Direction,
+  window_start: Moment,
+  window_low: Milliamps,
+  troughs: List<Trough> = [],  // if it's charging
+} where step.start <= window_start <= step.last.at and direction.allows(step.kind)
 
 table Direction.allows(self, kind: Kind) -> Bool {
   :resting     | :rest                => true
@@ -167,7 +173,7 @@ fn Step.integrate(edit self, current: Current, interval: Duration) {
 }
 
 fn Run.extend(edit self, reading: Reading, max_pulse: Duration) {
-  @step.last = reading
+  previous = replace(edit @step.last, reading)
   if @direction is :resting { return }
 
   @window_low = min(@window_low, reading.current.abs())
@@ -178,14 +184,12 @@ fn Run.extend(edit self, reading: Reading, max_pulse: Duration) {
     @window_low = reading.current.abs()
   }
 
-  surges.add(
-    edit @step.surges,
-    edit @step.earlier_surge,
-    Surge(reading),
-    @step.rate,
-    @direction,
-    max_pulse,
-  )
+  var surge = Surge(reading)
+  if @direction is :charging {
+    surge.held = troughs.advance(edit @troughs, previous, reading, max_pulse)
+  }
+
+  surges.add(edit @step.surges, edit @step.earlier_surge, surge, @step.rate, @direction, max_pulse)
   if edit @step.depths is some(lowest) { depths.add(edit lowest, reading, @step.rate) }
   if @step.opening_peak is some(peak) and reading.at - @step.start <= max_pulse {
     @step.opening_peak = max(peak, reading.voltage)

@@ -1,20 +1,33 @@
 // Keeps the readings of a step that may be part of a pulse on top of it. Whether one spoils the
 // step is only decided later, since the rate can still rise, and the limits can be corrected.
-import ./steps { Direction, Reading, is_above_rate }
+import ./steps { Direction, Reading, is_above_rate, rate_slack_percent }
 import ./units { Milliamps, Voltage }
 
-// Surges are only merged once a step has this many, which takes a fast channel or many pulses.
-const crowd = 16
+// A step's surges, or its troughs, are only merged once it has this many.
+pub const crowd = 16
 
 // The extremes of one such reading, or of several that were merged.
-pub data Surge { latest: Moment, strongest: Milliamps, lowest: Voltage, highest: Voltage }
+pub data Surge {
+  latest: Moment,
+  strongest: Milliamps,
+  lowest: Voltage,
+  highest: Voltage,
+
+  // In a charge, the highest current that has been held through it for longer than a pulse.
+  held: Milliamps? = none,
+}
 
 pub fn Surge.new(reading: Reading) -> Surge {
   Reading { at, current, voltage } = reading
   Surge { latest: at, strongest: current.abs(), lowest: voltage, highest: voltage }
 }
 
-pub fn Surge.is_pulse(self, rate: Milliamps) -> Bool { is_above_rate(@strongest, rate) }
+// A charge may have slowed from its rate, so a pulse on top of it needn't be above that.
+pub fn Surge.is_pulse(self, rate: Milliamps) -> Bool {
+  if is_above_rate(@strongest, rate) { return true }
+  held = @held else return false
+  (i128(@strongest.units) - held.units) * 100 > i128(rate.units) * rate_slack_percent
+}
 
 // Whether this is as late and as strong as `other`, and as far toward the limit.
 fn Surge.covers(self, other: Surge, direction: Direction) -> Bool {
@@ -29,6 +42,7 @@ fn Surge.merged_with(self, other: Surge) -> Surge {
     strongest: max(@strongest, other.strongest),
     lowest: min(@lowest, other.lowest),
     highest: max(@highest, other.highest),
+    held: @held.map(held => min(held, other.held else held)) else other.held,
   }
 }
 
@@ -68,6 +82,15 @@ pub fn add(
         and (next.takes_in(reading, direction)
           or is_kept(reading, old surges, old earlier, direction)) {
       is_kept(reading, surges, earlier, direction)
+    }
+  }
+
+  // A rise that has now outlasted a pulse turns out not to be one.
+  for edit surge in surges {
+    if surge.held is some(before)
+        and next.held is some(now)
+        and next.latest - surge.latest <= max_pulse {
+      surge.held = max(before, now)
     }
   }
 

@@ -1,0 +1,13 @@
+fn on_ramp(tick: Int) -> Reading {
+  current = Milliamps.units(1_000_000 + max(tick, 0))
+  Reading { at: Moment.from_ms(100 * tick), current, voltage: 4 }
+}
+
+test "a fast channel's ramp keeps about one trough a second, and is followed to within a second" {
+  var troughs = List<Trough>()
+  for tick in 1..3_000 {
+    held = advance(edit troughs, on_ramp(tick - 1), on_ramp(tick), 60s)
+    expect on_ramp(tick - 611).current <= held <= on_ramp(tick - 601).current
+    expect troughs.size <= crowd + 61
+  }
+}
