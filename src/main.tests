@@ -1195,3 +1195,17 @@ test "a pulse doesn't finish a two-stage charge, but a rise of just 10% of its r
     expect_same_reports_after_restart()
   })
 }
+
+test "a time with seven decimals isn't rounded into the next cell's stay" {
+  with_server(() => {
+    _ = ask("CELL a {coin_cell}\nCELL b {coin_cell}")
+    _ = ask("MOUNT a x 0\nUNMOUNT a 1700000000\nMOUNT b x 1700000000")
+    expect ask("READING x 1699999999.9999999 -2 3\nREADING x 1700000000 0 3.4") == "OK\nOK"
+    expect column(ask("CELLS"), "last_reading")
+      == ["2023-11-14T22:13:19.999Z", "2023-11-14T22:13:20.000Z"]
+
+    expect ask("READING x 1.7000000015e9 0 3.4") == "OK"
+    expect column(ask("CELLS b"), "last_reading") == ["2023-11-14T22:13:21.500Z"]
+    expect_same_reports_after_restart()
+  })
+}
