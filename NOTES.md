@@ -21,6 +21,7 @@ None.
 15. Once `baseline_cycle` is `-` again, every answer is as if it had never been set.
 16. A discharge never shows wear unless a reading had it at the lower limit at its own rate.
 17. A cycle whose charge rate is unknown is never compared with another cycle, or with a sister's.
+18. A reading goes to the same cell however its time is written.
 
 ## Other rules
 - A pulse lasts up to 60 seconds, unless the cell's `pulse_s` says otherwise.

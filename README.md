@@ -161,7 +161,7 @@ Nothing checks the rules about channels or readings against data that's already 
 Two rules are checked at every change, and nothing is saved if one is broken: a cycle number never goes back, and a cycle's measurements never change once the next cycle's charge has stopped. The latest cycle can still change, if its discharge goes on.
 
 The rest is only tested:
-- the protocol, including how a line's words become numbers and settings
+- the protocol, including how a line's words become numbers and settings, and that a time is rounded down however it's written
 - that each report passes the right cell, group, cycle, series and exclusions to the proved code and prints its answer
 - that a cell's cycles are listed once each and in order, which "earliest", "first" and "in a row" rely on
 - that a record shows no gap or pause that didn't happen, and so that a good cycle's readings make a sound record

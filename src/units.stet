@@ -28,21 +28,30 @@ pub fn parse_name(word: Str) -> Name { Name.of(word) else fail Rejection.invalid
 // The start of the year 10000, which RFC 3339 can't write.
 pub const end_of_time = Moment.from_seconds(253_402_300_800)
 
-type Seconds = Decimal(3)
-
 // Times are printed to the millisecond, so they're kept that way too.
 pub fn whole_ms(moment: Moment) -> Moment { Moment.from_ms(moment.ms()) }
 
 // Reads seconds since 1970, or an RFC 3339 timestamp, and drops any part of a millisecond.
 pub fn parse_time(word: Str) -> Moment? {
   moment = if word.to_float() is some(number) {
-    seconds = try Seconds.from_float(number, :floor)
-    try Moment.checked_from_ms(seconds.units)
+    // A zero may have a minus sign, or any exponent at all.
+    if number == 0.0 { Moment.epoch() } else { try Moment.checked_from_ms(try ms_in(word)) }
   } else {
     whole_ms(try time.parse(word))
   }
 
   if Moment.epoch() <= moment < end_of_time { moment } else { none }
+}
+
+// Returns the whole milliseconds in a number of seconds, or none if it's negative or huge. It goes
+// by the digits, since the nearest float can be in the next millisecond.
+fn ms_in(seconds: Str) -> Int? {
+  (mantissa, exponent) = seconds.trim_prefix("+").cut(if seconds.has('E') { 'E' } else { 'e' })
+  (whole, fraction) = mantissa.cut('.')
+  if whole.starts_with("-") { return none }
+  digits = whole + (fraction else "")
+  length = whole.size + 3 + (try (exponent else "0").to_int())
+  if length <= 0 { 0 } else { digits.pad_end(length, '0')[..length].to_int() }
 }
 
 expect parse_time("86400.25") == parse_time("1970-01-02T01:00:00.25+01:00")
