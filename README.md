@@ -89,6 +89,7 @@ The other errors are `vacant` (no cell was on the channel), `future` (over 5 min
 - **A stray reading at the full rate can still finish a discharge.** If a loose clip logs one at the lower limit just as a discharge is interrupted, the cycle is sound, and can show false wear. Use `EXCLUDE` on it.
 - **A stray reading can still finish a hold, or a charge.** One weak reading at the upper limit is enough, and can show false wear too.
 - **A fast charge of an aged cell can be `unrated`,** once it reaches the upper limit within `pulse_s`. Its cycles then show no wear, so watch CELLS' `flawed`.
+- **An older build's cycles can't all be judged again.** If a build without `unrated` began a charge or a discharge, it saved too little to tell whether the charge had a rate or a brief rise, or whether the discharge reached the limit at its rate. Two harmless pulses can also still spoil one. `overshot` applies to them all.
 - **A backlog has to arrive before the new channel's first reading.** After that, a moved cell's unsent readings from its old channel get `ERR late`, and their cycles are never numbered. To check that it has arrived, send `CELLS` before the new channel can send anything for the cell, and see that the cell's `last_reading` is the time of the last reading that the old channel logged for it. To check afterward, send that reading again: `ERR old` means that it arrived, and `ERR late` that it didn't. A stay that was ended by a build without `ERR late` may answer `ERR old` either way.
 
 ## Cycles and fade

@@ -552,9 +552,11 @@ test "whatever fails, a backlog is later answered as old just if it was counted"
 //     READING y 2000 0 3.2
 const older_files = embed "../test/older_data/"
 
-fn with_older_data(scenario: fn()) {
+fn with_older_data(scenario: fn()) { with_data(older_files, scenario) }
+
+fn with_data(files: [(Str, [u8])], scenario: fn()) {
   scenarios.run(main, autostart: false, () => {
-    for (name, contents) in older_files { scenarios.write_file("data/{name}", contents) }
+    for (name, contents) in files { scenarios.write_file("data/{name}", contents) }
     start(["--listen", "127.0.0.1:8090"])
     scenario()
   })
@@ -1206,6 +1208,30 @@ test "a time with seven decimals isn't rounded into the next cell's stay" {
 
     expect ask("READING x 1.7000000015e9 0 3.4") == "OK"
     expect column(ask("CELLS b"), "last_reading") == ["2023-11-14T22:13:21.500Z"]
+    expect_same_reports_after_restart()
+  })
+}
+
+// What a build whose types were saved/0009 wrote for `run_points` of these, without its padding:
+//     0 2 3.4, 3600 2 4.4, 3601 -2 4.2, 7201 -2 3,
+//     7202 2 3.4, 9000 2 4.3, 9001 -2 4.2, 9900 -2 3.7, 9901 -0.5 2.95,
+//     9902 1 4.3, 10000 1 4.3, 10001 -2 4.2, 11000 -2 3,
+//     11001 4 3.4, 11100 4 4, 11200 1 4.1, 11201 4 4.3, 11202 -2 4, 12000 -2 3,
+//     12001 2 3.4, 13000 2 4.3, 13001 -2 4.2, 13500 -2 3.5, 13501 -10 3, 13502 -2 3.5,
+//     13990 -2 3.3, 13991 -3 3.2, 14000 -2 3,
+//     14001 2 3.4, 15000 2 4.3, 15001 -2 4.2, 16000 -2 3, 16001 -1 3
+const older_cycles = embed "../test/older_cycles/"
+
+test "an older build's cycles are judged as before, even one under way, unless a charge overshot" {
+  with_data(older_cycles, () => {
+    send_points("16002 -0.5 3, 16003 2 3.4, 17000 2 4.3")
+    send_points("17001 -2 4.2, 17500 -2 3.7, 17501 -0.5 2.95, 17502 0 3.7")
+    report = ask("CYCLES a")
+    expect column(report, "cycle") == ["1", "2", "3", "4", "5", "6", "7"]
+    expect column(report, "discharge_mah_g")[..5]
+      == ["200.056", "50.014", "55.556", "44.389", "55.917"]
+    expect column(report, "charge_c")[2] == "0.500"
+    expect column(report, "flaw") == ["overshot", "-", "-", "-", "cut_short", "-", "cut_short"]
     expect_same_reports_after_restart()
   })
 }
