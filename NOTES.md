@@ -28,7 +28,7 @@ None.
 - A discharge that was paused for longer than a pulse is interrupted, even if it then ran to its end. It stays one cycle with one capacity, but can't show wear. So a schedule that pauses every discharge, or ends each with a long hold at the lower limit, gets capacities and no fade.
 - Of a discharge's readings whose currents are within 2% of each other, only the lowest may be kept. So if its rate was still to rise when it reached the limit, and its only readings there were 8 to 10% from that rate, it may be `cut_short`.
 - A rise in a charge is measured within one step, over any number of readings, and lasts until the current is again over 10% of the rate below it. So a step's first current is no rise, and coming back from a brief dip is one.
-- Once a step has over 16 different readings in pulses, or in one rise, the oldest are merged, and so are those within one second. That can only add a flaw: a pulse can be out by a second, or, after `pulse_s` is raised, two harmless ones can be taken for one.
+- Once a step has over 16 different readings in pulses, or in one rise, the oldest are merged, and so are those within a sixtieth of `pulse_s`. That can only add a flaw: a pulse's time can be out by that much, or, after `pulse_s` is raised, two harmless ones can be taken for one.
 - Half the time between two steps' readings is counted for each. So a 10 s pulse at 1C, between rest readings a minute away, makes its cycle `pulsed`.
 - A discharge is only `sparse` once it could be out by over 10% of the nominal capacity. A smaller error can still move an end of life.
 - Each pair of charge and discharge rates has its own baseline, and a cell is worn out at the first cycle that begins a run of `eol_run` low ones at any of the rates that `eol_c` allows.

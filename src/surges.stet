@@ -6,6 +6,11 @@ import ./units { Milliamps, Voltage }
 // A step's surges, or its troughs, are only merged once it has this many.
 pub const crowd = 16
 
+// A tick is a sixtieth of a pulse, so a step keeps few of either, however fast its channel is.
+pub fn is_same_tick(one: Moment, other: Moment, max_pulse: Duration) -> Bool {
+  one.ms() * 60 / max_pulse.ms() == other.ms() * 60 / max_pulse.ms()
+}
+
 // The extremes of one such reading, or of several that were merged.
 pub data Surge {
   latest: Moment,
@@ -102,7 +107,7 @@ pub fn add(
 }
 
 // A merged surge has one reading's time and another's voltage. So those of the last `max_pulse` are
-// only merged within a second.
+// only merged within a tick.
 fn thin_out(edit surges: List<Surge>, edit earlier: Surge?, max_pulse: Duration) {
   require surges.size >= 2
 
@@ -116,7 +121,7 @@ fn thin_out(edit surges: List<Surge>, edit earlier: Surge?, max_pulse: Duration)
   if surges[end].latest - surges[0].latest > max_pulse {
     oldest = surges.remove(0)
     earlier = oldest.merged_with(earlier else oldest)
-  } else if surges[end].latest.seconds() == surges[end - 1].latest.seconds() {
+  } else if is_same_tick(surges[end - 1].latest, surges[end].latest, max_pulse) {
     newest = surges.remove(end)
     surges[end - 1] = newest.merged_with(surges[end - 1])
   }

@@ -1,6 +1,6 @@
 // Follows the lowest current that a charge has had lately, which is what a pulse rises from.
 import ./steps { Reading }
-import ./surges { crowd }
+import ./surges { crowd, is_same_tick }
 import ./units { Milliamps }
 
 // A current that every reading has been above since the time `left_at`.
@@ -17,7 +17,7 @@ pub fn advance(
   troughs.retain(trough => trough.current < next.current and next.at - trough.left_at <= max_pulse)
   if previous.current < next.current {
     end = troughs.size - 1
-    if troughs.size >= crowd and troughs[end].left_at.seconds() == next.at.seconds() {
+    if troughs.size >= crowd and is_same_tick(troughs[end].left_at, next.at, max_pulse) {
       troughs[end].left_at = next.at
     } else {
       troughs.push(Trough { current: previous.current, left_at: next.at })
