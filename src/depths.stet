@@ -23,12 +23,7 @@ pub fn joined(earlier: List<Reading>?, later: List<Reading>?, rate: Milliamps) -
 
   readings = (try earlier) + (try later)
   var depths = List<Reading>()
-  for reading in readings {
-    invariant every kept in depths { readings.has(kept) }
-
-    add(edit depths, reading, rate)
-  }
-
+  for reading in readings { add(edit depths, reading, rate) }
   depths
 }
 

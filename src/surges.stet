@@ -11,7 +11,7 @@ pub fn is_same_tick(one: Moment, other: Moment, max_pulse: Duration) -> Bool {
   one.ms() * 60 / max_pulse.ms() == other.ms() * 60 / max_pulse.ms()
 }
 
-// The extremes of one such reading, or of several that were merged.
+// The extremes of one reading, or of several that were merged.
 pub data Surge {
   latest: Moment,
   strongest: Milliamps,
