@@ -89,7 +89,9 @@ The other errors are `vacant` (no cell was on the channel), `future` (over 5 min
 - **A stray reading at the full rate can still finish a discharge.** If a loose clip logs one at the lower limit just as a discharge is interrupted, the cycle is sound, and can show false wear. Use `EXCLUDE` on it.
 - **A stray reading can still finish a hold, or a charge.** One weak reading at the upper limit is enough, and can show false wear too.
 - **A fast charge of an aged cell can be `unrated`,** once it reaches the upper limit within `pulse_s`. Its cycles then show no wear, so watch CELLS' `flawed`.
-- **An older build's cycles can't all be judged again.** If a build without `unrated` began a charge or a discharge, it saved too little to tell whether the charge had a rate or a brief rise, or whether the discharge reached the limit at its rate. Two harmless pulses can also still spoil one. `overshot` applies to them all.
+- **A charge can still get too low a rate.** If a gap hides its faster stage, and the slower one outlasts a pulse below the upper limit, it's compared at the slower rate.
+- **A pulse is only known by its size and length.** A rise that's too small or too long for one can finish a charge, and a real last stage that's as brief as one makes it `undercharged`.
+- **An older build's cycles can't all be judged again.** A build without `unrated` saved too little to tell whether a charge had a rate or a brief rise, whether a discharge reached the limit at its rate, or whether two pulses were harmless. Those are judged as before, even in a step that was under way. Today's `overshot` applies to them all.
 - **A backlog has to arrive before the new channel's first reading.** After that, a moved cell's unsent readings from its old channel get `ERR late`, and their cycles are never numbered. To check that it has arrived, send `CELLS` before the new channel can send anything for the cell, and see that the cell's `last_reading` is the time of the last reading that the old channel logged for it. To check afterward, send that reading again: `ERR old` means that it arrived, and `ERR late` that it didn't. A stay that was ended by a build without `ERR late` may answer `ERR old` either way.
 
 ## Cycles and fade
@@ -165,7 +167,8 @@ The rest is only tested:
 - the protocol, including how a line's words become numbers and settings, and that a time is rounded down however it's written
 - that each report passes the right cell, group, cycle, series and exclusions to the proved code and prints its answer
 - that a cell's cycles are listed once each and in order, which "earliest", "first" and "in a row" rely on
-- that a record shows no gap or pause that didn't happen, and so that a good cycle's readings make a sound record
+- that a record shows no gap, pause or pulse that didn't happen, and keeps a discharge's reading at the limit and a charge's rate, so that a good cycle's readings make a sound record. NOTES.md has two narrow exceptions, where readings are merged.
+- that a brief rise in a charge is found, if it isn't over 10% above the rate
 - that a rate is the *highest* current held, the totals behind `pulsed`, `varied` and `sparse`, and which flaw is named
 - that a move with a time is only refused for good cause, and when a range gets `no_such_cycle`
 - which cells and cycles an incident overlaps, and that it's saved for all of them or none

@@ -1,4 +1,5 @@
 # Reviews
+Each review describes the program as it then was. Their four bugs have since been fixed, and cases 1, 3, 12 and 15 have new rules. README.md has those, and the limits that remain.
 
 ## 2027-01-08, at 968a8c6
 One bug was found. Unless it's said otherwise, a cell below has `mass_mg=10 nominal_mah_g=200 lower_v=3 upper_v=4.3 hold_c=- gap_s=45`, and a cycle of "p" is as in the tickets: at 1C, it gives p% of the nominal capacity.
