@@ -54,6 +54,7 @@ None.
 - The latest cycle counts as soon as its discharge stops. If that discharge goes on later, the cycle is judged again, which can withdraw an end of life.
 - A step is cut into windows that each just outlast a pulse, and its rate is the highest current that it held through a whole window. So one that's held for under two windows may be missed. A pulse on top of a step, in the same direction and with no rest, is part of that step's capacity.
 - A charge that has a rate takes the highest of all its steps', including any that began at the upper limit. STEPS shows each step's measured rate, even in an `unrated` charge.
+- A discharge that slows by over 10% before it reaches the lower limit is `cut_short`, even if that's its schedule. So neither its cycle nor the next has an efficiency.
 - Efficiency is only given for a cycle that began and ended at the lower limit, and was neither `cut_short` nor `overshot` there. Neither leg may have a gap or large pulses, or be `sparse`.
 - `SET` applies to all of a cell's past cycles, so it corrects a mistake, and doesn't record a change of schedule. Past readings aren't divided again for a new `pulse_s`, `gap_s` or rest current, which comes from `rest_c`, the mass and the nominal capacity. Nor does a new `pulse_s` change which past charges are `unrated`, or which past rises were brief.
 - `ERR missing` names the first required key that's left out, in the order of README.md's table.

@@ -275,7 +275,8 @@ test "whatever interrupts it, a cell that loses no charge never seems to" (acts:
   cycles = cell.bench.cycles()
   for index, cycle in cycles {
     percent = quality.efficiency(cycles, index, cell.bench.cell.setup) else {
-      expect index < cycles.size - 1
+      // The last cycle has one, unless the discharge before it was at 2C, and only finished at 1C.
+      expect index < cycles.size - 1 or cycles[index - 1].discharge?.rate == 4
       continue
     }
 
@@ -286,6 +287,19 @@ test "whatever interrupts it, a cell that loses no charge never seems to" (acts:
     lost = milliamp_hours(cycle.charge?.amount else 0) * 3_600.0 * (1.0 - percent / 100.0)
     expect (lost + gained).abs() <= 254.0
   }
+}
+
+test "a discharge that's only finished at a slower rate costs the next cycle its efficiency" {
+  var cell = IdealCell {}
+  acts: List<Act> = [:fill(1), :discharge(2, 2), :unseen(true, 3)]
+  for act in acts + [:fill(1), :empty(1), :fill(1), :empty(1), :fill(1), :empty(1)] {
+    _ = cell.perform(act)
+  }
+
+  (cycles, setup) = (cell.bench.cycles(), cell.bench.cell.setup)
+  expect cycles[0].discharge is some(leg) and leg.rate == 4 and leg.last.current == -2
+  expect quality.efficiency(cycles, 1, setup) is none
+  expect quality.efficiency(cycles, 2, setup) == 100.0
 }
 
 // Runs three equal cycles with a reading each minute, apart from those that are lost.
