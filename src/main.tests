@@ -2,24 +2,12 @@
 import tasks
 import server/scenarios { power_loss, set_disk_fault, start, write_bytes }
 import ./samples { coin_base, coin_cell }
+import ./scenes/client {
+  ask, column, cut_power_and_restart, cycle_row, expect_same_reports_after_restart, replies_to,
+  send, with_server,
+}
 
 with scenarios
-
-fn with_server(scenario: fn()) {
-  scenarios.run(main, settings: ["--listen", "127.0.0.1:8090"], scenario)
-}
-
-// Sends lines on the named connection, which stays open, and returns the replies.
-fn send(connection: Str, lines: Str) -> Text {
-  write_bytes(connection, "{lines}\n", 10s).bytes().utf8_lossy().trim_end()
-}
-
-fn ask(lines: Str) -> Text { send("researcher", lines) }
-
-// Returns the value of `key` in each row of a reply.
-fn column(reply: Str, key: Str) -> List<Text> {
-  reply.words().filter_map(word => word.strip_prefix("{key}=").map(value => Text(value)))
-}
 
 test "a cell's setup can be corrected, and survives a power failure" {
   with_server(() => {
@@ -27,9 +15,8 @@ test "a cell's setup can be corrected, and survives a power failure" {
     expect ask("SET a mass_mg=10.5 group=nmc") == "OK"
     expect ask("SET a mass_mg=99 lower_v=5") == "ERR invalid lower_v"
 
-    power_loss()
-    start([])
-    expect send("later", "SETUP a").starts_with("OK 1\ngroup=nmc mass_mg=10.5 nominal_mah_g=200 ")
+    cut_power_and_restart()
+    expect ask("SETUP a").starts_with("OK 1\ngroup=nmc mass_mg=10.5 nominal_mah_g=200 ")
   })
 }
 
@@ -141,12 +128,6 @@ test "a reading that arrives after a move goes to the cell that it was taken fro
   })
 }
 
-// Sends a resting reading for each channel and time, such as "x 30", and returns the replies.
-fn replies_to(connection: Str, points: [Text]) -> List<Text> {
-  lines = points.map(point => "READING {point} 0 3.7")
-  send(connection, lines.join("\n")).lines().map(reply => Text(reply))
-}
-
 test "a backlog that comes after a later stay's reading is late, and a resend is old" {
   with_server(() => {
     _ = ask("CELL m {coin_base} hold_c=- gap_s=45\nMOUNT m x 0")
@@ -160,11 +141,10 @@ test "a backlog that comes after a later stay's reading is late, and a resend is
     expect replies_to("first", points) == refusals
     expect send("first", "CELLS\nSTEPS m") == reports
 
-    power_loss()
-    start([])
+    cut_power_and_restart()
     expect replies_to("later", points) == refusals
 
-    for move in ["z 2000", "x 3000"] { expect send("later", "MOUNT m {move}").starts_with("OK") }
+    for move in ["z 2000", "x 3000"] { expect ask("MOUNT m {move}").starts_with("OK") }
     expect replies_to("later", ["x 3000", "x 90", "z 2500", "x 30"])
       == ["OK", "ERR late", "ERR late", "ERR old"]
   })
@@ -505,10 +485,9 @@ test "whatever fails, confirmed readings are kept, and sending them all again co
       if first_replies.get(index) == "OK" { expect reply == "ERR old" }
     }
 
-    power_loss()
-    start([])
-    expect column(send("later", "CYCLES a"), "discharge_mah_g") == ["200.000", "150.000"]
-    expect column(send("later", "CELLS"), "eol_cycle") == ["2"]
+    cut_power_and_restart()
+    expect column(ask("CYCLES a"), "discharge_mah_g") == ["200.000", "150.000"]
+    expect column(ask("CELLS"), "eol_cycle") == ["2"]
   })
 }
 
@@ -517,11 +496,10 @@ test "whatever fails, a move is saved whole or not at all, and a confirmed one i
     _ = ask("CELL a {coin_cell}\nMOUNT a ch1 0")
     reply = simulate(() => send("mover", "MOUNT a ch2 100"))
 
-    power_loss()
-    start([])
-    has_moved = column(send("later", "CELLS"), "channel") == ["ch2"]
+    cut_power_and_restart()
+    has_moved = column(ask("CELLS"), "channel") == ["ch2"]
     expect has_moved or not reply.starts_with("OK")
-    expect send("later", "READING ch1 200 0 3.5\nREADING ch2 201 0 3.5")
+    expect ask("READING ch1 200 0 3.5\nREADING ch2 201 0 3.5")
       == if has_moved { "ERR vacant\nOK" } else { "OK\nERR vacant" }
   })
 }
@@ -531,9 +509,8 @@ test "whatever fails, a backlog is later answered as old just if it was counted"
     _ = ask("CELL a {coin_cell}\nMOUNT a x 0\nREADING x 0 0 3.7\nMOUNT a y 1000")
     replies = simulate(() => replies_to("first", ["x 30"]))
 
-    power_loss()
-    start([])
-    is_counted = column(send("later", "CELLS"), "last_reading") == ["1970-01-01T00:00:30.000Z"]
+    cut_power_and_restart()
+    is_counted = column(ask("CELLS"), "last_reading") == ["1970-01-01T00:00:30.000Z"]
     expect is_counted or replies != ["OK"]
     expect replies_to("later", ["y 1000", "x 0", "x 30"])
       == ["OK", "ERR old", if is_counted { "ERR old" } else { "ERR late" }]
@@ -637,14 +614,11 @@ test "a cold cycle can be left out, stays so after a restart, and can be taken b
     row = Text(ask("CYCLES a 3").lines()[1])
     expect column(row, "discharge_mah_g") == ["156.006"]
     expect row.ends_with("retention_pct=- baseline=- pulses=0 flaw=- excluded=cold")
-    corrected = ask(queries)
-    expect column(corrected, "efficiency_pct") == column(at_first, "efficiency_pct")
+    expect column(ask(queries), "efficiency_pct") == column(at_first, "efficiency_pct")
 
-    power_loss()
-    start([])
-    expect send("later", queries) == corrected
-    expect send("later", "INCLUDE a 1 4") == "OK"
-    expect send("later", queries) == at_first
+    expect_same_reports_after_restart()
+    expect ask("INCLUDE a 1 4") == "OK"
+    expect ask(queries) == at_first
   })
 }
 
@@ -751,9 +725,8 @@ test "whatever fails, an incident is saved for every sister or none, and a confi
     for name in ["a", "b", "c"] { run_cell(name, cycles_of([5]), "group=g") }
     reply = simulate(() => send("first", "INCIDENT g 0 100 cold"))
 
-    power_loss()
-    start([])
-    counts = column(send("later", "CELLS"), "excluded")
+    cut_power_and_restart()
+    counts = column(ask("CELLS"), "excluded")
     expect counts == ["1", "1", "1"] or (counts == ["0", "0", "0"] and not reply.starts_with("OK"))
   })
 }
@@ -823,10 +796,9 @@ test "a cell that an older build saved can be given exclusions and the new setti
     expect ask("CELLS").ends_with(" eol_cycle=- eol_at=- baseline=1 excluded=0")
     expect ask("EXCLUDE a 1 1 cold\nSET a eol_run=100 eol_c=0.5") == "OK\nOK"
 
-    power_loss()
-    start([])
-    expect send("later", "CELLS").ends_with(" baseline=- excluded=1")
-    expect send("later", "SETUP a").ends_with(" eol_run=100 eol_c=0.5 baseline_cycle=-")
+    cut_power_and_restart()
+    expect ask("CELLS").ends_with(" baseline=- excluded=1")
+    expect ask("SETUP a").ends_with(" eol_run=100 eol_c=0.5 baseline_cycle=-")
   })
 }
 
@@ -908,13 +880,10 @@ test "a cell can be measured against its peak, stays so after a restart, and can
     expect series.starts_with("OK 1\nbaseline=3 ") and series.ends_with(" low_run=1")
     expect series.contains(" cycles=5 baseline_mah_g=200.006 latest=5 ")
     expect series.contains(" loss_pct_per_cycle=10.9997 eol_cycle=5 ")
-    named = ask(queries)
 
-    power_loss()
-    start([])
-    expect send("later", queries) == named
-    expect send("later", "SET a baseline_cycle=-") == "OK"
-    expect send("later", queries) == at_first
+    expect_same_reports_after_restart()
+    expect ask("SET a baseline_cycle=-") == "OK"
+    expect ask(queries) == at_first
   })
 }
 
@@ -1004,9 +973,8 @@ test "a cell that an older build saved can be given a baseline cycle" {
     stream("y", start: 1, [30])
     expect ask("SET a baseline_cycle=2") == "OK"
 
-    power_loss()
-    start([])
-    expect column(send("later", "CYCLES a"), "retention_pct") == ["50.06", "100.00"]
+    cut_power_and_restart()
+    expect column(ask("CYCLES a"), "retention_pct") == ["50.06", "100.00"]
   })
 }
 
@@ -1020,16 +988,6 @@ fn send_points(points: Str) {
 fn run_points(points: Str, hold_c: Str = "-") {
   expect ask("CELL a {coin_base} hold_c={hold_c} gap_s=3600\nMOUNT a a 0").starts_with("OK\nOK")
   send_points(points)
-}
-
-fn cycle_row(number: Int) -> Text { ask("CYCLES a {number}").lines()[1] }
-
-fn expect_same_reports_after_restart() {
-  queries = "CELLS\nCYCLES a\nFADE a\nSISTERS a\nSTEPS a"
-  before = ask(queries)
-  power_loss()
-  start([])
-  expect send("later", queries) == before
 }
 
 const stray_ending = """
