@@ -2,6 +2,9 @@
 import tasks
 import server/scenarios { power_loss, set_disk_fault, start, write_bytes }
 import ./samples { coin_base, coin_cell }
+import ./scenes/channel {
+  Channel, Stage, cycles_of, full_charge, full_discharge, short_rest, start_cell,
+}
 import ./scenes/client {
   ask, column, cut_power_and_restart, cycle_row, expect_same_reports_after_restart, replies_to,
   send, with_server,
@@ -304,47 +307,13 @@ test "an interrupted discharge shows no wear in any report" {
   })
 }
 
-// A steady current, which ends at the voltage `to`.
-data Stage { milliamps: Text, seconds: Int, to: Text = "3.7", is_logged: Bool = true }
-
-const full_charge = Stage { milliamps: "2", seconds: 3_600, to: "4.3" }
-const full_discharge = Stage { milliamps: "-2", seconds: 3_600, to: "3" }
-const short_rest = Stage { milliamps: "0", seconds: 300 }
-
-// Each stage is logged every 30 s and at both ends, and the next begins 0.1 s later.
-fn stage_lines(channel: Str, stages: [Stage], from: Int = 0) -> List<Text> {
-  var lines = List<Text>(), began = Moment.from_seconds(from)
-  for stage in stages {
-    for tick in 0..=stage.seconds.ceil_div(30) {
-      elapsed = min(30 * tick, stage.seconds)
-      voltage = if elapsed == stage.seconds { stage.to } else { "3.7" }
-      line = "READING {channel} {began + 1s * elapsed} {stage.milliamps} {voltage}"
-      if stage.is_logged { lines.push(line) }
-    }
-
-    began += 1s * stage.seconds + 100ms
-  }
-
-  lines
-}
-
-fn send_readings(lines: [Text]) {
-  expect send("channels", lines.join("\n")).lines().count(reply => reply == "OK") == lines.size
-}
-
-// Registers the cell a, and streams its test.
-fn run_stages(words: Str, stages: [Stage]) {
-  expect ask("CELL a {coin_base} {words}\nMOUNT a ch1 0").starts_with("OK\nOK")
-  send_readings(stage_lines("ch1", stages))
-}
-
 test "a charge that's stopped before its stated hold shows no wear" {
   with_server(() => {
     hold = Stage { milliamps: "0.1", seconds: 600, to: "4.3" }
     stopped = Stage { ..full_charge, seconds: 2_700 }
     given_back = Stage { ..full_discharge, seconds: 2_700 }
     stages = [full_charge, hold, full_discharge, stopped, given_back, short_rest]
-    run_stages("hold_c=0.06 gap_s=45", stages)
+    start_cell("a", hold_c: "0.06", gap_s: 45).run(stages)
 
     expect column(ask("CYCLES a"), "flaw") == ["-", "undercharged"]
     expect column(ask("CELLS"), "eol_cycle") == ["-"]
@@ -357,7 +326,7 @@ test "a discharge with a longer silence than was stated isn't a baseline" {
     silence = Stage { milliamps: "0", seconds: 840, is_logged: false }
     whole = Stage { ..half, seconds: 1_800, to: "3" }
     stages = [full_charge, half, silence, Stage { ..half, to: "3" }, full_charge, whole, short_rest]
-    run_stages("hold_c=- gap_s=45", stages)
+    start_cell("a", gap_s: 45).run(stages)
 
     expect column(ask("CYCLES a"), "flaw") == ["gap", "-"]
     expect column(ask("CYCLES a"), "retention_pct") == ["-", "100.00"]
@@ -371,7 +340,7 @@ test "a pause adds no cycle while its channel reads up to 0.005C" {
     half = Stage { milliamps: "-2", seconds: 1_800 }
     pause = Stage { milliamps: offset, seconds: 600 }
     stages = [full_charge, half, pause, Stage { ..half, to: "3" }, short_rest]
-    run_stages("hold_c=- gap_s=45", stages)
+    start_cell("a", gap_s: 45).run(stages)
 
     report = ask("CYCLES a")
     if offset == "0.011" {
@@ -585,25 +554,9 @@ test "with an empty or malformed TOKENS, the server exits before it listens" {
 
 // ## Choosing what counts
 
-// Returns a cycle for each percentage of the nominal capacity.
-fn cycles_of(percents: [Int], c_rate: Int = 1, down_to: Str = "3") -> List<Stage> {
-  percents.flat_map(percent => {
-    seconds = 36 * percent / c_rate
-    charge = Stage { milliamps: "{2 * c_rate}", seconds, to: "4.3" }
-    [charge, short_rest, Stage { milliamps: "{-2 * c_rate}", seconds, to: down_to }, short_rest]
-  })
-}
-
-// Registers a cell, and streams its test on a channel of the same name.
-fn run_cell(name: Str, stages: [Stage], words: Str = "", from: Int = 0) {
-  expect ask("CELL {name} {coin_base} hold_c=- gap_s=45 {words}") == "OK"
-  expect ask("MOUNT {name} {name} 0").starts_with("OK")
-  if not stages.is_empty() { send_readings(stage_lines(name, stages, from)) }
-}
-
 test "a cold cycle can be left out, stays so after a restart, and can be taken back" {
   with_server(() => {
-    run_cell("a", cycles_of([100, 99, 78, 98]))
+    start_cell("a").run(cycles_of([100, 99, 78, 98]))
     queries = "CELLS\nCYCLES a\nFADE a"
     at_first = ask(queries)
     expect column(ask("CELLS"), "eol_cycle") == ["3"]
@@ -624,7 +577,7 @@ test "a cold cycle can be left out, stays so after a restart, and can be taken b
 
 test "when a baseline is excluded, the next cycle takes its place" {
   with_server(() => {
-    run_cell("a", cycles_of([110, 100, 87]))
+    start_cell("a").run(cycles_of([110, 100, 87]))
     expect ask("CELLS").contains(" retention_pct=79.09 eol_cycle=3 ")
     expect column(ask("CELLS"), "baseline") == ["1"]
 
@@ -637,7 +590,7 @@ test "when a baseline is excluded, the next cycle takes its place" {
 test "an excluded cycle is in no set of sisters, and doesn't choose their cycle" {
   with_server(() => {
     for (name, second) in [("a", 98), ("b", 96), ("c", 70)] {
-      run_cell(name, cycles_of([100, second]), "group=g")
+      start_cell(name, "group=g").run(cycles_of([100, second]))
     }
 
     expect ask("EXCLUDE c 2 2 loose_clip") == "OK"
@@ -655,17 +608,14 @@ test "an excluded cycle is in no set of sisters, and doesn't choose their cycle"
 
 test "an unfinished cycle stays excluded through later readings, a move and a SET" {
   with_server(() => {
-    run_cell("a", [])
-    stages = cycles_of([100, 70, 99])
-    in_charge = stage_lines("a", stages[..4]).size + 1 + 600 / 30
-    in_last_rest = stage_lines("a", stages[..7]).size + 1 + 150 / 30
-    send_readings(stage_lines("a", stages)[..in_charge])
+    var a = start_cell("a")
+    a.run(cycles_of([100]) + [Stage { milliamps: "2", seconds: 600 }])
     expect ask("EXCLUDE a 2 2 door") == "OK"
     expect ask("CYCLES a").ends_with(" flaw=unfinished excluded=door")
 
-    send_readings(stage_lines("a", stages)[in_charge..in_last_rest])
-    expect ask("SET a eol_pct=81\nMOUNT a other 13300").starts_with("OK\nOK")
-    send_readings(stage_lines("other", stages)[in_last_rest..])
+    a.run(cycles_of([70]))
+    expect ask("SET a eol_pct=81\nMOUNT a other {a.now}").starts_with("OK\nOK")
+    Channel { name: "other", now: a.now }.run([short_rest] + cycles_of([99]))
     expect column(ask("CYCLES a"), "flaw") == ["-", "-", "-"]
     expect column(ask("CYCLES a"), "excluded") == ["-", "door", "-"]
     expect ask("CELLS").contains(" retention_pct=99.00 eol_cycle=- ")
@@ -674,7 +624,7 @@ test "an unfinished cycle stays excluded through later readings, a move and a SE
 
 test "a flawed cycle can be excluded, even cycle 0, and is still counted as flawed" {
   with_server(() => {
-    run_cell("a", [full_discharge] + cycles_of([100, 99]))
+    start_cell("a").run([full_discharge] + cycles_of([100, 99]))
     expect ask("EXCLUDE a 0 2 cold\nEXCLUDE a 0 0 door\nINCLUDE a 1 1") == "OK\nOK\nOK"
     expect column(ask("CYCLES a"), "flaw") == ["undercharged", "-", "-"]
     expect column(ask("CYCLES a"), "excluded") == ["door", "-", "cold"]
@@ -685,10 +635,12 @@ test "a flawed cycle can be excluded, even cycle 0, and is still counted as flaw
 
 test "an incident excludes whichever cycles each sister was running, even for an instant" {
   with_server(() => {
-    run_cell("c", [], "group=h")
-    run_cell("a", cycles_of([100, 100, 100]), "group=h")
-    run_cell("b", cycles_of([100, 100, 100]), "group=h", from: 4_000)
-    run_cell("other", cycles_of([100, 100]))
+    _ = start_cell("c", "group=h")
+    start_cell("a", "group=h").run(cycles_of([100, 100, 100]))
+    var b = start_cell("b", "group=h")
+    b.now += 4_000s
+    b.run(cycles_of([100, 100, 100]))
+    start_cell("other").run(cycles_of([100, 100]))
 
     expect ask("INCIDENT h 8000 12000 cold")
       == "OK 3\ncell=a first=2 last=2\ncell=b first=1 last=2\ncell=c first=- last=-"
@@ -707,14 +659,14 @@ test "an incident excludes whichever cycles each sister was running, even for an
 
 test "an incident only reaches a backlog's cycles if it's repeated" {
   with_server(() => {
-    stages = [full_discharge] + cycles_of([100, 70])
-    run_cell("a", stages[..3])
+    var a = start_cell("a")
+    a.run([full_discharge, full_charge, short_rest])
 
     // Cycle 0 has no charge, and cycle 1 has no discharge yet.
     expect ask("INCIDENT a 7200.101 20000 cold") == "OK 1\ncell=a first=- last=-"
     expect ask("INCIDENT a 0 20000 cold") == "OK 1\ncell=a first=0 last=1"
 
-    send_readings(stage_lines("a", stages)[stage_lines("a", stages[..3]).size..])
+    a.run([full_discharge, short_rest] + cycles_of([70]))
     expect column(ask("CYCLES a"), "excluded") == ["cold", "cold", "-"]
     expect ask("INCIDENT a 0 20000 cold") == "OK 1\ncell=a first=0 last=2"
   })
@@ -722,7 +674,7 @@ test "an incident only reaches a backlog's cycles if it's repeated" {
 
 test "whatever fails, an incident is saved for every sister or none, and a confirmed one is kept" {
   with_server(() => {
-    for name in ["a", "b", "c"] { run_cell(name, cycles_of([5]), "group=g") }
+    for name in ["a", "b", "c"] { start_cell(name, "group=g").run(cycles_of([5])) }
     reply = simulate(() => send("first", "INCIDENT g 0 100 cold"))
 
     cut_power_and_restart()
@@ -733,7 +685,7 @@ test "whatever fails, an incident is saved for every sister or none, and a confi
 
 test "researchers who exclude at once lose none of each other's changes, and see no half incident" {
   with_server(() => {
-    for name in ["a", "b"] { run_cell(name, cycles_of([5, 5, 5]), "group=g") }
+    for name in ["a", "b"] { start_cell(name, "group=g").run(cycles_of([5, 5, 5])) }
     expect ask("EXCLUDE a 3 3 warm") == "OK"
     lines = ["SISTERS g 1", "INCIDENT g 0 100 cold", "EXCLUDE a 2 2 door", "INCLUDE a 3 3"]
     replies = simulate(only: [], () => tasks.map(lines, line => send(line, line)))
@@ -746,16 +698,14 @@ test "researchers who exclude at once lose none of each other's changes, and see
 
 test "flawed cycles, excluded ones and other rates neither add to a low run nor break it" {
   with_server(() => {
-    so_far = cycles_of([100, 79, 81, 79])
-      + cycles_of([50], down_to: "3.7")
-      + cycles_of([60], c_rate: 2)
-      + cycles_of([78])
-    run_cell("a", so_far, "eol_run=3")
+    var a = start_cell("a", "eol_run=3")
+    a.run(cycles_of([100, 79, 81, 79]))
+    a.run(cycles_of([50], down_to: "3.7") + cycles_of([60], c_rate: 2) + cycles_of([78]))
     expect column(ask("CELLS"), "eol_cycle") == ["-"]
     expect column(ask("FADE a"), "baseline") == ["1", "6"]
     expect column(ask("FADE a"), "low_run") == ["2", "0"]
 
-    send_readings(stage_lines("a", so_far + cycles_of([77]))[stage_lines("a", so_far).size..])
+    a.run(cycles_of([77]))
     expect column(ask("CELLS\nFADE a"), "eol_cycle") == ["4", "4", "-"]
     expect column(ask("FADE a"), "low_run") == ["3", "0"]
 
@@ -770,7 +720,7 @@ test "CELLS goes by the chosen rate, and FADE still shows every series" {
     stages = [(100, 1), (60, 2), (95, 1), (45, 2)].flat_map(
       ((percent, c_rate)) => cycles_of([percent], c_rate)
     )
-    run_cell("a", stages)
+    start_cell("a").run(stages)
     at_first = ask("CELLS")
     expect at_first.contains(" retention_pct=75.00 eol_cycle=4 ")
     expect column(at_first, "baseline") == ["2"]
@@ -804,7 +754,7 @@ test "a cell that an older build saved can be given exclusions and the new setti
 
 test "a mistaken choice of what counts is refused, and changes nothing" {
   with_server(() => {
-    run_cell("a", cycles_of([100, 99]))
+    start_cell("a").run(cycles_of([100, 99]))
     for (line, reply) in [
       ("EXCLUDE a 1 3 x", "ERR no_such_cycle"),
       ("EXCLUDE a 0 1 x", "ERR no_such_cycle"),
@@ -832,7 +782,7 @@ test "a mistaken choice of what counts is refused, and changes nothing" {
 test "a baseline cycle is refused unless it's a whole number after formation" {
   with_server(() => {
     refusal = "ERR invalid baseline_cycle"
-    run_cell("a", [], "formation=2")
+    _ = start_cell("a", "formation=2")
     for value in ["0", "2", "2.5", "x", "1000001"] {
       expect ask("SET a baseline_cycle={value}") == refusal
     }
@@ -851,7 +801,7 @@ test "a baseline cycle is refused unless it's a whole number after formation" {
 
 test "two researchers at once can't leave the baseline cycle within formation" {
   with_server(() => {
-    run_cell("a", [])
+    _ = start_cell("a")
     lines = ["SET a baseline_cycle=3", "SET a formation=3"]
     replies = simulate(only: [], () => tasks.map(lines, line => send(line, line)))
     expect replies.sorted() == ["ERR invalid baseline_cycle", "OK"]
@@ -864,7 +814,7 @@ test "two researchers at once can't leave the baseline cycle within formation" {
 
 test "a cell can be measured against its peak, stays so after a restart, and can go back" {
   with_server(() => {
-    run_cell("a", cycles_of([70, 90, 100, 95, 78]))
+    start_cell("a").run(cycles_of([70, 90, 100, 95, 78]))
     queries = "CELLS\nCYCLES a\nFADE a"
     at_first = ask(queries)
     expect ask("CELLS")
@@ -889,17 +839,15 @@ test "a cell can be measured against its peak, stays so after a restart, and can
 
 test "a named cycle only becomes the baseline once it has ended" {
   with_server(() => {
-    stages = cycles_of([70, 90, 100])
-    run_cell("a", stages[..8], "baseline_cycle=3")
+    var a = start_cell("a", "baseline_cycle=3")
+    a.run(cycles_of([70, 90]))
     unnamed = " retention_pct=128.57 eol_cycle=- eol_at=- baseline=1 excluded=0"
     expect ask("CELLS").ends_with(unnamed)
 
-    sent = stage_lines("a", stages[..8]).size
-    in_charge = sent + 1 + 600 / 30
-    send_readings(stage_lines("a", stages)[sent..in_charge])
+    a.run([Stage { milliamps: "2", seconds: 600 }])
     expect ask("CELLS").ends_with(" cycle=3 flawed=0{unnamed}")
 
-    send_readings(stage_lines("a", stages)[in_charge..])
+    a.run([Stage { ..full_charge, seconds: 3_000 }, short_rest, full_discharge, short_rest])
     expect ask("CELLS")
       .ends_with(" retention_pct=100.00 eol_cycle=- eol_at=- baseline=3 excluded=0")
     expect ask("CYCLES a").lines()[1].contains(" retention_pct=70.00 baseline=3 ")
@@ -909,12 +857,12 @@ test "a named cycle only becomes the baseline once it has ended" {
 
 test "the cycles before a named baseline are no part of a low run" {
   with_server(() => {
-    stages = cycles_of([70, 75, 100, 79, 77])
-    run_cell("a", stages[..16], "baseline_cycle=3 eol_run=2")
+    var a = start_cell("a", "baseline_cycle=3 eol_run=2")
+    a.run(cycles_of([70, 75, 100, 79]))
     expect column(ask("CELLS"), "eol_cycle") == ["-"]
     expect column(ask("FADE a"), "low_run") == ["1"]
 
-    send_readings(stage_lines("a", stages)[stage_lines("a", stages[..16]).size..])
+    a.run(cycles_of([77]))
     expect column(ask("CELLS\nFADE a"), "eol_cycle") == ["4", "4"]
     expect column(ask("FADE a"), "low_run") == ["2"]
   })
@@ -922,7 +870,7 @@ test "the cycles before a named baseline are no part of a low run" {
 
 test "a formation cycle isn't measured against a named baseline" {
   with_server(() => {
-    run_cell("a", cycles_of([60, 90, 100, 104]), "formation=1 baseline_cycle=3")
+    start_cell("a", "formation=1 baseline_cycle=3").run(cycles_of([60, 90, 100, 104]))
     expect column(ask("CYCLES a"), "retention_pct") == ["-", "90.00", "100.00", "104.00"]
     expect column(ask("CYCLES a"), "baseline") == ["-", "3", "3", "3"]
     expect column(ask("FADE a"), "cycles") == ["3"]
@@ -931,8 +879,8 @@ test "a formation cycle isn't measured against a named baseline" {
 
 test "sisters with different baselines are still peers" {
   with_server(() => {
-    run_cell("a", cycles_of([80, 100]), "group=g baseline_cycle=2")
-    run_cell("b", cycles_of([80, 100]), "group=g")
+    start_cell("a", "group=g baseline_cycle=2").run(cycles_of([80, 100]))
+    start_cell("b", "group=g").run(cycles_of([80, 100]))
     report = ask("SISTERS g 1")
     expect report.count(" peers=2 mean_mah_g=160.006 ") == 2
     expect column(report, "cell") == ["a", "b"]
@@ -946,7 +894,7 @@ test "other rates keep their own baselines, and FADE is in order of the baseline
     stages = [(70, 1), (60, 2), (100, 1), (45, 2), (40, 4)].flat_map(
       ((percent, c_rate)) => cycles_of([percent], c_rate)
     )
-    run_cell("a", stages, "baseline_cycle=3")
+    start_cell("a", "baseline_cycle=3").run(stages)
     expect column(ask("CYCLES a"), "baseline") == ["3", "2", "3", "2", "5"]
     expect column(ask("FADE a"), "baseline") == ["2", "3", "5"]
     expect column(ask("FADE a"), "eol_cycle") == ["4", "-", "-"]
@@ -955,7 +903,7 @@ test "other rates keep their own baselines, and FADE is in order of the baseline
 
 test "while the named cycle is excluded, answers are as if none were named" {
   with_server(() => {
-    run_cell("a", cycles_of([70, 100, 78]))
+    start_cell("a").run(cycles_of([70, 100, 78]))
     queries = "CELLS\nCYCLES a\nFADE a\nSISTERS a"
     expect ask("EXCLUDE a 2 2 warm") == "OK"
     unnamed = ask(queries)
@@ -980,16 +928,6 @@ test "a cell that an older build saved can be given a baseline cycle" {
 
 // ## Readings that mislead
 
-// Sends readings for the cell a. Each is a time, milliamps and volts, and commas part them.
-fn send_points(points: Str) {
-  send_readings(points.split(',').map(point => "READING a {point.trim()}"))
-}
-
-fn run_points(points: Str, hold_c: Str = "-") {
-  expect ask("CELL a {coin_base} hold_c={hold_c} gap_s=3600\nMOUNT a a 0").starts_with("OK\nOK")
-  send_points(points)
-}
-
 const stray_ending = """
   0 2 3.4, 3600 2 4.3, 3601 -2 4.2, 7201 -2 3,
   7202 2 3.4, 10802 2 4.3, 10803 -2 4.2, 12603 -2 3.7, 12604 -0.5 2.95, 12605 0 3.7
@@ -997,7 +935,7 @@ const stray_ending = """
 
 test "a stray reading doesn't finish an interrupted discharge" {
   with_server(() => {
-    run_points(stray_ending)
+    start_cell("a").send(stray_ending)
     expect column(cycle_row(2), "discharge_mah_g") == ["100.069"]
     expect cycle_row(2)
       .contains(" efficiency_pct=- retention_pct=- baseline=- pulses=0 flaw=cut_short ")
@@ -1009,10 +947,10 @@ test "a stray reading doesn't finish an interrupted discharge" {
 test "a stray reading doesn't spoil a discharge that had reached the limit, even a corrected one" {
   with_server(() => {
     if each(false, true) {
-      run_points(stray_ending)
+      start_cell("a").send(stray_ending)
       expect ask("SET a lower_v=3.3 margin_v=0.4") == "OK"
     } else {
-      run_points(stray_ending.replace("12603 -2 3.7", "12603 -2 3"))
+      start_cell("a").send(stray_ending.replace("12603 -2 3.7", "12603 -2 3"))
     }
 
     expect cycle_row(2).contains(" retention_pct=50.02 baseline=1 pulses=0 flaw=- ")
@@ -1033,7 +971,7 @@ fn hidden_charge(first: Str = "") -> Text {
 
 test "a charge that a gap hides until its hold has no rate, and isn't compared" {
   with_server(() => {
-    run_points(hidden_charge(each("", "11111 2 4.2, 11171 2 4.3,")), hold_c: "0.06")
+    start_cell("a", hold_c: "0.06").send(hidden_charge(each("", "11111 2 4.2, 11171 2 4.3,")))
     expect column(cycle_row(2), "charge_c") == ["-"]
     expect column(cycle_row(2), "discharge_mah_g") == ["150.056"]
     expect cycle_row(2).contains(" retention_pct=- baseline=- pulses=0 flaw=unrated ")
@@ -1046,7 +984,7 @@ test "a charge that a gap hides until its hold has no rate, and isn't compared" 
 
 test "a gap alone doesn't cost a charge its rate" {
   with_server(() => {
-    run_points(hidden_charge("11110 2 4.2, 11171 2 4.3,"), hold_c: "0.06")
+    start_cell("a", hold_c: "0.06").send(hidden_charge("11110 2 4.2, 11171 2 4.3,"))
     expect column(cycle_row(2), "charge_c") == ["1.000"]
     expect ask("CELLS").contains(" flawed=0 retention_pct=75.01 eol_cycle=2 ")
 
@@ -1060,12 +998,13 @@ test "a gap alone doesn't cost a charge its rate" {
 
 test "a top-up after an interrupted discharge isn't a baseline" {
   with_server(() => {
-    run_points("{held_charge}, 4021 -2 4.1", hold_c: "0.06")
-    send_points("4022 2 4.2, 4042 2 4.3, 4102 1.4 4.3, 4242 0.1 4.3")
+    a = start_cell("a", hold_c: "0.06")
+    a.send("{held_charge}, 4021 -2 4.1")
+    a.send("4022 2 4.2, 4042 2 4.3, 4102 1.4 4.3, 4242 0.1 4.3")
     expect column(ask("CYCLES a"), "charge_c") == ["1.000", "-"]
     expect column(ask("CYCLES a"), "flaw") == ["cut_short", "unfinished"]
 
-    send_points("4243 -2 4.2, 7843 -2 3, 7844 0 3.2")
+    a.send("4243 -2 4.2, 7843 -2 3, 7844 0 3.2")
     expect column(ask("CYCLES a"), "charge_c") == ["1.000", "-"]
     expect column(ask("CYCLES a"), "flaw") == ["cut_short", "unrated"]
     expect column(cycle_row(2), "discharge_mah_g") == ["200.056"]
@@ -1084,7 +1023,7 @@ fn first_charged_to(volts: Str) -> Text {
 test "a charge to a higher voltage isn't a baseline, unless the margin allows for it" {
   with_server(() => {
     volts = each("4.4", "4.341", "4.34")
-    run_points(first_charged_to(volts))
+    start_cell("a").send(first_charged_to(volts))
     if volts != "4.34" {
       expect column(ask("CYCLES a"), "flaw") == ["overshot", "-"]
       expect cycle_row(2).contains(" retention_pct=100.00 baseline=2 ")
@@ -1104,7 +1043,7 @@ const two_pulses = """
 
 test "an early pulse at the limit and a late one far from it don't cut a discharge short" {
   with_server(() => {
-    run_points(two_pulses)
+    start_cell("a").send(two_pulses)
     expect cycle_row(1)
       .contains(" efficiency_pct=100.139 retention_pct=100.00 baseline=1 pulses=0 flaw=- ")
 
@@ -1125,7 +1064,7 @@ test "an early pulse at the limit and a late one far from it don't cut a dischar
 
 test "a late pulse at the limit cuts a discharge short, even after a stronger one" {
   with_server(() => {
-    run_points(two_pulses.replace("7151 -3 3.2", "7151 -3 3.01"))
+    start_cell("a").send(two_pulses.replace("7151 -3 3.2", "7151 -3 3.01"))
     expect column(cycle_row(1), "flaw") == ["cut_short"]
     expect_same_reports_after_restart()
   })
@@ -1143,7 +1082,7 @@ test "a pulse doesn't finish a two-stage charge, but a rise of just 10% of its r
   with_server(() => {
     milliamps = each("4", "1.400001", "1.4")
     points = two_stages("10801 {milliamps} 4.25, 10811 {milliamps} 4.3")
-    run_points(each(points, points.replace("9003 1", "9002.5 0 4, 9003 1")))
+    start_cell("a").send(each(points, points.replace("9003 1", "9002.5 0 4, 9003 1")))
     expect column(cycle_row(2), "pulses") == ["0"]
     if milliamps == "1.4" {
       expect ask("CELLS").contains(" flawed=0 retention_pct=75.01 eol_cycle=2 ")
@@ -1170,7 +1109,8 @@ test "a time with seven decimals isn't rounded into the next cell's stay" {
   })
 }
 
-// What a build whose types were saved/0009 wrote for `run_points` of these, without its padding:
+// What a build whose types were saved/0009 wrote for `start_cell("a")` and these, without its
+// padding:
 //     0 2 3.4, 3600 2 4.4, 3601 -2 4.2, 7201 -2 3,
 //     7202 2 3.4, 9000 2 4.3, 9001 -2 4.2, 9900 -2 3.7, 9901 -0.5 2.95,
 //     9902 1 4.3, 10000 1 4.3, 10001 -2 4.2, 11000 -2 3,
@@ -1182,8 +1122,9 @@ const older_cycles = embed "../test/older_cycles/"
 
 test "an older build's cycles are judged as before, even one under way, unless a charge overshot" {
   with_data(older_cycles, () => {
-    send_points("16002 -0.5 3, 16003 2 3.4, 17000 2 4.3")
-    send_points("17001 -2 4.2, 17500 -2 3.7, 17501 -0.5 2.95, 17502 0 3.7")
+    a = Channel { name: "a" }
+    a.send("16002 -0.5 3, 16003 2 3.4, 17000 2 4.3")
+    a.send("17001 -2 4.2, 17500 -2 3.7, 17501 -0.5 2.95, 17502 0 3.7")
     report = ask("CYCLES a")
     expect column(report, "cycle") == ["1", "2", "3", "4", "5", "6", "7"]
     expect column(report, "discharge_mah_g")[..5]
