@@ -1,6 +1,6 @@
 // These tests run the real main on a simulated network, disk and clock.
 import tasks
-import server/scenarios { power_loss, set_disk_fault, start, write_bytes }
+import server/scenarios { power_loss, set_disk_fault, start, write_bytes, write_bytes_until }
 import ./samples { coin_base, coin_cell }
 import ./scenes/channel {
   Channel, Stage, cycles_of, full_charge, full_discharge, short_rest, start_cell,
@@ -161,102 +161,76 @@ test "a reading from just before a move isn't rounded into the next cell's stay"
   })
 }
 
-// Returns the readings of a cycle that begins at the hour `start`, and whose charge and discharge
-// each take `minutes`, up to 100.
-fn cycle_lines(channel: Str, start: Int, minutes: Int, milliamps: Str = "2") -> Text {
-  var lines = List<Text>(), at = start * 3_600
-  for (current, end_voltage) in [("{milliamps}", "4.3"), ("-{milliamps}", "3.0")] {
-    lines.push("READING {channel} {at} 0 3.7")
-    for tenth in 0..=10 {
-      voltage = if tenth == 10 { end_voltage } else { "3.7" }
-      lines.push("READING {channel} {at + tenth * minutes * 6}.001 {current} {voltage}")
-    }
-
-    at += minutes * 60 + 1
-    lines.push("READING {channel} {at - 1}.002 0 3.7")
-  }
-
-  for rest in at..(start + 4) * 3_600 by 900 { lines.push("READING {channel} {rest} 0 3.7") }
-  lines.join("\n")
-}
-
-// Streams one cycle every four hours.
-fn stream(channel: Str, start: Int, minutes: [Int], milliamps: Str = "2") {
-  for index, length in minutes {
-    replies = send(channel, cycle_lines(channel, start + 4 * index, length, milliamps))
-    expect replies.lines().all(reply => reply == "OK")
-  }
-}
-
 test "two cells that swap channels keep their own cycles" {
   with_server(() => {
-    _ = ask("CELL a {coin_cell}\nCELL b {coin_cell}\nMOUNT a ch1 0\nMOUNT b ch2 0")
-    stream("ch1", start: 0, [60, 57])
-    stream("ch2", start: 0, [30])
-    _ = ask("UNMOUNT a 28800\nMOUNT b ch1 28800\nMOUNT a ch2 28800")
-    stream("ch2", start: 8, [54])
-    stream("ch1", start: 8, [27])
+    var first = start_cell("a"), second = start_cell("b")
+    first.run(cycles_of([100, 95]))
+    second.run(cycles_of([50]))
+
+    at = first.now
+    _ = ask("UNMOUNT a {at}\nMOUNT b {first.name} {at}\nMOUNT a {second.name} {at}")
+    second.now = at
+    second.run(cycles_of([90]))
+    first.run(cycles_of([45]))
 
     expect column(ask("CYCLES a"), "cycle") == ["1", "2", "3"]
-    expect column(ask("CYCLES a"), "discharge_mah_g") == ["200.000", "190.000", "180.000"]
+    expect column(ask("CYCLES a"), "discharge_mah_g") == ["200.006", "190.006", "180.006"]
     expect column(ask("CYCLES b"), "cycle") == ["1", "2"]
-    expect column(ask("CYCLES b"), "discharge_mah_g") == ["100.000", "90.000"]
+    expect column(ask("CYCLES b"), "discharge_mah_g") == ["100.006", "90.006"]
     expect column(ask("CYCLES a 3"), "cycle") == ["3"]
   })
 }
 
 test "correcting a cell's setup judges its cycles again" {
   with_server(() => {
-    _ = ask("CELL a {coin_cell}\nSET a lower_v=2.5\nMOUNT a ch1 0")
-    stream("ch1", start: 0, [60, 57])
+    var a = start_cell("a")
+    _ = ask("SET a lower_v=2.5")
+    a.run(cycles_of([100, 95]))
     expect column(ask("CYCLES a"), "flaw") == ["cut_short", "cut_short"]
 
     _ = ask("SET a lower_v=3 mass_mg=20")
     expect column(ask("CYCLES a"), "flaw") == ["-", "-"]
-    expect column(ask("CYCLES a"), "efficiency_pct") == ["100.000", "100.000"]
-    expect column(ask("CYCLES a"), "discharge_mah_g") == ["100.000", "95.000"]
+    expect column(ask("CYCLES a"), "efficiency_pct") == ["100.001", "100.000"]
+    expect column(ask("CYCLES a"), "discharge_mah_g") == ["100.003", "95.003"]
   })
 }
 
 test "a researcher sees how each rate has faded, and when the cell wore out" {
   with_server(() => {
-    _ = ask("CELL a {coin_cell} group=nmc\nCELL b {coin_cell}\nMOUNT a ch1 0")
-    stream("ch1", start: 0, [60, 54])
-    stream("ch1", start: 8, [15], milliamps: "4")
+    var a = start_cell("a", "group=nmc")
+    _ = ask("CELL b {coin_cell}")
+    a.run(cycles_of([100, 90]) + cycles_of([50], c_rate: 2))
     expect column(ask("CELLS"), "eol_cycle") == ["-", "-"]
 
-    stream("ch1", start: 12, [45])
+    a.run(cycles_of([75]))
     expect column(ask("CYCLES a"), "retention_pct") == ["100.00", "90.00", "100.00", "75.00"]
     expect column(ask("CYCLES a 2"), "baseline") == ["1", "3", "1"]
     expect ask("FADE a") == """
       OK 2
-      baseline=1 charge_c=1.000 discharge_c=1.000 cycles=3 baseline_mah_g=200.000 latest=4 latest_mah_g=150.000 retention_pct=75.00 loss_pct_per_cycle=8.3333 eol_cycle=4 eol_at=1970-01-01T13:30:01.001Z low_run=1
-      baseline=3 charge_c=2.000 discharge_c=2.000 cycles=1 baseline_mah_g=100.000 latest=3 latest_mah_g=100.000 retention_pct=100.00 loss_pct_per_cycle=- eol_cycle=- eol_at=- low_run=0
+      baseline=1 charge_c=1.000 discharge_c=1.000 cycles=3 baseline_mah_g=200.006 latest=4 latest_mah_g=150.006 retention_pct=75.00 loss_pct_per_cycle=8.3331 eol_cycle=4 eol_at=1970-01-01T06:23:01.400Z low_run=1
+      baseline=3 charge_c=2.000 discharge_c=2.000 cycles=1 baseline_mah_g=100.011 latest=3 latest_mah_g=100.011 retention_pct=100.00 loss_pct_per_cycle=- eol_cycle=- eol_at=- low_run=0
       """
     expect ask("CELLS nmc") == """
       OK 1
-      cell=a group=nmc channel=ch1 last_reading=1970-01-01T15:45:02.000Z step=rest cycle=4 flawed=0 retention_pct=75.00 eol_cycle=4 eol_at=1970-01-01T13:30:01.001Z baseline=1 excluded=0
+      cell=a group=nmc channel=a last_reading=1970-01-01T06:28:01.500Z step=rest cycle=4 flawed=0 retention_pct=75.00 eol_cycle=4 eol_at=1970-01-01T06:23:01.400Z baseline=1 excluded=0
       """
   })
 }
 
 test "sisters are compared at the latest cycle that most have finished" {
   with_server(() => {
-    for name in ["a", "b", "c", "d"] {
-      _ = ask("CELL {name} {coin_cell} group=nmc\nMOUNT {name} ch-{name} 0")
-    }
-
+    var channels = ["a", "b", "c", "d"].map(name => start_cell(name, "group=nmc"))
     expect ask("SISTERS lfp") == "ERR no_such_group"
     expect ask("SISTERS nmc") == "OK 0"
 
     _ = ask("SET c lower_v=2.5")
-    stream("ch-a", start: 0, [60, 60, 60])
-    stream("ch-b", start: 0, [60, 54])
-    stream("ch-c", start: 0, [30, 30])
+    channels[0].run(cycles_of([100, 100, 100]))
+    channels[1].run(cycles_of([100, 90]))
+    channels[2].run(cycles_of([50, 50]))
     report = ask("SISTERS nmc")
     expect column(report, "cycle") == ["2", "2", "2", "2"]
     expect column(report, "flaw") == ["-", "-", "cut_short", "no_such_cycle"]
-    expect column(report, "mean_mah_g") == ["190.000", "190.000"]
+    expect column(report, "mean_mah_g") == ["190.006", "190.006"]
     expect column(report, "from_mean_pct") == ["5.26", "-5.26"]
     expect column(report, "retention_pct") == ["100.00", "90.00", "-"]
     expect column(ask("SISTERS nmc 1"), "sd_mah_g") == ["0.000", "0.000"]
@@ -265,37 +239,30 @@ test "sisters are compared at the latest cycle that most have finished" {
 
 test "sisters that ran at different rates each get a mean of their own" {
   with_server(() => {
-    for (name, minutes, milliamps) in [
-      ("a", 60, "2"),
-      ("b", 15, "4"),
-      ("c", 54, "2"),
-      ("d", 12, "4"),
-    ] {
-      _ = ask("CELL {name} {coin_cell} group=nmc\nMOUNT {name} ch-{name} 0")
-      stream("ch-{name}", start: 0, [minutes], milliamps)
+    for (name, percent, c_rate) in [("a", 100, 1), ("b", 50, 2), ("c", 90, 1), ("d", 40, 2)] {
+      start_cell(name, "group=nmc").run(cycles_of([percent], c_rate))
     }
 
     // This one ran like a and c, but isn't their sister.
-    _ = ask("CELL other {coin_cell} group=nmc2\nMOUNT other ch1 0")
-    stream("ch1", start: 0, [30])
+    start_cell("other", "group=nmc2").run(cycles_of([50]))
 
     report = ask("SISTERS nmc")
     expect column(report, "cell") == ["a", "c", "b", "d"]
     expect column(report, "set") == ["1", "1", "2", "2"]
     expect column(report, "peers") == ["2", "2", "2", "2"]
-    expect column(report, "discharge_mah_g") == ["200.000", "180.000", "100.000", "80.000"]
-    expect column(report, "mean_mah_g") == ["190.000", "190.000", "90.000", "90.000"]
+    expect column(report, "discharge_mah_g") == ["200.006", "180.006", "100.011", "80.011"]
+    expect column(report, "mean_mah_g") == ["190.006", "190.006", "90.011", "90.011"]
   })
 }
 
 test "an interrupted discharge shows no wear in any report" {
   with_server(() => {
-    _ = ask("CELL a {coin_cell}\nMOUNT a ch1 0")
-    stream("ch1", start: 0, [60])
+    var a = start_cell("a")
+    a.run(cycles_of([100]))
 
     // The cell is taken off and put back, halfway through a discharge of half the capacity.
-    _ = ask("UNMOUNT a 17100\nMOUNT a ch1 17100")
-    stream("ch1", start: 4, [30])
+    _ = ask("UNMOUNT a 10800\nMOUNT a {a.name} 10800")
+    a.run(cycles_of([50]))
 
     expect column(ask("CYCLES a"), "flaw") == ["-", "gap"]
     expect column(ask("CYCLES a"), "retention_pct") == ["100.00", "-"]
@@ -355,10 +322,10 @@ test "a pause adds no cycle while its channel reads up to 0.005C" {
 test "a cycle has no efficiency if it only seemed to end empty, or to begin so" {
   with_server(() => {
     // The channel stops because a pulse reaches the limit, or a voltage lead falls off.
-    ending = each("-20 3.0", "-2 0")
-    _ = ask("CELL a {coin_cell}\nMOUNT a ch1 0")
-    _ = send("ch1", cycle_lines("ch1", start: 0, minutes: 30).replace("-2 3.0", ending))
-    stream("ch1", start: 4, [60, 60])
+    ending = each("-20 3", "-2 0")
+    var a = start_cell("a")
+    a.send(a.log(cycles_of([50])).replace("-2 3,", "{ending},"))
+    a.run(cycles_of([100, 100]))
 
     expect column(ask("CYCLES a"), "efficiency_pct") == ["-", "-", "100.000"]
     expect column(ask("CYCLES a 2"), "efficiency_pct") == ["-", "100.000"]
@@ -393,13 +360,26 @@ test "lines that arrive together are answered in order, and a bad reading doesn'
   })
 }
 
+// Waits for a reply to every line, where `send` would return at a pause between them.
+fn send_and_wait(connection: Str, lines: Str) -> Text {
+  count = lines.lines().size
+  reply = write_bytes_until(
+    connection,
+    "{lines}\n",
+    10s,
+    so_far => so_far.bytes().count(byte => byte == '\n') == count,
+  )
+  reply.bytes().utf8_lossy()
+}
+
 test "two connections that send the same readings at once count them once" {
   with_server(() => {
-    _ = ask("CELL a {coin_cell}\nMOUNT a ch1 0")
-    lines = cycle_lines("ch1", start: 0, minutes: 60)
-    replies = simulate(only: [], () => tasks.map(["old", "new"], link => send(link, lines)))
+    var a = start_cell("a")
+    lines = a.lines(a.log(cycles_of([100])))
+    replies =
+      simulate(only: [], () => tasks.map(["old", "new"], link => send_and_wait(link, lines)))
     expect replies.join("\n").lines().count(reply => reply == "OK") == lines.lines().size
-    expect column(ask("CYCLES a"), "discharge_mah_g") == ["200.000"]
+    expect column(ask("CYCLES a"), "discharge_mah_g") == ["200.006"]
   })
 }
 
@@ -429,24 +409,25 @@ test "a backlog that races with the new channel's first reading is counted, or e
 
 test "a channel is cut off when its readings can't be saved, and can send them again" {
   with_server(() => {
-    _ = ask("CELL a {coin_cell}\nMOUNT a ch1 0")
+    var a = start_cell("a")
+    readings = a.log(cycles_of([100]))
     set_disk_fault(:full)
-    reply = write_bytes("first", "{cycle_lines("ch1", start: 0, minutes: 60)}\n", 10s)
+    reply = write_bytes("first", "{a.lines(readings)}\n", 10s)
     expect reply.bytes() == "ERR down\n" and reply.is_closed()
     expect ask("CYCLES a") == "OK 0"
 
     set_disk_fault(:ok)
-    stream("ch1", start: 0, [60])
-    expect column(ask("CYCLES a"), "discharge_mah_g") == ["200.000"]
+    a.send(readings)
+    expect column(ask("CYCLES a"), "discharge_mah_g") == ["200.006"]
   })
 }
 
 // This runs many times, each with a crash, a power loss or a disk fault at a different moment.
 test "whatever fails, confirmed readings are kept, and sending them all again counts each once" {
   with_server(() => {
-    _ = ask("CELL a {coin_cell}\nMOUNT a ch1 0")
-    stream("ch1", start: 0, [60])
-    lines = cycle_lines("ch1", start: 4, minutes: 45)
+    var a = start_cell("a")
+    a.run(cycles_of([100]))
+    lines = a.lines(a.log(cycles_of([75])))
     first_replies = simulate(() => send("first", lines)).lines().map(reply => Text(reply))
 
     second_replies = send("second", lines)
@@ -455,7 +436,7 @@ test "whatever fails, confirmed readings are kept, and sending them all again co
     }
 
     cut_power_and_restart()
-    expect column(ask("CYCLES a"), "discharge_mah_g") == ["200.000", "150.000"]
+    expect column(ask("CYCLES a"), "discharge_mah_g") == ["200.006", "150.006"]
     expect column(ask("CELLS"), "eol_cycle") == ["2"]
   })
 }
@@ -516,7 +497,7 @@ test "a cell that an older build saved keeps its defaults and its cycles, and ta
       OK 1
       cycle=1 from=1970-01-01T00:00:00.000Z charge_c=1.000 discharge_c=1.000 charge_mah_g=50.028 discharge_mah_g=50.056 discharge_mah=0.500556 efficiency_pct=100.056 retention_pct=100.00 baseline=1 pulses=0 flaw=- excluded=-
       """
-    stream("y", start: 1, [15])
+    Channel { name: "y", now: Moment.from_seconds(3_600) }.run(cycles_of([25]))
     expect ask("SET a eol_pct=70") == "OK"
 
     start([])
@@ -918,11 +899,11 @@ test "while the named cycle is excluded, answers are as if none were named" {
 
 test "a cell that an older build saved can be given a baseline cycle" {
   with_older_data(() => {
-    stream("y", start: 1, [30])
+    Channel { name: "y", now: Moment.from_seconds(3_600) }.run(cycles_of([50]))
     expect ask("SET a baseline_cycle=2") == "OK"
 
     cut_power_and_restart()
-    expect column(ask("CYCLES a"), "retention_pct") == ["50.06", "100.00"]
+    expect column(ask("CYCLES a"), "retention_pct") == ["50.05", "100.00"]
   })
 }
 
