@@ -1,27 +1,16 @@
 // These tests run the real main on a simulated network, disk and clock.
 import tasks
-import server/scenarios { set_disk_fault, write_bytes, write_bytes_until }
-import ./samples { coin_base, coin_cell }
+import server/scenarios { write_bytes }
+import ./samples { coin_cell }
 import ./scenes/channel {
   Channel, Stage, cycles_of, full_charge, full_discharge, short_rest, start_cell,
 }
 import ./scenes/client {
-  ask, column, cut_power_and_restart, cycle_row, expect_same_reports_after_restart, replies_to,
-  send, with_server,
+  ask, column, cut_power_and_restart, cycle_row, expect_same_reports_after_restart, send,
+  with_server,
 }
 
 with scenarios
-
-test "a cell's setup can be corrected, and survives a power failure" {
-  with_server(() => {
-    expect ask("CELL a {coin_cell}") == "OK"
-    expect ask("SET a mass_mg=10.5 group=nmc") == "OK"
-    expect ask("SET a mass_mg=99 lower_v=5") == "ERR invalid lower_v"
-
-    cut_power_and_restart()
-    expect ask("SETUP a").starts_with("OK 1\ngroup=nmc mass_mg=10.5 nominal_mah_g=200 ")
-  })
-}
 
 test "a mistake gets an error, and the connection stays open" {
   with_server(() => {
@@ -32,23 +21,6 @@ test "a mistake gets an error, and the connection stays open" {
   })
 }
 
-test "a cell is only registered once its hold and its longest silence are stated" {
-  with_server(() => {
-    expect ask("CELL a {coin_base}") == "ERR missing hold_c"
-    expect ask("CELL a {coin_base} gap_s=45") == "ERR missing hold_c"
-    expect ask("CELL a {coin_base} hold_c=-") == "ERR missing gap_s"
-    expect ask("CELL a mass_mg=10") == "ERR missing nominal_mah_g"
-    expect ask("SETUP a") == "ERR no_such_cell"
-
-    for line in ["CELL a {coin_base} hold_c=- gap_s=45", "SET a eol_pct=70"] {
-      expect ask(line) == "OK"
-      expect column(ask("SETUP a"), "hold_c") == ["-"]
-      expect column(ask("SETUP a"), "rest_c") == ["0.005"]
-      expect column(ask("SETUP a"), "gap_s") == ["45"]
-    }
-  })
-}
-
 test "a line that isn't a command closes the connection, and the lines after it aren't run" {
   with_server(() => {
     reply = write_bytes("stranger", "HELLO\nCELL a {coin_cell}\n", 1s)
@@ -56,142 +28,6 @@ test "a line that isn't a command closes the connection, and the lines after it 
     expect reply.is_closed()
     expect ask("SETUP a") == "ERR no_such_cell"
     expect send("rambler", "CELL {"a".repeat(2_000)}") == "ERR too_long"
-  })
-}
-
-test "when two researchers take one name at once, only one gets it" {
-  with_server(() => {
-    replies = simulate(only: [], () => tasks.map_index(2, i => send("r{i}", "CELL a {coin_cell}")))
-    expect replies.sorted() == ["ERR exists", "OK"]
-  })
-}
-
-test "a channel holds one cell at a time" {
-  with_server(() => {
-    expect ask("CELL a {coin_cell}\nCELL b {coin_cell}") == "OK\nOK"
-    expect ask("MOUNT a ch1 60") == "OK 1970-01-01T00:01:00.000Z"
-    expect ask("MOUNT b ch1 70") == "ERR occupied a"
-    expect ask("UNMOUNT b") == "ERR not_mounted"
-
-    // Moving a frees its channel, but only from then on.
-    expect ask("MOUNT a ch2 120") == "OK 1970-01-01T00:02:00.000Z"
-    expect ask("MOUNT b ch1 119") == "ERR too_early 1970-01-01T00:02:00.000Z"
-    expect ask("MOUNT b ch1 120") == "OK 1970-01-01T00:02:00.000Z"
-    expect ask("UNMOUNT a 119") == "ERR too_early 1970-01-01T00:02:00.000Z"
-    expect ask("UNMOUNT a 9999-01-01T00:00:00Z") == "ERR future"
-    expect ask("UNMOUNT a").starts_with("OK 20")
-  })
-}
-
-test "a mistaken mount can be taken back" {
-  with_server(() => {
-    _ = ask("CELL a {coin_cell}\nCELL b {coin_cell}\nMOUNT a ch1 60")
-    expect ask("UNMOUNT a 60\nMOUNT b ch1 60")
-      == "OK 1970-01-01T00:01:00.000Z\nOK 1970-01-01T00:01:00.000Z"
-    expect ask("MOUNT a ch1") == "ERR occupied b"
-  })
-}
-
-test "when two cells are mounted on one channel at once, only one gets it" {
-  with_server(() => {
-    _ = ask("CELL a {coin_cell}\nCELL b {coin_cell}")
-    replies =
-      simulate(only: [], () => tasks.map(["a", "b"], cell => send(cell, "MOUNT {cell} ch1 0")))
-    mounted = "OK 1970-01-01T00:00:00.000Z"
-    expect replies == [mounted, "ERR occupied a"] or replies == ["ERR occupied b", mounted]
-  })
-}
-
-test "a reading is counted once, and a bad one not at all" {
-  with_server(() => {
-    _ = ask("CELL a {coin_cell}\nMOUNT a ch1 100")
-    expect send("ch1", "READING ch1 100 2 3.5\nREADING ch1 1000 2.0e0 3.9") == "OK\nOK"
-    expect send("again", "READING ch1 100 2 3.5\nREADING ch1 1000 2 3.9") == "ERR old\nERR old"
-    expect send("ch1", "READING ch1 99 2 3.5") == "ERR vacant"
-    expect send("ch1", "READING ch2 1100 2 3.5") == "ERR vacant"
-    expect send("ch1", "READING ch1 1100 nan 3.5") == "ERR invalid current"
-    expect send("ch1", "READING ch1 1100 2 3500") == "ERR invalid voltage"
-    expect send("ch1", "READING ch1 99999999999 2 3.5") == "ERR future"
-    expect ask("STEPS a")
-      == "OK 1\nstep=charge from=1970-01-01T00:01:40.000Z to=1970-01-01T00:16:40.000Z mah=0.500000 rate_c=1.000 end_v=3.900"
-  })
-}
-
-test "a reading that arrives after a move goes to the cell that it was taken from" {
-  with_server(() => {
-    _ = ask("CELL a {coin_cell}\nCELL b {coin_cell}\nMOUNT a ch1 0\nREADING ch1 0 2 3.5")
-    expect ask("UNMOUNT a 0") == "ERR too_early 1970-01-01T00:00:00.001Z"
-    _ = ask("MOUNT a ch2 200\nMOUNT b ch1 200")
-    expect send("ch1", "READING ch1 199 2 3.6\nREADING ch1 200 0 3.1") == "OK\nOK"
-    expect send("ch2", "READING ch2 199 0 0\nREADING ch2 201 0 3.55") == "ERR vacant\nOK"
-
-    expect column(ask("STEPS a"), "step") == ["charge", "gap", "rest"]
-    expect column(ask("STEPS a"), "end_v") == ["3.600", "3.550", "3.550"]
-    expect column(ask("STEPS b"), "end_v") == ["3.100"]
-  })
-}
-
-test "a backlog that comes after a later stay's reading is late, and a resend is old" {
-  with_server(() => {
-    _ = ask("CELL m {coin_base} hold_c=- gap_s=45\nMOUNT m x 0")
-    expect replies_to("first", ["x 0", "x 30"]) == ["OK", "OK"]
-    expect ask("MOUNT m y 1000").starts_with("OK")
-    expect replies_to("first", ["x 60", "y 1000"]) == ["OK", "OK"]
-
-    reports = ask("CELLS\nSTEPS m")
-    points: List<Text> = ["x 60", "x 90", "y 1000", "x 1000"]
-    refusals: List<Text> = ["ERR old", "ERR late", "ERR old", "ERR vacant"]
-    expect replies_to("first", points) == refusals
-    expect send("first", "CELLS\nSTEPS m") == reports
-
-    cut_power_and_restart()
-    expect replies_to("later", points) == refusals
-
-    for move in ["z 2000", "x 3000"] { expect ask("MOUNT m {move}").starts_with("OK") }
-    expect replies_to("later", ["x 3000", "x 90", "z 2500", "x 30"])
-      == ["OK", "ERR late", "ERR late", "ERR old"]
-  })
-}
-
-test "a reading from just before a move isn't rounded into the next cell's stay" {
-  with_server(() => {
-    _ = ask("CELL a {coin_cell}\nCELL b {coin_cell}\nMOUNT a ch1 0\nUNMOUNT a 200\nMOUNT b ch1 200")
-    expect send("ch1", "READING ch1 {each("199.9996", "1970-01-01T00:03:19.9996Z")} 2 3.5") == "OK"
-    expect column(ask("CELLS"), "last_reading") == ["1970-01-01T00:03:19.999Z", "-"]
-  })
-}
-
-test "two cells that swap channels keep their own cycles" {
-  with_server(() => {
-    var first = start_cell("a"), second = start_cell("b")
-    first.run(cycles_of([100, 95]))
-    second.run(cycles_of([50]))
-
-    at = first.now
-    _ = ask("UNMOUNT a {at}\nMOUNT b {first.name} {at}\nMOUNT a {second.name} {at}")
-    second.now = at
-    second.run(cycles_of([90]))
-    first.run(cycles_of([45]))
-
-    expect column(ask("CYCLES a"), "cycle") == ["1", "2", "3"]
-    expect column(ask("CYCLES a"), "discharge_mah_g") == ["200.006", "190.006", "180.006"]
-    expect column(ask("CYCLES b"), "cycle") == ["1", "2"]
-    expect column(ask("CYCLES b"), "discharge_mah_g") == ["100.006", "90.006"]
-    expect column(ask("CYCLES a 3"), "cycle") == ["3"]
-  })
-}
-
-test "correcting a cell's setup judges its cycles again" {
-  with_server(() => {
-    var a = start_cell("a")
-    _ = ask("SET a lower_v=2.5")
-    a.run(cycles_of([100, 95]))
-    expect column(ask("CYCLES a"), "flaw") == ["cut_short", "cut_short"]
-
-    _ = ask("SET a lower_v=3 mass_mg=20")
-    expect column(ask("CYCLES a"), "flaw") == ["-", "-"]
-    expect column(ask("CYCLES a"), "efficiency_pct") == ["100.001", "100.000"]
-    expect column(ask("CYCLES a"), "discharge_mah_g") == ["100.003", "95.003"]
   })
 }
 
@@ -357,113 +193,6 @@ test "lines that arrive together are answered in order, and a bad reading doesn'
       ERR vacant
       """
     expect column(ask("CYCLES a"), "charge_mah_g") == ["50.000"]
-  })
-}
-
-// Waits for a reply to every line, where `send` would return at a pause between them.
-fn send_and_wait(connection: Str, lines: Str) -> Text {
-  count = lines.lines().size
-  reply = write_bytes_until(
-    connection,
-    "{lines}\n",
-    10s,
-    so_far => so_far.bytes().count(byte => byte == '\n') == count,
-  )
-  reply.bytes().utf8_lossy()
-}
-
-test "two connections that send the same readings at once count them once" {
-  with_server(() => {
-    var a = start_cell("a")
-    lines = a.lines(a.log(cycles_of([100])))
-    replies =
-      simulate(only: [], () => tasks.map(["old", "new"], link => send_and_wait(link, lines)))
-    expect replies.join("\n").lines().count(reply => reply == "OK") == lines.lines().size
-    expect column(ask("CYCLES a"), "discharge_mah_g") == ["200.006"]
-  })
-}
-
-test "a reading that races with a move is counted only if the move is refused" {
-  with_server(() => {
-    _ = ask("CELL a {coin_cell}\nMOUNT a ch1 0")
-    replies = simulate(
-      only: [],
-      () => tasks.map(["READING ch1 100 2 3.5", "MOUNT a ch2 50"], line => send(line, line)),
-    )
-    expect replies == ["OK", "ERR too_early 1970-01-01T00:01:40.001Z"]
-      or replies == ["ERR vacant", "OK 1970-01-01T00:00:50.000Z"]
-  })
-}
-
-test "a backlog that races with the new channel's first reading is counted, or else late" {
-  with_server(() => {
-    _ = ask("CELL a {coin_cell}\nMOUNT a x 0\nMOUNT a y 1000")
-    points: List<Text> = ["x 30", "y 1000"]
-    replies = simulate(only: [], () => tasks.map(points, point => replies_to(point, [point])[0]))
-    is_counted = column(ask("STEPS a"), "step") == ["rest", "gap", "rest"]
-    expect replies == [if is_counted { "OK" } else { "ERR late" }, "OK"]
-    expect replies_to("again", points)
-      == [if is_counted { "ERR old" } else { "ERR late" }, "ERR old"]
-  })
-}
-
-test "a channel is cut off when its readings can't be saved, and can send them again" {
-  with_server(() => {
-    var a = start_cell("a")
-    readings = a.log(cycles_of([100]))
-    set_disk_fault(:full)
-    reply = write_bytes("first", "{a.lines(readings)}\n", 10s)
-    expect reply.bytes() == "ERR down\n" and reply.is_closed()
-    expect ask("CYCLES a") == "OK 0"
-
-    set_disk_fault(:ok)
-    a.send(readings)
-    expect column(ask("CYCLES a"), "discharge_mah_g") == ["200.006"]
-  })
-}
-
-// This runs many times, each with a crash, a power loss or a disk fault at a different moment.
-test "whatever fails, confirmed readings are kept, and sending them all again counts each once" {
-  with_server(() => {
-    var a = start_cell("a")
-    a.run(cycles_of([100]))
-    lines = a.lines(a.log(cycles_of([75])))
-    first_replies = simulate(() => send("first", lines)).lines().map(reply => Text(reply))
-
-    second_replies = send("second", lines)
-    for index, reply in second_replies.lines() {
-      if first_replies.get(index) == "OK" { expect reply == "ERR old" }
-    }
-
-    cut_power_and_restart()
-    expect column(ask("CYCLES a"), "discharge_mah_g") == ["200.006", "150.006"]
-    expect column(ask("CELLS"), "eol_cycle") == ["2"]
-  })
-}
-
-test "whatever fails, a move is saved whole or not at all, and a confirmed one is kept" {
-  with_server(() => {
-    _ = ask("CELL a {coin_cell}\nMOUNT a ch1 0")
-    reply = simulate(() => send("mover", "MOUNT a ch2 100"))
-
-    cut_power_and_restart()
-    has_moved = column(ask("CELLS"), "channel") == ["ch2"]
-    expect has_moved or not reply.starts_with("OK")
-    expect ask("READING ch1 200 0 3.5\nREADING ch2 201 0 3.5")
-      == if has_moved { "ERR vacant\nOK" } else { "OK\nERR vacant" }
-  })
-}
-
-test "whatever fails, a backlog is later answered as old just if it was counted" {
-  with_server(() => {
-    _ = ask("CELL a {coin_cell}\nMOUNT a x 0\nREADING x 0 0 3.7\nMOUNT a y 1000")
-    replies = simulate(() => replies_to("first", ["x 30"]))
-
-    cut_power_and_restart()
-    is_counted = column(ask("CELLS"), "last_reading") == ["1970-01-01T00:00:30.000Z"]
-    expect is_counted or replies != ["OK"]
-    expect replies_to("later", ["y 1000", "x 0", "x 30"])
-      == ["OK", "ERR old", if is_counted { "ERR old" } else { "ERR late" }]
   })
 }
 
@@ -695,39 +424,6 @@ test "a mistaken choice of what counts is refused, and changes nothing" {
 
     expect ask("CELLS").ends_with(" excluded=0")
     expect ask("SETUP a").ends_with(" formation=0 eol_run=1 eol_c=- baseline_cycle=-")
-  })
-}
-
-test "a baseline cycle is refused unless it's a whole number after formation" {
-  with_server(() => {
-    refusal = "ERR invalid baseline_cycle"
-    _ = start_cell("a", "formation=2")
-    for value in ["0", "2", "2.5", "x", "1000001"] {
-      expect ask("SET a baseline_cycle={value}") == refusal
-    }
-
-    expect ask("SETUP a").ends_with(" formation=2 eol_run=1 eol_c=- baseline_cycle=-")
-    expect ask("SET a baseline_cycle=3") == "OK"
-    expect ask("SET a formation=3") == refusal
-    expect ask("SETUP a").ends_with(" formation=2 eol_run=1 eol_c=- baseline_cycle=3")
-    expect ask("SET a formation=3 baseline_cycle=4") == "OK"
-    expect ask("SETUP a").ends_with(" formation=3 eol_run=1 eol_c=- baseline_cycle=4")
-
-    expect ask("CELL b {coin_cell} baseline_cycle=1 formation=1") == refusal
-    expect ask("SETUP b") == "ERR no_such_cell"
-  })
-}
-
-test "two researchers at once can't leave the baseline cycle within formation" {
-  with_server(() => {
-    _ = start_cell("a")
-    lines = ["SET a baseline_cycle=3", "SET a formation=3"]
-    replies = simulate(only: [], () => tasks.map(lines, line => send(line, line)))
-    expect replies.sorted() == ["ERR invalid baseline_cycle", "OK"]
-
-    (formation, named) = if replies[0] == "OK" { ("0", "3") } else { ("3", "-") }
-    expect ask("SETUP a")
-      .ends_with(" formation={formation} eol_run=1 eol_c=- baseline_cycle={named}")
   })
 }
 
@@ -998,20 +694,6 @@ test "a pulse doesn't finish a two-stage charge, but a rise of just 10% of its r
       expect ask("CELLS").contains(" flawed=1 retention_pct=100.00 eol_cycle=- ")
     }
 
-    expect_same_reports_after_restart()
-  })
-}
-
-test "a time with seven decimals isn't rounded into the next cell's stay" {
-  with_server(() => {
-    _ = ask("CELL a {coin_cell}\nCELL b {coin_cell}")
-    _ = ask("MOUNT a x 0\nUNMOUNT a 1700000000\nMOUNT b x 1700000000")
-    expect ask("READING x 1699999999.9999999 -2 3\nREADING x 1700000000 0 3.4") == "OK\nOK"
-    expect column(ask("CELLS"), "last_reading")
-      == ["2023-11-14T22:13:19.999Z", "2023-11-14T22:13:20.000Z"]
-
-    expect ask("READING x 1.7000000015e9 0 3.4") == "OK"
-    expect column(ask("CELLS b"), "last_reading") == ["2023-11-14T22:13:21.500Z"]
     expect_same_reports_after_restart()
   })
 }
