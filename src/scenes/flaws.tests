@@ -207,6 +207,21 @@ test "a top-up after an interrupted discharge isn't a baseline" {
   })
 }
 
+test "a new pulse_s only gives a rate to later charges" {
+  with_server(() => {
+    a = start_cell("a")
+    a.send("0 2 4.2, 30 2 4.3, 3600 2 4.3, 3601 -2 4.2, 7201 -2 3, 7202 0 3.2")
+    before = cycle_row(1)
+    expect column(before, "charge_c") == ["-"] and column(before, "flaw") == ["unrated"]
+    expect ask("SET a pulse_s=10") == "OK"
+    expect cycle_row(1) == before
+
+    a.send("7203 2 4.2, 7233 2 4.3, 10803 2 4.3, 10804 -2 4.2, 14404 -2 3, 14405 0 3.2")
+    expect column(cycle_row(2), "charge_c") == ["1.000"]
+    expect cycle_row(2).contains(" baseline=2 pulses=0 flaw=- ")
+  })
+}
+
 fn first_charged_to(volts: Str) -> Text {
   """
     0 2 3.4, 3600 2 {volts}, 3601 -2 4.2, 7201 -2 3,
@@ -252,5 +267,15 @@ test "a pulse doesn't finish a two-stage charge, but a rise of just 10% of its r
     }
 
     expect_same_reports_after_restart()
+  })
+}
+
+test "coming back from a brief dip in a charge's last minute is a pulse" {
+  with_server(() => {
+    (dip, flaw) = each((3_539, "undercharged"), (3_538, "-"))
+    a = start_cell("a")
+    a.send("0 2 3.4, {dip - 1} 2 4.2, {dip} 1.7 4.2, {dip + 1} 2 4.2, 3600 2 4.3")
+    a.send("3601 -2 4.2, 7201 -2 3, 7202 0 3.2")
+    expect cycle_row(1).contains(" pulses=0 flaw={flaw} ")
   })
 }
