@@ -17,6 +17,21 @@ fn with_data(files: [(Str, [u8])], scenario: fn()) {
   })
 }
 
+// ## Cycles from before any readings of a pulse were kept
+
+// It was sent `start_cell("a")` and these readings:
+//     0 2 3.4, 3600 2 4.3, 3601 -2 4.2, 7201 -2 3,
+//     7202 2 3.4, 9000 2 4.3, 9001 -2 4.2, 9900 -2 3.7, 9901 -20 3,
+//     9902 2 3.4, 10500 2 3.9, 10501 20 4.3, 10502 -2 4, 11000 -2 3, 11001 0 3.2
+const saved_0001 = embed "../../test/saved_0001/"
+
+test "a pulse in a leg's last reading still spoils the oldest saved cycles" {
+  with_data(saved_0001, () => {
+    expect column(ask("CYCLES a"), "flaw") == ["-", "cut_short", "undercharged"]
+    expect column(ask("CYCLES a"), "discharge_mah_g") == ["200.056", "50.556", "27.722"]
+  })
+}
+
 // ## A cell from before hold_c and gap_s were required
 
 // It was sent these requests:
@@ -100,6 +115,29 @@ test "an older build's cycles are judged as before, even one under way, unless a
       == ["200.056", "50.014", "55.556", "44.389", "55.917"]
     expect column(report, "charge_c")[2] == "0.500"
     expect column(report, "flaw") == ["overshot", "-", "-", "-", "cut_short", "-", "cut_short"]
+    expect_same_reports_after_restart()
+  })
+}
+
+// ## Cycles from the first build that had `unrated`
+
+// Its cell a was sent the same as saved_0009's. Two more were started in the same way, and sent:
+//     b: 0 2 4.3, 100 2 4.3
+//     c: 0 2 3.4, 100 2 4.3, 101 -2 4.2, 110 -2 4.1
+const saved_0010 = embed "../../test/saved_0010/"
+
+test "what an older build kept of its readings still decides each flaw, even in a step under way" {
+  with_data(saved_0010, () => {
+    Channel { name: "a" }.send("16002 -0.5 3, 16003 0 3.2")
+    expect column(ask("CYCLES a"), "flaw")
+      == ["overshot", "cut_short", "unrated", "undercharged", "-", "-"]
+    expect column(ask("CYCLES a"), "discharge_mah_g")[..5]
+      == ["200.056", "50.014", "55.556", "44.389", "55.917"]
+
+    Channel { name: "b" }.send("200 2 4.3, 201 -2 4.2, 300 -2 3, 301 0 3.2")
+    expect column(ask("CYCLES b"), "flaw") == ["unrated"]
+    Channel { name: "c" }.send("200 -2 3.7, 201 -0.5 2.95, 202 0 3.7")
+    expect column(ask("CYCLES c"), "flaw") == ["cut_short"]
     expect_same_reports_after_restart()
   })
 }
