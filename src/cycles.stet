@@ -1,10 +1,10 @@
 // Gathers steps into cycles. A cycle only holds what was measured, so that it can be judged again
 // if the cell's setup is corrected.
 import server/store
-import ./depths
+import ./emptying
 import ./history { History }
+import ./late_pulses { PulseReading }
 import ./steps { Kind, Reading, Step }
-import ./surges { Surge }
 import ./units { Charge, Milliamps, Voltage }
 
 // What happened outside of charges and discharges, other than rest.
@@ -21,8 +21,8 @@ pub data Leg {
   disturbance: Disturbance,  // from the end of the previous leg to the end of this one
 
   // These two are its last step's.
-  surges: List<Surge> = [],
-  earlier_surge: Surge? = none,
+  surges: List<PulseReading> = [],
+  earlier_surge: PulseReading? = none,
 
   // The part of `half_ms` that was before a step's first reading or after its last. The current may
   // have flowed for that much less time, or that much more.
@@ -204,7 +204,7 @@ fn joined(so_far: Leg?, next: Leg) -> Leg {
     rate,
     surges: next.surges,
     earlier_surge: next.earlier_surge,
-    depths: depths.joined(earlier.depths, next.depths, rate),
+    depths: emptying.joined(earlier.depths, next.depths, rate),
     opening_peak: lower_if_known(earlier.opening_peak, next.opening_peak),
     guessed_half_ms: earlier.guessed_half_ms + next.guessed_half_ms,
     longest_pause: max(earlier.longest_pause, next.start - earlier.last.at),

@@ -2,9 +2,9 @@
 // claims, which hold what it does keep against it. It's worded from README.md, apart from the code.
 import ./cycles { Counter, Cycle, Leg, amount_of }
 import ./fade { Measurement }
+import ./late_pulses { PulseReading, is_kept }
 import ./setup { Setup }
 import ./steps { Direction, Reading, Run, Step }
-import ./surges { Surge, is_kept }
 import ./units { Milliamps }
 
 part matching

@@ -60,8 +60,8 @@ spec fn History.is_within(
   self,
   direction: Direction,
   rate: Milliamps,
-  kept: [Surge],
-  earlier: Surge?,
+  kept: [PulseReading],
+  earlier: PulseReading?,
   start: Moment,
   end: Moment,
 ) -> Bool {

@@ -1,8 +1,8 @@
 // Decides whether a cycle measured what its cell can hold.
 import ./cycles { Cycle, Disturbance, Leg }
+import ./late_pulses { PulseReading }
 import ./setup { Setup }
 import ./steps { is_above_rate, is_below_rate, rate_slack_percent }
-import ./surges { Surge }
 import ./units { Charge, Milliamps, Voltage, Volts }
 
 // How far past a voltage limit, beyond the cell's margin, a charge and a discharge may end. A cell
@@ -75,20 +75,20 @@ pub spec fn is_emptied_at_rate(leg: Leg, setup: Setup) -> Bool {
 }
 
 pub spec fn is_pulsed_to_top(leg: Leg, setup: Setup) -> Bool {
-  any surge: Surge {
+  any surge: PulseReading {
     is_late_pulse(surge, leg, setup)
       and surge.highest.units >= setup.upper.units - setup.margin.units
   }
 }
 
 pub spec fn is_pulsed_to_bottom(leg: Leg, setup: Setup) -> Bool {
-  any surge: Surge {
+  any surge: PulseReading {
     is_late_pulse(surge, leg, setup)
       and surge.lowest.units <= setup.lower.units + setup.margin.units
   }
 }
 
-spec fn is_late_pulse(surge: Surge, leg: Leg, setup: Setup) -> Bool {
+spec fn is_late_pulse(surge: PulseReading, leg: Leg, setup: Setup) -> Bool {
   (leg.surges.has(surge) or leg.earlier_surge == surge)
     and (10 * surge.strongest.units.abs() > 11 * leg.rate.units
       or (surge.held is some(held) and 10 * (surge.strongest.units - held.units) > leg.rate.units))
@@ -186,14 +186,14 @@ fn has_filled(charge: Leg, setup: Setup) -> Bool {
 fn has_ended_in_pulse(leg: Leg) -> Bool { is_above_rate(leg.last.current, leg.rate) }
 
 // The voltage can stay at a limit for a while after such a pulse, as the current falls.
-fn has_late_pulse(leg: Leg, setup: Setup, has_reached_limit: fn(Surge) -> Bool) -> Bool {
+fn has_late_pulse(leg: Leg, setup: Setup, has_reached_limit: fn(PulseReading) -> Bool) -> Bool {
   leg.surges.any(surge => is_pulse_near_end(surge, leg, setup) and has_reached_limit(surge))
     or (leg.earlier_surge is some(surge)
       and is_pulse_near_end(surge, leg, setup)
       and has_reached_limit(surge))
 }
 
-fn is_pulse_near_end(surge: Surge, leg: Leg, setup: Setup) -> Bool {
+fn is_pulse_near_end(surge: PulseReading, leg: Leg, setup: Setup) -> Bool {
   surge.is_pulse(leg.rate) and leg.last.at - surge.latest <= setup.max_pulse()
 }
 

@@ -1,10 +1,10 @@
 // Divides a cell's readings into steps, and integrates the current over each.
 import server/store
-import ./depths
+import ./brief_rises { RiseStart }
+import ./emptying
 import ./history { History }
+import ./late_pulses { PulseReading }
 import ./setup { Setup }
-import ./surges { Surge }
-import ./troughs { Trough }
 import ./units { Charge, Current, Milliamps, Voltage, end_of_time }
 
 // How far a current may be from its step's rate.
@@ -26,8 +26,8 @@ pub data Step {
 
   // Its readings that may be part of a pulse. The oldest can be merged into `earlier_surge`, which
   // also has all of those that an older build saw.
-  surges: List<Surge> = [],
-  earlier_surge: Surge? = none,
+  surges: List<PulseReading> = [],
+  earlier_surge: PulseReading? = none,
 
   // Its lowest readings, if it's discharging and wasn't begun by an older build.
   depths: List<Reading>? = none,
@@ -61,8 +61,10 @@ pub data Run {
   direction: Direction,
   window_start: Moment,
   window_low: Milliamps,
-  troughs: List<Trough> = [],  // if it's charging
+  rise_starts: List<RiseStart> = [],  // if it's charging
 } where step.start <= window_start <= step.last.at and direction.allows(step.kind)
+
+pub Run is store.Row { rise_starts as "troughs" }
 
 table Direction.allows(self, kind: Kind) -> Bool {
   :resting     | :rest                => true
@@ -75,7 +77,7 @@ pub fn Run.new(first: Reading, setup: Setup) -> Run {
   direction = direction_of(first, setup)
   kind: Kind = if direction is :resting { :rest } else { :pulse }
   var step = Step { kind, start: first.at, last: first }
-  if direction is not :resting { step.surges = [Surge(first)] }
+  if direction is not :resting { step.surges = [PulseReading(first)] }
   if direction is :discharging { step.depths = [first] }
   if direction is :charging { step.opening_peak = first.voltage }
   Run { step, direction, window_start: first.at, window_low: first.current.abs() }
@@ -184,13 +186,20 @@ fn Run.extend(edit self, reading: Reading, max_pulse: Duration) {
     @window_low = reading.current.abs()
   }
 
-  var surge = Surge(reading)
+  var surge = PulseReading(reading)
   if @direction is :charging {
-    surge.held = troughs.advance(edit @troughs, previous, reading, max_pulse)
+    surge.held = brief_rises.advance(edit @rise_starts, previous, reading, max_pulse)
   }
 
-  surges.add(edit @step.surges, edit @step.earlier_surge, surge, @step.rate, @direction, max_pulse)
-  if edit @step.depths is some(lowest) { depths.add(edit lowest, reading, @step.rate) }
+  late_pulses.add(
+    edit @step.surges,
+    edit @step.earlier_surge,
+    surge,
+    @step.rate,
+    @direction,
+    max_pulse,
+  )
+  if edit @step.depths is some(lowest) { emptying.add(edit lowest, reading, @step.rate) }
   if @step.opening_peak is some(peak) and reading.at - @step.start <= max_pulse {
     @step.opening_peak = max(peak, reading.voltage)
   }

@@ -1,20 +1,21 @@
-// How low a discharge went at each of its currents. One reading wouldn't do, since the rate can
-// still rise, and the lower limit can be corrected.
+// Keeps a discharge's lowest reading at each of its currents. It's `cut_short` unless one of them
+// is at the lower limit, and at its rate. A single reading wouldn't do, since the rate can still
+// rise, and the limit can be corrected.
 import ./steps { Reading, is_above_rate, is_below_rate }
 import ./units { Milliamps }
 
 // Adds a reading, and keeps those that could be the lowest at `rate` or at a higher one.
-pub fn add(edit depths: List<Reading>, reading: Reading, rate: Milliamps) {
-  claim every kept in depths { kept == reading or (old depths).has(kept) }
+pub fn add(edit lowest: List<Reading>, reading: Reading, rate: Milliamps) {
+  claim every kept in lowest { kept == reading or (old lowest).has(kept) }
 
-  depths.retain(kept => not is_below_rate(kept.current, rate))
+  lowest.retain(kept => not is_below_rate(kept.current, rate))
   if is_below_rate(reading.current, rate) { return }
-  if depths.any(kept => stands_for(kept, reading, rate)) { return }
-  depths.retain(kept => not stands_for(reading, kept, rate))
-  depths.push(reading)
+  if lowest.any(kept => stands_for(kept, reading, rate)) { return }
+  lowest.retain(kept => not stands_for(reading, kept, rate))
+  lowest.push(reading)
 }
 
-// Returns the depths of two parts of a discharge, or none if either part's aren't known.
+// Returns the lowest readings of two parts of a discharge, or none if either part's aren't known.
 pub fn joined(earlier: List<Reading>?, later: List<Reading>?, rate: Milliamps) -> List<Reading>? {
   claim (result is none) == (earlier is none or later is none)
   claim if result is some(all) and earlier is some(first) and later is some(second) {
@@ -22,9 +23,9 @@ pub fn joined(earlier: List<Reading>?, later: List<Reading>?, rate: Milliamps) -
   }
 
   readings = (try earlier) + (try later)
-  var depths = List<Reading>()
-  for reading in readings { add(edit depths, reading, rate) }
-  depths
+  var lowest = List<Reading>()
+  for reading in readings { add(edit lowest, reading, rate) }
+  lowest
 }
 
 // Nearly equal currents share a reading, or a noisy channel's would all be kept.

@@ -3,11 +3,11 @@ fn on_ramp(tick: Int) -> Reading {
   Reading { at: Moment.from_ms(100 * tick), current, voltage: 4 }
 }
 
-test "a fast channel's ramp keeps about one trough a second, and is followed to within a second" {
-  var troughs = List<Trough>()
+test "a fast channel's ramp keeps about one start a second, and is followed to within a second" {
+  var starts = List<RiseStart>()
   for tick in 1..3_000 {
-    held = advance(edit troughs, on_ramp(tick - 1), on_ramp(tick), 60s)
+    held = advance(edit starts, on_ramp(tick - 1), on_ramp(tick), 60s)
     expect on_ramp(tick - 611).current <= held <= on_ramp(tick - 601).current
-    expect troughs.size <= crowd + 61
+    expect starts.size <= max_unmerged + 61
   }
 }

@@ -3,10 +3,10 @@ import ./units { Volts }
 
 test "a discharge whose current drifts keeps few of its readings" {
   drift = each(-20, 20)
-  var depths = List<Reading>()
+  var lowest = List<Reading>()
   for at in 0..10_000 {
     current = Milliamps.units(-2_000_000 + drift * at)
-    add(edit depths, reading(at, current, Volts.units(4_000_000 - 100 * at)), rate: 2)
-    expect depths.size <= 14
+    add(edit lowest, reading(at, current, Volts.units(4_000_000 - 100 * at)), rate: 2)
+    expect lowest.size <= 14
   }
 }
