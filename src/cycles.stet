@@ -1,11 +1,11 @@
 // Gathers steps into cycles. A cycle only holds what was measured, so that it can be judged again
 // if the cell's setup is corrected.
 import server/store
-import ./emptying
+import ./evidence { Evidence }
 import ./history { History }
-import ./late_pulses { PulseReading }
+import ./older_rows { LegV1 }
 import ./steps { Kind, Reading, Step }
-import ./units { Charge, Milliamps, Voltage }
+import ./units { Charge, Milliamps }
 
 // What happened outside of charges and discharges, other than rest.
 pub data Disturbance { pulse_flow: Charge = 0, has_gap: Bool = false }
@@ -19,23 +19,30 @@ pub data Leg {
   rate: Milliamps,
   longest_pause: Duration = 0s,
   disturbance: Disturbance,  // from the end of the previous leg to the end of this one
-
-  // These two are its last step's.
-  surges: List<PulseReading> = [],
-  earlier_surge: PulseReading? = none,
+  evidence: Evidence,
 
   // The part of `half_ms` that was before a step's first reading or after its last. The current may
   // have flowed for that much less time, or that much more.
   guessed_half_ms: Int = 0,
-
-  // A discharge's lowest readings, unless an older build began it.
-  depths: List<Reading>? = none,
-
-  // The lowest of a charge's steps' opening peaks, unless an older build began it.
-  opening_peak: Voltage? = none,
 }
 
-pub Leg is store.Row { earlier_surge as "surge" }
+pub Leg is store.Row {
+  version = 2
+
+  fn upgrade(take old: LegV1) -> Leg {
+    Leg {
+      start: old.start,
+      last: old.last,
+      amount: old.amount,
+      half_ms: old.half_ms,
+      rate: old.rate,
+      longest_pause: old.longest_pause,
+      disturbance: old.disturbance,
+      guessed_half_ms: old.guessed_half_ms,
+      evidence: old.into_evidence(),
+    }
+  }
+}
 
 // A charge and the discharge after it. Whatever comes before the first charge is cycle 0.
 pub data Cycle {
@@ -184,10 +191,7 @@ fn Counter.take_leg(edit self, step: Step) -> Leg {
     amount: step.flow.abs(),
     half_ms: step.half_ms,
     rate: step.rate,
-    surges: step.surges,
-    earlier_surge: step.earlier_surge,
-    depths: step.depths,
-    opening_peak: step.opening_peak,
+    evidence: step.evidence,
     guessed_half_ms: step.half_ms - 2 * (step.last.at - step.start).ms(),
     disturbance: replace(edit @disturbance, Disturbance {}),
   }
@@ -202,10 +206,7 @@ fn joined(so_far: Leg?, next: Leg) -> Leg {
     amount: earlier.amount + next.amount,
     half_ms: earlier.half_ms + next.half_ms,
     rate,
-    surges: next.surges,
-    earlier_surge: next.earlier_surge,
-    depths: emptying.joined(earlier.depths, next.depths, rate),
-    opening_peak: lower_if_known(earlier.opening_peak, next.opening_peak),
+    evidence: earlier.evidence.followed_by(next.evidence, rate),
     guessed_half_ms: earlier.guessed_half_ms + next.guessed_half_ms,
     longest_pause: max(earlier.longest_pause, next.start - earlier.last.at),
     disturbance: Disturbance {
@@ -214,5 +215,3 @@ fn joined(so_far: Leg?, next: Leg) -> Leg {
     },
   }
 }
-
-fn lower_if_known(one: Voltage?, other: Voltage?) -> Voltage? { min(try one, try other) }

@@ -15,16 +15,12 @@ pub fn add(edit lowest: List<Reading>, reading: Reading, rate: Milliamps) {
   lowest.push(reading)
 }
 
-// Returns the lowest readings of two parts of a discharge, or none if either part's aren't known.
-pub fn joined(earlier: List<Reading>?, later: List<Reading>?, rate: Milliamps) -> List<Reading>? {
-  claim (result is none) == (earlier is none or later is none)
-  claim if result is some(all) and earlier is some(first) and later is some(second) {
-    every kept in all { first.has(kept) or second.has(kept) }
-  }
+// Returns the lowest readings of a discharge, given those of its two parts.
+pub fn joined(earlier: [Reading], later: [Reading], rate: Milliamps) -> List<Reading> {
+  claim every kept in result { earlier.has(kept) or later.has(kept) }
 
-  readings = (try earlier) + (try later)
   var lowest = List<Reading>()
-  for reading in readings { add(edit lowest, reading, rate) }
+  for reading in earlier + later { add(edit lowest, reading, rate) }
   lowest
 }
 

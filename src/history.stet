@@ -1,8 +1,9 @@
 // All that a cell's readings have shown. The server doesn't keep readings, so this is only for
 // claims, which hold what it does keep against it. It's worded from README.md, apart from the code.
 import ./cycles { Counter, Cycle, Leg, amount_of }
+import ./evidence { RateEvidence }
 import ./fade { Measurement }
-import ./late_pulses { PulseReading, is_kept }
+import ./late_pulses { LatePulses }
 import ./setup { Setup }
 import ./steps { Direction, Reading, Run, Step }
 import ./units { Milliamps }

@@ -5,6 +5,13 @@ import ./merging { is_same_tick, max_unmerged }
 import ./steps { Direction, Reading, is_above_rate, rate_slack_percent }
 import ./units { Milliamps, Voltage }
 
+pub data LatePulses {
+  recent: List<PulseReading> = [],
+
+  // The oldest can be merged into this, which also has all of those that an older build saw.
+  earlier: PulseReading? = none,
+}
+
 // The extremes of one reading, or of several that were merged.
 pub data PulseReading {
   latest: Moment,
@@ -45,15 +52,14 @@ fn PulseReading.merged_with(self, other: PulseReading) -> PulseReading {
   }
 }
 
-// Whether something that's kept is as late and as strong as a reading, and as far toward the limit.
-pub spec fn is_kept(
-  reading: Reading,
-  recent: [PulseReading],
-  earlier: PulseReading?,
-  direction: Direction,
-) -> Bool {
-  (earlier is some(merged) and merged.takes_in(reading, direction))
-    or any kept in recent { kept.takes_in(reading, direction) }
+pub fn LatePulses.any(self, is_wanted: fn(PulseReading) -> Bool) -> Bool {
+  @recent.any(is_wanted) or (@earlier is some(merged) and is_wanted(merged))
+}
+
+// Whether one of these is as late and as strong as a reading, and as far toward the limit.
+pub spec fn LatePulses.keeps(self, reading: Reading, direction: Direction) -> Bool {
+  (@earlier is some(merged) and merged.takes_in(reading, direction))
+    or any kept in @recent { kept.takes_in(reading, direction) }
 }
 
 spec fn PulseReading.takes_in(self, reading: Reading, direction: Direction) -> Bool {
@@ -67,9 +73,8 @@ spec fn PulseReading.takes_in(self, reading: Reading, direction: Direction) -> B
 }
 
 // Adds a step's latest reading, and drops those that can no longer matter.
-pub fn add(
-  edit recent: List<PulseReading>,
-  edit earlier: PulseReading?,
+pub fn LatePulses.add(
+  edit self,
   next: PulseReading,
   rate: Milliamps,
   direction: Direction,
@@ -78,14 +83,13 @@ pub fn add(
   // No reading that's over 10% above the rate is forgotten.
   claim every reading: Reading {
     if 10 * reading.current.units.abs() > 11 * rate.units
-        and (next.takes_in(reading, direction)
-          or is_kept(reading, old recent, old earlier, direction)) {
-      is_kept(reading, recent, earlier, direction)
+        and (next.takes_in(reading, direction) or (old self).keeps(reading, direction)) {
+      @keeps(reading, direction)
     }
   }
 
   // A rise that has now outlasted a pulse turns out not to be one.
-  for edit kept in recent {
+  for edit kept in @recent {
     if kept.held is some(before)
         and next.held is some(now)
         and next.latest - kept.latest <= max_pulse {
@@ -93,30 +97,28 @@ pub fn add(
     }
   }
 
-  recent.retain(kept => kept.is_pulse(rate))
+  @recent.retain(kept => kept.is_pulse(rate))
   if not next.is_pulse(rate) { return }
-  recent.retain(kept => not next.covers(kept, direction))
-  recent.push(next)
-  if recent.size > max_unmerged { thin_out(edit recent, edit earlier, max_pulse) }
+  @recent.retain(kept => not next.covers(kept, direction))
+  @recent.push(next)
+  if @recent.size > max_unmerged { @thin_out(max_pulse) }
 }
 
 // Merging can give one reading's time to another's voltage. So those of the last `max_pulse` are
 // only merged within a tick.
-fn thin_out(edit recent: List<PulseReading>, edit earlier: PulseReading?, max_pulse: Duration) {
-  require recent.size >= 2
+fn LatePulses.thin_out(edit self, max_pulse: Duration) {
+  require @recent.size >= 2
 
   claim every reading: Reading, direction: Direction {
-    if is_kept(reading, old recent, old earlier, direction) {
-      is_kept(reading, recent, earlier, direction)
-    }
+    if (old self).keeps(reading, direction) { @keeps(reading, direction) }
   }
 
-  end = recent.size - 1
-  if recent[end].latest - recent[0].latest > max_pulse {
-    oldest = recent.remove(0)
-    earlier = oldest.merged_with(earlier else oldest)
-  } else if is_same_tick(recent[end - 1].latest, recent[end].latest, max_pulse) {
-    newest = recent.remove(end)
-    recent[end - 1] = newest.merged_with(recent[end - 1])
+  end = @recent.size - 1
+  if @recent[end].latest - @recent[0].latest > max_pulse {
+    oldest = @recent.remove(0)
+    @earlier = oldest.merged_with(@earlier else oldest)
+  } else if is_same_tick(@recent[end - 1].latest, @recent[end].latest, max_pulse) {
+    newest = @recent.remove(end)
+    @recent[end - 1] = newest.merged_with(@recent[end - 1])
   }
 }

@@ -17,8 +17,8 @@ pub spec fn History.matches_run(self, run: Run) -> Bool {
     and if run.direction is not :resting {
       @entries.get(run.window_start) is not none
         and @flows(run.direction, run.window_low, run.window_start, last.at)
-        and @is_within(run.direction, rate, run.step.surges, run.step.earlier_surge, start, last.at)
-        and @has_depths(run.direction, run.step.depths, start, last.at)
+        and @has_kept_pulses(run.direction, rate, run.step.evidence.of_pulses, start, last.at)
+        and @has_lowest_readings(run.direction, run.step.evidence.of_rate, start, last.at)
         and if run.direction is :charging { @has_opening_peak(run.step) }
     }
 }
@@ -45,8 +45,8 @@ pub spec fn History.matches_step(self, step: Step) -> Bool {
         and @flows(direction, 0, start, last.at)
         and @has_held(direction, rate, start, last.at)
         and entry.since == start
-        and @is_within(direction, rate, step.surges, step.earlier_surge, start, last.at)
-        and @has_depths(direction, step.depths, start, last.at)
+        and @has_kept_pulses(direction, rate, step.evidence.of_pulses, start, last.at)
+        and @has_lowest_readings(direction, step.evidence.of_rate, start, last.at)
         and (if kind is :charge { @has_opening_peak(step) })
         and @is_in_latest_cycle(start)
         and @is_charged == (kind is :charge)
@@ -55,13 +55,12 @@ pub spec fn History.matches_step(self, step: Step) -> Bool {
     }
 }
 
-// Whether the surges take in each reading between two times that was over 10% above `rate`.
-spec fn History.is_within(
+// Whether `pulses` keeps each reading between two times that was over 10% above `rate`.
+spec fn History.has_kept_pulses(
   self,
   direction: Direction,
   rate: Milliamps,
-  kept: [PulseReading],
-  earlier: PulseReading?,
+  pulses: LatePulses,
   start: Moment,
   end: Moment,
 ) -> Bool {
@@ -69,21 +68,21 @@ spec fn History.is_within(
     if start <= at <= end
         and @entries.get(at)?.reading is some(reading)
         and 10 * reading.current.units.abs() > 11 * rate.units {
-      reading.at == at and is_kept(reading, kept, earlier, direction)
+      reading.at == at and pulses.keeps(reading, direction)
     }
   }
 }
 
-// Whether a discharge has its depths, and each is one of its readings between two times.
-spec fn History.has_depths(
+// Whether a discharge has kept its lowest readings, and each is one that it had between two times.
+spec fn History.has_lowest_readings(
   self,
   direction: Direction,
-  depths: List<Reading>?,
+  kept: RateEvidence,
   start: Moment,
   end: Moment,
 ) -> Bool {
   if direction is :discharging {
-    depths is some(readings) and every reading in readings {
+    kept is :discharging(readings) and every reading in readings {
       start <= reading.at <= end
         and @entries.get(reading.at) is some(entry)
         and entry.reading == reading
@@ -93,7 +92,8 @@ spec fn History.has_depths(
 }
 
 spec fn History.has_opening_peak(self, step: Step) -> Bool {
-  step.opening_peak is some(peak) and @opens_below(peak.units + 1, step.start, step.last.at)
+  step.evidence.of_rate is :charging(peak)
+    and @opens_below(peak.units + 1, step.start, step.last.at)
 }
 
 spec fn History.has_no_gap(self, start: Moment, end: Moment) -> Bool {
@@ -183,10 +183,10 @@ pub spec fn History.matches_leg(
         and @has_held(direction, rate, start, last.at)
         and entry.since <= last.at
         and @flows(direction, 0, entry.since, last.at)
-        and @is_within(direction, rate, known.surges, known.earlier_surge, entry.since, last.at)
-        and @has_depths(direction, known.depths, start, last.at)
+        and @has_kept_pulses(direction, rate, known.evidence.of_pulses, entry.since, last.at)
+        and @has_lowest_readings(direction, known.evidence.of_rate, start, last.at)
         and (if direction is :charging {
-          known.opening_peak is some(peak)
+          known.evidence.of_rate is :charging(peak)
             and @has_charge_from_below(peak.units + 1, number, last.at)
         })
         and @pauses_within(direction, longest_pause, start, last.at)
@@ -302,11 +302,14 @@ pub proof fn longer_leg_matches(
   require history.matches_leg(before, direction, history.cycle, step.start),
     history.matches_step(step)
   require after.last == step.last, after.start == (before?.start else step.start)
-  require after.surges == step.surges, after.earlier_surge == step.earlier_surge
+  require after.evidence.of_pulses == step.evidence.of_pulses
   require after.rate >= step.rate
-  require history.has_depths(direction, after.depths, after.start, after.last.at)
-  require after.opening_peak == step.opening_peak
-    or (before is some(earlier) and after.opening_peak == earlier.opening_peak)
+  require history.has_lowest_readings(direction, after.evidence.of_rate, after.start, after.last.at)
+  require if direction is :charging {
+    after.evidence.of_rate == step.evidence.of_rate
+      or (before is some(earlier) and after.evidence.of_rate == earlier.evidence.of_rate)
+  }
+
   require after.rate == step.rate or before?.rate == after.rate
   require if before is some(leg) {
     after.longest_pause >= max(leg.longest_pause, step.start - leg.last.at)

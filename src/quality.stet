@@ -34,7 +34,7 @@ pub spec fn is_sound(cycle: Cycle, setup: Setup) -> Bool {
     and cycle.discharge is some(discharge)
     and not cycle.is_discharging
     and is_full_charge(charge, setup)
-    and (if charge.opening_peak is some(peak) {
+    and (if charge.evidence.of_rate is :charging(peak) {
       peak.units < setup.upper.units - setup.margin.units
     })
     and is_full_discharge(discharge, setup)
@@ -66,8 +66,8 @@ spec fn is_at_limit(leg: Leg, microvolts_past: Int, allowed: Int, setup: Setup) 
 }
 
 pub spec fn is_emptied_at_rate(leg: Leg, setup: Setup) -> Bool {
-  if leg.depths is some(depths) {
-    any reading in depths {
+  if leg.evidence.of_rate is :discharging(lowest) {
+    any reading in lowest {
       reading.voltage.units <= setup.lower.units + setup.margin.units
         and 9 * leg.rate.units <= 10 * reading.current.units.abs() <= 11 * leg.rate.units
     }
@@ -75,24 +75,25 @@ pub spec fn is_emptied_at_rate(leg: Leg, setup: Setup) -> Bool {
 }
 
 pub spec fn is_pulsed_to_top(leg: Leg, setup: Setup) -> Bool {
-  any surge: PulseReading {
-    is_late_pulse(surge, leg, setup)
-      and surge.highest.units >= setup.upper.units - setup.margin.units
+  any pulse: PulseReading {
+    is_late_pulse(pulse, leg, setup)
+      and pulse.highest.units >= setup.upper.units - setup.margin.units
   }
 }
 
 pub spec fn is_pulsed_to_bottom(leg: Leg, setup: Setup) -> Bool {
-  any surge: PulseReading {
-    is_late_pulse(surge, leg, setup)
-      and surge.lowest.units <= setup.lower.units + setup.margin.units
+  any pulse: PulseReading {
+    is_late_pulse(pulse, leg, setup)
+      and pulse.lowest.units <= setup.lower.units + setup.margin.units
   }
 }
 
-spec fn is_late_pulse(surge: PulseReading, leg: Leg, setup: Setup) -> Bool {
-  (leg.surges.has(surge) or leg.earlier_surge == surge)
-    and (10 * surge.strongest.units.abs() > 11 * leg.rate.units
-      or (surge.held is some(held) and 10 * (surge.strongest.units - held.units) > leg.rate.units))
-    and leg.last.at - surge.latest <= 1s * setup.pulse_seconds
+spec fn is_late_pulse(pulse: PulseReading, leg: Leg, setup: Setup) -> Bool {
+  kept = leg.evidence.of_pulses
+  (kept.recent.has(pulse) or kept.earlier == pulse)
+    and (10 * pulse.strongest.units.abs() > 11 * leg.rate.units
+      or (pulse.held is some(held) and 10 * (pulse.strongest.units - held.units) > leg.rate.units))
+    and leg.last.at - pulse.latest <= 1s * setup.pulse_seconds
 }
 
 // Any two cycles that can be compared were charged to the same voltage, give or take the margin on
@@ -129,7 +130,11 @@ pub fn flaw_of(cycle: Cycle, setup: Setup) -> Flaw? {
 // Returns none if every step was at the upper limit before it had outlasted a pulse. The limit then
 // held its current down, so the rate that was measured may not be the one that it was set to.
 pub fn charge_rate(charge: Leg, setup: Setup) -> Milliamps? {
-  if charge.opening_peak is some(peak) and is_at_top(peak, setup) { none } else { charge.rate }
+  if charge.evidence.of_rate is :charging(peak) and is_at_top(peak, setup) {
+    none
+  } else {
+    charge.rate
+  }
 }
 
 // Returns the discharge of one of a cell's cycles as a percentage of its charge. That only means
@@ -162,14 +167,15 @@ fn is_at_top(voltage: Voltage, setup: Setup) -> Bool { voltage >= setup.upper - 
 fn has_emptied(discharge: Leg, setup: Setup) -> Bool {
   is_at_bottom(discharge.last.voltage, setup)
     and not has_ended_in_pulse(discharge)
-    and not has_late_pulse(discharge, setup, surge => is_at_bottom(surge.lowest, setup))
+    and not has_late_pulse(discharge, setup, pulse => is_at_bottom(pulse.lowest, setup))
     and has_reached_bottom_at_rate(discharge, setup)
 }
 
 // A loose clip can log a weak current at the limit, however much the cell still holds.
 fn has_reached_bottom_at_rate(discharge: Leg, setup: Setup) -> Bool {
-  depths = discharge.depths else return true  // An older build saved too little to tell.
-  depths.any(reading => {
+  // An older build saved too little to tell.
+  :discharging(lowest) = discharge.evidence.of_rate else return true
+  lowest.any(reading => {
     is_at_bottom(reading.voltage, setup)
       and not is_below_rate(reading.current, discharge.rate)
       and not is_above_rate(reading.current, discharge.rate)
@@ -178,7 +184,7 @@ fn has_reached_bottom_at_rate(discharge: Leg, setup: Setup) -> Bool {
 
 fn has_filled(charge: Leg, setup: Setup) -> Bool {
   if setup.hold is some(rate) and charge.last.current > setup.current_at(rate) { return false }
-  if has_late_pulse(charge, setup, surge => is_at_top(surge.highest, setup)) { return false }
+  if has_late_pulse(charge, setup, pulse => is_at_top(pulse.highest, setup)) { return false }
   is_at_top(charge.last.voltage, setup) and not has_ended_in_pulse(charge)
 }
 
@@ -187,14 +193,11 @@ fn has_ended_in_pulse(leg: Leg) -> Bool { is_above_rate(leg.last.current, leg.ra
 
 // The voltage can stay at a limit for a while after such a pulse, as the current falls.
 fn has_late_pulse(leg: Leg, setup: Setup, has_reached_limit: fn(PulseReading) -> Bool) -> Bool {
-  leg.surges.any(surge => is_pulse_near_end(surge, leg, setup) and has_reached_limit(surge))
-    or (leg.earlier_surge is some(surge)
-      and is_pulse_near_end(surge, leg, setup)
-      and has_reached_limit(surge))
-}
-
-fn is_pulse_near_end(surge: PulseReading, leg: Leg, setup: Setup) -> Bool {
-  surge.is_pulse(leg.rate) and leg.last.at - surge.latest <= setup.max_pulse()
+  leg.evidence.of_pulses.any(pulse => {
+    pulse.is_pulse(leg.rate)
+      and leg.last.at - pulse.latest <= setup.max_pulse()
+      and has_reached_limit(pulse)
+  })
 }
 
 fn has_overfilled(charge: Leg, setup: Setup) -> Bool {

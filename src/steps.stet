@@ -1,9 +1,10 @@
 // Divides a cell's readings into steps, and integrates the current over each.
 import server/store
 import ./brief_rises { RiseStart }
-import ./emptying
+import ./evidence { Evidence }
 import ./history { History }
 import ./late_pulses { PulseReading }
+import ./older_rows { StepV1 }
 import ./setup { Setup }
 import ./units { Charge, Current, Milliamps, Voltage, end_of_time }
 
@@ -23,21 +24,17 @@ pub data Step {
   flow: Charge = 0,     // negative if it left the cell
   half_ms: Int = 0,     // the time over which `flow` was integrated
   rate: Milliamps = 0,  // the highest current that it held for longer than a pulse
-
-  // Its readings that may be part of a pulse. The oldest can be merged into `earlier_surge`, which
-  // also has all of those that an older build saw.
-  surges: List<PulseReading> = [],
-  earlier_surge: PulseReading? = none,
-
-  // Its lowest readings, if it's discharging and wasn't begun by an older build.
-  depths: List<Reading>? = none,
-
-  // Its highest voltage within a pulse's length of its start, if it's charging and wasn't begun by
-  // an older build.
-  opening_peak: Voltage? = none,
+  evidence: Evidence = Evidence {},
 }
 
-pub Step is store.Row { earlier_surge as "surge" }
+pub Step is store.Row {
+  version = 2
+
+  fn upgrade(take old: StepV1) -> Step {
+    StepV1 { kind, start, last, flow, half_ms, rate, .. } = old
+    Step { kind, start, last, flow, half_ms, rate, evidence: old.into_evidence() }
+  }
+}
 
 pub fn is_above_rate(current: Milliamps, rate: Milliamps) -> Bool {
   i128(current.units).abs() * 100 > i128(rate.units) * (100 + rate_slack_percent)
@@ -76,10 +73,7 @@ table Direction.allows(self, kind: Kind) -> Bool {
 pub fn Run.new(first: Reading, setup: Setup) -> Run {
   direction = direction_of(first, setup)
   kind: Kind = if direction is :resting { :rest } else { :pulse }
-  var step = Step { kind, start: first.at, last: first }
-  if direction is not :resting { step.surges = [PulseReading(first)] }
-  if direction is :discharging { step.depths = [first] }
-  if direction is :charging { step.opening_peak = first.voltage }
+  step = Step { kind, start: first.at, last: first, evidence: Evidence(first, direction) }
   Run { step, direction, window_start: first.at, window_low: first.current.abs() }
 }
 
@@ -186,21 +180,11 @@ fn Run.extend(edit self, reading: Reading, max_pulse: Duration) {
     @window_low = reading.current.abs()
   }
 
-  var surge = PulseReading(reading)
+  var candidate = PulseReading(reading)
   if @direction is :charging {
-    surge.held = brief_rises.advance(edit @rise_starts, previous, reading, max_pulse)
+    candidate.held = brief_rises.advance(edit @rise_starts, previous, reading, max_pulse)
   }
 
-  late_pulses.add(
-    edit @step.surges,
-    edit @step.earlier_surge,
-    surge,
-    @step.rate,
-    @direction,
-    max_pulse,
-  )
-  if edit @step.depths is some(lowest) { emptying.add(edit lowest, reading, @step.rate) }
-  if @step.opening_peak is some(peak) and reading.at - @step.start <= max_pulse {
-    @step.opening_peak = max(peak, reading.voltage)
-  }
+  @step.evidence.of_pulses.add(candidate, @step.rate, @direction, max_pulse)
+  @step.evidence.of_rate.add(reading, @step.rate, is_opening: reading.at - @step.start <= max_pulse)
 }
