@@ -1,5 +1,63 @@
-// What claims say about the record of who was on each channel, and when.
+// The terms of the claims about the state. The server doesn't run any of this.
 part of state
+
+// ## Cells
+
+spec fn State.setup_of(self, name: Name) -> Setup? { @cells.row(name)?.setup }
+
+// Whether each cell is judged by the same settings as in `other`.
+spec fn State.has_setups_of(self, other: State, except: Name?) -> Bool {
+  every name: Name { name == except or @setup_of(name) == other.setup_of(name) }
+}
+
+// Whether all that's saved of a cell's cycles is true to these readings.
+pub spec fn State.is_true_to(self, name: Name, seen: History) -> Bool {
+  seen.matches_cell(@cells.row(name)?.run, @cells.row(name)?.counter else Counter {})
+    and @has_every_cycle(name)
+    and every number: Int {
+      if @past_cycles.row((name, number)) is some(cycle) { seen.has_finished(cycle) }
+    }
+}
+
+// Whether each of a cell's cycles from 1 to its latest is saved, and has a charge.
+spec fn State.has_every_cycle(self, name: Name) -> Bool {
+  latest = @cells.row(name)?.counter.cycle else return true
+  (latest.number == 0 or latest.charge is not none) and every number: Int {
+    if 1 <= number < latest.number {
+      @past_cycles.row((name, number)) is some(cycle)
+        and cycle.number == number
+        and cycle.charge is not none
+    }
+  }
+}
+
+// Whether every cell has the same cycles as it does in `other`, including the one under way.
+spec fn State.has_cycles_of(self, other: State) -> Bool {
+  identical(@past_cycles, other.past_cycles) and every name: Name {
+    @cells.row(name)?.counter == other.cells.row(name)?.counter
+      and @cells.row(name)?.run == other.cells.row(name)?.run
+  }
+}
+
+spec fn State.has_no_reading_from(self, name: Name, at: Moment) -> Bool {
+  if @cells.row(name)?.run is some(run) { run.step.last.at < at }
+}
+
+// ## Exclusions
+
+spec fn State.reason_for(self, name: Name, number: Int) -> Reason? {
+  @exclusions.row(name)?.reason_for(number)
+}
+
+spec fn is_among(spans: [(Name, Span?)], name: Name, number: Int) -> Bool {
+  spans.any(each => each.0 == name and each.1 is some(span) and span.first <= number <= span.last)
+}
+
+spec fn State.differs_only_in_exclusions(self, other: State) -> Bool {
+  identical(self, State { ..other, exclusions: @exclusions })
+}
+
+// ## Stays
 
 // Whether a cell was put on a channel at `mounted_at`, and was still there at `at`.
 pub spec fn State.was_on(self, name: Name, channel: Name, mounted_at: Moment, at: Moment) -> Bool {
