@@ -1,10 +1,11 @@
-// Steps and legs as the builds up to saved/0010 wrote them. They're upgraded as they're read.
+// Steps, legs and stays as the builds up to saved/0010 wrote them. They're upgraded as they're
+// read.
 import server/store
 import ./cycles { Disturbance }
 import ./evidence { Evidence }
 import ./late_pulses { LatePulses, PulseReading }
 import ./steps { Kind, Reading }
-import ./units { Charge, Milliamps, Voltage }
+import ./units { Charge, Milliamps, Name, Voltage }
 
 pub data StepV1 {
   kind: Kind,
@@ -56,3 +57,9 @@ fn evidence_of(
   if opening_peak is some(peak) { return Evidence { of_pulses, of_rate: :charging(peak) } }
   Evidence { of_pulses, of_rate: :not_saved }
 }
+
+pub data StayV1 { cell: Name, until: Moment? = none, progress: ProgressV1 = :untracked }
+
+pub type ProgressV1 = untracked | last_read_at(Moment?)
+
+pub StayV1 is store.Row

@@ -6,9 +6,10 @@ import ./cycles { Counter, Cycle }
 import ./exclusions { Exclusions, Reason, Span }
 import ./history { History }
 import ./incident { Incident }
-import ./steps { Reading, Step }
+import ./older_rows { StayV1 }
 import ./rejection { Rejection }
 import ./setup { Setup }
+import ./steps { Reading, Step }
 import ./units { Name, whole_ms }
 
 part state/cells, state/excluding, state/readings, state/specs, state/stays

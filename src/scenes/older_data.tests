@@ -121,9 +121,10 @@ test "an older build's cycles are judged as before, even one under way, unless a
 
 // ## Cycles from the first build that had `unrated`
 
-// Its cell a was sent the same as saved_0009's. Two more were started in the same way, and sent:
+// Its cell a was sent the same as saved_0009's. Three more were started in the same way, and sent:
 //     b: 0 2 4.3, 100 2 4.3
 //     c: 0 2 3.4, 100 2 4.3, 101 -2 4.2, 110 -2 4.1
+//     d: 30 0 3.7, and then MOUNT d y 100
 const saved_0010 = embed "../../test/saved_0010/"
 
 test "what an older build kept of its readings still decides each flaw, even in a step under way" {
@@ -139,5 +140,12 @@ test "what an older build kept of its readings still decides each flaw, even in 
     Channel { name: "c" }.send("200 -2 3.7, 201 -0.5 2.95, 202 0 3.7")
     expect column(ask("CYCLES c"), "flaw") == ["cut_short"]
     expect_same_reports_after_restart()
+  })
+}
+
+test "a stay that an older build ended keeps its end and its last reading" {
+  with_data(saved_0010, () => {
+    expect replies_to("all", ["y 100", "d 30", "d 31", "d 100"])
+      == ["OK", "ERR old", "ERR late", "ERR vacant"]
   })
 }

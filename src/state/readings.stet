@@ -99,8 +99,9 @@ pub fn State.record(edit self, channel: Name, reading: Reading, now: Moment) {
     fail if stay.is_unread_from(reading.at) { Rejection.late } else { Rejection.old }
   }
 
-  if stay.until is not none {
-    @stays.put((channel, mounted_at), Stay { ..stay, progress: :last_read_at(reading.at) })
+  if stay.end?.at is some(at) {
+    end = StayEnd { at, progress: :last_read_at(reading.at) }
+    @stays.put((channel, mounted_at), Stay { ..stay, end })
   }
 
   first_index = cell.steps_ended
@@ -112,21 +113,4 @@ pub fn State.record(edit self, channel: Name, reading: Reading, now: Moment) {
   }
 
   @cells.put(name, cell)
-}
-
-// Returns the stay that a channel had at some time, and when it began.
-fn State.stay_at(self, channel: Name, at: Moment) -> (Moment, Stay)? {
-  claim if result is some((mounted_at, stay)) {
-    @stays.row((channel, mounted_at)) == stay and @was_on(stay.cell, channel, mounted_at, at)
-  }
-
-  claim if @is_valid() {
-    every name: Name, mounted_at: Moment {
-      if @was_on(name, channel, mounted_at, at) { result?.0 == mounted_at }
-    }
-  }
-
-  (mounted_at, stay) = try @last_stay(channel, by: at)
-  if stay.until is some(until) and until <= at { return none }
-  (mounted_at, stay)
 }

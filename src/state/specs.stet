@@ -64,7 +64,7 @@ pub spec fn State.was_on(self, name: Name, channel: Name, mounted_at: Moment, at
   @stays.row((channel, mounted_at)) is some(stay)
     and stay.cell == name
     and mounted_at <= at
-    and if stay.until is some(until) { at < until }
+    and if stay.end is some(end) { at < end.at }
 }
 
 spec fn State.is_vacant(self, channel: Name) -> Bool {
@@ -88,19 +88,18 @@ pub spec fn State.has_moved(self, before: State, name: Name, to: Name?, moved_at
 spec fn State.has_stays_of(self, other: State) -> Bool {
   every channel: Name, mounted_at: Moment {
     @stays.row((channel, mounted_at))?.cell == other.stays.row((channel, mounted_at))?.cell
-      and @stays.row((channel, mounted_at))?.until == other.stays.row((channel, mounted_at))?.until
+      and @stays.row((channel, mounted_at))?.end?.at
+        == other.stays.row((channel, mounted_at))?.end?.at
   }
 }
 
 // Whether each stay that a cell has ended knows which of these readings was its last.
 pub spec fn State.stays_are_true_to(self, name: Name, seen: History) -> Bool {
   every channel: Name, mounted_at: Moment {
-    if @stays.row((channel, mounted_at)) is some(stay) and stay.cell == name {
-      match stay.progress {
-        :untracked => stay.until is none
-        :last_read_at(last) =>
-          stay.until is some(until) and seen.is_last_in(last, mounted_at, until)
-      }
+    if @stays.row((channel, mounted_at)) is some(stay)
+        and stay.cell == name
+        and stay.end is some(end) {
+      end.progress is :last_read_at(last) and seen.is_last_in(last, mounted_at, end.at)
     }
   }
 }
@@ -121,7 +120,7 @@ spec fn State.stays_are_in_turn(self) -> Bool {
     if first < next
         and @stays.row((channel, first)) is some(stay)
         and @stays.row((channel, next)) is not none {
-      stay.until is some(until) and until <= next
+      stay.end is some(end) and end.at <= next
     }
   }
 }
@@ -131,8 +130,8 @@ spec fn State.stays_match_cells(self) -> Bool {
   every channel: Name, mounted_at: Moment {
     if @stays.row((channel, mounted_at)) is some(stay) {
       @cells.row(stay.cell) is some(cell)
-        and if stay.until is some(until) {
-          mounted_at <= until <= cell.moved_at
+        and if stay.end is some(end) {
+          mounted_at <= end.at <= cell.moved_at
         } else {
           cell.channel == channel and cell.moved_at == mounted_at
         }
@@ -143,9 +142,7 @@ spec fn State.stays_match_cells(self) -> Bool {
 spec fn State.cells_have_stays(self) -> Bool {
   every name: Name {
     if @cells.row(name) is some(cell) and cell.channel is some(channel) {
-      @stays.row((channel, cell.moved_at)) is some(stay)
-        and stay.cell == name
-        and stay.until is none
+      @stays.row((channel, cell.moved_at)) is some(stay) and stay.cell == name and stay.end is none
     }
   }
 }

@@ -1,2 +1,3 @@
 
-1449570999 7875 13 2 3563
+3544343088 7690 8 3 6881
+
