@@ -6,89 +6,19 @@ const steps_kept = 200
 
 // Gives a reading to the cell that was on the channel when it was taken, which may have left since.
 pub fn State.record(edit self, channel: Name, reading: Reading, now: Moment) {
-  claim if (old self).is_valid() { @is_valid() }
-  claim identical(@exclusions, old @exclusions)
-  claim @has_setups_of(old self, except: none)
-
-  // No cell is moved.
-  claim @has_stays_of(old self)
-  claim every name: Name {
-    @cells.row(name)?.moved_at == (old @cells).row(name)?.moved_at
-  }
+  spec before = old self
+  claim if before.is_valid() { @is_valid() }
+  claim @has_choices_of(before)
+  claim @has_only_counted(before, channel, reading)
+  claim @keeps_other_histories(before, channel, reading.at)
+  claim if before.is_valid() and succeeds { @has_extended_history(before, channel, reading) }
 
   // The caller goes on with the same change after a refusal.
-  claim if fails { identical(self, old self) }
-
-  // Only a cell that was on this channel at the reading's time is changed.
-  claim every name: Name {
-    if not identical(@cells.row(name), (old @cells).row(name)) {
-      any mounted_at: Moment { (old self).was_on(name, channel, mounted_at, reading.at) }
-    }
-  }
-
-  // The cell hadn't counted it yet, and won't count it again.
-  claim every name: Name {
-    if (old @cells).row(name) is some(before) and @cells.row(name) is some(after) {
-      identical(before, after) or (before.is_new(reading) and not after.is_new(reading))
-    }
-  }
-
-  // A new reading is never refused or dropped, unless it's dated too far ahead.
-  claim if (old self).is_valid() and reading.at - now <= 5m {
-    every name: Name, mounted_at: Moment {
-      if (old self).was_on(name, channel, mounted_at, reading.at)
-          and (old self).has_no_reading_from(name, reading.at) {
-        succeeds and @cells.row(name)?.run?.step.last == reading
-      }
-    }
-  }
-
-  // The cell on the channel takes the reading into its history, and no other does.
-  claim every name: Name, past: History, mounted_at: Moment {
-    if succeeds
-        and (old self).is_valid()
-        and (old self).is_true_to(name, past)
-        and (old self).was_on(name, channel, mounted_at, reading.at)
-        and (old @cells).row(name) is some(before) {
-      present = past.with_reading(reading, before.setup, past.ends_before(mounted_at))
-      @is_true_to(name, present)
-        and if (old self).stays_are_true_to(name, past) { @stays_are_true_to(name, present) }
-    }
-  }
-
-  claim every name: Name, past: History {
-    if (old self).is_true_to(name, past) {
-      @is_true_to(name, past)
-        or any mounted_at: Moment { (old self).was_on(name, channel, mounted_at, reading.at) }
-    }
-  }
-
-  claim every name: Name, past: History {
-    if (old self).stays_are_true_to(name, past) {
-      @stays_are_true_to(name, past)
-        or any mounted_at: Moment { (old self).was_on(name, channel, mounted_at, reading.at) }
-    }
-  }
-
+  claim if fails { identical(self, before) }
   claim (fails Rejection.future) == (reading.at - now > 5m)
-
-  // It's old if its stay has a reading from then or after, and late if only another stay has.
-  claim every name: Name, past: History, mounted_at: Moment {
-    if (old self).is_valid()
-        and (old self).is_true_to(name, past)
-        and (old self).stays_are_true_to(name, past)
-        and (old self).was_on(name, channel, mounted_at, reading.at)
-        and reading.at - now <= 5m {
-      is_covered = any at: Moment {
-        reading.at <= at
-          and past.entries.get(at) is not none
-          and (old self).was_on(name, channel, mounted_at, at)
-      }
-
-      (fails Rejection.old) == is_covered
-        and (fails Rejection.late)
-          == (not is_covered and not (old self).has_no_reading_from(name, reading.at))
-    }
+  claim if before.is_valid() and reading.at - now <= 5m {
+    @has_taken_if_new(before, channel, reading, is_confirmed: succeeds)
+      and before.tells_old_from_late(channel, reading.at, fails Rejection.old, fails Rejection.late)
   }
 
   if is_in_future(reading.at, now) { fail Rejection.future }

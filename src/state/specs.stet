@@ -165,3 +165,97 @@ pub proof fn channel_holds_one_cell(state: State, channel: Name, at: Moment) {
     }
   }
 }
+
+// ## Readings
+//
+// In these, `before` is the state that was sent a reading, and self is the one that came of it.
+
+// Whether all that researchers have chosen is as in `other`: the exclusions, settings and moves.
+spec fn State.has_choices_of(self, other: State) -> Bool {
+  identical(@exclusions, other.exclusions)
+    and @has_setups_of(other, except: none)
+    and @has_stays_of(other)
+    and every name: Name {
+      @cells.row(name)?.moved_at == other.cells.row(name)?.moved_at
+    }
+}
+
+// Whether a cell was on a channel at some time, whenever it had been put there.
+spec fn State.had_channel(self, name: Name, channel: Name, at: Moment) -> Bool {
+  any mounted_at: Moment { @was_on(name, channel, mounted_at, at) }
+}
+
+// Only a cell that was on the channel at the reading's time has changed. It hadn't counted the
+// reading yet, and won't count it again.
+spec fn State.has_only_counted(self, before: State, channel: Name, reading: Reading) -> Bool {
+  every name: Name {
+    if not identical(@cells.row(name), before.cells.row(name)) {
+      before.had_channel(name, channel, reading.at)
+        and if before.cells.row(name) is some(earlier) and @cells.row(name) is some(later) {
+          earlier.is_new(reading) and not later.is_new(reading)
+        }
+    }
+  }
+}
+
+// A cell that wasn't on the channel is still true to the readings that it had.
+spec fn State.keeps_other_histories(self, before: State, channel: Name, at: Moment) -> Bool {
+  every name: Name, past: History {
+    if not before.had_channel(name, channel, at) {
+      (if before.is_true_to(name, past) { @is_true_to(name, past) })
+        and if before.stays_are_true_to(name, past) { @stays_are_true_to(name, past) }
+    }
+  }
+}
+
+// The cell that was on the channel has taken the reading into its history.
+spec fn State.has_extended_history(self, before: State, channel: Name, reading: Reading) -> Bool {
+  every name: Name, past: History, mounted_at: Moment {
+    if before.is_true_to(name, past)
+        and before.was_on(name, channel, mounted_at, reading.at)
+        and before.cells.row(name) is some(cell) {
+      present = past.with_reading(reading, cell.setup, past.ends_before(mounted_at))
+      @is_true_to(name, present)
+        and if before.stays_are_true_to(name, past) { @stays_are_true_to(name, present) }
+    }
+  }
+}
+
+// A reading that's later than all of its cell's others is neither refused nor dropped.
+spec fn State.has_taken_if_new(
+  self,
+  before: State,
+  channel: Name,
+  reading: Reading,
+  is_confirmed: Bool,
+) -> Bool {
+  every name: Name, mounted_at: Moment {
+    if before.was_on(name, channel, mounted_at, reading.at)
+        and before.has_no_reading_from(name, reading.at) {
+      is_confirmed and @cells.row(name)?.run?.step.last == reading
+    }
+  }
+}
+
+// A reading is old if its stay has one from then or after, and late if only another stay has.
+spec fn State.tells_old_from_late(
+  self,
+  channel: Name,
+  at: Moment,
+  is_old: Bool,
+  is_late: Bool,
+) -> Bool {
+  every name: Name, past: History, mounted_at: Moment {
+    if @is_true_to(name, past)
+        and @stays_are_true_to(name, past)
+        and @was_on(name, channel, mounted_at, at) {
+      is_covered = any later: Moment {
+        at <= later
+          and past.entries.get(later) is not none
+          and @was_on(name, channel, mounted_at, later)
+      }
+
+      is_old == is_covered and is_late == (not is_covered and not @has_no_reading_from(name, at))
+    }
+  }
+}
