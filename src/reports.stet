@@ -1,7 +1,8 @@
 // Answers queries. Each row of an answer is a line of key=value words.
+import ./cell { Cell }
 import ./cycles { Cycle }
 import ./exclusions { Exclusions, Span }
-import ./fade { Comparison }
+import ./fade { Comparison, Measurement }
 import ./protocol { Query }
 import ./quality
 import ./rejection { Rejection }
@@ -13,13 +14,34 @@ import ./units { Name, milliamp_hours }
 
 const cycles_per_page = 10_000
 
+// All that's saved about one cell and its cycles.
+data CellRecord { name: Name, cell: Cell, cycles: List<Cycle>, excluded: Exclusions }
+
+fn CellRecord.new(state: State, name: Name) -> CellRecord {
+  CellRecord {
+    name,
+    cell: state.cell(name),
+    cycles: state.cycles(name),
+    excluded: state.excluded(name),
+  }
+}
+
+fn CellRecord.comparisons(self) -> List<Comparison> {
+  fade.compare(@cycles, @cell.setup, @excluded)
+}
+
+// Returns none if the cycle has a flaw or is excluded.
+fn CellRecord.measure(self, cycle: Cycle) -> Measurement? {
+  fade.measure(cycle, @cell.setup, @excluded)
+}
+
 pub fn rows(state: State, query: Query) -> List<Text> {
   match query {
     :setup(cell) => [state.cell(cell).setup.words().join(" ")]
     :steps(cell) => step_rows(state, cell)
-    :cycles(cell, first) => cycle_rows(state, cell, first)
-    :fade(cell) => fade_rows(state, cell)
-    :cells(group) => state.names_in(group).map(cell => cell_row(state, cell))
+    :cycles(cell, first) => cycle_rows(CellRecord(state, cell), first)
+    :fade(cell) => fade_rows(CellRecord(state, cell))
+    :cells(group) => state.names_in(group).map(cell => cell_row(CellRecord(state, cell)))
     :sisters(group, cycle) => sister_rows(state, group, cycle)
   }
 }
@@ -46,29 +68,21 @@ fn step_row(step: Step, setup: Setup) -> Text {
   ].join(" ")
 }
 
-fn cycle_rows(state: State, name: Name, first: Int) -> List<Text> {
-  setup = state.cell(name).setup
-  cycles = state.cycles(name)
-  excluded = state.excluded(name)
-  comparisons = Map.of(fade.compare(cycles, setup, excluded), each => (each.cycle.number, each))
+fn cycle_rows(record: CellRecord, first: Int) -> List<Text> {
+  comparisons = Map.of(record.comparisons(), each => (each.cycle.number, each))
   var page = List<Text>()
-  for index, cycle in cycles {
+  for index, cycle in record.cycles {
     if cycle.number >= first and page.size < cycles_per_page {
-      page.push(cycle_row(cycles, index, comparisons.get(cycle.number), setup, excluded))
+      page.push(cycle_row(record, index, comparisons.get(cycle.number)))
     }
   }
 
   page
 }
 
-fn cycle_row(
-  cycles: [Cycle],
-  index: Size,
-  comparison: Comparison?,
-  setup: Setup,
-  excluded: Exclusions,
-) -> Text {
-  cycle = cycles[index]
+fn cycle_row(record: CellRecord, index: Size, comparison: Comparison?) -> Text {
+  setup = record.cell.setup
+  cycle = record.cycles[index]
   Cycle { charge, discharge, .. } = cycle
   charge_rate = if charge is some(leg) { quality.charge_rate(leg, setup) } else { none }
   [
@@ -79,21 +93,19 @@ fn cycle_row(
     "charge_mah_g={fixed(charge.map(leg => setup.per_gram(leg.amount)), 3)}",
     "discharge_mah_g={fixed(discharge.map(leg => setup.per_gram(leg.amount)), 3)}",
     "discharge_mah={fixed(discharge.map(leg => milliamp_hours(leg.amount)), 6)}",
-    "efficiency_pct={fixed(quality.efficiency(cycles, index, setup), 3)}",
+    "efficiency_pct={fixed(quality.efficiency(record.cycles, index, setup), 3)}",
     "retention_pct={fixed(comparison?.retention(), 2)}",
     "baseline={shown(comparison?.baseline.number)}",
     "pulses={cycle.pulses}",
     "flaw={shown(quality.flaw_of(cycle, setup)?.name)}",
-    "excluded={shown(excluded.reason_for(cycle.number))}",
+    "excluded={shown(record.excluded.reason_for(cycle.number))}",
   ].join(" ")
 }
 
 // Has a row for each baseline, in order of their numbers.
-fn fade_rows(state: State, name: Name) -> List<Text> {
-  setup = state.cell(name).setup
-  comparisons = fade.compare(state.cycles(name), setup, state.excluded(name))
-  by_baseline = comparisons.group_by(each => each.baseline.number)
-  by_baseline.keys().sorted().map(number => fade_row(by_baseline[number], setup))
+fn fade_rows(record: CellRecord) -> List<Text> {
+  by_baseline = record.comparisons().group_by(each => each.baseline.number)
+  by_baseline.keys().sorted().map(number => fade_row(by_baseline[number], record.cell.setup))
 }
 
 fn fade_row(series: [Comparison], setup: Setup) -> Text {
@@ -113,11 +125,9 @@ fn fade_row(series: [Comparison], setup: Setup) -> Text {
   ].join(" ")
 }
 
-fn cell_row(state: State, name: Name) -> Text {
-  cell = state.cell(name)
-  cycles = state.cycles(name)
-  excluded = state.excluded(name)
-  comparisons = fade.deciding(fade.compare(cycles, cell.setup, excluded), cell.setup)
+fn cell_row(record: CellRecord) -> Text {
+  CellRecord { name, cell, cycles, excluded } = record
+  comparisons = fade.deciding(record.comparisons(), cell.setup)
   flaws = cycles.filter_map(cycle => quality.flaw_of(cycle, cell.setup))
   [
     "cell={name}",
@@ -145,44 +155,42 @@ fn end_of_life_words(comparisons: [Comparison], setup: Setup) -> Text {
 fn sister_rows(state: State, group: Name, requested: Int?) -> List<Text> {
   names = state.names_in(group)
   if names.is_empty() { fail Rejection.no_such_group }
-  number = requested
-    else sisters.best_cycle_to_compare(names.map(name => sound_numbers(state, name)))
-    else return []
+  number = requested else default_cycle(state, names) else return []
 
-  var sound = List<Sister>(), details = Map<Name, Text>(), left_out = List<Text>()
+  var measured = List<Sister>(), left_out = List<Text>()
   for name in names {
-    setup = state.cell(name).setup
-    cycles = state.cycles(name)
-    index = cycles.find_where(each => each.number == number) else {
-      left_out.push("cell={name} set=- cycle={number} flaw=no_such_cycle")
-      continue
-    }
-
-    excluded = state.excluded(name)
-    comparison =
-      fade.compare(cycles, setup, excluded).first_where(each => each.cycle.number == number)
-    row = cycle_row(cycles, index, comparison, setup, excluded)
-    if fade.measure(cycles[index], setup, excluded) is some(measured) {
-      sound.push(Sister { name, setup, cycle: measured })
-      details[name] = row
-    } else {
-      left_out.push("cell={name} set=- {row}")
+    match standing_at(CellRecord(state, name), number) {
+      :measured(sister) => measured.push(sister)
+      :left_out(details) => left_out.push("cell={name} set=- {details}")
     }
   }
 
-  peer_rows(sound, details) + left_out
+  peer_rows(measured) + left_out
 }
 
-fn sound_numbers(state: State, name: Name) -> List<Int> {
-  setup = state.cell(name).setup
-  excluded = state.excluded(name)
-  state.cycles(name).filter_map(cycle => fade.measure(cycle, setup, excluded)?.number)
+// A large group's cycles may not all fit in memory twice, so this reads one cell's at a time.
+fn default_cycle(state: State, names: [Name]) -> Int? {
+  sisters.best_cycle_to_compare(names.map(name => {
+    record = CellRecord(state, name)
+    record.cycles.filter_map(cycle => record.measure(cycle)?.number)
+  }))
 }
 
-// `details` has the words about each sister's own cycle.
-fn peer_rows(sound: [Sister], details: Map<Name, Text>) -> List<Text> {
+// Whether a cell can be compared with its sisters at some cycle.
+type Standing = measured(Sister) | left_out(details: Text)
+
+fn standing_at(record: CellRecord, number: Int) -> Standing {
+  index = record.cycles.find_where(each => each.number == number)
+    else return :left_out("cycle={number} flaw=no_such_cycle")
+  comparisons = record.comparisons()
+  details = cycle_row(record, index, comparisons.first_where(each => each.cycle.number == number))
+  cycle = record.measure(record.cycles[index]) else return :left_out(details)
+  :measured(Sister { name: record.name, setup: record.cell.setup, cycle, details })
+}
+
+fn peer_rows(measured: [Sister]) -> List<Text> {
   var lines = List<Text>()
-  for index, peers in sisters.sort_into_peers(sound) {
+  for index, peers in sisters.sort_into_peers(measured) {
     mean = peers.mean()
     deviation = peers.standard_deviation()
     for sister in peers.members {
@@ -193,7 +201,7 @@ fn peer_rows(sound: [Sister], details: Map<Name, Text>) -> List<Text> {
         "mean_mah_g={fixed(mean, 3)}",
         "sd_mah_g={fixed(deviation, 3)}",
         "from_mean_pct={fixed(sister.percent_above(mean), 2)}",
-        details.get(sister.name) else panic("each sister has its details"),
+        sister.details,
       ]
       lines.push(words.join(" "))
     }

@@ -3,8 +3,13 @@ import ./fade { Measurement, Rate, is_same_rate, is_within_a_twentieth }
 import ./setup { Setup }
 import ./units { Name }
 
-// A cell's sound cycle at the number that's being compared.
-pub data Sister { name: Name, setup: Setup, cycle: Measurement }
+// A cell's cycle at the number that's being compared, which is sound and isn't excluded.
+pub data Sister {
+  name: Name,
+  setup: Setup,
+  cycle: Measurement,
+  details: Text,  // the report's words about that cycle
+}
 
 // Sisters whose cycles all ran between the same limits, and at the same rates.
 pub type Peers { pub readonly members: List<Sister> } where not members.is_empty()
@@ -27,11 +32,11 @@ spec fn Sister.ran_like(self, other: Sister) -> Bool {
     )
 }
 
-// Returns the latest of the cycle numbers that the most cells have a sound cycle at. It's given
-// each cell's sound numbers.
-pub fn best_cycle_to_compare(sound_numbers: [List<Int>]) -> Int? {
+// Returns the latest of the cycle numbers that the most cells have a measurement at. It's given
+// the numbers of each cell's measurements.
+pub fn best_cycle_to_compare(measured_numbers: [List<Int>]) -> Int? {
   var cells_at = Map<Int, Int>()
-  for numbers in sound_numbers {
+  for numbers in measured_numbers {
     for number in numbers { cells_at.increment(number) }
   }
 

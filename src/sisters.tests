@@ -7,7 +7,7 @@ fn sister(name: Name, changes: Str, minutes: Int, current: Current = 2) -> Siste
   bench.cycle(minutes, current)
   cycle =
     fade.measure(bench.cycles()[0], bench.cell.setup, Exclusions()) else panic("the cycle is sound")
-  Sister { name, setup: bench.cell.setup, cycle }
+  Sister { name, setup: bench.cell.setup, cycle, details: "" }
 }
 
 expect best_cycle_to_compare([[1, 2, 3, 4], [1, 2, 4, 5], [1, 2, 3]]) == 2
