@@ -169,14 +169,14 @@ spec fn History.is_whole_discharge(
   was_watched = @has_no_gap(charged_at, end) and @stops.has(end)
 
   // It reached the limit at a current that it had held, or within 10% of one, and not in a pulse.
-  has_emptied = is_at_limit(last, setup)
+  has_emptied = has_reached_limit(last, setup)
     and @has_held(:discharging, measured.discharge_rate, start, end)
     and @has_emptied_at(measured.discharge_rate, setup, start, end)
     and @has_no_late_pulse_at_limit(measured.discharge_rate, setup, end)
 
   // So had the charge, or the discharge began partway down.
   has_filled = @entries.get(charged_at) is some(top)
-    and is_at_limit(top, setup)
+    and has_reached_limit(top, setup)
     and @has_no_late_pulse_at_limit(measured.charge_rate, setup, charged_at)
 
   is_the_cycle
@@ -187,7 +187,7 @@ spec fn History.is_whole_discharge(
 }
 
 // Whether a reading had reached the limit that its current was heading for.
-spec fn is_at_limit(entry: Entry, setup: Setup) -> Bool {
+spec fn has_reached_limit(entry: Entry, setup: Setup) -> Bool {
   microvolts = entry.reading.voltage.units
   if entry.direction is :charging { return microvolts >= setup.upper.units - setup.margin.units }
   microvolts <= setup.lower.units + setup.margin.units
@@ -205,7 +205,7 @@ spec fn History.has_emptied_at(
     start <= at <= end
       and @entries.get(at) is some(entry)
       and entry.direction is :discharging
-      and is_at_limit(entry, setup)
+      and has_reached_limit(entry, setup)
       and 9 * rate.units <= 10 * entry.reading.current.units.abs() <= 11 * rate.units
   }
 }
@@ -223,7 +223,7 @@ spec fn History.has_no_late_pulse_at_limit(
     if last.since <= at <= end
         and end - at <= 1s * setup.pulse_seconds
         and @entries.get(at) is some(entry)
-        and is_at_limit(entry, setup) {
+        and has_reached_limit(entry, setup) {
       10 * entry.reading.current.units.abs() <= 11 * rate.units
     }
   }

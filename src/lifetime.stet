@@ -12,7 +12,8 @@ import ./state { State }
 import ./steps { Reading }
 import ./units { Name }
 
-pub type Request = command(Command) | reading(channel: Name, reading: Reading)
+// A request that can change the state, which a query can't.
+pub type Change = command(Command) | reading(channel: Name, reading: Reading)
 
 // What the server has for a cell, beside the readings that it confirmed for it.
 pub data Listing { cycles: List<Cycle>, history: ProofOnly<History> }
@@ -26,7 +27,7 @@ pub data Verdict {
 }
 
 // Finds a cell's cycles as each report does, once a new server has had these requests.
-pub fn cycles_after(requests: [(Request, Moment)], name: Name) -> Listing {
+pub fn cycles_after(requests: [(Change, Moment)], name: Name) -> Listing {
   // Wherever it has been, its cycles are those of its own readings, and are numbered by them.
   claim if succeeds {
     result.history.has_numbers_of(result.cycles)
@@ -47,7 +48,7 @@ pub fn cycles_after(requests: [(Request, Moment)], name: Name) -> Listing {
 }
 
 // Finds a cell's end of life as CELLS does, once a new server has had these requests.
-pub fn end_of_life_after(requests: [(Request, Moment)], name: Name) -> Verdict? {
+pub fn end_of_life_after(requests: [(Change, Moment)], name: Name) -> Verdict? {
   // An interrupted discharge never shows wear, either as the low cycle or as the baseline.
   claim if result is some(Verdict { worn, setup, history: seen, .. }) {
     seen.shows_whole_discharge(worn.cycle, setup)
@@ -94,7 +95,7 @@ pub data Reply { refusal: Rejection?, life: ProofOnly<Life> }
 
 // Answers one more reading, once a new server has had these requests.
 pub fn reply_after(
-  requests: [(Request, Moment)],
+  requests: [(Change, Moment)],
   name: Name,
   channel: Name,
   reading: Reading,
@@ -219,7 +220,7 @@ proof fn last_move_lasts(life: Life, at: Moment, later: Moment) {
 }
 
 // Runs any requests at any times on a new server, and follows the life of one cell.
-fn follow(name: Name, requests: [(Request, Moment)]) -> (State, ProofOnly<Life>) {
+fn follow(name: Name, requests: [(Change, Moment)]) -> (State, ProofOnly<Life>) {
   claim result.1.is_kept_in(result.0, name)
 
   var state = State(), life: ProofOnly<Life> = proof_only(Life {})

@@ -21,8 +21,8 @@ const points: List<(Int, Current, Voltage)> = [
 ]
 
 // The requests for a cell that changes channel just before one of the points.
-fn with_move(moved_before: Int) -> List<(Request, Moment)> {
-  var requests: List<Request> = [:command(:add_cell("a", coin_setup()))], at = 0
+fn with_move(moved_before: Int) -> List<(Change, Moment)> {
+  var requests: List<Change> = [:command(:add_cell("a", coin_setup()))], at = 0
   requests.push(:command(:mount("a", "ch1", Moment.epoch())))
   for index, (seconds, current, voltage) in points {
     at += seconds

@@ -34,22 +34,26 @@ pub spec fn is_sound(cycle: Cycle, setup: Setup) -> Bool {
     and cycle.discharge is some(discharge)
     and not cycle.is_discharging
     and is_full_charge(charge, setup)
-    and (if charge.evidence.of_rate is :charging(peak) {
-      peak.units < setup.upper.units - setup.margin.units
-    })
+    and is_rated_charge(charge, setup)
     and is_full_discharge(discharge, setup)
     and discharge.start - charge.last.at <= 24h
 }
 
 spec fn is_full_charge(leg: Leg, setup: Setup) -> Bool {
-  is_at_limit(leg, leg.last.voltage.units - setup.upper.units, allowed: 20_000, setup)
+  ends_cleanly(leg, leg.last.voltage.units - setup.upper.units, allowed: 20_000, setup)
     and not is_pulsed_to_top(leg, setup)
     and if setup.hold is some(hold) { leg.last.current <= setup.current_at(hold) }
 }
 
+// Whether some step outlasted a pulse below the upper limit, or an older build saved too little to
+// tell.
+spec fn is_rated_charge(leg: Leg, setup: Setup) -> Bool {
+  if leg.evidence.of_rate is :charging(peak) { peak.units < setup.upper.units - setup.margin.units }
+}
+
 spec fn is_full_discharge(leg: Leg, setup: Setup) -> Bool {
   at_rate = leg.rate.units * leg.half_ms
-  is_at_limit(leg, setup.lower.units - leg.last.voltage.units, allowed: 100_000, setup)
+  ends_cleanly(leg, setup.lower.units - leg.last.voltage.units, allowed: 100_000, setup)
     and is_emptied_at_rate(leg, setup)
     and not is_pulsed_to_bottom(leg, setup)
     and not leg.disturbance.has_gap
@@ -60,7 +64,7 @@ spec fn is_full_discharge(leg: Leg, setup: Setup) -> Bool {
 }
 
 // Whether a leg that ended this far past its limit was at it, and at no more than its own current.
-spec fn is_at_limit(leg: Leg, microvolts_past: Int, allowed: Int, setup: Setup) -> Bool {
+spec fn ends_cleanly(leg: Leg, microvolts_past: Int, allowed: Int, setup: Setup) -> Bool {
   -setup.margin.units <= microvolts_past <= setup.margin.units + allowed
     and 10 * leg.last.current.units.abs() <= 11 * leg.rate.units
 }
@@ -188,10 +192,8 @@ fn has_filled(charge: Leg, setup: Setup) -> Bool {
   is_at_top(charge.last.voltage, setup) and not has_ended_in_pulse(charge)
 }
 
-// A strong pulse can push the voltage to a limit long before the cell is full or empty.
-fn has_ended_in_pulse(leg: Leg) -> Bool { is_above_rate(leg.last.current, leg.rate) }
-
-// The voltage can stay at a limit for a while after such a pulse, as the current falls.
+// A strong pulse can push the voltage to a limit long before the cell is full or empty. It can then
+// stay there for a while, as the current falls.
 fn has_late_pulse(leg: Leg, setup: Setup, has_reached_limit: fn(PulseReading) -> Bool) -> Bool {
   leg.evidence.of_pulses.any(pulse => {
     pulse.is_pulse(leg.rate)
@@ -199,6 +201,10 @@ fn has_late_pulse(leg: Leg, setup: Setup, has_reached_limit: fn(PulseReading) ->
       and has_reached_limit(pulse)
   })
 }
+
+// `has_late_pulse` covers this, except in a leg from the first build (saved/0001). That kept no
+// readings of its pulses, so its last reading is all that can show one.
+fn has_ended_in_pulse(leg: Leg) -> Bool { is_above_rate(leg.last.current, leg.rate) }
 
 fn has_overfilled(charge: Leg, setup: Setup) -> Bool {
   charge.last.voltage > setup.upper + setup.margin + max_overfill
