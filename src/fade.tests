@@ -1,5 +1,6 @@
+import ./ideal_cell { Act, IdealCell }
 import ./samples { Bench }
-import ./units { Current, Voltage, Volts, milliamp_hours }
+import ./units { Current, Voltage }
 
 fn Bench.comparisons(self) -> List<Comparison> { compare(@cycles(), @cell.setup, Exclusions()) }
 
@@ -165,92 +166,6 @@ test "a cell can wear out at other rates before the named cycle" {
   expect bench.worn_out_at() == (2, 1)
 }
 
-// A schedule for a cell that never fades. It holds 7,200 mA s, and its voltage follows its charge.
-type Speed = Int where 1 <= it <= 2
-type Minutes = Int where 2 <= it <= 90
-
-// Why a channel sees a limit, and stops, before its cell is full or empty.
-type Cause = pulse | trailing_pulse | loose_lead
-
-type Act =
-  | fill(Speed)
-  | empty(Speed)
-  | charge(Speed, Minutes)
-  | discharge(Speed, Minutes)
-  | pulse(is_charging: Bool, count: u8)
-  | pause(Minutes)
-  | trip(is_charging: Bool, minutes: Minutes, cause: Cause)
-  | unseen(is_charging: Bool, minutes: Minutes)  // The cell runs, and its readings are lost.
-
-const full = 7_200
-
-type IdealCell { bench: Bench = Bench(), level: Int = 0 }
-
-fn IdealCell.read(edit self, after: Duration, milliamps: Int) {
-  @bench.read(after, Current(milliamps), Volts.units(3_000_000 + 1_300_000 * @level / full))
-}
-
-// Runs a current until the time is up or the cell reaches a limit, and returns the time taken.
-fn IdealCell.run(edit self, milliamps: Int, seconds: Int, trip: Cause? = none) -> Duration {
-  var elapsed = 0
-  @read(1ms, milliamps)
-  while elapsed < seconds and 0 <= @level + 30 * milliamps <= full {
-    @level += 30 * milliamps
-    elapsed += 30
-    @read(30s, milliamps)
-  }
-
-  if trip is some(cause) { @show_limit(milliamps, cause) }
-  @read(1ms, 0)
-  1s * elapsed + if trip is none { 0s } else { 2ms }
-}
-
-fn IdealCell.show_limit(edit self, milliamps: Int, cause: Cause) {
-  (limit, far_past): (Voltage, Voltage) = if milliamps > 0 { (4.3, 10) } else { (3, 0) }
-
-  // There are two readings, each at some multiple of the current.
-  multiples = match cause {
-    :pulse => [10, 10]
-    :trailing_pulse => [10, 1]
-    :loose_lead => [1, 1]
-  }
-
-  for multiple in multiples {
-    @bench.read(
-      1ms,
-      Current(multiple * milliamps),
-      if cause is :loose_lead { far_past } else { limit },
-    )
-  }
-}
-
-// Returns the current, if it ran for longer than a pulse, and otherwise 0.
-fn IdealCell.perform(edit self, act: Act) -> Int {
-  (milliamps, minutes): (Int, Int) = match act {
-    :fill(speed) => (2 * speed, 60)
-    :empty(speed) => (-2 * speed, 60)
-    :charge(speed, length) => (2 * speed, length)
-    :discharge(speed, length) => (-2 * speed, length)
-    :pause(length) => (0, length)
-    :trip(is_charging, length, _) => (if is_charging { 2 } else { -2 }, length)
-    :pulse(is_charging, count) => {
-      for _ in 0..count {
-        _ = @run(if is_charging { 2 } else { -2 }, seconds: 60)
-      }
-
-      return 0
-    }
-    :unseen(is_charging, length) => {
-      @bench.stay_silent(15 + length)
-      @level = (@level + length * if is_charging { 120 } else { -120 }).clamp(0, full)
-      return 0
-    }
-  }
-
-  trip = if act is :trip(_, _, cause) { some(cause) } else { none }
-  if @run(milliamps, 60 * minutes, trip) > 60s { milliamps } else { 0 }
-}
-
 test "whatever interrupts it, a cell that doesn't fade never wears out" (acts: List<Act>) {
   // With a threshold this near, anything that passes for a whole discharge has to be close to one.
   var cell = IdealCell { bench: Bench("eol_pct=94") }, charges = 0, is_charging = false
@@ -263,43 +178,6 @@ test "whatever interrupts it, a cell that doesn't fade never wears out" (acts: L
     expect cell.bench.cycles().map(cycle => cycle.number) == List.filled_by(charges, i => i + 1)
     expect cell.bench.worn_out_at() is none
   }
-}
-
-test "whatever interrupts it, a cell that loses no charge never seems to" (acts: List<Act>) {
-  var cell = IdealCell {}, first_level = 0
-  for act in acts + [:fill(1), :empty(1), :fill(1), :empty(1)] {
-    if cell.bench.cell.run is none { first_level = cell.level }
-    _ = cell.perform(act)
-  }
-
-  cycles = cell.bench.cycles()
-  for index, cycle in cycles {
-    percent = quality.efficiency(cycles, index, cell.bench.cell.setup) else {
-      // The last cycle has one, unless the discharge before it was at 2C, and only finished at 1C.
-      expect index < cycles.size - 1 or cycles[index - 1].discharge?.rate == 4
-      continue
-    }
-
-    // The first cycle is taken to begin empty, so it gains whatever the cell came with.
-    gained = if index == 0 { F64(first_level) } else { 0.0 }
-
-    // The margin is worth 110 mA s, and each leg's pulses may move 72.
-    lost = milliamp_hours(cycle.charge?.amount else 0) * 3_600.0 * (1.0 - percent / 100.0)
-    expect (lost + gained).abs() <= 254.0
-  }
-}
-
-test "a discharge that's only finished at a slower rate costs the next cycle its efficiency" {
-  var cell = IdealCell {}
-  acts: List<Act> = [:fill(1), :discharge(2, 2), :unseen(true, 3)]
-  for act in acts + [:fill(1), :empty(1), :fill(1), :empty(1), :fill(1), :empty(1)] {
-    _ = cell.perform(act)
-  }
-
-  (cycles, setup) = (cell.bench.cycles(), cell.bench.cell.setup)
-  expect cycles[0].discharge is some(leg) and leg.rate == 4 and leg.last.current == -2
-  expect quality.efficiency(cycles, 1, setup) is none
-  expect quality.efficiency(cycles, 2, setup) == 100.0
 }
 
 // Runs three equal cycles with a reading each minute, apart from those that are lost.

@@ -1,6 +1,7 @@
+import ./ideal_cell { Act, IdealCell }
 import ./samples { Bench }
 import ./steps { Reading }
-import ./units { Current, Milliamps }
+import ./units { Current, Milliamps, milliamp_hours }
 
 fn Bench.last_cycle(self) -> Cycle { @cycles().last() else panic("there's no cycle") }
 fn Bench.flaw(self) -> Flaw? { flaw_of(@last_cycle(), @cell.setup) }
@@ -273,6 +274,43 @@ test "a first cycle is taken to begin empty, even if its charge was already unde
   bench.hold(2, minutes: 57, to: 4.3)
   bench.drain(minutes: 60)
   expect bench.efficiency() == "105.3"
+}
+
+test "whatever interrupts it, a cell that loses no charge never seems to" (acts: List<Act>) {
+  var cell = IdealCell {}, first_level = 0
+  for act in acts + [:fill(1), :empty(1), :fill(1), :empty(1)] {
+    if cell.bench.cell.run is none { first_level = cell.level }
+    _ = cell.perform(act)
+  }
+
+  cycles = cell.bench.cycles()
+  for index, cycle in cycles {
+    percent = efficiency(cycles, index, cell.bench.cell.setup) else {
+      // The last cycle has one, unless the discharge before it was at 2C, and only finished at 1C.
+      expect index < cycles.size - 1 or cycles[index - 1].discharge?.rate == 4
+      continue
+    }
+
+    // The first cycle is taken to begin empty, so it gains whatever the cell came with.
+    gained = if index == 0 { F64(first_level) } else { 0.0 }
+
+    // The margin is worth 110 mA s, and each leg's pulses may move 72.
+    lost = milliamp_hours(cycle.charge?.amount else 0) * 3_600.0 * (1.0 - percent / 100.0)
+    expect (lost + gained).abs() <= 254.0
+  }
+}
+
+test "a discharge that's only finished at a slower rate costs the next cycle its efficiency" {
+  var cell = IdealCell {}
+  acts: List<Act> = [:fill(1), :discharge(2, 2), :unseen(true, 3)]
+  for act in acts + [:fill(1), :empty(1), :fill(1), :empty(1), :fill(1), :empty(1)] {
+    _ = cell.perform(act)
+  }
+
+  (cycles, setup) = (cell.bench.cycles(), cell.bench.cell.setup)
+  expect cycles[0].discharge is some(leg) and leg.rate == 4 and leg.last.current == -2
+  expect efficiency(cycles, 1, setup) is none
+  expect efficiency(cycles, 2, setup) == 100.0
 }
 
 // ## Drawn steps, which are judged again from all of their readings
