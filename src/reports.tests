@@ -5,7 +5,9 @@ import ./samples { coin_setup, reading }
 import ./units { Current, Voltage }
 
 type Speed = Int where 1 <= it <= 2
-type Run = Int where 1 <= it <= 3
+type Repeats = Int where 1 <= it <= 3
+type Length = Int where 1 <= it <= 3
+type EolRun = Int where 1 <= it <= 3
 type Named = Int where 1 <= it <= 12
 
 // Each is exactly 80% of the one before, so a cycle is only low if it's two below its baseline.
@@ -17,12 +19,12 @@ table Capacity | seconds: Int {
 }
 
 type Action =
-  | cycle(Capacity, Speed, times: Run)
+  | cycle(Capacity, Speed, times: Repeats)
   | cut_short(Speed)
-  | exclude(u8, length: Run)
-  | include(u8, length: Run)
-  | incident(u8, length: Run)
-  | set(eol_run: Run, eol_c: Speed?)
+  | exclude(u8, length: Length)
+  | include(u8, length: Length)
+  | incident(u8, length: Length)
+  | set(eol_run: EolRun, eol_c: Speed?)
   | name(Named?)
   | move
 
@@ -43,7 +45,7 @@ type Lab {
   untouched: State,  // It gets all of the same requests, apart from exclusions.
   unnamed: State,    // It gets them all, apart from baseline_cycle.
   cycles: List<Ran> = [],
-  eol_run: Run = 1,
+  eol_run: EolRun = 1,
   eol_c: Speed? = none,
   named: Named? = none,
   channel: Name = "ch",
@@ -57,12 +59,20 @@ fn Lab.new() -> Lab {
   Lab { state: copy state, untouched: copy state, unnamed: copy state }
 }
 
+// What a request is about, which decides the states that get it.
+type Subject = exclusions | baseline_cycle | other
+
+fn Lab.request(edit self, subject: Subject, change: fn(edit State) fails Rejection) {
+  change(edit @state)
+  if subject is not :exclusions { change(edit @untouched) }
+  if subject is not :baseline_cycle { change(edit @unnamed) }
+}
+
 fn Lab.hold(edit self, milliamps: Int, seconds: Int, to: Voltage) {
+  channel = @channel
   for at in [@now, @now + seconds] {
     point = reading(at, Current(milliamps), if at == @now { 3.7 } else { to })
-    @state.record(@channel, point, far_ahead)
-    @untouched.record(@channel, point, far_ahead)
-    @unnamed.record(@channel, point, far_ahead)
+    @request(:other, state => state.record(channel, point, far_ahead))
   }
 
   @now += seconds + 1
@@ -85,8 +95,7 @@ fn Lab.perform(edit self, action: Action) {
       first = 1 + Int(place) % @cycles.size
       span = Span { first, last: min(first + length - 1, @cycles.size) }
       reason: Reason? = if action is :exclude(_, _) { "cold" } else { none }
-      @state.set_exclusion("a", span, reason)
-      @unnamed.set_exclusion("a", span, reason)
+      @request(:exclusions, state => state.set_exclusion("a", span, reason))
       for edit cycle in @cycles[first - 1..span.last] {
         cycle.is_excluded = action is :exclude(_, _)
       }
@@ -100,8 +109,7 @@ fn Lab.perform(edit self, action: Action) {
         reason: "door",
       }
 
-      _ = @state.record_incident("a", door)
-      _ = @unnamed.record_incident("a", door)
+      @request(:exclusions, state => { _ = state.record_incident("a", door) })
       for edit cycle in @cycles {
         if max(from, cycle.from) <= min(to, cycle.to) { cycle.is_excluded = true }
       }
@@ -110,22 +118,18 @@ fn Lab.perform(edit self, action: Action) {
       @eol_run = eol_run
       @eol_c = eol_c
       words: List<Text> = ["eol_run={eol_run}", "eol_c={shown(eol_c)}"]
-      @state.change_setup("a", words)
-      @untouched.change_setup("a", words)
-      @unnamed.change_setup("a", words)
+      @request(:other, state => state.change_setup("a", words))
     }
     :name(number) => {
       @named = number
       words: List<Text> = ["baseline_cycle={shown(number)}"]
-      @state.change_setup("a", words)
-      @untouched.change_setup("a", words)
+      @request(:baseline_cycle, state => state.change_setup("a", words))
     }
     :move => {
       @now += 1
       @channel = "ch{@now}"
-      _ = @state.mount("a", @channel, Moment.from_seconds(@now), far_ahead)
-      _ = @untouched.mount("a", @channel, Moment.from_seconds(@now), far_ahead)
-      _ = @unnamed.mount("a", @channel, Moment.from_seconds(@now), far_ahead)
+      (channel, at) = (@channel, Moment.from_seconds(@now))
+      @request(:other, state => { _ = state.mount("a", channel, at, far_ahead) })
     }
   }
 }
@@ -148,7 +152,7 @@ fn Lab.series(self) -> List<Series> {
   all.sorted_by(one => one.baseline)
 }
 
-fn Series.end_of_life(self, run: Run) -> Int? {
+fn Series.end_of_life(self, run: EolRun) -> Int? {
   @cycles[try @marks.find_bytes("L".repeat(run))].number
 }
 
@@ -191,7 +195,7 @@ fn expect_same_answers(state: State, twin: State) {
 }
 
 test "reports agree with the model, and choices that are taken back leave no trace" (
-  eol_run: Run,
+  eol_run: EolRun,
   named: Named?,
   actions: Actions,
 ) {

@@ -13,7 +13,7 @@ pub fn coin_setup(changes: Str = "") -> Setup {
   setup.parse("a", words_of(coin_cell)).changed_by(words_of(changes))
 }
 
-fn words_of(line: Str) -> List<Text> { line.words().map(word => Text(word)) }
+pub fn words_of(line: Str) -> List<Text> { line.words().map(word => Text(word)) }
 
 pub fn reading(seconds: Int, current: Current, voltage: Voltage = 3.7) -> Reading {
   Reading { at: Moment.from_seconds(seconds), current, voltage }
