@@ -1,16 +1,21 @@
 # Battery Cycle Bookkeeper
 
-A TCP server for long battery tests. Test channels stream time, current and voltage to it. It recognizes charges, rests, discharges and diagnostic pulses, numbers each cell's cycles, and reports capacity per gram, charge efficiency, fade, differences among sister cells and each cell's end of life.
+This server keeps the records of long battery tests. Your test channels send it each cell's time, current and voltage over TCP. It recognizes charges, rests, discharges and diagnostic pulses, and numbers each cell's cycles. You can then ask it for capacity per gram, charge efficiency, fade, the differences among sister cells, and when each cell wore out.
 
-    stet build
-    tmp/main --listen 127.0.0.1:7070 --data data
+Its answers rest on a few ideas, which "Cycles and fade" gives in full:
+- A *cycle* is a charge and the discharge after it.
+- A cycle is *sound* if its readings show no flaw, such as an interrupted discharge or an incomplete charge. Only sound cycles are compared. You can also *exclude* one that you don't trust, which leaves it sound, but not compared.
+- A cycle's *baseline* is the cycle that it's compared with. By default, that's the cell's first sound cycle at the same charge and discharge rates. Its *retention* is its capacity as a percentage of the baseline's.
+- By default, a cell's *end of life* is its first cycle with a retention below 80%.
 
-Anyone who can reach that address can use it. On a network, set `TOKENS=name:token,name:token`, with long random tokens. Each connection then has to begin with `AUTH token`. Nothing is encrypted. If `TOKENS` is set but empty or malformed, the server exits with 2 before it listens.
+It's proved that a pulse or a pause never adds a cycle, that a discharge never shows wear if its readings show an interruption, and that a cell which changes channel keeps its cycle numbers and gets only its own readings. Reading requests, printing reports, the arithmetic of efficiency, retention and means, and surviving a crash are only tested. "What's proved" has the details. Readings can still mislead the server, so read "Limits" before you rely on an end of life.
 
 ## Try it
-In bash, this registers a cell, and sends one cycle with a pulse in its rest:
+Run this in bash, from this folder. It starts a server with no data, registers a cell, and sends three cycles at 2 mA, which is 1C for this cell. Each reading has a time in seconds, milliamps and volts. The first cycle has a pulse in its rest, and each discharge is shorter than the one before.
 
-    exec 3<> /dev/tcp/127.0.0.1/7070
+    stet build
+    tmp/main --listen 127.0.0.1:7070 --data "$(mktemp -d)" &
+    until exec 3<> /dev/tcp/127.0.0.1/7070; do sleep 0.1; done 2> /dev/null
     cat >&3 <<END
     CELL a1 group=nmc mass_mg=10 nominal_mah_g=200 lower_v=3 upper_v=4.3 hold_c=- gap_s=3600
     MOUNT a1 ch7 0
@@ -22,15 +27,40 @@ In bash, this registers a cell, and sends one cycle with a pulse in its rest:
     READING ch7 3613 0 4.27
     READING ch7 3614 -2 4.2
     READING ch7 7034 -2 3.0
-    READING ch7 7035 0 3.2
+    READING ch7 7035 2 3.4
+    READING ch7 10455 2 4.3
+    READING ch7 10456 -2 4.2
+    READING ch7 13516 -2 3.0
+    READING ch7 13517 2 3.4
+    READING ch7 16577 2 4.3
+    READING ch7 16578 -2 4.2
+    READING ch7 19278 -2 3.0
+    READING ch7 19279 0 3.2
     CYCLES a1
+    CELLS
     END
-    head -n 13 <&3 | tail -n 2
+    head -n 25 <&3 | tail -n 6
+    kill $!
 
-It prints:
+The last lines that it prints are the replies to `CYCLES` and `CELLS`:
 
-    OK 1
+    OK 3
     cycle=1 from=1970-01-01T00:00:00.000Z charge_c=1.000 discharge_c=1.000 charge_mah_g=200.028 discharge_mah_g=190.056 discharge_mah=1.900556 efficiency_pct=95.015 retention_pct=100.00 baseline=1 pulses=1 flaw=- excluded=-
+    cycle=2 from=1970-01-01T01:57:15.000Z charge_c=1.000 discharge_c=1.000 charge_mah_g=190.056 discharge_mah_g=170.056 discharge_mah=1.700556 efficiency_pct=89.477 retention_pct=89.48 baseline=1 pulses=0 flaw=- excluded=-
+    cycle=3 from=1970-01-01T03:45:17.000Z charge_c=1.000 discharge_c=1.000 charge_mah_g=170.056 discharge_mah_g=150.056 discharge_mah=1.500556 efficiency_pct=88.239 retention_pct=78.95 baseline=1 pulses=0 flaw=- excluded=-
+    OK 1
+    cell=a1 group=nmc channel=ch7 last_reading=1970-01-01T05:21:19.000Z step=rest cycle=3 flawed=0 retention_pct=78.95 eol_cycle=3 eol_at=1970-01-01T05:21:18.000Z baseline=1 excluded=0
+
+All three cycles are sound (`flaw=-`), and cycle 1 is their baseline. The third gave under 80% of its capacity, so `eol_cycle=3` is the cell's end of life, and `eol_at` is when that discharge ended.
+
+## Running it in a lab
+Give the server a folder to keep its records in, and give it the same one whenever you start it again:
+
+    tmp/main --listen 127.0.0.1:7070 --data data
+
+Register each cell with `CELL`, and `MOUNT` it before its channel begins to send readings. A newer build opens an older build's folder, but the older one may refuse it afterward. So stop the server and copy the folder before you upgrade.
+
+Anyone who can reach that address can use it. On a network, set `TOKENS=name:token,name:token`, with long random tokens. Each connection then has to begin with `AUTH token`. Nothing is encrypted. If `TOKENS` is set but empty or malformed, the server exits with 2 before it listens.
 
 ## The protocol
 A request is one line of words. Each gets a reply, in order, and a client may send ahead so long as it goes on reading them. `OK` means that a change is on disk. A query's reply is `OK n` and then n rows of `key=value` words, with `-` for what isn't known.
@@ -47,12 +77,12 @@ A name has up to 64 letters, digits, `_`, `-` or `.`. A time is in seconds since
 | `EXCLUDE cell first last reason` | Leaves those cycles out of all comparisons, with both ends. The reason is a name other than `-`, and replaces any earlier one. |
 | `INCLUDE cell first last` | Takes back any exclusions in that range. |
 | `INCIDENT group from to reason` | Excludes each of the group's cycles that overlaps that time. It replies as a query does, with a row such as `cell=a first=2 last=3` for each cell. |
-| `CELLS [group]` | Where each cell is, what it's doing, its latest retention and the baseline of that, the cycle and time at which it wore out, and how many cycles are flawed and excluded. |
-| `CYCLES cell [first]` | Each cycle's rates, capacities, efficiency, retention, flaw and reason for exclusion, for up to 10,000 cycles from `first`. |
-| `FADE cell` | For each pair of rates, in order of their baselines' numbers: the baseline, the latest cycle, the loss per cycle, the end of life, and `low_run`, which is how many of its latest cycles in a row are after the baseline and below the threshold. |
-| `SISTERS group [cycle]` | Each cell's distance from the mean of the sisters that ran that cycle at the same C-rates and limits. By default it's the latest cycle that's sound and not excluded in the most cells. |
-| `STEPS cell` | The last 200 charges, rests, discharges, pulses and gaps, and the step that's under way. |
-| `SETUP cell` | Its settings. |
+| `CELLS [group]` | Shows where each cell is, what it's doing, its latest retention and the baseline of that, the cycle and time at which it wore out, and how many cycles are flawed and excluded. |
+| `CYCLES cell [first]` | Shows each cycle's rates, capacities, efficiency, retention, flaw and reason for exclusion, for up to 10,000 cycles from `first`. |
+| `FADE cell` | Shows a row for each pair of rates, in order of their baselines' numbers. It has the baseline, the latest cycle, the loss per cycle, the end of life, and `low_run`, which is how many of its latest cycles in a row are after the baseline and below the threshold. |
+| `SISTERS group [cycle]` | Shows each cell's distance from the mean of the sisters that ran that cycle at the same C-rates and limits. By default it's the latest cycle that's sound and not excluded in the most cells. |
+| `STEPS cell` | Shows the last 200 charges, rests, discharges, pulses and gaps, and the step that's under way. |
+| `SETUP cell` | Shows its settings. |
 
 **A channel should send** the first and last reading of every step, and go on sending while it rests or is paused.
 
@@ -163,20 +193,21 @@ Nothing checks the rules about channels or readings against data that's already 
 
 Two rules are checked at every change, and nothing is saved if one is broken: a cycle number never goes back, and a cycle's measurements never change once the next cycle's charge has stopped. The latest cycle can still change, if its discharge goes on.
 
-The rest is only tested:
-- the protocol, including how a line's words become numbers and settings, and that a time is rounded down however it's written
-- that each report passes the right cell, group, cycle, series and exclusions to the proved code and prints its answer
-- that a cell's cycles are listed once each and in order, which "earliest", "first" and "in a row" rely on
-- that a record shows no gap, pause or pulse that didn't happen, and keeps a discharge's reading at the limit and a charge's rate, so that a good cycle's readings make a sound record. NOTES.md has two narrow exceptions, where readings are merged.
-- that a brief rise in a charge is found, if it isn't over 10% above the rate
-- that a rate is the *highest* current held, the totals behind `pulsed`, `varied` and `sparse`, and which flaw is named
-- that a move with a time is only refused for good cause, and when a range gets `no_such_cycle`
-- which cells and cycles an incident overlaps, and that it's saved for all of them or none
-- that answers are as if exclusions had never been made, once they're taken back, whatever arrived in between
-- that answers are as if `baseline_cycle` had never been set, once it's `-` again, and the order of FADE's rows
-- that one dropout can't wear out a cell that still has its nominal capacity, at the default threshold
-- efficiency, retention, the figures per gram and the sisters' statistics
-- that confirmed readings, moves and exclusions survive a crash, and that `old` and `late` are still told apart after one
-- that a cell from an older build keeps its settings and cycles, and that none of its counted readings is `late`.
+## What's only tested
+Tests check the following on chosen or generated cases, but nothing proves it:
+- A line's words become the right numbers and settings, and a time is rounded down however it's written. The rest of the protocol is only tested too.
+- Each report passes the right cell, group, cycle, series and exclusions to the proved code, and prints its answer.
+- A cell's cycles are listed once each and in order. The words "earliest", "first" and "in a row" above rely on that.
+- A good cycle's readings make a sound cycle. That is, its record shows no gap, pause or pulse that didn't happen, and keeps its discharge's reading at the limit and its charge's rate. NOTES.md has two narrow exceptions, where readings are merged.
+- A brief rise in a charge is found, even if it isn't over 10% above the rate.
+- A rate is the *highest* current held, the totals behind `pulsed`, `varied` and `sparse` are right, and the right flaw is named.
+- A move with a time is only refused for good cause, and a range only gets `no_such_cycle` if one of its ends is missing.
+- An incident finds the cells and cycles that it overlaps, and is saved for all of them or none.
+- Once exclusions are taken back, or `baseline_cycle` is `-` again, answers are as if that choice had never been made, whatever arrived in between.
+- FADE's rows are in order.
+- One dropout can't wear out a cell that still has its nominal capacity, at the default threshold.
+- Efficiency, retention, the figures per gram and the sisters' statistics are worked out correctly.
+- Confirmed readings, moves and exclusions survive a crash, and `old` and `late` are still told apart after one.
+- A cell from an older build keeps its settings, cycles and stays, and none of its counted readings is `late`.
 
-test/lab.py runs 48 noisy channels against the built server. With 60 channels and 1,500 cycles each, it took 23 million readings in about a minute.
+test/readme.py runs the example above. test/lab.py runs 48 noisy channels against the built server. With 60 channels and 1,500 cycles each, it took 23 million readings in about a minute.
