@@ -84,7 +84,7 @@ A name has up to 64 letters, digits, `_`, `-` or `.`. A time is in seconds since
 | `STEPS cell` | Shows the last 200 charges, rests, discharges, pulses and gaps, and the step that's under way. |
 | `SETUP cell` | Shows its settings. |
 
-**A channel should send** the first and last reading of every step, and go on sending while it rests or is paused.
+**A channel should send** the first and last reading of every step, and go on sending while it rests or is paused. Each reading needs a later time than the one before.
 
 **A channel that loses its connection** should send again, in order, everything that had no reply. Nothing is counted twice. A *stay* is the time from a cell's `MOUNT` to its next move, and two errors refer to the stay that a reading is from:
 - `ERR old` means that the stay already has a reading from that time or later. A harmless resend gets this.
@@ -112,18 +112,6 @@ The other errors are `vacant` (no cell was on the channel), `future` (over 5 min
 | `pulse_s` | 60 | A current whose readings span no more than this is a pulse. Set it somewhat above your longest. |
 | `rest_c` | 0.005 | A current up to this C-rate is a rest. Keep it below your slowest current, including the end of a hold. |
 
-## Limits
-- **A silence of up to `gap_s` passes for unbroken current.** A pause with no readings can then inflate a baseline and show false wear, or join two pulses into a cycle. Set `gap_s` just above the channel's longest interval.
-- **An offset above `rest_c` passes for a charge or a discharge,** once it has outlasted a pulse. A pause can then add a cycle. Check what a resting channel reads: the default allows 0.01 mA for a 2 mAh cell.
-- **`hold_c=-` takes any charge that reached the upper limit as full.** If charges do have a hold, one that's stopped before it ends can then show false wear.
-- **A stray reading at the full rate can still finish a discharge.** If a loose clip logs one at the lower limit just as a discharge is interrupted, the cycle is sound, and can show false wear. Use `EXCLUDE` on it.
-- **A stray reading can still finish a hold, or a charge.** One weak reading at the upper limit is enough, and can show false wear too.
-- **A fast charge of an aged cell can be `unrated`,** once it reaches the upper limit within `pulse_s`. Its cycles then show no wear, so watch CELLS' `flawed`.
-- **A charge can still get too low a rate.** If a gap hides its faster stage, and the slower one outlasts a pulse below the upper limit, it's compared at the slower rate.
-- **A pulse is only known by its size and length.** A rise that's too small or too long for one can finish a charge, and a real last stage that's as brief as one makes it `undercharged`.
-- **An older build's cycles can't all be judged again.** A build without `unrated` saved too little to tell whether a charge had a rate or a brief rise, whether a discharge reached the limit at its rate, or whether two pulses were harmless. Those are judged as before, even in a step that was under way. Today's `overshot` applies to them all.
-- **A backlog has to arrive before the new channel's first reading.** After that, a moved cell's unsent readings from its old channel get `ERR late`, and their cycles are never numbered. To check that it has arrived, send `CELLS` before the new channel can send anything for the cell, and see that the cell's `last_reading` is the time of the last reading that the old channel logged for it. To check afterward, send that reading again: `ERR old` means that it arrived, and `ERR late` that it didn't. A stay that was ended by a build without `ERR late` may answer `ERR old` either way.
-
 ## Cycles and fade
 A cycle is a charge and the discharge after it. Pulses between steps are counted, but are part of neither capacity. A cycle is *sound* unless it has one of these flaws:
 
@@ -147,12 +135,34 @@ Only sound cycles that aren't excluded are compared. After formation, and unless
 
 ### Choosing what counts
 - **To leave cycles out,** send `EXCLUDE a1 111 112 cold`. An excluded cycle keeps its number, rates, capacities, efficiency and flaw. It has no retention, is never a baseline, and is in no set of sisters. It may be flawed or unfinished, and stays excluded until an `INCLUDE`.
-- **When a chamber fails,** sisters are at different cycles, so give `INCIDENT` the times. A cycle lasts from its `from` until its discharge's last reading, or its charge's if it has no discharge, and touching at one instant is overlapping. It's saved for all the cells or none. It acts once, on the readings counted so far, so **repeat it after a backlog,** or if it wasn't over when you sent it.
+- **When a chamber fails,** sisters are at different cycles, so give `INCIDENT` the times. A cycle lasts from its `from` until its discharge's last reading, or its charge's if it has no discharge, and touching at one instant is overlapping. It's saved for all the cells or none. It acts once, on the readings counted so far, so **repeat it after a backlog,** if it wasn't over when you sent it, or if a cell was resting after a charge.
 - **To see through scatter,** raise `eol_run`. Flawed cycles, excluded cycles and other series' cycles neither count toward a run nor break it.
 - **To ignore checks at other rates,** set `eol_c`. CELLS then only uses the series whose baseline's discharge rate is within 5% of it, and shows dashes if there's none. FADE still shows every series, each with its own end of life.
 - **To measure against a later cycle,** such as a cathode's peak, set `baseline_cycle`. That cycle is then the baseline of every compared cycle whose rates are within 5% of its own, earlier or later. An earlier one shows its retention and counts in FADE's `cycles`, but is never part of a low run. Cycles at other rates get their baselines among themselves, as above. While the named cycle hasn't run, is flawed or is excluded, answers are as with `-`, so check a row's `baseline`. Naming a cycle that had already faded hides that fade.
 
 These settings apply to all past cycles.
+
+## Limits
+The server only knows what its readings show. These are the likeliest ways for that to give you a wrong answer, and NOTES.md has the finer rules.
+
+### Readings that are lost or missing
+- **Two steps that share a timestamp lose a reading,** which can inflate a capacity. The second reading gets `ERR old`, so the first step is counted for half the time until the next one, and its cycle can still be sound. Date each step's first reading at least a millisecond after the one before.
+- **A channel's clock that's set back loses readings,** which can show false wear. They get `ERR old`, as a harmless resend does, until the clock has caught up, so a discharge seems shorter than it was. Send times in UTC, which has no summer time, and don't set a clock back during a test. If a reading gets `ERR old` the first time that it's sent, use `EXCLUDE` on its cycle.
+- **A live reading that's sent ahead of a backlog loses the backlog, and its cycles.** The backlog gets `ERR old`, and later cycles get numbers that are too low, with no flaw. That can't be undone, so have a channel send all of its backlog, in order, before any live reading.
+- **A backlog has to arrive before the new channel's first reading.** After that, a moved cell's unsent readings from its old channel get `ERR late`, and their cycles are never numbered. To check that it has arrived, send `CELLS` before the new channel can send anything for the cell, and see that the cell's `last_reading` is the time of the last reading that the old channel logged for it. To check afterward, send that reading again: `ERR old` means that it arrived, and `ERR late` that it didn't. A stay that was ended by a build without `ERR late` may answer `ERR old` either way.
+- **A test that stops on its last discharge's reading never counts that cycle.** It stays `unfinished`, even after `UNMOUNT`, so it shows no wear and isn't in CELLS' `flawed`. End each test with a resting reading, just after the discharge. You can still send one after the `UNMOUNT`, if it's dated before that, and the cell has no reading from a later stay.
+- **A silence of up to `gap_s` passes for unbroken current.** A pause with no readings can then inflate a baseline and show false wear, or join two pulses into a cycle. Set `gap_s` just above the channel's longest interval.
+
+### Cycles that are misjudged
+- **An offset above `rest_c` passes for a charge or a discharge,** once it has outlasted a pulse. A pause can then add a cycle. Check what a resting channel reads: the default allows 0.01 mA for a 2 mAh cell.
+- **`hold_c=-` takes any charge that reached the upper limit as full.** If charges do have a hold, one that's stopped before it ends can then show false wear.
+- **A stray reading at the full rate can still finish a discharge.** If a loose clip logs one at the lower limit just as a discharge is interrupted, the cycle is sound, and can show false wear. Use `EXCLUDE` on it.
+- **A stray reading can still finish a hold, or a charge.** One weak reading at the upper limit is enough, and can show false wear too.
+- **A fast charge of an aged cell can be `unrated`,** once it reaches the upper limit within `pulse_s`. Its cycles then show no wear, so watch CELLS' `flawed`.
+- **A charge can still get too low a rate.** If a gap hides its faster stage, and the slower one outlasts a pulse below the upper limit, it's compared at the slower rate.
+- **A pulse is only known by its size and length.** A rise that's too small or too long for one can finish a charge, and a real last stage that's as brief as one makes it `undercharged`.
+- **An incident in the rest after a charge misses that cycle, if it's sent before the discharge.** Until then, the cycle only lasts to the end of its charge. Its cell's row has `first=- last=-`, and the cycle can go on to show false wear. Send the same `INCIDENT` again once each of the group's cells has discharged.
+- **An older build's cycles can't all be judged again.** A build without `unrated` saved too little to tell whether a charge had a rate or a brief rise, whether a discharge reached the limit at its rate, or whether two pulses were harmless. Those are judged as before, even in a step that was under way. Today's `overshot` applies to them all.
 
 ## What's proved
 The proofs are about what a cell's readings show, which may not be what the cell did. "Where the proofs stop" says more.
